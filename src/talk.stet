@@ -1,0 +1,67 @@
+// Handles one connection. A write gets its reply only once it's on disk, and a read sees only
+// what's on disk.
+import error
+import net
+import server/listener
+import server/rules
+import ./protocol { Request }
+import ./rejection { Rejection }
+import ./state { database }
+
+const max_line_size = 64 << 10
+
+pub const options: listener.Options = listener.Options {
+  request_read_timeout: 30s,
+  shutdown_timeout: 4s,
+  files_per_connection: 0,
+  memory_per_connection: 4 * max_line_size,
+}
+
+pub fn handle_connection(edit connection: listener.Connection) {
+  loop {
+    connection.mark_idle()
+    line = connection.read_line(max_line_size)
+    reply = {
+      // The client may be speaking another protocol, so its later lines mustn't run as commands.
+      request = protocol.parse_request(line) else return connection.send("ERR unknown\n")
+      respond(request)
+    } catch e {
+      match e {
+        Rejection(reason) => "ERR {reason.words()}\n"
+        error.Error(failure) => {
+          Log.line("can't save a change: {failure}")
+          "ERR down\n"
+        }
+        listener.EndReason(reason) => fail reason
+      }
+    }
+
+    connection.send(reply)
+  }
+}
+
+pub fn send_goodbye(socket: net.Conn, reason: listener.EndReason) {
+  match reason {
+    :full => _ = Net.write(socket, "ERR busy\n")
+    :too_long => _ = Net.write(socket, "ERR too-long\n")
+    :draining | :idle | :stopped(_) | :closed | :aborted => {}
+  }
+}
+
+fn respond(request: Request) -> Text {
+  match request {
+    :editions => listing(database.state().history().map(edition => "{edition.name}"))
+    :codes(name) => listing(database.state().edition(name).codes.map(code => "{code}").sorted())
+    :edition(name, codes) => {
+      database.change(rules.no_caller(), (state, _) => state.add_edition(name, codes))
+      "OK\n"
+    }
+  }
+}
+
+fn listing(lines: [Text]) -> Text {
+  var reply = "OK {lines.size}\n"
+  for line in lines { reply.add("{line}\n") }
+
+  reply
+}
