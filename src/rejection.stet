@@ -1,7 +1,7 @@
 // Why a request was refused. A refused request changes nothing.
 import ./names { EditionName }
 
-pub type Rejection = syntax | no_edition(EditionName) | exists(Text) | too_many(Limit)
+pub type Rejection = syntax | forbidden | no_edition(EditionName) | exists(Text) | too_many(Limit)
 
 pub type Limit = editions | codes
 
@@ -9,6 +9,7 @@ pub type Limit = editions | codes
 pub fn Rejection.words(self) -> Text {
   match self {
     :syntax => "syntax"
+    :forbidden => "forbidden"
     :no_edition(name) => "no-edition {name}"
     :exists(name) => "exists {name}"
     :too_many(limit) => "too-many {limit.name}"

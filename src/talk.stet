@@ -4,10 +4,12 @@ import error
 import net
 import server/listener
 import server/rules
+import ./access { Caller, Tokens }
 import ./protocol { Request }
 import ./rejection { Rejection }
 import ./state { database }
 
+const max_sign_in_size = 1_024
 const max_line_size = 64 << 10
 
 pub const options: listener.Options = listener.Options {
@@ -17,14 +19,27 @@ pub const options: listener.Options = listener.Options {
   memory_per_connection: 4 * max_line_size,
 }
 
-pub fn handle_connection(edit connection: listener.Connection) {
+pub fn handle_connection(edit connection: listener.Connection, tokens: Tokens) {
+  connection.mark_idle()
+  line = connection.read_line(max_sign_in_size)
+  match tokens.sign_in(connection.socket, line) {
+    :valid(caller) => {
+      connection.send("OK\n")
+      serve(edit connection, caller)
+    }
+    :invalid => connection.send("ERR denied\n")
+    :try_later => connection.send("ERR busy\n")
+  }
+}
+
+fn serve(edit connection: listener.Connection, caller: Caller) {
   loop {
     connection.mark_idle()
     line = connection.read_line(max_line_size)
     reply = {
       // The client may be speaking another protocol, so its later lines mustn't run as commands.
       request = protocol.parse_request(line) else return connection.send("ERR unknown\n")
-      respond(request)
+      respond(caller, request)
     } catch e {
       match e {
         Rejection(reason) => "ERR {reason.words()}\n"
@@ -48,11 +63,12 @@ pub fn send_goodbye(socket: net.Conn, reason: listener.EndReason) {
   }
 }
 
-fn respond(request: Request) -> Text {
+fn respond(caller: Caller, request: Request) -> Text {
   match request {
     :editions => listing(database.state().history().map(edition => "{edition.name}"))
     :codes(name) => listing(database.state().edition(name).codes.map(code => "{code}").sorted())
     :edition(name, codes) => {
+      if caller is not :staff { fail Rejection.forbidden }
       database.change(rules.no_caller(), (state, _) => state.add_edition(name, codes))
       "OK\n"
     }
