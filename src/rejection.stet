@@ -1,7 +1,15 @@
 // Why a request was refused. A refused request changes nothing.
-import ./names { EditionName }
+import ./names { Code, EditionName }
 
-pub type Rejection = syntax | forbidden | no_edition(EditionName) | exists(Text) | too_many(Limit)
+pub type Rejection =
+  | syntax
+  | forbidden
+  | no_edition(EditionName)
+  | no_code(Code)
+  | exists(Text)
+  | taken(Code)     // A table gives out a number without saying what became of its category.
+  | conflict(Code)  // A table's rows disagree about a code.
+  | too_many(Limit)
 
 pub type Limit = editions | codes
 
@@ -11,7 +19,10 @@ pub fn Rejection.words(self) -> Text {
     :syntax => "syntax"
     :forbidden => "forbidden"
     :no_edition(name) => "no-edition {name}"
+    :no_code(code) => "no-code {code}"
     :exists(name) => "exists {name}"
+    :taken(code) => "taken {code}"
+    :conflict(code) => "conflict {code}"
     :too_many(limit) => "too-many {limit.name}"
   }
 }

@@ -1,7 +1,7 @@
 // The stored data, and the changes that can be made to it. Nothing here waits.
 import server/saved_state
 import server/store
-import ./editions { Edition }
+import ./editions { Edition, Row }
 import ./names { Code, EditionName }
 import ./rejection { Rejection }
 
@@ -35,5 +35,6 @@ pub fn State.edition(self, name: EditionName) -> Frozen<Edition> {
 pub fn State.add_edition(edit self, name: EditionName, codes: [Code]) {
   if @history().any(edition => edition.name == name) { fail Rejection.exists(name) }
   if @editions.size() >= max_editions { fail Rejection.too_many(:editions) }
-  @editions.insert(@editions.size(), Frozen.of(Edition.first(name, codes)))
+  rows = codes.map(code => Row { older: Set(), newer: Set.of([code]) })
+  @editions.insert(@editions.size(), Frozen.of(editions.revise(name, Set(), rows)))
 }
