@@ -3,7 +3,8 @@ import server/store
 import ./names { Code, EditionName }
 import ./rejection { Rejection }
 
-pub const max_codes = 10_000
+const max_codes = 10_000
+const max_links = 20_000
 
 // One row of a table: the activities under the `older` codes are now under the `newer` ones. A move
 // has one code on each side, a split has several newer codes, and a merge has several older ones.
@@ -50,7 +51,10 @@ pub fn revise(name: EditionName, previous: Set<Code>, rows: [Row]) -> Edition {
   targets = Set.of(flows.predecessors.keys())
   codes = previous.difference(sources).union(targets)
   if codes.size > max_codes { fail Rejection.too_many(:codes) }
-  Edition { name, codes, changed: sources.union(targets), links: flows.links() }
+
+  links = flows.links()
+  if links.size > max_links { fail Rejection.too_many(:links) }
+  Edition { name, codes, changed: sources.union(targets), links }
 }
 
 // What all the rows of a table say, gathered by code.

@@ -46,3 +46,10 @@ test "an edition has room for max_codes codes and no more" {
   full = revise("full", Set(), List.filled_by(max_codes, i => rows("> {i}")[0]))
   expect revise("over", full.codes, rows("> x")) fails :too_many(:codes)
 }
+
+test "a table can't have more than max_links links" {
+  // Each of three codes is split into the same 7,000 parts.
+  parts = List.filled_by(7_000, i => "{i}")
+  splits = ["a", "b", "c"].map(code => "{code} > {parts.join(" ")}")
+  expect outcome((splits + parts.map(part => "a b c > {part}")).join(";")) == "too-many links"
+}

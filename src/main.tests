@@ -1,5 +1,6 @@
 // These tests run the real main on a simulated network, disk and clock.
-import server/scenarios { checkpoint, power_loss, send_sigterm, start, write_bytes }
+import tasks
+import server/scenarios { checkpoint, close, power_loss, send_sigterm, start, write_bytes }
 
 with scenarios
 
@@ -31,10 +32,35 @@ fn send(connection: Str, lines: Str) -> Text {
   write_bytes(connection, "{lines}\n", 10s).bytes().utf8_lossy().trim_end()
 }
 
+// Restaurants (5610) are split, two kinds of shop are merged, and 7310 moves to make way for a new
+// activity.
+fn add_sample_editions() {
+  expect send("desk", "EDITION 2024\nADD 4711,4719,5610,7310\nEND") == "OK"
+  expect send(
+    "desk",
+    """
+      EDITION 2025 AFTER 2024
+      SPLIT 5610 INTO 5611,5612
+      MERGE 4711,4719 INTO 4710
+      END
+      """,
+  ) == "OK"
+  expect send(
+    "desk",
+    """
+      EDITION 2026 AFTER 2025
+      MOVE 5612 TO 5630
+      MOVE 7310 TO 7311
+      ADD 7310
+      END
+      """,
+  ) == "OK"
+}
+
 test "an edition is listed, and survives a power failure" {
   with_server(() => {
-    expect send("desk", "EDITION 2024 5610,4711") == "OK"
-    expect send("desk", "EDITION 2024 4711") == "ERR exists 2024"
+    expect send("desk", "EDITION 2024\nADD 5610,4711\nEND") == "OK"
+    expect send("desk", "EDITION 2024\nADD 4711\nEND") == "ERR exists 2024"
 
     power_loss()
     start([])
@@ -63,7 +89,7 @@ test "nothing runs without the right token for the role" {
       "STAFF token-made-up-for-amal",
       "AGENT token-made-up-for-desk",
     )
-    reply = write_bytes("stranger", "{first_line}\nEDITION 2024 4711\n", 1s)
+    reply = write_bytes("stranger", "{first_line}\nEDITION 2024\nADD 4711\nEND\n", 1s)
     expect reply.bytes() == "ERR denied\n"
     expect reply.is_closed()
     expect send("desk", "EDITIONS") == "OK 0"
@@ -73,7 +99,7 @@ test "nothing runs without the right token for the role" {
 test "an agent can't add an edition" {
   with_server(() => {
     sign_in_agent("amal", "amal")
-    expect send("amal", "EDITION 2024 4711") == "ERR forbidden"
+    expect send("amal", "EDITION 2024\nADD 4711\nEND") == "ERR forbidden\nERR unknown"
     expect send("desk", "EDITIONS") == "OK 0"
   })
 }
@@ -84,5 +110,43 @@ test "the server won't start if an agent's token is also a staff token" {
     since = checkpoint()
     start(["AGENT_TOKENS=amal:token-made-up-for-desk"])
     expect since.exit_codes() == [2]
+  })
+}
+
+test "each table leads from the latest edition to a new one" {
+  with_server(() => {
+    add_sample_editions()
+    expect send("desk", "CODES 2026") == "OK 5\n4710\n5611\n5630\n7310\n7311"
+    expect send("desk", "CODES 2024") == "OK 4\n4711\n4719\n5610\n7310"
+
+    header = each("EDITION 2027", "EDITION 2027 AFTER 2025", "EDITION 2027 AFTER 1999")
+    expect send("desk", "{header}\nEND") == "ERR not-latest"
+  })
+}
+
+test "a table with a bad row, or with no end, is dropped whole" {
+  with_server(() => {
+    add_sample_editions()
+    begun = "EDITION 2027 AFTER 2026\nRETIRE 4710"
+    expect send("desk", "{begun}\nMOVE 5611\nADD 1\nEND") == "ERR bad-row 2"
+    expect send("desk", "{begun}\nMOVE 5611 TO 5630\nEND") == "ERR taken 5630"
+    expect send("desk", begun) == ""
+    close("desk")
+
+    sign_in_staff("again")
+    expect send("again", "EDITIONS") == "OK 3\n2024\n2025\n2026"
+  })
+}
+
+test "of two tables that start from the same edition at once, only one is accepted" {
+  with_server(() => {
+    expect send("desk", "EDITION 2024\nADD 1\nEND") == "OK"
+    for name in ["a", "b"] { sign_in_staff(name) }
+
+    replies = simulate(only: [], () => {
+      tasks.map(["a", "b"], name => send(name, "EDITION {name} AFTER 2024\nMOVE 1 TO {name}\nEND"))
+    })
+
+    expect replies.sorted() == ["ERR not-latest", "OK"]
   })
 }

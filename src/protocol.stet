@@ -1,20 +1,67 @@
 // Parses the lines that clients send. README.md describes them.
+import ./editions { Row }
 import ./names { Code, EditionName }
 import ./rejection { Rejection }
 
-pub type Request = editions | codes(EditionName) | edition(EditionName, List<Code>)
+pub type Request =
+  | editions
+  | codes(EditionName)
+  | edition(name: EditionName, after: EditionName?)  // Its table is on the lines that follow.
 
 // Returns none if the line doesn't begin with a command.
 pub fn parse_request(line: [u8]) -> Request? {
-  match (try line.utf8()).words().list() {
+  text = line.utf8() else fail Rejection.syntax
+  match text.words().list() {
     ["EDITIONS"] => :editions
     ["CODES", name] => :codes(edition_name(name))
-    ["EDITION", name, codes] => :edition(edition_name(name), codes.split(',').map(c => code(c)))
+    ["EDITION", name] => :edition(edition_name(name), none)
+    ["EDITION", name, "AFTER", after] => :edition(edition_name(name), edition_name(after))
     ["EDITIONS" | "CODES" | "EDITION", ..] => fail Rejection.syntax
     else => none
+  }
+}
+
+pub fn parse_table(lines: [List<u8>]) -> List<Row> {
+  var rows = List<Row>()
+  for index, line in lines {
+    rows.append(parse_rows(line) catch _ { fail Rejection.bad_row(index + 1) })
+  }
+
+  rows
+}
+
+fn parse_rows(line: [u8]) -> List<Row> {
+  text = line.utf8() else fail Rejection.syntax
+  (content, _comment) = text.cut('#')
+  match content.words().list() {
+    [] => []
+    ["MOVE", older, "TO", newer] => [Row { older: only(code(older)), newer: only(code(newer)) }]
+    ["SPLIT", older, "INTO", parts] => [Row { older: only(code(older)), newer: several(parts) }]
+    ["MERGE", parts, "INTO", newer] => [Row { older: several(parts), newer: only(code(newer)) }]
+    ["RETIRE", list] => codes(list).map(older => Row { older: only(older), newer: Set() })
+    ["ADD", list] => codes(list).map(newer => Row { older: Set(), newer: only(newer) })
+    else => fail Rejection.syntax
   }
 }
 
 fn edition_name(word: Str) -> EditionName { EditionName.of(word) else fail Rejection.syntax }
 
 fn code(word: Str) -> Code { Code.of(word) else fail Rejection.syntax }
+
+// Reads a list such as "4711,4712". A repeated code is likely to be a slip for another one.
+fn codes(list: Str) -> Set<Code> {
+  var found = Set<Code>()
+  for word in list.split(',') {
+    if not found.add(code(word)) { fail Rejection.syntax }
+  }
+
+  found
+}
+
+fn several(list: Str) -> Set<Code> {
+  parts = codes(list)
+  if parts.size < 2 { fail Rejection.syntax }
+  parts
+}
+
+fn only(part: Code) -> Set<Code> { Set.of([part]) }

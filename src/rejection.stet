@@ -3,24 +3,28 @@ import ./names { Code, EditionName }
 
 pub type Rejection =
   | syntax
+  | bad_row(Int)  // The line of a table, counted from 1, that can't be read.
   | forbidden
   | no_edition(EditionName)
   | no_code(Code)
   | exists(Text)
+  | not_latest      // A table doesn't start from the latest edition.
   | taken(Code)     // A table gives out a number without saying what became of its category.
   | conflict(Code)  // A table's rows disagree about a code.
   | too_many(Limit)
 
-pub type Limit = editions | codes
+pub type Limit = editions | codes | links
 
 // Returns the words that follow "ERR" in the reply.
 pub fn Rejection.words(self) -> Text {
   match self {
     :syntax => "syntax"
+    :bad_row(number) => "bad-row {number}"
     :forbidden => "forbidden"
     :no_edition(name) => "no-edition {name}"
     :no_code(code) => "no-code {code}"
     :exists(name) => "exists {name}"
+    :not_latest => "not-latest"
     :taken(code) => "taken {code}"
     :conflict(code) => "conflict {code}"
     :too_many(limit) => "too-many {limit.name}"

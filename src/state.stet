@@ -32,9 +32,13 @@ pub fn State.edition(self, name: EditionName) -> Frozen<Edition> {
   @history().first_where(edition => edition.name == name) else fail Rejection.no_edition(name)
 }
 
-pub fn State.add_edition(edit self, name: EditionName, codes: [Code]) {
-  if @history().any(edition => edition.name == name) { fail Rejection.exists(name) }
-  if @editions.size() >= max_editions { fail Rejection.too_many(:editions) }
-  rows = codes.map(code => Row { older: Set(), newer: Set.of([code]) })
-  @editions.insert(@editions.size(), Frozen.of(editions.revise(name, Set(), rows)))
+// `after` is the edition that the table starts from, which is none for the first.
+pub fn State.add_edition(edit self, name: EditionName, after: EditionName?, rows: [Row]) {
+  history = @history()
+  if history.any(edition => edition.name == name) { fail Rejection.exists(name) }
+  if history.last()?.name != after { fail Rejection.not_latest }
+  if history.size >= max_editions { fail Rejection.too_many(:editions) }
+
+  edition = editions.revise(name, history.last()?.codes else Set(), rows)
+  @editions.insert(history.size, Frozen.of(edition))
 }

@@ -11,8 +11,10 @@ import ./state { database }
 
 const max_sign_in_size = 1_024
 const max_line_size = 64 << 10
+const max_table_size = 2 << 20
 
 pub const options: listener.Options = listener.Options {
+  idle_timeout: 5m,
   request_read_timeout: 30s,
   shutdown_timeout: 4s,
   files_per_connection: 0,
@@ -39,7 +41,7 @@ fn serve(edit connection: listener.Connection, caller: Caller) {
     reply = {
       // The client may be speaking another protocol, so its later lines mustn't run as commands.
       request = protocol.parse_request(line) else return connection.send("ERR unknown\n")
-      respond(caller, request)
+      respond(edit connection, caller, request)
     } catch e {
       match e {
         Rejection(reason) => "ERR {reason.words()}\n"
@@ -63,15 +65,28 @@ pub fn send_goodbye(socket: net.Conn, reason: listener.EndReason) {
   }
 }
 
-fn respond(caller: Caller, request: Request) -> Text {
+fn respond(edit connection: listener.Connection, caller: Caller, request: Request) -> Text {
   match request {
     :editions => listing(database.state().history().map(edition => "{edition.name}"))
     :codes(name) => listing(database.state().edition(name).codes.map(code => "{code}").sorted())
-    :edition(name, codes) => {
+    :edition(name, after) => {
       if caller is not :staff { fail Rejection.forbidden }
-      database.change(rules.no_caller(), (state, _) => state.add_edition(name, codes))
+      rows = protocol.parse_table(read_table(edit connection))
+      database.change(rules.no_caller(), (state, _) => state.add_edition(name, after, rows))
       "OK\n"
     }
+  }
+}
+
+// Reads the lines up to END.
+fn read_table(edit connection: listener.Connection) -> List<List<u8>> {
+  var lines = List<List<u8>>(), size = 0
+  loop {
+    line = connection.read_line(max_line_size)
+    if line.trim() == "END" { return lines }
+    size += line.size + 1
+    if size > max_table_size { fail listener.EndReason.too_long }
+    lines.push(line)
   }
 }
 
