@@ -150,3 +150,36 @@ test "of two tables that start from the same edition at once, only one is accept
     expect replies.sorted() == ["ERR not-latest", "OK"]
   })
 }
+
+test "subscriptions belong to one agent, and outlast their connection" {
+  with_server(() => {
+    add_sample_editions()
+    for name in ["amal", "bilal"] { sign_in_agent(name, name) }
+
+    expect send("amal", "SUBSCRIBE 2024 5610,7310") == "OK"
+    expect send("amal", "SUBSCRIBE 2026 7310") == "OK"
+    expect send("bilal", "SUBSCRIPTIONS") == "OK 0"
+    expect send("bilal", "UNSUBSCRIBE 2024 5610") == "OK"
+    expect send("amal", "UNSUBSCRIBE 2024 7310") == "OK"
+    expect send("desk", "SUBSCRIBE 2024 5610") == "ERR forbidden"
+
+    power_loss()
+    start([])
+    sign_in_agent("later", "amal")
+    expect send("later", "SUBSCRIPTIONS") == "OK 2\n2024 5610\n2026 7310"
+  })
+}
+
+test "an agent who subscribes on several connections at once loses none of them" {
+  with_server(() => {
+    add_sample_editions()
+    codes = ["4711", "5610", "7310"]
+    for code in codes { sign_in_agent(code, "amal") }
+
+    replies =
+      simulate(only: [], () => tasks.map(codes, code => send(code, "SUBSCRIBE 2024 {code}")))
+    expect replies == ["OK", "OK", "OK"]
+    expect send("4711", "SUBSCRIPTIONS").lines().sorted()
+      == ["2024 4711", "2024 5610", "2024 7310", "OK 3"]
+  })
+}

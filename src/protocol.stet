@@ -3,20 +3,31 @@ import ./editions { Row }
 import ./names { Code, EditionName }
 import ./rejection { Rejection }
 
-pub type Request =
-  | editions
-  | codes(EditionName)
+pub type Request = query(Query) | staff(StaffRequest) | agent(AgentRequest)
+
+pub type Query = editions | codes(EditionName)
+
+pub type StaffRequest =
   | edition(name: EditionName, after: EditionName?)  // Its table is on the lines that follow.
+
+pub type AgentRequest =
+  | subscribe(EditionName, Set<Code>)
+  | unsubscribe(EditionName, Set<Code>)
+  | subscriptions
 
 // Returns none if the line doesn't begin with a command.
 pub fn parse_request(line: [u8]) -> Request? {
   text = line.utf8() else fail Rejection.syntax
   match text.words().list() {
-    ["EDITIONS"] => :editions
-    ["CODES", name] => :codes(edition_name(name))
-    ["EDITION", name] => :edition(edition_name(name), none)
-    ["EDITION", name, "AFTER", after] => :edition(edition_name(name), edition_name(after))
-    ["EDITIONS" | "CODES" | "EDITION", ..] => fail Rejection.syntax
+    ["EDITIONS"] => :query(:editions)
+    ["CODES", name] => :query(:codes(edition_name(name)))
+    ["EDITION", name] => :staff(:edition(edition_name(name), none))
+    ["EDITION", name, "AFTER", after] => :staff(:edition(edition_name(name), edition_name(after)))
+    ["SUBSCRIBE", name, list] => :agent(:subscribe(edition_name(name), codes(list)))
+    ["UNSUBSCRIBE", name, list] => :agent(:unsubscribe(edition_name(name), codes(list)))
+    ["SUBSCRIPTIONS"] => :agent(:subscriptions)
+    ["EDITIONS" | "CODES" | "EDITION" | "SUBSCRIBE" | "UNSUBSCRIBE" | "SUBSCRIPTIONS", ..] =>
+      fail Rejection.syntax
     else => none
   }
 }

@@ -13,7 +13,7 @@ pub type Rejection =
   | conflict(Code)  // A table's rows disagree about a code.
   | too_many(Limit)
 
-pub type Limit = editions | codes | links
+pub type Limit = editions | codes | links | agents | subscriptions
 
 // Returns the words that follow "ERR" in the reply.
 pub fn Rejection.words(self) -> Text {

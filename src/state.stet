@@ -4,12 +4,22 @@ import server/store
 import ./editions { Edition, Row }
 import ./names { Code, EditionName }
 import ./rejection { Rejection }
+import ./tracing { Category, Scope }
 
 const max_editions = 100
+
+// A circular can match every subscription, and what it matched has to fit in one change.
+const max_agents = 2_000
+const max_subscriptions = 500  // for each agent
+
+data Subscriber { categories: List<Category> = [] }
 
 pub type State {
   // By position, from 0 for the oldest.
   editions: store.Table<Int, Frozen<Edition>> = store.Table(max_rows: max_editions),
+
+  // By the agent's name. An agent with no subscriptions has no row.
+  subscribers: store.Table<Text, Subscriber> = store.Table(max_rows: max_agents),
 }
 
 pub State is store.Tables
@@ -32,6 +42,17 @@ pub fn State.edition(self, name: EditionName) -> Frozen<Edition> {
   @history().first_where(edition => edition.name == name) else fail Rejection.no_edition(name)
 }
 
+// Checks that the edition has each of the codes.
+fn State.scope(self, name: EditionName, codes: Set<Code>) -> Scope {
+  history = @history()
+  edition = history.find_where(each => each.name == name) else fail Rejection.no_edition(name)
+  for code in codes {
+    if not history[edition].codes.has(code) { fail Rejection.no_code(code) }
+  }
+
+  Scope { edition, codes }
+}
+
 // `after` is the edition that the table starts from, which is none for the first.
 pub fn State.add_edition(edit self, name: EditionName, after: EditionName?, rows: [Row]) {
   history = @history()
@@ -41,4 +62,37 @@ pub fn State.add_edition(edit self, name: EditionName, after: EditionName?, rows
 
   edition = editions.revise(name, history.last()?.codes else Set(), rows)
   @editions.insert(history.size, Frozen.of(edition))
+}
+
+// ## Subscriptions
+
+// In the order that they were made.
+pub fn State.subscriptions(self, agent: Str) -> List<Category> {
+  @subscribers.get(agent)?.categories else []
+}
+
+pub fn State.subscribe(edit self, agent: Str, edition: EditionName, codes: Set<Code>) {
+  scope = @scope(edition, codes)
+  var categories = Set.of(@subscriptions(agent))
+  for code in scope.codes { categories.add(Category { edition: scope.edition, code }) }
+
+  if categories.size > max_subscriptions { fail Rejection.too_many(:subscriptions) }
+  if not @subscribers.has(agent) and @subscribers.size() >= max_agents {
+    fail Rejection.too_many(:agents)
+  }
+
+  @subscribers.put(agent, Subscriber { categories: categories.into_list() })
+}
+
+pub fn State.unsubscribe(edit self, agent: Str, edition: EditionName, codes: Set<Code>) {
+  scope = @scope(edition, codes)
+  categories = @subscriptions(agent).filter(held => {
+    held.edition != scope.edition or not scope.codes.has(held.code)
+  })
+
+  if categories.is_empty() {
+    @subscribers.remove(agent)
+  } else {
+    @subscribers.put(agent, Subscriber { categories })
+  }
 }

@@ -5,7 +5,7 @@ import net
 import server/listener
 import server/rules
 import ./access { Caller, Tokens }
-import ./protocol { Request }
+import ./protocol { AgentRequest, Query, Request, StaffRequest }
 import ./rejection { Rejection }
 import ./state { database }
 
@@ -66,14 +66,45 @@ pub fn send_goodbye(socket: net.Conn, reason: listener.EndReason) {
 }
 
 fn respond(edit connection: listener.Connection, caller: Caller, request: Request) -> Text {
-  match request {
+  match (caller, request) {
+    (_, :query(query)) => answer(query)
+    (:staff, :staff(command)) => respond_to_staff(edit connection, command)
+    (:agent(name), :agent(command)) => respond_to_agent(name, command)
+    (:staff, :agent(_)) | (:agent(_), :staff(_)) => fail Rejection.forbidden
+  }
+}
+
+fn answer(query: Query) -> Text {
+  match query {
     :editions => listing(database.state().history().map(edition => "{edition.name}"))
     :codes(name) => listing(database.state().edition(name).codes.map(code => "{code}").sorted())
+  }
+}
+
+fn respond_to_staff(edit connection: listener.Connection, request: StaffRequest) -> Text {
+  match request {
     :edition(name, after) => {
-      if caller is not :staff { fail Rejection.forbidden }
       rows = protocol.parse_table(read_table(edit connection))
       database.change(rules.no_caller(), (state, _) => state.add_edition(name, after, rows))
       "OK\n"
+    }
+  }
+}
+
+fn respond_to_agent(agent: Str, request: AgentRequest) -> Text {
+  match request {
+    :subscribe(edition, codes) => {
+      database.change(rules.no_caller(), (state, _) => state.subscribe(agent, edition, codes))
+      "OK\n"
+    }
+    :unsubscribe(edition, codes) => {
+      database.change(rules.no_caller(), (state, _) => state.unsubscribe(agent, edition, codes))
+      "OK\n"
+    }
+    :subscriptions => {
+      saved = database.state()
+      history = saved.history()
+      listing(saved.subscriptions(agent).map(held => "{history[held.edition].name} {held.code}"))
     }
   }
 }

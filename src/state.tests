@@ -1,0 +1,62 @@
+import ./samples { codes, rows }
+
+// In 2025, a is split into x and y.
+fn sample() -> State {
+  var state = State {}
+  state.add_edition("2024", none, rows("> a; > b"))
+  state.add_edition("2025", "2024", rows("a > x y"))
+  state
+}
+
+fn is_allowed(before: State, after: State) -> Bool {
+  var tx = saved_state.fake_tx("", Moment.epoch())
+  saved_state.run_rules(before, after, edit tx)
+  tx.broken_rule is none
+}
+
+test "the store refuses to lose an edition" {
+  before = sample()
+  var after = copy before
+  after.add_edition("2026", "2025", [])
+  expect is_allowed(before, after)
+
+  after.editions.remove(0)
+  expect not is_allowed(before, after)
+}
+
+test "there's room for max_editions editions" {
+  var state = sample()
+  for year in 2026..2024 + max_editions {
+    state.add_edition(EditionName("{year}"), EditionName("{year - 1}"), [])
+  }
+
+  expect state.add_edition("2124", "2123", []) fails :too_many(:editions)
+}
+
+test "a subscription names a code of its own edition, and is made only once" {
+  var state = sample()
+  expect state.subscribe("amal", "2023", codes("a")) fails :no_edition("2023")
+  expect state.subscribe("amal", "2025", codes("x a")) fails :no_code("a")
+  expect state.subscribe("amal", "2024", codes("x")) fails :no_code("x")
+
+  for _ in 0..2 { state.subscribe("amal", "2024", codes("a")) }
+  expect state.subscriptions("amal") == [Category { edition: 0, code: "a" }]
+}
+
+test "an agent has room for max_subscriptions subscriptions" {
+  var state = State {}
+  numbers = List.filled_by(max_subscriptions, i => "{i}")
+  state.add_edition("2024", none, rows("> a; > {numbers.join("; > ")}"))
+  for _ in 0..2 { state.subscribe("amal", "2024", codes(numbers.join(" "))) }
+  expect state.subscribe("amal", "2024", codes("a")) fails :too_many(:subscriptions)
+}
+
+test "there's room for max_agents agents, and one who leaves makes room for another" {
+  var state = sample()
+  for agent in 0..max_agents { state.subscribe("{agent}", "2024", codes("a")) }
+  expect state.subscribe("late", "2024", codes("a")) fails :too_many(:agents)
+  expect state.subscribe("0", "2024", codes("b")) succeeds
+
+  state.unsubscribe("1", "2024", codes("a"))
+  expect state.subscribe("late", "2024", codes("a")) succeeds
+}
