@@ -183,3 +183,17 @@ test "an agent who subscribes on several connections at once loses none of them"
       == ["2024 4711", "2024 5610", "2024 7310", "OK 3"]
   })
 }
+
+test "only staff publish, with codes that the edition has, and a reference is used once" {
+  with_server(() => {
+    add_sample_editions()
+    sign_in_agent("amal", "amal")
+    expect send("amal", "PUBLISH C1 2026 5611 Fees are waived.") == "ERR forbidden"
+    expect send("desk", "PUBLISH C1 2026 5611,5612 Fees rise.") == "ERR no-code 5612"
+
+    expect send("desk", "PUBLISH C1 2026 5611,5630 Fees rise.") == "OK 1"
+    expect send("desk", "PUBLISH C1 2026 5630,5611 Fees rise.") == "OK 1"
+    expect send("desk", "PUBLISH C1 2026 5611 Fees rise.") == "ERR exists C1"
+    expect send("desk", "PUBLISH C2 2026 5611 Fees rise.") == "OK 2"
+  })
+}

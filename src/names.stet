@@ -1,5 +1,5 @@
-// The names that clients use. None can contain a space, a comma or a colon, which separate them in
-// the protocol.
+// The names and text that clients give. No name can contain a space, a comma or a colon, which
+// separate them in the protocol.
 
 const max_name_size = 32
 
@@ -9,6 +9,14 @@ pub type Code = Text where is_name(it)
 
 pub type EditionName = Text where is_name(it)
 
+// The desk's own name for a circular, such as "FZ/2026/14".
+pub type Reference = Text where is_name(it)
+
+// What a circular says. No client should be able to take a part of it for another line.
+pub type Wording = Text where not it.is_blank() and not it.chars.any(c => is_control(c))
+
+fn is_control(c: Char) -> Bool { Int(c) is 0..=0x1f | 0x7f..=0x9f | 0x2028 | 0x2029 }
+
 fn is_name(text: Str) -> Bool {
   1 <= text.size <= max_name_size
     and text.bytes.all(c => c is '0'..='9' | 'A'..='Z' | 'a'..='z' | '.' | '-' | '/' | '_')
@@ -16,3 +24,6 @@ fn is_name(text: Str) -> Bool {
 
 expect Code.of("4711.01") is not none
 expect Code.of(each("", "47 11", "47,11", "47:11", "٤٧", "1".repeat(33))) is none
+
+expect Wording.of("تعميم \u{200f}14: fees") is not none
+expect Wording.of(each("", " ", "a\rb", "a\u{1b}[2J", "a\u{85}b", "a\u{2028}b")) is none

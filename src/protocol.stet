@@ -1,7 +1,9 @@
 // Parses the lines that clients send. README.md describes them.
 import ./editions { Row }
-import ./names { Code, EditionName }
+import ./names { Code, EditionName, Reference, Wording }
 import ./rejection { Rejection }
+
+const commands = "EDITIONS CODES EDITION PUBLISH SUBSCRIBE UNSUBSCRIBE SUBSCRIPTIONS"
 
 pub type Request = query(Query) | staff(StaffRequest) | agent(AgentRequest)
 
@@ -9,6 +11,7 @@ pub type Query = editions | codes(EditionName)
 
 pub type StaffRequest =
   | edition(name: EditionName, after: EditionName?)  // Its table is on the lines that follow.
+  | publish(Reference, EditionName, Set<Code>, Wording)
 
 pub type AgentRequest =
   | subscribe(EditionName, Set<Code>)
@@ -23,11 +26,15 @@ pub fn parse_request(line: [u8]) -> Request? {
     ["CODES", name] => :query(:codes(edition_name(name)))
     ["EDITION", name] => :staff(:edition(edition_name(name), none))
     ["EDITION", name, "AFTER", after] => :staff(:edition(edition_name(name), edition_name(after)))
+    ["PUBLISH", word, name, list, _, ..] => {
+      reference = Reference.of(word) else fail Rejection.syntax
+      wording = Wording.of(after_words(text, 4)) else fail Rejection.syntax
+      :staff(:publish(reference, edition_name(name), codes(list), wording))
+    }
     ["SUBSCRIBE", name, list] => :agent(:subscribe(edition_name(name), codes(list)))
     ["UNSUBSCRIBE", name, list] => :agent(:unsubscribe(edition_name(name), codes(list)))
     ["SUBSCRIPTIONS"] => :agent(:subscriptions)
-    ["EDITIONS" | "CODES" | "EDITION" | "SUBSCRIBE" | "UNSUBSCRIBE" | "SUBSCRIPTIONS", ..] =>
-      fail Rejection.syntax
+    [command, ..] if commands.words().has(command) => fail Rejection.syntax
     else => none
   }
 }
@@ -53,6 +60,14 @@ fn parse_rows(line: [u8]) -> List<Row> {
     ["ADD", list] => codes(list).map(newer => Row { older: Set(), newer: only(newer) })
     else => fail Rejection.syntax
   }
+}
+
+// Returns the rest of the text, with its inner spacing as it was.
+fn after_words(text: Str, count: Size) -> Str {
+  var rest = text.trim()
+  for word in text.words().list().first_items(count) { rest = rest[word.size..].trim_start() }
+
+  rest
 }
 
 fn edition_name(word: Str) -> EditionName { EditionName.of(word) else fail Rejection.syntax }

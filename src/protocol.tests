@@ -29,3 +29,9 @@ test "a row that can't be read is reported by its line" {
   )
   expect table("ADD z\n\n{row}") fails :bad_row(3)
 }
+
+test "a circular's wording is the rest of its line" {
+  expect parse_request(" PUBLISH  C/1 2024\ta,b  Fees  rise. # رسوم ")
+    == :staff(:publish("C/1", "2024", samples.codes("a b"), "Fees  rise. # رسوم"))
+  expect parse_request(each("PUBLISH C/1 2024 a", "PUBLISH C/1 2024 a x\rOK")) fails :syntax
+}

@@ -2,9 +2,9 @@
 import server/saved_state
 import server/store
 import ./editions { Edition, Row }
-import ./names { Code, EditionName }
+import ./names { Code, EditionName, Reference, Wording }
 import ./rejection { Rejection }
-import ./tracing { Category, Scope }
+import ./tracing { Category, Scope, Trace }
 
 const max_editions = 100
 
@@ -14,12 +14,32 @@ const max_subscriptions = 500  // for each agent
 
 data Subscriber { categories: List<Category> = [] }
 
+pub data Circular { reference: Reference, scope: Scope, wording: Wording }
+
+data CircularIndexes { reference: store.Index<Reference> }
+
+CircularIndexes is store.Indexes<Int, Circular> {
+  fn add_keys(edit self, _number: Int, circular: Circular) {
+    @reference.add_unique(circular.reference)
+  }
+}
+
+// The subscriptions that a circular reached when it was published. They stay here if the agent
+// drops them, so moving to a newer edition's codes loses nothing that's waiting.
+data Delivery { reached: List<Category> }
+
 pub type State {
   // By position, from 0 for the oldest.
   editions: store.Table<Int, Frozen<Edition>> = store.Table(max_rows: max_editions),
 
   // By the agent's name. An agent with no subscriptions has no row.
   subscribers: store.Table<Text, Subscriber> = store.Table(max_rows: max_agents),
+
+  // By number, from 1 in the order that they were published.
+  circulars: store.Table<Int, Circular, store.InMemory, CircularIndexes> = store.Table(),
+
+  // What each agent has yet to acknowledge, by their name and the circular's number.
+  inboxes: store.Table<(Text, Int), Delivery> = store.Table(),
 }
 
 pub State is store.Tables
@@ -30,6 +50,9 @@ pub State is saved_state.Stored {
   fn rules(before: State, after: State, edit tx: saved_state.Tx) {
     editions_are_fixed = after.editions.all_old_rows(before.editions, _ => false)
     tx.guard_rule("an edition is never changed or removed", editions_are_fixed)
+
+    circulars_are_fixed = after.circulars.all_old_rows(before.circulars, _ => false)
+    tx.guard_rule("a circular is never changed or removed", circulars_are_fixed)
   }
 }
 
@@ -94,5 +117,34 @@ pub fn State.unsubscribe(edit self, agent: Str, edition: EditionName, codes: Set
     @subscribers.remove(agent)
   } else {
     @subscribers.put(agent, Subscriber { categories })
+  }
+}
+
+// ## Circulars
+
+// Returns the circular's number. Publishing the same one again does nothing, so it's safe to retry.
+pub fn State.publish(
+  edit self,
+  reference: Reference,
+  edition: EditionName,
+  codes: Set<Code>,
+  wording: Wording,
+) -> Int {
+  circular = Circular { reference, scope: @scope(edition, codes), wording }
+  if @circulars.find(it => it.reference, reference) is some((number, earlier)) {
+    if earlier != circular { fail Rejection.exists(reference) }
+    return number
+  }
+
+  number = @circulars.size() + 1
+  @circulars.insert(number, circular)
+  @deliver(number, Trace(@history(), circular.scope))
+  number
+}
+
+fn State.deliver(edit self, number: Int, trace: Trace) {
+  for agent in @subscribers.all().keys() {
+    reached = @subscriptions(agent).filter(category => trace.reaches(category))
+    if not reached.is_empty() { @inboxes.insert((agent, number), Delivery { reached }) }
   }
 }

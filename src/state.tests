@@ -60,3 +60,25 @@ test "there's room for max_agents agents, and one who leaves makes room for anot
   state.unsubscribe("1", "2024", codes("a"))
   expect state.subscribe("late", "2024", codes("a")) succeeds
 }
+
+test "a circular goes once to each agent whose subscriptions it reaches" {
+  var state = sample()
+  state.subscribe("amal", "2024", codes("a b"))
+  state.subscribe("amal", "2025", codes("x"))
+  state.subscribe("bilal", "2025", codes("y"))
+
+  for _ in 0..2 {
+    expect state.publish("C1", "2025", codes("x"), "Fees rise.") == 1
+  }
+
+  reached: List<Category> = [Category { edition: 0, code: "a" }, Category { edition: 1, code: "x" }]
+  expect state.inboxes.all().to_list() == [(("amal", 1), Delivery { reached })]
+}
+
+test "the store refuses to lose a circular" {
+  var before = sample()
+  _ = before.publish("C1", "2025", codes("x"), "Fees rise.")
+  var after = copy before
+  after.circulars.remove(1)
+  expect not is_allowed(before, after)
+}

@@ -88,6 +88,13 @@ fn respond_to_staff(edit connection: listener.Connection, request: StaffRequest)
       database.change(rules.no_caller(), (state, _) => state.add_edition(name, after, rows))
       "OK\n"
     }
+    :publish(reference, edition, codes, wording) => {
+      number = database.change(rules.no_caller(), (state, _) => {
+        state.publish(reference, edition, codes, wording)
+      })
+
+      "OK {number}\n"
+    }
   }
 }
 
