@@ -46,6 +46,8 @@ pub State is store.Tables
 
 pub const database = saved_state.Database<State>.new()
 
+pub fn State.new() -> State { State {} }
+
 pub State is saved_state.Stored {
   fn rules(before: State, after: State, edit tx: saved_state.Tx) {
     editions_are_fixed = after.editions.all_old_rows(before.editions, _ => false)
@@ -147,4 +149,17 @@ fn State.deliver(edit self, number: Int, trace: Trace) {
     reached = @subscriptions(agent).filter(category => trace.reaches(category))
     if not reached.is_empty() { @inboxes.insert((agent, number), Delivery { reached }) }
   }
+}
+
+// ## Inboxes
+
+pub data Notice { number: Int, circular: Circular, reached: List<Category> }
+
+// Returns the agent's oldest unacknowledged notice with a number above `after`.
+pub fn State.next_notice(self, agent: Str, after: Int) -> Notice? {
+  var waiting = @inboxes.all().under(agent).after((agent, after))
+  row = try waiting.next()
+  (_, number) = row.key()
+  circular = @circulars.get(number) else panic("a circular is never removed")
+  Notice { number, circular, reached: row.value().reached }
 }

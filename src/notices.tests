@@ -1,0 +1,40 @@
+import ./names
+import ./samples { codes, rows }
+import ./state { State }
+
+// Returns what an agent who holds one code is sent, for a circular about another.
+fn notice_for(held: (Str, Str), addressed: (Str, Str)) -> Text {
+  var saved = State.new()
+  saved.add_edition("1", none, rows("> a; > b; > c"))
+  saved.add_edition("2", "1", rows("a > d e"))
+  saved.add_edition("3", "2", rows("d b > f"))
+  saved.add_edition("4", "3", rows("f > g h; f c > h"))
+  saved.add_edition("5", "4", rows("h > i"))
+  saved.add_edition("6", "5", [])
+
+  saved.subscribe("amal", names.EditionName(held.0), codes(held.1))
+  _ = saved.publish("C1", names.EditionName(addressed.0), codes(addressed.1), "Fees rise.")
+  write(saved.history(), saved.next_notice("amal", 0) else return "nothing")
+}
+
+test "a chain reads from the subscription to the circular, forward or back in time" {
+  expect notice_for(("1", "a"), ("6", "i")) == """
+    NOTICE 1 possibly C1 6 i Fees rise.
+    MATCH possibly 1:a split-into 2:d merged-into 3:f regrouped-into 4:h moved-to 5:i kept-as 6:i
+    END\n
+    """
+  expect notice_for(("6", "i"), ("1", "a")) == """
+    NOTICE 1 possibly C1 1 a Fees rise.
+    MATCH possibly 6:i kept-from 5:i moved-from 4:h regrouped-from 3:f merged-from 2:d split-from 1:a
+    END\n
+    """
+}
+
+test "a notice is certain if any of its matches is" {
+  expect notice_for(("1", "b a c"), ("3", "f")) == """
+    NOTICE 1 certainly C1 3 f Fees rise.
+    MATCH certainly 1:b kept-as 2:b merged-into 3:f
+    MATCH possibly 1:a split-into 2:d merged-into 3:f
+    END\n
+    """
+}
