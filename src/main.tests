@@ -1,6 +1,8 @@
 // These tests run the real main on a simulated network, disk and clock.
 import tasks
-import server/scenarios { checkpoint, close, power_loss, send_sigterm, start, write_bytes }
+import server/scenarios {
+  checkpoint, close, power_loss, send_sigterm, set_disk_fault, start, wait, write_bytes,
+}
 
 with scenarios
 
@@ -195,5 +197,165 @@ test "only staff publish, with codes that the edition has, and a reference is us
     expect send("desk", "PUBLISH C1 2026 5630,5611 Fees rise.") == "OK 1"
     expect send("desk", "PUBLISH C1 2026 5611 Fees rise.") == "ERR exists C1"
     expect send("desk", "PUBLISH C2 2026 5611 Fees rise.") == "OK 2"
+  })
+}
+
+// ## Notices
+
+fn receive(connection: Str) -> Text {
+  write_bytes(connection, "", 10s).bytes().utf8_lossy().trim_end()
+}
+
+// Returns the numbers of the notices in what a client was sent.
+fn numbers_in(text: Str) -> List<Int> {
+  text.lines().filter_map(line => try (try line.strip_prefix("NOTICE ")).cut(' ').0.to_int())
+}
+
+// Returns the numbers of the notices that an agent gets on a new connection.
+fn waiting_for(agent: Str) -> List<Int> {
+  sign_in_agent("check", agent)
+  numbers = numbers_in(send("check", "LISTEN"))
+  close("check")
+  numbers
+}
+
+// Amal holds restaurants and 7310, as 2024 numbers them.
+fn with_subscriber(scenario: fn()) {
+  with_server(() => {
+    add_sample_editions()
+    sign_in_agent("amal", "amal")
+    expect send("amal", "SUBSCRIBE 2024 5610,7310") == "OK"
+    scenario()
+  })
+}
+
+test "a listening agent is sent what concerns them, however long they've waited" {
+  with_subscriber(() => {
+    sign_in_agent("bilal", "bilal")
+    expect send("bilal", "SUBSCRIBE 2026 7310\nLISTEN") == "OK\nOK"
+    expect send("amal", "LISTEN") == "OK"
+
+    expect send("desk", "PUBLISH C1 2026 5630 Cafés need a permit.") == "OK 1"
+    expect receive("amal") == """
+      NOTICE 1 possibly C1 2026 5630 Cafés need a permit.
+      MATCH possibly 2024:5610 split-into 2025:5612 moved-to 2026:5630
+      END
+      """
+
+    wait(24h, jumps: 10)
+    sign_in_staff("next day")
+    expect send("next day", "PUBLISH C2 2026 7310 For the new 7310.") == "OK 2"
+    expect send("next day", "PUBLISH C3 2026 7311 For the old 7310.") == "OK 3"
+    expect receive("amal") == """
+      NOTICE 3 certainly C3 2026 7311 For the old 7310.
+      MATCH certainly 2024:7310 kept-as 2025:7310 moved-to 2026:7311
+      END
+      """
+    expect receive("bilal") == """
+      NOTICE 2 certainly C2 2026 7310 For the new 7310.
+      MATCH certainly 2026:7310
+      END
+      """
+  })
+}
+
+test "a subscription is traced through editions that came after it" {
+  with_subscriber(() => {
+    expect send("desk", "EDITION 2027 AFTER 2026\nMERGE 5611,5630 INTO 56\nEND") == "OK"
+    expect send("desk", "PUBLISH C1 2027 56 Fees rise.") == "OK 1"
+    expect send("amal", "LISTEN").lines()[1] == "NOTICE 1 certainly C1 2027 56 Fees rise."
+  })
+}
+
+test "a notice waits until its own agent acknowledges it" {
+  with_subscriber(() => {
+    expect send("amal", "ACK 3") == "OK"
+    for n in 1..=3 {
+      expect send("desk", "PUBLISH C{n} 2024 5610 Fees rise.") == "OK {n}"
+    }
+
+    sign_in_agent("bilal", "bilal")
+    expect send("bilal", "SUBSCRIBE 2024 5610\nLISTEN\nACK 1") == "OK\nOK\nOK"
+    expect numbers_in(send("amal", "LISTEN")) == [1, 2, 3]
+    expect send("amal", "ACK 2\nACK 2") == "OK\nOK"
+
+    power_loss()
+    start([])
+    expect waiting_for("amal") == [1, 3]
+  })
+}
+
+test "an agent who moves to newer codes keeps what was waiting" {
+  with_subscriber(() => {
+    expect send("desk", "PUBLISH C1 2026 5611 Fees rise.") == "OK 1"
+    expect send("amal", "SUBSCRIBE 2026 5630\nUNSUBSCRIBE 2024 5610") == "OK\nOK"
+    expect send("desk", "PUBLISH C2 2026 5611 Fees rise again.") == "OK 2"
+    expect waiting_for("amal") == [1]
+  })
+}
+
+test "an agent who stops reading holds nobody up, and misses nothing" {
+  with_subscriber(() => {
+    sign_in_agent("bilal", "bilal")
+    expect send("bilal", "SUBSCRIBE 2024 5610\nLISTEN") == "OK\nOK"
+    expect send("amal", "LISTEN") == "OK"
+    for n in 1..=5 {
+      expect send("desk", "PUBLISH C{n} 2024 5610 {"x".repeat(40_000)}") == "OK {n}"
+      expect numbers_in(receive("bilal")) == [n]
+    }
+
+    expect numbers_in(receive("amal")) == [1, 2, 3, 4, 5]
+  })
+}
+
+test "circulars that are published as an agent starts to listen each arrive once, in order" {
+  with_subscriber(() => {
+    for name in ["a", "b", "repeat"] { sign_in_staff(name) }
+
+    requests = [
+      ("amal", "LISTEN"),
+      ("a", "PUBLISH A 2024 5610 Fees rise."),
+      ("b", "PUBLISH B 2026 7311 Fees fall."),
+      ("repeat", "PUBLISH B 2026 7311 Fees fall."),
+    ]
+    replies = simulate(only: [], () => tasks.map(requests, ((name, line)) => send(name, line)))
+    expect [replies[1], replies[2]].sorted() == ["OK 1", "OK 2"] and replies[3] == replies[2]
+    expect numbers_in("{replies[0]}\n{receive("amal")}") == [1, 2]
+  })
+}
+
+test "whatever fails, a circular reaches everyone or nobody, and a retry doesn't repeat it" {
+  with_subscriber(() => {
+    sign_in_agent("bilal", "bilal")
+    expect send("bilal", "SUBSCRIBE 2025 5612") == "OK"
+    request = "PUBLISH C1 2026 5630 Fees rise."
+    reply = simulate(() => send("desk", request))
+
+    waiting = waiting_for("amal")
+    expect waiting_for("bilal") == waiting
+    expect waiting == [1] or (waiting.is_empty() and reply != "OK 1")
+
+    sign_in_staff("again")
+    expect send("again", request) == "OK 1"
+    expect waiting_for("amal") == [1] and waiting_for("bilal") == [1]
+  })
+}
+
+test "a circular that can't be saved isn't sent" {
+  with_subscriber(() => {
+    expect send("amal", "LISTEN") == "OK"
+    set_disk_fault(:full)
+    expect send("desk", "PUBLISH C1 2024 5610 Fees rise.") == "ERR down"
+    expect receive("amal") == ""
+  })
+}
+
+test "a shutdown doesn't wait for a listening agent" {
+  with_subscriber(() => {
+    expect send("amal", "LISTEN") == "OK"
+    since = checkpoint()
+    send_sigterm()
+    expect since.exit_codes() == [0]
+    expect checkpoint().at - since.at < 1_000
   })
 }

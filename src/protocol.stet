@@ -3,7 +3,7 @@ import ./editions { Row }
 import ./names { Code, EditionName, Reference, Wording }
 import ./rejection { Rejection }
 
-const commands = "EDITIONS CODES EDITION PUBLISH SUBSCRIBE UNSUBSCRIBE SUBSCRIPTIONS"
+const commands = "EDITIONS CODES EDITION PUBLISH SUBSCRIBE UNSUBSCRIBE SUBSCRIPTIONS LISTEN ACK"
 
 pub type Request = query(Query) | staff(StaffRequest) | agent(AgentRequest)
 
@@ -17,6 +17,8 @@ pub type AgentRequest =
   | subscribe(EditionName, Set<Code>)
   | unsubscribe(EditionName, Set<Code>)
   | subscriptions
+  | listen
+  | acknowledge(Int)
 
 // Returns none if the line doesn't begin with a command.
 pub fn parse_request(line: [u8]) -> Request? {
@@ -34,6 +36,8 @@ pub fn parse_request(line: [u8]) -> Request? {
     ["SUBSCRIBE", name, list] => :agent(:subscribe(edition_name(name), codes(list)))
     ["UNSUBSCRIBE", name, list] => :agent(:unsubscribe(edition_name(name), codes(list)))
     ["SUBSCRIPTIONS"] => :agent(:subscriptions)
+    ["LISTEN"] => :agent(:listen)
+    ["ACK", number] => :agent(:acknowledge(number.to_int() else fail Rejection.syntax))
     [command, ..] if commands.words().has(command) => fail Rejection.syntax
     else => none
   }

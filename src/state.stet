@@ -163,3 +163,6 @@ pub fn State.next_notice(self, agent: Str, after: Int) -> Notice? {
   circular = @circulars.get(number) else panic("a circular is never removed")
   Notice { number, circular, reached: row.value().reached }
 }
+
+// Acknowledging what isn't waiting does nothing, so it's safe to retry.
+pub fn State.acknowledge(edit self, agent: Str, number: Int) { @inboxes.remove((agent, number)) }

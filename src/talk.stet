@@ -1,10 +1,12 @@
 // Handles one connection. A write gets its reply only once it's on disk, and a read sees only
 // what's on disk.
+import cores
 import error
 import net
 import server/listener
 import server/rules
 import ./access { Caller, Tokens }
+import ./notices
 import ./protocol { AgentRequest, Query, Request, StaffRequest }
 import ./rejection { Rejection }
 import ./state { database }
@@ -25,35 +27,9 @@ pub fn handle_connection(edit connection: listener.Connection, tokens: Tokens) {
   connection.mark_idle()
   line = connection.read_line(max_sign_in_size)
   match tokens.sign_in(connection.socket, line) {
-    :valid(caller) => {
-      connection.send("OK\n")
-      serve(edit connection, caller)
-    }
+    :valid(caller) => serve(edit connection, caller)
     :invalid => connection.send("ERR denied\n")
     :try_later => connection.send("ERR busy\n")
-  }
-}
-
-fn serve(edit connection: listener.Connection, caller: Caller) {
-  loop {
-    connection.mark_idle()
-    line = connection.read_line(max_line_size)
-    reply = {
-      // The client may be speaking another protocol, so its later lines mustn't run as commands.
-      request = protocol.parse_request(line) else return connection.send("ERR unknown\n")
-      respond(edit connection, caller, request)
-    } catch e {
-      match e {
-        Rejection(reason) => "ERR {reason.words()}\n"
-        error.Error(failure) => {
-          Log.line("can't save a change: {failure}")
-          "ERR down\n"
-        }
-        listener.EndReason(reason) => fail reason
-      }
-    }
-
-    connection.send(reply)
   }
 }
 
@@ -65,11 +41,78 @@ pub fn send_goodbye(socket: net.Conn, reason: listener.EndReason) {
   }
 }
 
-fn respond(edit connection: listener.Connection, caller: Caller, request: Request) -> Text {
+// How far a listening connection has got through an agent's inbox. Circulars are numbered in the
+// order that they're saved, so none can turn up behind it.
+data Feed { agent: Text, last_sent: Int = 0 }
+
+fn serve(edit connection: listener.Connection, caller: Caller) {
+  var feed: Feed? = none
+  send(edit connection, "OK\n")
+  loop {
+    connection.mark_idle()
+    line = if edit feed is some(listening) {
+      push_until_line(edit connection, edit listening)
+    } else {
+      connection.read_line(max_line_size)
+    }
+
+    reply = {
+      // The client may be speaking another protocol, so its later lines mustn't run as commands.
+      request = protocol.parse_request(line) else return send(edit connection, "ERR unknown\n")
+      respond(edit connection, caller, edit feed, request)
+    } catch e {
+      match e {
+        Rejection(reason) => "ERR {reason.words()}\n"
+        error.Error(failure) => {
+          Log.line("can't save a change: {failure}")
+          "ERR down\n"
+        }
+        listener.EndReason(reason) => fail reason
+      }
+    }
+
+    send(edit connection, reply)
+  }
+}
+
+// Sends the agent's notices as they fall due, and returns the next line from the client. They wait
+// in the store, so a client that reads slowly holds nobody up and misses nothing.
+fn push_until_line(edit connection: listener.Connection, edit feed: Feed) -> List<u8> {
+  loop {
+    if database.state().next_notice(feed.agent, feed.last_sent) is some(notice) {
+      history = database.state().history()
+      text =
+        cores.compute(() => notices.write(history, notice)) else fail listener.EndReason.aborted
+      send(edit connection, text)
+      feed.last_sent = notice.number
+    }
+
+    news = database.watch(
+      state => state.next_notice(feed.agent, feed.last_sent) is not none
+    ) catch _ {
+      fail listener.EndReason.aborted
+    }
+
+    connection.mark_idle()
+    return connection.read_line_or(max_line_size, news.key, () => news.is_due()) else continue
+  }
+}
+
+// Reads while it writes, since a client may be stuck sending ACKs until they're taken.
+fn send(edit connection: listener.Connection, text: Str) {
+  connection.send_while_reading(text, max_line_size)
+}
+
+fn respond(
+  edit connection: listener.Connection,
+  caller: Caller,
+  edit feed: Feed?,
+  request: Request,
+) -> Text {
   match (caller, request) {
     (_, :query(query)) => answer(query)
     (:staff, :staff(command)) => respond_to_staff(edit connection, command)
-    (:agent(name), :agent(command)) => respond_to_agent(name, command)
+    (:agent(name), :agent(command)) => respond_to_agent(edit connection, name, edit feed, command)
     (:staff, :agent(_)) | (:agent(_), :staff(_)) => fail Rejection.forbidden
   }
 }
@@ -98,7 +141,12 @@ fn respond_to_staff(edit connection: listener.Connection, request: StaffRequest)
   }
 }
 
-fn respond_to_agent(agent: Str, request: AgentRequest) -> Text {
+fn respond_to_agent(
+  edit connection: listener.Connection,
+  agent: Str,
+  edit feed: Feed?,
+  request: AgentRequest,
+) -> Text {
   match request {
     :subscribe(edition, codes) => {
       database.change(rules.no_caller(), (state, _) => state.subscribe(agent, edition, codes))
@@ -112,6 +160,15 @@ fn respond_to_agent(agent: Str, request: AgentRequest) -> Text {
       saved = database.state()
       history = saved.history()
       listing(saved.subscriptions(agent).map(held => "{history[held.edition].name} {held.code}"))
+    }
+    :listen => {
+      feed = Feed { agent }
+      connection.idle_timeout = forever  // Circulars can be weeks apart.
+      "OK\n"
+    }
+    :acknowledge(number) => {
+      database.change(rules.no_caller(), (state, _) => state.acknowledge(agent, number))
+      "OK\n"
     }
   }
 }
