@@ -19,6 +19,24 @@ pub type Change = kept | moved | split | merged | regrouped
 // Says that some or all of the previous edition's `older` is in this edition's `newer`.
 pub data Link { older: Code, newer: Code, change: Change }
 
+pub type Direction = to_newer | to_older
+
+fn Row.starts(self, direction: Direction) -> read Set<Code> {
+  if direction is :to_newer { @older } else { @newer }
+}
+
+fn Row.ends(self, direction: Direction) -> read Set<Code> {
+  if direction is :to_newer { @newer } else { @older }
+}
+
+pub fn Link.start(self, direction: Direction) -> read Code {
+  if direction is :to_newer { @older } else { @newer }
+}
+
+pub fn Link.end(self, direction: Direction) -> read Code {
+  if direction is :to_newer { @newer } else { @older }
+}
+
 pub type Edition {
   pub readonly name: EditionName,
   pub readonly codes: Set<Code>,
@@ -28,53 +46,177 @@ pub type Edition {
   pub readonly changed: Set<Code>,
   pub readonly links: List<Link>,
 }
+  claim every link in @links { @changed.has(link.older) and @changed.has(link.newer) }
 
 pub Edition is store.Row
+
+// Whether some of the previous edition's `older` is in this edition's `newer`.
+pub spec fn Edition.continues(self, older: Code, newer: Code) -> Bool {
+  (older == newer and not @changed.has(older))
+    or any link in @links { link.older == older and link.newer == newer }
+}
+
+// The same, and by that kind of change.
+pub spec fn Edition.continues_by(self, older: Code, newer: Code, change: Change) -> Bool {
+  (older == newer and not @changed.has(older) and change is :kept) or any link in @links {
+    link.older == older and link.newer == newer and link.change == change
+  }
+}
 
 // Applies a table to the previous edition's codes. Its rows take effect together, so their order
 // doesn't matter, and two codes can swap.
 pub fn revise(name: EditionName, previous: Set<Code>, rows: [Row]) -> Edition {
-  flows = Flows.of(rows)
-  for code, _ in flows.successors {
+  // A code leads exactly where the table says, or to itself if the table doesn't name it.
+  claim if succeeds {
+    every older: Code {
+      every newer: Code {
+        result.continues(older, newer)
+          == (is_told(rows, :to_newer, older, newer)
+            or (older == newer
+              and not is_named(rows, :to_newer, older)
+              and not is_named(rows, :to_older, older)))
+      }
+    }
+  }
+
+  // No category is lost unless the table retires it.
+  claim if succeeds {
+    every older in previous {
+      (any newer in result.codes { result.continues(older, newer) })
+        or any row in rows { row.older.has(older) and row.newer.is_empty() }
+    }
+  }
+
+  // A retired code leads nowhere, and nothing leads to an added one, even if they share a number.
+  claim if succeeds {
+    every row in rows {
+      every older: Code {
+        every newer: Code {
+          if (row.older.has(older) and row.newer.is_empty())
+              or (row.newer.has(newer) and row.older.is_empty()) {
+            not result.continues(older, newer)
+          }
+        }
+      }
+    }
+  }
+
+  successors = gather(rows, :to_newer)
+  predecessors = gather(rows, :to_older)
+  for code, _ in successors {
     if not previous.has(code) { fail Rejection.no_code(code) }
   }
 
   // Otherwise there's no telling whether the number is being reused, or its category is growing.
-  for code, _ in flows.predecessors {
-    if previous.has(code) and not flows.successors.has(code) { fail Rejection.taken(code) }
+  for code, _ in predecessors {
+    if previous.has(code) and not successors.has(code) { fail Rejection.taken(code) }
   }
 
-  check_agreement(flows.successors, rows.map(row => (row.older, row.newer)))
-  check_agreement(flows.predecessors, rows.map(row => (row.newer, row.older)))
+  check_agreement(rows, :to_newer, successors)
+  check_agreement(rows, :to_older, predecessors)
 
-  sources = Set.of(flows.successors.keys())
-  targets = Set.of(flows.predecessors.keys())
+  sources = Set.of(successors.keys())
+  targets = Set.of(predecessors.keys())
   codes = previous.difference(sources).union(targets)
   if codes.size > max_codes { fail Rejection.too_many(:codes) }
 
-  links = flows.links()
+  links = links_of(successors, predecessors)
   if links.size > max_links { fail Rejection.too_many(:links) }
-  Edition { name, codes, changed: sources.union(targets), links }
-}
-
-// What all the rows of a table say, gathered by code.
-type Flows { successors: Map<Code, Set<Code>>, predecessors: Map<Code, Set<Code>> }
-
-fn Flows.of(rows: [Row]) -> Flows {
-  var successors = Map<Code, Set<Code>>(), predecessors = Map<Code, Set<Code>>()
-  for row in rows {
-    for code in row.older { successors.get_or_insert(code, Set()).add_all(row.newer) }
-    for code in row.newer { predecessors.get_or_insert(code, Set()).add_all(row.older) }
+  edition = Edition { name, codes, changed: sources.union(targets), links }
+  prove every row in rows {
+    every older in row.older {
+      if not row.newer.is_empty() {
+        edition.codes.has(row.newer.key_at(0)) and edition.continues(older, row.newer.key_at(0))
+      }
+    }
   }
 
-  Flows { successors, predecessors }
+  prove every older in previous {
+    if not successors.has(older) { edition.codes.has(older) and edition.continues(older, older) }
+  }
+
+  edition
 }
 
-fn Flows.links(self) -> List<Link> {
+// For each code on one side of a table, the codes on the other side that share a row with it.
+type Partners = Map<Code, Set<Code>>
+
+spec fn is_named(rows: [Row], direction: Direction, code: Code) -> Bool {
+  any row in rows { row.starts(direction).has(code) }
+}
+
+spec fn is_told(rows: [Row], direction: Direction, start: Code, end: Code) -> Bool {
+  any row in rows {
+    row.starts(direction).has(start) and row.ends(direction).has(end)
+  }
+}
+
+spec fn pairs(partners: Partners, start: Code, end: Code) -> Bool {
+  partners.get(start) is some(ends) and ends.has(end)
+}
+
+fn gather(rows: [Row], direction: Direction) -> Partners {
+  claim every code: Code { result.has(code) == is_named(rows, direction, code) }
+  claim every start: Code {
+    every end: Code {
+      pairs(result, start, end) == is_told(rows, direction, start, end)
+    }
+  }
+
+  var partners = Partners()
+  for at, row in rows {
+    invariant every code: Code { partners.has(code) == is_named(rows[..at], direction, code) }
+    invariant every start: Code {
+      every end: Code {
+        pairs(partners, start, end) == is_told(rows[..at], direction, start, end)
+      }
+    }
+
+    add_partners(edit partners, row.starts(direction), row.ends(direction))
+  }
+
+  partners
+}
+
+fn add_partners(edit partners: Partners, starts: Set<Code>, ends: Set<Code>) {
+  claim every code: Code {
+    partners.has(code) == ((old partners).has(code) or starts.has(code))
+  }
+
+  claim every start: Code {
+    every end: Code {
+      pairs(partners, start, end)
+        == (pairs(old partners, start, end) or (starts.has(start) and ends.has(end)))
+    }
+  }
+
+  for code in starts {
+    invariant every start: Code {
+      every end: Code {
+        pairs(partners, start, end)
+          == (pairs(old partners, start, end)
+            or (starts.has(start) and not _rest.has(start) and ends.has(end)))
+      }
+    }
+
+    partners.get_or_insert(code, Set()).add_all(ends)
+  }
+}
+
+fn links_of(successors: Partners, predecessors: Partners) -> List<Link> {
+  claim every link in result { pairs(successors, link.older, link.newer) }
+  claim every older: Code {
+    every newer: Code {
+      if pairs(successors, older, newer) {
+        any link in result { link.older == older and link.newer == newer }
+      }
+    }
+  }
+
   var links = List<Link>()
-  for older, parts in @successors {
+  for older, parts in successors {
     for newer in parts {
-      change = change_of(older == newer, parts.size > 1, @predecessors[newer].size > 1)
+      change = change_of(older == newer, parts.size > 1, predecessors[newer].size > 1)
       links.push(Link { older, newer, change })
     }
   }
@@ -91,13 +233,25 @@ table change_of(is_same_code: Bool, is_split: Bool, is_merged: Bool) -> Change {
 }
 
 // Refuses rows that contradict each other about the codes on one side of the table, as two moves to
-// one code do. Each row is given as that side and then the other.
-fn check_agreement(partners: Map<Code, Set<Code>>, rows: [(Set<Code>, Set<Code>)]) {
+// one code do.
+fn check_agreement(rows: [Row], direction: Direction, partners: Partners) {
+  claim if succeeds {
+    every row in rows {
+      every start: Code {
+        every end: Code {
+          if row.starts(direction).has(start) and row.ends(direction).is_empty() {
+            not pairs(partners, start, end)
+          }
+        }
+      }
+    }
+  }
+
   var told_whole = Set<Code>()
-  for (side, other_side) in rows {
-    if side.size != 1 { continue }
-    code = side.key_at(0)
-    if partners[code].size != other_side.size { fail Rejection.conflict(code) }
+  for row in rows {
+    if row.starts(direction).size != 1 { continue }
+    code = row.starts(direction).key_at(0)
+    if partners[code].size != row.ends(direction).size { fail Rejection.conflict(code) }
     told_whole.add(code)
   }
 

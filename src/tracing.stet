@@ -2,7 +2,7 @@
 //
 // A trace only ever moves away from the circular's edition. So it doesn't go back over a split and
 // forward again, which would take a circular for one part to the holders of the other parts.
-import ./editions { Change, Edition, Link }
+import ./editions { Change, Direction, Edition, Link }
 import ./names { Code }
 
 // A category, as one edition numbers it. Editions are given by position, from 0 for the oldest.
@@ -26,8 +26,6 @@ data Mark { relevance: Relevance, via: Code, change: Change }
 
 // The codes of one edition that a circular reaches.
 type Layer = Map<Code, Mark>
-
-type Direction = to_newer | to_older
 
 pub type Trace { origin: Size, layers: List<Layer> }
 
@@ -69,6 +67,23 @@ pub fn Trace.explain(self, category: Category) -> Match? {
 
 // Carries a layer across the table that made `edition`.
 fn cross(edition: Edition, direction: Direction, layer: Layer) -> Layer {
+  claim is_crossing(edition, direction, layer, result)
+
+  var next = carry_unchanged(edition, layer)
+  follow_links(edition.links, direction, layer, edit next)
+  add_doubt(edition.links, direction, layer, edit next)
+  next
+}
+
+fn carry_unchanged(edition: Edition, layer: Layer) -> Layer {
+  claim every code: Code {
+    result.has(code) == (layer.has(code) and not edition.changed.has(code))
+  }
+
+  claim every code, mark in result {
+    mark.via == code and mark.change is :kept and layer.get(code)?.relevance == mark.relevance
+  }
+
   var next = Layer()
   for code, mark in layer {
     if not edition.changed.has(code) {
@@ -76,27 +91,92 @@ fn cross(edition: Edition, direction: Direction, layer: Layer) -> Layer {
     }
   }
 
-  for link in edition.links {
-    (start, end) = ends(link, direction)
-    if layer.has(start) and not next.has(end) {
-      next[end] = Mark { relevance: :certainly, via: start, change: link.change }
-    }
-  }
-
-  // A category is covered only if everything that it's linked to is covered.
-  for link in edition.links {
-    (start, end) = ends(link, direction)
-    if edit next.get(end) is some(mark) and layer.get(start)?.relevance != :certainly {
-      mark.relevance = :possibly
-    }
-  }
-
   next
 }
 
-fn ends(link: read Link, direction: Direction) -> (read Code, read Code) {
-  match direction {
-    :to_newer => (link.older, link.newer)
-    :to_older => (link.newer, link.older)
+// Marks each code that's linked to one in `layer`, as certain for now.
+fn follow_links(links: [Link], direction: Direction, layer: Layer, edit next: Layer) {
+  claim every link in links {
+    if layer.has(link.start(direction)) { next.has(link.end(direction)) }
   }
+
+  claim every code, mark in old next { next.get(code) == mark }
+  claim every code, mark in next {
+    (old next).has(code)
+      or (mark.relevance is :certainly and layer.has(mark.via) and any link in links {
+        link.start(direction) == mark.via
+          and link.end(direction) == code
+          and link.change == mark.change
+      })
+  }
+
+  for link in links {
+    if layer.has(link.start(direction)) and not next.has(link.end(direction)) {
+      next[link.end(direction)] = Mark {
+        relevance: :certainly,
+        via: link.start(direction),
+        change: link.change,
+      }
+    }
+  }
+}
+
+// A category is covered only if everything that it's linked to is covered.
+fn add_doubt(links: [Link], direction: Direction, layer: Layer, edit next: Layer) {
+  claim every code: Code { next.has(code) == (old next).has(code) }
+  claim every code, mark in next {
+    (old next).get(code) is some(was) and mark.via == was.via and mark.change == was.change
+  }
+
+  claim every code: Code {
+    is_certain(next, code)
+      == (is_certain(old next, code) and every link in links {
+        if link.end(direction) == code { is_certain(layer, link.start(direction)) }
+      })
+  }
+
+  for link in links {
+    if edit next.get(link.end(direction)) is some(mark)
+        and layer.get(link.start(direction))?.relevance != :certainly {
+      mark.relevance = :possibly
+    }
+  }
+}
+
+spec fn is_certain(layer: Layer, code: Code) -> Bool {
+  layer.get(code) is some(mark) and mark.relevance is :certainly
+}
+
+spec fn leads(edition: Edition, direction: Direction, start: Code, end: Code) -> Bool {
+  if direction is :to_newer { edition.continues(start, end) } else { edition.continues(end, start) }
+}
+
+spec fn leads_by(
+  edition: Edition,
+  direction: Direction,
+  start: Code,
+  end: Code,
+  change: Change,
+) -> Bool {
+  if direction is :to_newer {
+    edition.continues_by(start, end, change)
+  } else {
+    edition.continues_by(end, start, change)
+  }
+}
+
+spec fn is_crossing(edition: Edition, direction: Direction, layer: Layer, next: Layer) -> Bool {
+  (every start: Code {
+    every end: Code {
+      if layer.has(start) and leads(edition, direction, start, end) { next.has(end) }
+    }
+  })
+    and (every end, mark in next {
+      layer.has(mark.via) and leads_by(edition, direction, mark.via, end, mark.change)
+    })
+    and (every end, _ in next {
+      is_certain(next, end) == every start: Code {
+        if leads(edition, direction, start, end) { is_certain(layer, start) }
+      }
+    })
 }
