@@ -1,7 +1,8 @@
 // Writes the lines that tell an agent about a circular.
 import ./editions { Change, Edition }
+import ./relevance { Category, Relevance }
 import ./state { Notice }
-import ./tracing { Category, Match, Relevance, Trace }
+import ./tracing { Match, Trace }
 
 pub fn write(history: [Frozen<Edition>], notice: Notice) -> Text {
   Notice { number, circular, reached } = notice

@@ -4,7 +4,8 @@ import server/store
 import ./editions { Edition, Row }
 import ./names { Code, EditionName, Reference, Wording }
 import ./rejection { Rejection }
-import ./tracing { Category, Scope, Trace }
+import ./relevance { Category, Scope }
+import ./tracing { Trace }
 
 const max_editions = 100
 
