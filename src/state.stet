@@ -4,7 +4,7 @@ import server/store
 import ./editions { Edition, Row }
 import ./names { Code, EditionName, Reference, Wording }
 import ./rejection { Rejection }
-import ./relevance { Category, Scope }
+import ./relevance { Category, Scope, overlaps }
 import ./tracing { Trace }
 
 const max_editions = 100
@@ -146,10 +146,48 @@ pub fn State.publish(
 }
 
 fn State.deliver(edit self, number: Int, trace: Trace) {
-  for agent in @subscribers.all().keys() {
-    reached = @subscriptions(agent).filter(category => trace.reaches(category))
+  // Nobody misses the circular.
+  claim every agent: Text {
+    every held in @subscriptions(agent) {
+      if overlaps(trace.history, trace.scope, held.edition, held.code) {
+        @is_waiting(agent, number, held)
+      }
+    }
+  }
+
+  // Nobody gets it for a category that they don't hold, or that it has nothing to do with.
+  claim every agent: Text {
+    every held: Category {
+      if @is_waiting(agent, number, held) and not (old self).is_waiting(agent, number, held) {
+        @subscriptions(agent).has(held)
+          and overlaps(trace.history, trace.scope, held.edition, held.code)
+      }
+    }
+  }
+
+  // Nothing that was waiting is lost.
+  claim every key: (Text, Int) {
+    if (old @inboxes).row(key) is some(delivery) { @inboxes.row(key) == delivery }
+  }
+
+  agents = @subscribers.all().keys()
+  for done, agent in agents {
+    invariant identical(@subscribers, old @subscribers)
+    invariant every i in 0..done {
+      every held in @subscriptions(agents[i]) {
+        if overlaps(trace.history, trace.scope, held.edition, held.code) {
+          @is_waiting(agents[i], number, held)
+        }
+      }
+    }
+
+    reached = trace.select(@subscriptions(agent))
     if not reached.is_empty() { @inboxes.insert((agent, number), Delivery { reached }) }
   }
+}
+
+spec fn State.is_waiting(self, agent: Text, number: Int, held: Category) -> Bool {
+  @inboxes.row((agent, number)) is some(delivery) and delivery.reached.has(held)
 }
 
 // ## Inboxes

@@ -109,6 +109,10 @@ fn respond(
   edit feed: Feed?,
   request: Request,
 ) -> Text {
+  // An agent's request never gets to the staff's commands, and acts only in that agent's name.
+  claim if caller is not :staff { respond_to_staff never called }
+  claim before respond_to_agent(agent: name) { caller is :agent(signed_in) and signed_in == name }
+
   match (caller, request) {
     (_, :query(query)) => answer(query)
     (:staff, :staff(command)) => respond_to_staff(edit connection, command)

@@ -58,7 +58,20 @@ pub fn Trace.new(history: [Frozen<Edition>], scope: Scope) -> Trace {
   Trace { history, scope, layers }
 }
 
-pub fn Trace.reaches(self, category: Category) -> Bool {
+// Returns the categories that the circular is at least possibly relevant to.
+pub fn Trace.select(self, categories: [Category]) -> List<Category> {
+  claim every held in categories {
+    if overlaps(@history, @scope, held.edition, held.code) { result.has(held) }
+  }
+
+  claim every held in result {
+    categories.has(held) and overlaps(@history, @scope, held.edition, held.code)
+  }
+
+  categories.filter(category => @reaches(category))
+}
+
+fn Trace.reaches(self, category: Category) -> Bool {
   require category.edition < @history.size
   claim result == overlaps(@history, @scope, category.edition, category.code)
 
