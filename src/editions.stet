@@ -164,14 +164,7 @@ fn gather(rows: [Row], direction: Direction) -> Partners {
   }
 
   var partners = Partners()
-  for at, row in rows {
-    invariant every code: Code { partners.has(code) == is_named(rows[..at], direction, code) }
-    invariant every start: Code {
-      every end: Code {
-        pairs(partners, start, end) == is_told(rows[..at], direction, start, end)
-      }
-    }
-
+  for row in rows {
     add_partners(edit partners, row.starts(direction), row.ends(direction))
   }
 

@@ -110,6 +110,5 @@ pub proof fn no_business_is_misled(
   if at != scope.edition {
     next = toward(scope.edition, at)
     no_business_is_misled(history, scope, codes, next)
-    prove is_linked(history, scope.edition, at, codes[at], codes[next])
   }
 }

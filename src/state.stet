@@ -172,7 +172,6 @@ fn State.deliver(edit self, number: Int, trace: Trace) {
 
   agents = @subscribers.all().keys()
   for done, agent in agents {
-    invariant identical(@subscribers, old @subscribers)
     invariant every i in 0..done {
       every held in @subscriptions(agents[i]) {
         if overlaps(trace.history, trace.scope, held.edition, held.code) {

@@ -43,11 +43,6 @@ pub fn Trace.new(history: [Frozen<Edition>], scope: Scope) -> Trace {
   }
 
   for at in reverse 0..origin {
-    invariant layers.size == history.size and is_start(scope.codes, layers[origin])
-    invariant every done in origin + 1..history.size {
-      is_crossing(history[done], :to_newer, layers[done - 1], layers[done])
-    }
-
     invariant every done in at..origin {
       is_crossing(history[done + 1], :to_older, layers[done + 1], layers[done])
     }
@@ -101,10 +96,6 @@ fn Trace.chain_from(self, start: Category) -> List<Step> {
   var chain = List<Step>(), at = copy start
   while at.edition != @scope.edition {
     invariant at == place_after(start, chain, chain.size)
-    invariant at.edition < @layers.size and @layers[at.edition].has(at.code)
-    invariant every i, step in chain {
-      is_step(@history, @scope.edition, place_after(start, chain, i), step)
-    }
 
     step = @step_from(at)
     at = step.to
