@@ -88,6 +88,7 @@ test "nothing runs without the right token for the role" {
       "EDITIONS",
       "STAFF",
       "STAFF wrong",
+      "ADMIN token-made-up-for-desk",
       "STAFF token-made-up-for-amal",
       "AGENT token-made-up-for-desk",
     )

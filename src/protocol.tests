@@ -35,3 +35,14 @@ test "a circular's wording is the rest of its line" {
     == :staff(:publish("C/1", "2024", samples.codes("a b"), "Fees  rise. # رسوم"))
   expect parse_request(each("PUBLISH C/1 2024 a", "PUBLISH C/1 2024 a x\rOK")) fails :syntax
 }
+
+test "a command with a bad argument is a syntax error, and any other line isn't a command" {
+  line = each("CODES 20:24", "PUBLISH C:1 2024 a x", "SUBSCRIBE 2024 a b", "ACK one", "LISTEN 1")
+  expect parse_request(line) fails :syntax
+  expect parse_request(each("", "listen", "END")) is none
+}
+
+test "bytes that aren't UTF-8 are refused" {
+  expect parse_request(concat(["PUBLISH C1 2024 a caf", [0xe9]])) fails :syntax
+  expect parse_table([concat(["ADD a # caf", [0xe9]])]) fails :bad_row(1)
+}
