@@ -27,7 +27,7 @@ CircularIndexes is store.Indexes<Int, Circular> {
 
 // The subscriptions that a circular reached when it was published. They stay here if the agent
 // drops them, so moving to a newer edition's codes loses nothing that's waiting.
-data Delivery { reached: List<Category> }
+data Delivery { reached: List<Category> } where not reached.is_empty()
 
 pub type State {
   // By position, from 0 for the oldest.
