@@ -11,3 +11,18 @@
 4. The chain in a notice is true. It leads from my subscription to one of the circular's codes, by changes that staff supplied.
 5. Once staff are told that a circular is published, it waits for me until I acknowledge it, through disconnections and crashes.
 6. Only staff add editions and publish, and no other agent can see or change my subscriptions and notices.
+
+## Other rules
+- Editions form one line, in the order that they were added. Their names needn't be years, and don't decide the order.
+- A code is a plain label, and case matters. `0111` isn't `111`, and `47` doesn't include `4711`.
+- A subscription or a circular may use any edition, including a code that has since been retired.
+- A subscription gets the circulars that are published while it's held, and no earlier ones. Dropping it doesn't withdraw a notice that's already waiting.
+- Subscribing twice, dropping a subscription that isn't held, and acknowledging a notice that isn't waiting are all answered `OK`, and do nothing.
+- If several chains connect a subscription to a circular, the notice shows one.
+- If one part of a split is retired, a circular for all the remaining parts is only possibly relevant to holders of the old code.
+- A table can't say that a category gained a wholly new activity, or lost one. Add the activity under its own code and merge it in a further edition, or split it off and then retire it.
+- A circular's wording is one line, with no control characters. A list can't repeat a code.
+- Each of an agent's listening connections gets every notice. A second `LISTEN` starts again from the oldest unacknowledged one.
+- Notices never expire. An agent is known by name, so a new token keeps their subscriptions and notices, and taking a token away (which needs a restart) doesn't remove them.
+- A connection that isn't listening is closed after five silent minutes, and a request, with its table, has to arrive within 30 seconds. A client that closes its sending side is sent no more notices.
+- The broker won't start if a token is in both lists.

@@ -1,3 +1,108 @@
 # Notices Across Renumbered Categories
 
-A broker for a licensing desk's circulars, whose subscriptions keep their meaning when activity codes are split, merged and renumbered.
+A TCP broker for a licensing desk's circulars. Agents subscribe with whichever edition of the activity codes they know, and staff supply a table of splits, merges and moves for each new edition. The broker traces each circular through those tables, forward and back. It tells an agent whether the circular is **certainly** relevant (it covers all of their category) or **possibly** relevant (it may cover a part), and gives the chain of changes that connects the two.
+
+## Try it
+Build it with `stet build`. Then, in bash:
+
+```bash
+desk=$(od -An -N16 -tx1 /dev/urandom | tr -d ' ')
+amal=$(od -An -N16 -tx1 /dev/urandom | tr -d ' ')
+STAFF_TOKENS=desk:$desk AGENT_TOKENS=amal:$amal tmp/main --listen 127.0.0.1:7400 --data data > /dev/null &
+sleep 1
+
+# Sends its input on a new connection, and prints what arrives within a second.
+talk() { { cat >&3; timeout 1 cat <&3; } 3<> /dev/tcp/127.0.0.1/7400; }
+
+talk << . > /dev/null
+STAFF $desk
+EDITION 2024
+ADD 5610,7310
+END
+EDITION 2025 AFTER 2024
+SPLIT 5610 INTO 5611,5612  # restaurants and cafés
+MOVE 7310 TO 7311          # advertising
+ADD 7310                   # drone shows reuse the number
+END
+.
+talk << . > /dev/null
+AGENT $amal
+SUBSCRIBE 2024 5610,7310
+.
+talk << . > /dev/null
+STAFF $desk
+PUBLISH FZ/14 2025 5612 Cafés need a terrace permit.
+PUBLISH FZ/15 2025 7310 Drone shows need insurance.
+PUBLISH FZ/16 2025 7311 Billboards must be bilingual.
+.
+talk << .
+AGENT $amal
+LISTEN
+.
+kill $!
+```
+Amal gets two of the three, since her 7310 isn't the new 7310:
+```text
+OK
+OK
+NOTICE 1 possibly FZ/14 2025 5612 Cafés need a terrace permit.
+MATCH possibly 2024:5610 split-into 2025:5612
+END
+NOTICE 3 certainly FZ/16 2025 7311 Billboards must be bilingual.
+MATCH certainly 2024:7310 moved-to 2025:7311
+END
+```
+Each of the two variables is a list of `name:token` pairs, with commas between them. The broker has no TLS, so put a TLS proxy in front of it on a public network.
+
+## The protocol
+Requests and replies are lines of UTF-8. A code, an edition's name and a circular's reference are each 1 to 32 letters, digits or `.-/_`. A list of codes has commas and no spaces. A listing is `OK n` and then n lines. A write gets its `OK` once it's on disk.
+
+| Who | Request | What it does |
+|-|-|-|
+| | `STAFF token` or `AGENT token` | Signs in. It has to be the first line |
+| Both | `EDITIONS` | Lists the editions, oldest first |
+| Both | `CODES edition` | Lists an edition's codes |
+| Staff | `EDITION name AFTER latest`, a table, `END` | Adds an edition. The first has no `AFTER` |
+| Staff | `PUBLISH reference edition codes wording…` | Publishes a circular, and replies `OK number`. It's safe to repeat |
+| Agent | `SUBSCRIBE edition codes`, `UNSUBSCRIBE edition codes` | Changes the agent's saved subscriptions |
+| Agent | `SUBSCRIPTIONS` | Lists them |
+| Agent | `LISTEN` | Sends every unacknowledged notice, and then new ones as they come. Requests still work, and their replies come between notices |
+| Agent | `ACK number` | Acknowledges one notice, so that it isn't sent again |
+
+### Tables
+A table's rows are `MOVE code TO code`, `SPLIT code INTO codes`, `MERGE codes INTO code`, `RETIRE codes` and `ADD codes`, and `#` begins a comment. They all take effect together, and a code that no row names is kept as it was.
+- To give out a number that's in use, also say what became of its category, as with 7310 above. To merge a into b, write `MERGE a,b INTO b`.
+- If a part of a split joins a merge, say so in both rows: `SPLIT a INTO x,y` and `MERGE a,b INTO y`.
+
+### Notices
+```text
+NOTICE number relevance reference edition codes wording…
+MATCH relevance edition:code change edition:code …
+END
+```
+There's a `MATCH` for each subscription that the circular reaches, and the notice is `certainly` if any of them is. Its chain runs from the subscription to one of the circular's codes, with a step for each edition. Toward a newer edition, a change is `kept-as`, `moved-to`, `split-into`, `merged-into` or `regrouped-into`, which is a split and a merge at once. Toward an older one, each ends in `-from`.
+
+### Errors
+| `ERR …` | Means |
+|-|-|
+| `syntax`, `bad-row n` | The request, or line n of its table, is malformed |
+| `forbidden` | The request is for the other role |
+| `no-edition name`, `no-code code` | There's no such edition, or it has no such code |
+| `exists name` | An edition has that name, or a different circular has that reference |
+| `not-latest` | The table doesn't start from the latest edition |
+| `taken code` | The table gives out a number without saying what became of its category |
+| `conflict code` | The table's rows disagree about the code |
+| `too-many what` | It's over 100 `editions`, 10,000 `codes` or 20,000 old-to-new `links` in one edition, 2,000 subscribed `agents`, or 500 `subscriptions` for one agent |
+| `down` | The write couldn't be confirmed, and may or may not be saved. Send it again |
+| `denied`, `unknown`, `too-long`, `busy` | A bad sign-in, a line that isn't a command, a line over 64 KiB or a table over 2 MiB, or too many clients or wrong tokens. These close the connection |
+
+## What's proved
+- **Tables.** In an accepted table, a code leads exactly where the rows say, or to itself if they don't name it. No category is lost unless it's retired. A retired code leads nowhere and nothing leads to an added one, even if they share a number.
+- **Delivery.** The step that delivers a circular puts it in the inbox of every agent who holds a code that the tables connect to it, and in no other. It loses nothing that was waiting.
+- **Verdicts.** A match is `certainly` exactly when every way through the tables leads from the subscription to one of the circular's codes. So if a business's codes follow the tables, a circular that applies to it always reaches its code, and one that doesn't is never certain for its code.
+- **Chains.** Each step is a link of the saved edition, or a code that it kept, and together they lead from the subscription to one of the circular's codes.
+- **Roles.** An agent's request is never handed to the staff's commands, and is run only under that agent's name.
+
+Every write is also checked, as it's made, not to change or remove an edition or a circular.
+
+The rest is only tested. That includes signing in, parsing, which tables are accepted or refused, keeping subscriptions, handing the right editions and codes to the delivery step, the word for each change, a notice's text and overall mark, pushing and acknowledging, and surviving crashes and races. test/largest.py runs the built broker with the most editions, codes, agents and subscriptions that it allows.
