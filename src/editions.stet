@@ -1,4 +1,6 @@
 // The editions of the activity list, and the tables of changes that lead from each to the next.
+part proofs/editions
+
 import server/store
 import ./names { Code, EditionName }
 import ./rejection { Rejection }
@@ -63,18 +65,65 @@ pub spec fn Edition.continues_by(self, older: Code, newer: Code, change: Change)
   }
 }
 
+// Whether this edition is what the table makes of the previous one's codes.
+pub spec fn Edition.is_revision(self, previous: Set<Code>, rows: [Row]) -> Bool {
+  opaque
+  @has_codes_of(previous, rows) and @leads_as_told(rows) and @names_changes_truly(rows)
+}
+
+// It has the codes that the table gives out, and the previous ones that the table doesn't name.
+spec fn Edition.has_codes_of(self, previous: Set<Code>, rows: [Row]) -> Bool {
+  every code: Code {
+    @codes.has(code)
+      == (is_named(rows, :to_older, code)
+        or (previous.has(code) and not is_named(rows, :to_newer, code)))
+  }
+}
+
+// A code leads exactly where the table says, or to itself if the table doesn't name it.
+spec fn Edition.leads_as_told(self, rows: [Row]) -> Bool {
+  every older: Code {
+    every newer: Code {
+      @continues(older, newer)
+        == (is_told(rows, :to_newer, older, newer)
+          or (older == newer
+            and not is_named(rows, :to_newer, older)
+            and not is_named(rows, :to_older, older)))
+    }
+  }
+}
+
+// A link is a split just if the table also takes its older code elsewhere, and a merge just if the
+// table also brings another code to its newer one.
+spec fn Edition.names_changes_truly(self, rows: [Row]) -> Bool {
+  every link in @links {
+    link.is_called_right(
+      any other: Code {
+        other != link.newer and is_told(rows, :to_newer, link.older, other)
+      },
+      any other: Code {
+        other != link.older and is_told(rows, :to_older, link.newer, other)
+      },
+    )
+  }
+}
+
+spec fn Link.is_called_right(self, is_split: Bool, is_merged: Bool) -> Bool {
+  (@change is :split | :regrouped) == is_split
+    and (@change is :merged | :regrouped) == is_merged
+    and (@change is :kept) == (@older == @newer and not is_split and not is_merged)
+}
+
 // Applies a table to the previous edition's codes. Its rows take effect together, so their order
 // doesn't matter, and two codes can swap.
 pub fn revise(name: EditionName, previous: Set<Code>, rows: [Row]) -> Edition {
-  // A code leads exactly where the table says, or to itself if the table doesn't name it.
+  claim if succeeds { result.name == name and result.is_revision(previous, rows) }
+
+  // A code of the previous edition leads only to codes of this one, and the other way round.
   claim if succeeds {
     every older: Code {
       every newer: Code {
-        result.continues(older, newer)
-          == (is_told(rows, :to_newer, older, newer)
-            or (older == newer
-              and not is_named(rows, :to_newer, older)
-              and not is_named(rows, :to_older, older)))
+        if result.continues(older, newer) { previous.has(older) == result.codes.has(newer) }
       }
     }
   }
@@ -115,27 +164,37 @@ pub fn revise(name: EditionName, previous: Set<Code>, rows: [Row]) -> Edition {
   check_agreement(rows, :to_newer, successors)
   check_agreement(rows, :to_older, predecessors)
 
-  sources = Set.of(successors.keys())
-  targets = Set.of(predecessors.keys())
-  codes = previous.difference(sources).union(targets)
-  if codes.size > max_codes { fail Rejection.too_many(:codes) }
+  edition = edition_of(name, previous, successors, predecessors)
+  if edition.codes.size > max_codes { fail Rejection.too_many(:codes) }
+  if edition.links.size > max_links { fail Rejection.too_many(:links) }
 
-  links = links_of(successors, predecessors)
-  if links.size > max_links { fail Rejection.too_many(:links) }
-  edition = Edition { name, codes, changed: sources.union(targets), links }
-  prove every row in rows {
-    every older in row.older {
-      if not row.newer.is_empty() {
-        edition.codes.has(row.newer.key_at(0)) and edition.continues(older, row.newer.key_at(0))
-      }
+  proof follows_the_rows(edition, previous, rows, successors, predecessors)
+  proof loses_no_category(edition, previous, rows)
+  edition
+}
+
+fn edition_of(
+  name: EditionName,
+  previous: Set<Code>,
+  successors: Partners,
+  predecessors: Partners,
+) -> Edition {
+  proved require every older: Code {
+    every newer: Code {
+      if pairs(successors, older, newer) { predecessors.has(newer) }
     }
   }
 
-  prove every older in previous {
-    if not successors.has(older) { edition.codes.has(older) and edition.continues(older, older) }
-  }
+  claim result.name == name and result.is_made_from(previous, successors, predecessors)
 
-  edition
+  sources = Set.of(successors.keys())
+  targets = Set.of(predecessors.keys())
+  Edition {
+    name,
+    codes: previous.difference(sources).union(targets),
+    changed: sources.union(targets),
+    links: links_of(successors, predecessors),
+  }
 }
 
 // For each code on one side of a table, the codes on the other side that share a row with it.
@@ -155,13 +214,21 @@ spec fn pairs(partners: Partners, start: Code, end: Code) -> Bool {
   partners.get(start) is some(ends) and ends.has(end)
 }
 
-fn gather(rows: [Row], direction: Direction) -> Partners {
-  claim every code: Code { result.has(code) == is_named(rows, direction, code) }
-  claim every start: Code {
-    every end: Code {
-      pairs(result, start, end) == is_told(rows, direction, start, end)
+spec fn has_several(partners: Partners, start: Code) -> Bool {
+  partners.get(start) is some(ends) and ends.size > 1
+}
+
+spec fn is_gathered(partners: Partners, rows: [Row], direction: Direction) -> Bool {
+  (every code: Code { partners.has(code) == is_named(rows, direction, code) })
+    and every start: Code {
+      every end: Code {
+        pairs(partners, start, end) == is_told(rows, direction, start, end)
+      }
     }
-  }
+}
+
+fn gather(rows: [Row], direction: Direction) -> Partners {
+  claim is_gathered(result, rows, direction)
 
   var partners = Partners()
   for row in rows {
@@ -198,6 +265,10 @@ fn add_partners(edit partners: Partners, starts: Set<Code>, ends: Set<Code>) {
 
 fn links_of(successors: Partners, predecessors: Partners) -> List<Link> {
   claim every link in result { pairs(successors, link.older, link.newer) }
+  claim every link in result {
+    link.is_called_right(has_several(successors, link.older), has_several(predecessors, link.newer))
+  }
+
   claim every older: Code {
     every newer: Code {
       if pairs(successors, older, newer) {
