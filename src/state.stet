@@ -52,17 +52,40 @@ pub fn State.new() -> State { State {} }
 pub State is saved_state.Stored {
   fn rules(before: State, after: State, edit tx: saved_state.Tx) {
     editions_are_fixed = after.editions.all_old_rows(before.editions, _ => false)
-    tx.guard_rule("an edition is never changed or removed", editions_are_fixed)
+    kept_editions = tx.keeps_rule("an edition is never changed or removed", editions_are_fixed)
+    proved require kept_editions
 
     circulars_are_fixed = after.circulars.all_old_rows(before.circulars, _ => false)
-    tx.guard_rule("a circular is never changed or removed", circulars_are_fixed)
+    kept_circulars = tx.keeps_rule("a circular is never changed or removed", circulars_are_fixed)
+    proved require kept_circulars
+
+    if not tx.skips_proof {
+      proved require if before.is_valid() { after.is_valid() }
+    }
   }
+}
+
+// What's true of every state that the broker can get into.
+pub spec fn State.is_valid(self) -> Bool { @are_editions_numbered() }
+
+pub proof fn new_state_is_valid() { claim State.new().is_valid() }
+
+spec fn State.are_editions_numbered(self) -> Bool {
+  every i, entry in @editions.entries() { entry.0 == i }
 }
 
 // ## Editions
 
 // Returns every edition, oldest first.
-pub fn State.history(self) -> List<Frozen<Edition>> { @editions.all().values() }
+pub fn State.history(self) -> List<Frozen<Edition>> {
+  claim identical(result[..], @saved_editions())
+
+  @editions.all().values()
+}
+
+pub spec fn State.saved_editions(self) -> [Frozen<Edition>] {
+  @editions.entries().map(entry => entry.1)
+}
 
 pub fn State.edition(self, name: EditionName) -> Frozen<Edition> {
   @history().first_where(edition => edition.name == name) else fail Rejection.no_edition(name)
@@ -81,6 +104,24 @@ fn State.scope(self, name: EditionName, codes: Set<Code>) -> Scope {
 
 // `after` is the edition that the table starts from, which is none for the first.
 pub fn State.add_edition(edit self, name: EditionName, after: EditionName?, rows: [Row]) {
+  claim if (old self).are_editions_numbered() { @are_editions_numbered() }
+  claim identical(self, State { ..old self, editions: @editions })
+  claim if fails { identical(self, old self) }
+
+  // It saves one edition after the others, which is the table applied to the latest of them.
+  claim if succeeds and (old self).are_editions_numbered() {
+    @saved_editions().last() is some(added)
+      and identical(@saved_editions(), (old self).saved_editions() + [added])
+      and added.name == name
+      and added.is_revision((old self).saved_editions().last()?.codes else Set(), rows)
+  }
+
+  // Staff named the edition that it was applied to, and no two editions share a name.
+  claim if succeeds {
+    (old self).saved_editions().last()?.name == after
+      and every earlier in (old self).saved_editions() { earlier.name != name }
+  }
+
   history = @history()
   if history.any(edition => edition.name == name) { fail Rejection.exists(name) }
   if history.last()?.name != after { fail Rejection.not_latest }
