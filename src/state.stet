@@ -91,8 +91,22 @@ pub fn State.edition(self, name: EditionName) -> Frozen<Edition> {
   @history().first_where(edition => edition.name == name) else fail Rejection.no_edition(name)
 }
 
+pub spec fn State.position(self, name: EditionName) -> Int? {
+  @saved_editions().find_where(edition => edition.name == name)
+}
+
+// Whether there's an edition of that name, with each of the codes.
+pub spec fn State.has_codes(self, name: EditionName, codes: Set<Code>) -> Bool {
+  @position(name) is some(at) and every code in codes { @saved_editions()[at].codes.has(code) }
+}
+
 // Checks that the edition has each of the codes.
 fn State.scope(self, name: EditionName, codes: Set<Code>) -> Scope {
+  claim succeeds == @has_codes(name, codes)
+  claim if succeeds {
+    @position(name) == result.edition and identical(result.codes, codes)
+  }
+
   history = @history()
   edition = history.find_where(each => each.name == name) else fail Rejection.no_edition(name)
   for code in codes {
@@ -135,23 +149,98 @@ pub fn State.add_edition(edit self, name: EditionName, after: EditionName?, rows
 
 // In the order that they were made.
 pub fn State.subscriptions(self, agent: Str) -> List<Category> {
+  claim identical(result[..], @held_by(agent))
+
   @subscribers.get(agent)?.categories else []
 }
 
-pub fn State.subscribe(edit self, agent: Str, edition: EditionName, codes: Set<Code>) {
-  scope = @scope(edition, codes)
-  var categories = Set.of(@subscriptions(agent))
-  for code in scope.codes { categories.add(Category { edition: scope.edition, code }) }
+pub spec fn State.held_by(self, agent: Str) -> [Category] {
+  if @subscribers.row(agent) is some(subscriber) { subscriber.categories } else { [] }
+}
 
+// Whether a request that gives this edition and these codes names the category.
+spec fn State.is_named(self, category: Category, edition: EditionName, codes: Set<Code>) -> Bool {
+  @position(edition) == category.edition and codes.has(category.code)
+}
+
+spec fn State.differs_only_in_subscriber(self, was: State, agent: Str) -> Bool {
+  identical(self, State { ..was, subscribers: @subscribers }) and every other: Text {
+    other == agent or identical(@subscribers.row(other), was.subscribers.row(other))
+  }
+}
+
+pub fn State.subscribe(edit self, agent: Str, edition: EditionName, codes: Set<Code>) {
+  claim @differs_only_in_subscriber(old self, agent)
+  claim if fails { identical(self, old self) }
+
+  // The agent holds what they did and the named codes, each once, and nothing else.
+  claim if succeeds {
+    @held_by(agent).all_distinct(held => held) and every held: Category {
+      @held_by(agent).has(held)
+        == ((old self).held_by(agent).has(held) or @is_named(held, edition, codes))
+    }
+  }
+
+  // It's refused only for an unknown edition or code, or over a quota.
+  claim if succeeds { @has_codes(edition, codes) }
+  claim if @has_codes(edition, codes)
+      and (old self).held_by(agent).size + codes.size <= max_subscriptions
+      and (old self).has_room_for(agent) {
+    succeeds
+  }
+
+  scope = @scope(edition, codes)
+  categories = with_scope(@subscriptions(agent), scope)
   if categories.size > max_subscriptions { fail Rejection.too_many(:subscriptions) }
   if not @subscribers.has(agent) and @subscribers.size() >= max_agents {
     fail Rejection.too_many(:agents)
   }
 
-  @subscribers.put(agent, Subscriber { categories: categories.into_list() })
+  @subscribers.put(agent, Subscriber { categories })
+}
+
+fn with_scope(held: [Category], scope: Scope) -> List<Category> {
+  claim result.size <= held.size + scope.codes.size and result.all_distinct(category => category)
+  claim every category: Category {
+    result.has(category)
+      == (held.has(category)
+        or (category.edition == scope.edition and scope.codes.has(category.code)))
+  }
+
+  var categories = Set.of(held)
+  for code in scope.codes {
+    invariant categories.size + _rest.size() <= held.size + scope.codes.size
+    invariant every category: Category {
+      categories.has(category)
+        == (held.has(category)
+          or (category.edition == scope.edition
+            and scope.codes.has(category.code)
+            and not _rest.has(category.code)))
+    }
+
+    categories.add(Category { edition: scope.edition, code })
+  }
+
+  categories.into_list()
+}
+
+pub spec fn State.has_room_for(self, agent: Str) -> Bool {
+  @subscribers.row(agent) is not none or @subscribers.count_in(:all) < max_agents
 }
 
 pub fn State.unsubscribe(edit self, agent: Str, edition: EditionName, codes: Set<Code>) {
+  claim @differs_only_in_subscriber(old self, agent)
+  claim if fails { identical(self, old self) }
+  claim succeeds == @has_codes(edition, codes)
+
+  // The agent holds what they did, apart from the named codes.
+  claim if succeeds {
+    every held: Category {
+      @held_by(agent).has(held)
+        == ((old self).held_by(agent).has(held) and not @is_named(held, edition, codes))
+    }
+  }
+
   scope = @scope(edition, codes)
   categories = @subscriptions(agent).filter(held => {
     held.edition != scope.edition or not scope.codes.has(held.code)
