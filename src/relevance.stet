@@ -46,7 +46,16 @@ pub spec fn overlaps(history: [Frozen<Edition>], scope: Scope, at: Size, code: C
   }
 }
 
-// Whether every way does, so that none leads to another code or to a dead end.
+// Those of the categories that overlap the circular, in the same order.
+pub spec fn overlapping(
+  history: [Frozen<Edition>],
+  scope: Scope,
+  categories: [Category],
+) -> [Category] {
+  categories.filter(held => overlaps(history, scope, held.edition, held.code))
+}
+
+// Whether every way through the tables does, so that none leads to another code or to a dead end.
 pub spec fn is_covered(history: [Frozen<Edition>], scope: Scope, at: Size, code: Code) -> Bool {
   decreases (at - scope.edition).abs()
 

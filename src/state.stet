@@ -4,7 +4,7 @@ import server/store
 import ./editions { Edition, Row }
 import ./names { Code, EditionName, Reference, Wording }
 import ./rejection { Rejection }
-import ./relevance { Category, Scope, overlaps }
+import ./relevance { Category, Scope, overlapping, overlaps }
 import ./tracing { Trace }
 
 const max_editions = 100
@@ -66,12 +66,26 @@ pub State is saved_state.Stored {
 }
 
 // What's true of every state that the broker can get into.
-pub spec fn State.is_valid(self) -> Bool { @are_editions_numbered() }
+pub spec fn State.is_valid(self) -> Bool {
+  @are_editions_numbered() and @are_circulars_numbered() and @are_inboxes_sound()
+}
 
 pub proof fn new_state_is_valid() { claim State.new().is_valid() }
 
 spec fn State.are_editions_numbered(self) -> Bool {
   every i, entry in @editions.entries() { entry.0 == i }
+}
+
+spec fn State.are_circulars_numbered(self) -> Bool {
+  every number: Int {
+    (@circulars.row(number) is not none) == (1 <= number <= @circulars.count_in(:all))
+  }
+}
+
+spec fn State.are_inboxes_sound(self) -> Bool {
+  every key: (Text, Int) {
+    @inboxes.row(key) is none or @circulars.row(key.1) is not none
+  }
 }
 
 // ## Editions
@@ -263,6 +277,46 @@ pub fn State.publish(
   codes: Set<Code>,
   wording: Wording,
 ) -> Int {
+  claim identical(self, State { ..old self, circulars: @circulars, inboxes: @inboxes })
+  claim if (old self).is_valid() { @is_valid() }
+  claim if fails { identical(self, old self) }
+
+  // It's refused only for an unknown edition or code, or a different circular's reference.
+  claim succeeds
+    == (@has_codes(edition, codes)
+      and (not (old self).has_reference(reference) or any number: Int {
+        (old self).is_circular(number, reference, edition, codes, wording)
+      }))
+
+  // The number that staff are told is that of the circular that they gave.
+  claim if succeeds { @is_circular(result, reference, edition, codes, wording) }
+
+  // A repeat changes nothing, and any other circular gets the next number.
+  claim if succeeds {
+    if (old self).has_reference(reference) {
+      identical(self, old self)
+    } else {
+      result == (old @circulars).count_in(:all) + 1
+        and (old @circulars).row(result) is none
+        and @circulars.differs_only_at(old @circulars, result)
+    }
+  }
+
+  // It waits for each agent, for just those of their subscriptions that the saved tables connect to
+  // its codes.
+  claim if succeeds and (old self).is_valid() and not (old self).has_reference(reference) {
+    @circulars.row(result) is some(saved) and every agent: Text {
+      @waiting(agent, result) == overlapping(@saved_editions(), saved.scope, @held_by(agent))
+    }
+  }
+
+  // No other notice is added, changed or lost.
+  claim if succeeds {
+    every key: (Text, Int) {
+      key.1 == result or identical(@inboxes.row(key), (old @inboxes).row(key))
+    }
+  }
+
   circular = Circular { reference, scope: @scope(edition, codes), wording }
   if @circulars.find(it => it.reference, reference) is some((number, earlier)) {
     if earlier != circular { fail Rejection.exists(reference) }
@@ -275,7 +329,37 @@ pub fn State.publish(
   number
 }
 
+pub spec fn State.is_circular(
+  self,
+  number: Int,
+  reference: Reference,
+  edition: EditionName,
+  codes: Set<Code>,
+  wording: Wording,
+) -> Bool {
+  @circulars.row(number) is some(saved)
+    and saved.reference == reference
+    and saved.wording == wording
+    and @position(edition) == saved.scope.edition
+    and saved.scope.codes == codes
+}
+
+pub spec fn State.has_reference(self, reference: Reference) -> Bool {
+  any number: Int { @circulars.row(number)?.reference == reference }
+}
+
 fn State.deliver(edit self, number: Int, trace: Trace) {
+  claim identical(self, State { ..old self, inboxes: @inboxes })
+  claim every key: (Text, Int) {
+    key.1 == number or identical(@inboxes.row(key), (old @inboxes).row(key))
+  }
+
+  claim every agent: Text {
+    if (old @inboxes).row((agent, number)) is none {
+      @waiting(agent, number) == overlapping(trace.history, trace.scope, @held_by(agent))
+    }
+  }
+
   // Nobody misses the circular.
   claim every agent: Text {
     every held in @subscriptions(agent) {
@@ -310,9 +394,24 @@ fn State.deliver(edit self, number: Int, trace: Trace) {
       }
     }
 
+    invariant every name: Text {
+      if agents[..done].has(name) {
+        (old @inboxes).row((name, number)) is not none
+          or @waiting(name, number) == overlapping(trace.history, trace.scope, @held_by(name))
+      } else {
+        identical(@inboxes.row((name, number)), (old @inboxes).row((name, number)))
+      }
+    }
+
     reached = trace.select(@subscriptions(agent))
     if not reached.is_empty() { @inboxes.insert((agent, number), Delivery { reached }) }
   }
+}
+
+// The subscriptions for which a circular is waiting in an agent's inbox, which are none if it
+// isn't.
+pub spec fn State.waiting(self, agent: Str, number: Int) -> [Category] {
+  if @inboxes.row((agent, number)) is some(delivery) { delivery.reached } else { [] }
 }
 
 spec fn State.is_waiting(self, agent: Text, number: Int, held: Category) -> Bool {

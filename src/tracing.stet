@@ -6,7 +6,8 @@ import ./crossing { Layer, cross, first_layer, is_certain, is_crossing, is_start
 import ./editions { Edition }
 import ./names { Code }
 import ./relevance {
-  Category, Relevance, Scope, Step, is_chain, is_covered, is_step, overlaps, place_after, toward,
+  Category, Relevance, Scope, Step, is_chain, is_covered, is_step, overlapping, overlaps,
+  place_after, toward,
 }
 
 // `chain` leads from a subscriber's category to one of the circular's.
@@ -55,6 +56,7 @@ pub fn Trace.new(history: [Frozen<Edition>], scope: Scope) -> Trace {
 
 // Returns the categories that the circular is at least possibly relevant to.
 pub fn Trace.select(self, categories: [Category]) -> List<Category> {
+  claim result == overlapping(@history, @scope, categories)
   claim every held in categories {
     if overlaps(@history, @scope, held.edition, held.code) { result.has(held) }
   }
