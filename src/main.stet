@@ -11,6 +11,14 @@ import server/saved_state
 import ./access { Tokens }
 import ./state { database }
 import ./talk
+import ./writes
+
+// There's one way from a connection to the saved state, and each step of it has claims.
+claim never uses saved_state.Database.change except [writes.save]
+claim never uses writes.save except [talk.respond_to_staff, talk.respond_to_agent]
+claim never uses talk.respond_to_staff except [talk.respond]
+claim never uses talk.respond_to_agent except [talk.respond]
+claim never uses talk.respond except [talk.handle_connection]
 
 data Options is cli.Cli {
   listen: net.Address,  // where clients connect

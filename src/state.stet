@@ -313,7 +313,8 @@ pub fn State.publish(
   // No other notice is added, changed or lost.
   claim if succeeds {
     every key: (Text, Int) {
-      key.1 == result or identical(@inboxes.row(key), (old @inboxes).row(key))
+      (key.1 == result and (old @inboxes).row(key) is none)
+        or identical(@inboxes.row(key), (old @inboxes).row(key))
     }
   }
 
@@ -342,6 +343,10 @@ pub spec fn State.is_circular(
     and saved.wording == wording
     and @position(edition) == saved.scope.edition
     and saved.scope.codes == codes
+}
+
+pub spec fn State.has_circulars_of(self, other: State) -> Bool {
+  identical(@circulars, other.circulars)
 }
 
 pub spec fn State.has_reference(self, reference: Reference) -> Bool {
@@ -432,4 +437,12 @@ pub fn State.next_notice(self, agent: Str, after: Int) -> Notice? {
 }
 
 // Acknowledging what isn't waiting does nothing, so it's safe to retry.
-pub fn State.acknowledge(edit self, agent: Str, number: Int) { @inboxes.remove((agent, number)) }
+pub fn State.acknowledge(edit self, agent: Str, number: Int) {
+  claim identical(self, State { ..old self, inboxes: @inboxes })
+  claim @inboxes.row((agent, number)) is none
+  claim every key: (Text, Int) {
+    (key.0 == agent and key.1 == number) or identical(@inboxes.row(key), (old @inboxes).row(key))
+  }
+
+  @inboxes.remove((agent, number))
+}

@@ -4,12 +4,13 @@ import cores
 import error
 import net
 import server/listener
-import server/rules
+import server/saved_state { Database, Store }
 import ./access { Caller, Tokens }
 import ./notices
 import ./protocol { AgentRequest, Query, Request, StaffRequest }
 import ./rejection { Rejection }
 import ./state { database }
+import ./writes { Write }
 
 const max_sign_in_size = 1_024
 const max_line_size = 64 << 10
@@ -24,6 +25,13 @@ pub const options: listener.Options = listener.Options {
 }
 
 pub fn handle_connection(edit connection: listener.Connection, tokens: Tokens) {
+  claim never uses Store except [Database.state, Database.watch, writes.save]
+
+  // Every request is made as whoever the connection's token showed it to be.
+  claim before respond(caller: asker) {
+    any Tokens.sign_in returned :valid(caller) { caller == asker }
+  }
+
   connection.mark_idle()
   line = connection.read_line(max_sign_in_size)
   match tokens.sign_in(connection.socket, line) {
@@ -113,6 +121,10 @@ fn respond(
   claim if caller is not :staff { respond_to_staff never called }
   claim before respond_to_agent(agent: name) { caller is :agent(signed_in) and signed_in == name }
 
+  // Each command gets the request that was made.
+  claim before respond_to_staff(request: command) { request == :staff(command) }
+  claim before respond_to_agent(request: command) { request == :agent(command) }
+
   match (caller, request) {
     (_, :query(query)) => answer(query)
     (:staff, :staff(command)) => respond_to_staff(edit connection, command)
@@ -129,20 +141,25 @@ fn answer(query: Query) -> Text {
 }
 
 fn respond_to_staff(edit connection: listener.Connection, request: StaffRequest) -> Text {
-  match request {
-    :edition(name, after) => {
-      rows = protocol.parse_table(read_table(edit connection))
-      database.change(rules.no_caller(), (state, _) => state.add_edition(name, after, rows))
-      "OK\n"
-    }
-    :publish(reference, edition, codes, wording) => {
-      number = database.change(rules.no_caller(), (state, _) => {
-        state.publish(reference, edition, codes, wording)
-      })
-
-      "OK {number}\n"
+  // It saves just what was asked for, and its reply is the one that saving gave.
+  claim before writes.save(write) {
+    match request {
+      :edition(name, after) => {
+        any protocol.parse_table returned rows { write == :edition(name, after, rows) }
+      }
+      :publish(reference, edition, codes, wording) => {
+        write == :publish(reference, edition, codes, wording)
+      }
     }
   }
+
+  claim if succeeds { writes.save returned result }
+
+  writes.save(match request {
+    :edition(name, after) =>
+      :edition(name, after, protocol.parse_table(read_table(edit connection)))
+    :publish(reference, edition, codes, wording) => :publish(reference, edition, codes, wording)
+  })
 }
 
 fn respond_to_agent(
@@ -151,15 +168,13 @@ fn respond_to_agent(
   edit feed: Feed?,
   request: AgentRequest,
 ) -> Text {
+  // It saves just what was asked for, in the agent's own name, and says OK only once that's done.
+  claim before writes.save(write) { is_asked(agent, request, write) }
+  claim if succeeds and request is not :subscriptions | :listen { writes.save returned result }
+
   match request {
-    :subscribe(edition, codes) => {
-      database.change(rules.no_caller(), (state, _) => state.subscribe(agent, edition, codes))
-      "OK\n"
-    }
-    :unsubscribe(edition, codes) => {
-      database.change(rules.no_caller(), (state, _) => state.unsubscribe(agent, edition, codes))
-      "OK\n"
-    }
+    :subscribe(edition, codes) => writes.save(:subscribe(agent, edition, codes))
+    :unsubscribe(edition, codes) => writes.save(:unsubscribe(agent, edition, codes))
     :subscriptions => {
       saved = database.state()
       history = saved.history()
@@ -170,10 +185,16 @@ fn respond_to_agent(
       connection.idle_timeout = forever  // Circulars can be weeks apart.
       "OK\n"
     }
-    :acknowledge(number) => {
-      database.change(rules.no_caller(), (state, _) => state.acknowledge(agent, number))
-      "OK\n"
-    }
+    :acknowledge(number) => writes.save(:acknowledge(agent, number))
+  }
+}
+
+spec fn is_asked(agent: Str, request: AgentRequest, write: Write) -> Bool {
+  match write {
+    :subscribe(name, edition, codes) => name == agent and request == :subscribe(edition, codes)
+    :unsubscribe(name, edition, codes) => name == agent and request == :unsubscribe(edition, codes)
+    :acknowledge(name, number) => name == agent and request == :acknowledge(number)
+    :edition(..) | :publish(..) => false
   }
 }
 

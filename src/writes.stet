@@ -1,0 +1,84 @@
+// Every change to the saved state. main.stet rules out any other way to save, so the claims of
+// `apply` also cover a command that's added later.
+import server/rules
+import ./editions { Row }
+import ./names { Code, EditionName, Reference, Wording }
+import ./state { State, database }
+
+pub type Write =
+  | edition(name: EditionName, after: EditionName?, rows: List<Row>)
+  | publish(Reference, EditionName, Set<Code>, Wording)
+  | subscribe(agent: Text, edition: EditionName, codes: Set<Code>)
+  | unsubscribe(agent: Text, edition: EditionName, codes: Set<Code>)
+  | acknowledge(agent: Text, number: Int)
+
+// Returns the reply, once the change is on disk.
+pub fn save(write: Write) -> Text {
+  claim before apply(_, applied) { identical(applied, write) }
+  claim if succeeds {
+    any apply returned reply { reply == result }
+  }
+
+  database.change(rules.no_caller(), (state, _) => apply(edit state, write))
+}
+
+pub fn apply(edit state: State, write: Write) -> Text {
+  claim if (old state).is_valid() { state.is_valid() }
+  claim if fails { identical(state, old state) }
+
+  // A waiting notice stays as it is, unless its own agent acknowledges that number.
+  claim every agent: Text {
+    every number: Int {
+      (old state).waiting(agent, number).is_empty()
+        or state.waiting(agent, number) == (old state).waiting(agent, number)
+        or (write is :acknowledge(asker, asked) and asker == agent and asked == number)
+    }
+  }
+
+  // Only publishing adds a notice or a circular, and only a table adds an edition.
+  claim write is :publish(..) or every agent: Text {
+    every number: Int {
+      state.waiting(agent, number).is_empty() or not (old state).waiting(agent, number).is_empty()
+    }
+  }
+
+  claim write is :publish(..) or state.has_circulars_of(old state)
+  claim write is :edition(..) or identical(state.saved_editions(), (old state).saved_editions())
+
+  // An agent's subscriptions change only when that agent subscribes or unsubscribes.
+  claim every agent: Text {
+    state.held_by(agent) == (old state).held_by(agent)
+      or (write is :subscribe(asker, _, _) | :unsubscribe(asker, _, _) and asker == agent)
+  }
+
+  // "OK" means that this very change was made. Each method claims what that does.
+  claim if succeeds {
+    match write {
+      :edition(name, after, rows) => State.add_edition(_, name, after, rows) returned _
+      :publish(reference, edition, codes, wording) => {
+        any State.publish(
+          _, given_reference, given_edition, given_codes, given_wording,
+        ) returned number {
+          (given_reference, given_edition, given_codes, given_wording)
+              == (reference, edition, codes, wording)
+            and result == "OK {number}\n"
+        }
+      }
+      :subscribe(agent, edition, codes) => State.subscribe(_, agent, edition, codes) returned _
+      :unsubscribe(agent, edition, codes) => State.unsubscribe(_, agent, edition, codes) returned _
+      :acknowledge(agent, number) => state.waiting(agent, number).is_empty()
+    }
+  }
+
+  match write {
+    :edition(name, after, rows) => state.add_edition(name, after, rows)
+    :publish(reference, edition, codes, wording) => {
+      return "OK {state.publish(reference, edition, codes, wording)}\n"
+    }
+    :subscribe(agent, edition, codes) => state.subscribe(agent, edition, codes)
+    :unsubscribe(agent, edition, codes) => state.unsubscribe(agent, edition, codes)
+    :acknowledge(agent, number) => state.acknowledge(agent, number)
+  }
+
+  "OK\n"
+}
