@@ -55,6 +55,13 @@ pub spec fn overlapping(
   categories.filter(held => overlaps(history, scope, held.edition, held.code))
 }
 
+// Whether the history has the circular's edition and the categories', and it overlaps each of them.
+pub spec fn reaches_all(history: [Frozen<Edition>], scope: Scope, categories: [Category]) -> Bool {
+  scope.edition < history.size and every held in categories {
+    held.edition < history.size and overlaps(history, scope, held.edition, held.code)
+  }
+}
+
 // Whether every way through the tables does, so that none leads to another code or to a dead end.
 pub spec fn is_covered(history: [Frozen<Edition>], scope: Scope, at: Size, code: Code) -> Bool {
   decreases (at - scope.edition).abs()
@@ -119,5 +126,28 @@ pub proof fn no_business_is_misled(
   if at != scope.edition {
     next = toward(scope.edition, at)
     no_business_is_misled(history, scope, codes, next)
+  }
+}
+
+// Adding editions changes no verdict, so a notice means the same however long it has waited.
+pub proof fn later_editions_change_nothing(
+  history: [Frozen<Edition>],
+  longer: [Frozen<Edition>],
+  scope: Scope,
+  at: Size,
+) {
+  require history.size <= longer.size and identical(longer[..history.size], history)
+  require at < history.size and scope.edition < history.size
+  decreases (at - scope.edition).abs()
+  claim every code: Code {
+    overlaps(longer, scope, at, code) == overlaps(history, scope, at, code)
+  }
+
+  claim every code: Code {
+    is_covered(longer, scope, at, code) == is_covered(history, scope, at, code)
+  }
+
+  if at != scope.edition {
+    later_editions_change_nothing(history, longer, scope, toward(scope.edition, at))
   }
 }

@@ -1,10 +1,12 @@
 // The stored data, and the changes that can be made to it. Nothing here waits.
+part proofs/state
+
 import server/saved_state
 import server/store
 import ./editions { Edition, Row }
 import ./names { Code, EditionName, Reference, Wording }
 import ./rejection { Rejection }
-import ./relevance { Category, Scope, overlapping, overlaps }
+import ./relevance { Category, Scope, overlapping, overlaps, reaches_all }
 import ./tracing { Trace }
 
 const max_editions = 100
@@ -84,7 +86,10 @@ spec fn State.are_circulars_numbered(self) -> Bool {
 
 spec fn State.are_inboxes_sound(self) -> Bool {
   every key: (Text, Int) {
-    @inboxes.row(key) is none or @circulars.row(key.1) is not none
+    if @inboxes.row(key) is some(delivery) {
+      @circulars.row(key.1) is some(circular)
+        and reaches_all(@saved_editions(), circular.scope, delivery.reached)
+    }
   }
 }
 
@@ -132,12 +137,12 @@ fn State.scope(self, name: EditionName, codes: Set<Code>) -> Scope {
 
 // `after` is the edition that the table starts from, which is none for the first.
 pub fn State.add_edition(edit self, name: EditionName, after: EditionName?, rows: [Row]) {
-  claim if (old self).are_editions_numbered() { @are_editions_numbered() }
+  claim if (old self).is_valid() { @is_valid() }
   claim identical(self, State { ..old self, editions: @editions })
   claim if fails { identical(self, old self) }
 
   // It saves one edition after the others, which is the table applied to the latest of them.
-  claim if succeeds and (old self).are_editions_numbered() {
+  claim if succeeds and (old self).is_valid() {
     @saved_editions().last() is some(added)
       and identical(@saved_editions(), (old self).saved_editions() + [added])
       and added.name == name
@@ -156,7 +161,9 @@ pub fn State.add_edition(edit self, name: EditionName, after: EditionName?, rows
   if history.size >= max_editions { fail Rejection.too_many(:editions) }
 
   edition = editions.revise(name, history.last()?.codes else Set(), rows)
+  spec was = self
   @editions.insert(history.size, Frozen.of(edition))
+  prove if was.is_valid() { @are_inboxes_sound() } by { inboxes_stay_sound(was, self) }
 }
 
 // ## Subscriptions
@@ -429,6 +436,26 @@ pub data Notice { number: Int, circular: Circular, reached: List<Category> }
 
 // Returns the agent's oldest unacknowledged notice with a number above `after`.
 pub fn State.next_notice(self, agent: Str, after: Int) -> Notice? {
+  // It's the agent's own notice, with the circular of that number.
+  claim if result is some(notice) {
+    notice.number > after
+      and not notice.reached.is_empty()
+      and identical(notice.reached[..], @waiting(agent, notice.number))
+      and identical(@circulars.row(notice.number), some(notice.circular))
+  }
+
+  // None is passed over.
+  claim every number: Int {
+    if number > after and not @waiting(agent, number).is_empty() {
+      result is some(notice) and notice.number <= number
+    }
+  }
+
+  // It can still be explained, whatever editions have been added since it was published.
+  claim if @is_valid() and result is some(notice) {
+    reaches_all(@saved_editions(), notice.circular.scope, notice.reached)
+  }
+
   var waiting = @inboxes.all().under(agent).after((agent, after))
   row = try waiting.next()
   (_, number) = row.key()

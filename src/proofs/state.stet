@@ -1,0 +1,29 @@
+part of state
+
+// Adding an edition leaves each waiting notice one that can be explained.
+proof fn inboxes_stay_sound(was: State, now: State) {
+  require was.are_inboxes_sound() and identical(now, State { ..was, editions: now.editions })
+  require was.saved_editions().size <= now.saved_editions().size
+  require identical(now.saved_editions()[..was.saved_editions().size], was.saved_editions())
+  claim now.are_inboxes_sound()
+
+  prove every key: (Text, Int) {
+    if now.inboxes.row(key) is some(delivery) {
+      now.circulars.row(key.1) is some(circular)
+        and reaches_all(now.saved_editions(), circular.scope, delivery.reached)
+    }
+  } by {
+    if now.inboxes.row(key) is some(delivery) and now.circulars.row(key.1) is some(circular) {
+      prove every held in delivery.reached {
+        overlaps(now.saved_editions(), circular.scope, held.edition, held.code)
+      } by {
+        relevance.later_editions_change_nothing(
+          was.saved_editions(),
+          now.saved_editions(),
+          circular.scope,
+          held.edition,
+        )
+      }
+    }
+  }
+}
