@@ -1,36 +1,56 @@
 // Writes the lines that tell an agent about a circular.
 import ./editions { Change, Edition }
-import ./relevance { Category, Relevance }
+import ./notice_format { Reason, are_reasons, is_notice, is_notice_with, match_lines }
+import ./relevance { Category, Relevance, Scope, is_covered }
 import ./state { Notice }
 import ./tracing { Match, Trace }
 
 pub fn write(history: [Frozen<Edition>], notice: Notice) -> Text {
+  claim is_notice(result, history, notice)
+
   Notice { number, circular, reached } = notice
   trace = Trace(history, circular.scope)
   var lines = "", relevance = Relevance.possibly
-  for held in reached {
+  spec var reasons = List<Reason>()
+  for done, held in reached {
+    invariant are_reasons(history, circular.scope, reached[..done], reasons)
+    invariant lines == match_lines(history, circular.scope, reasons)
+    invariant (relevance is :certainly) == any earlier in reached[..done] {
+      is_covered(history, circular.scope, earlier.edition, earlier.code)
+    }
+
     found =
       trace.explain(held) else panic("editions don't change, so the circular still reaches it")
     if found.relevance is :certainly { relevance = :certainly }
-    lines.add(match_line(history, held, found))
+    lines.add(match_line(history, circular.scope, held, found))
+    spec reasons = reasons + [Reason { held, chain: found.chain }]
   }
 
   edition = history[circular.scope.edition].name
   codes = circular.scope.codes.map(code => "{code}").join(",")
   heading = "NOTICE {number} {relevance.name} {circular.reference} {edition} {codes}"
-  "{heading} {circular.wording}\n{lines}END\n"
+  text = "{heading} {circular.wording}\n{lines}END\n"
+  prove is_notice_with(text, history, notice, reasons)
+  text
 }
 
-fn match_line(history: [Frozen<Edition>], held: Category, found: Match) -> Text {
+fn match_line(history: [Frozen<Edition>], scope: Scope, held: Category, found: Match) -> Text {
+  proved require (found.relevance is :certainly)
+    == is_covered(history, scope, held.edition, held.code)
+  claim result == notice_format.match_line(history, scope, held, found.chain)
+
+  is_to_newer = held.edition < scope.edition
   var line = "MATCH {found.relevance.name} {label(history, held)}"
   for step in found.chain {
-    line.add(" {verb(step.change, step.to.edition > held.edition)} {label(history, step.to)}")
+    line.add(" {verb(step.change, is_to_newer)} {label(history, step.to)}")
   }
 
   line + "\n"
 }
 
 fn label(history: [Frozen<Edition>], category: Category) -> Text {
+  claim result == notice_format.label(history, category)
+
   "{history[category.edition].name}:{category.code}"
 }
 
