@@ -6,10 +6,13 @@ import net
 import server/listener
 import server/saved_state { Database, Store }
 import ./access { Caller, Tokens }
+import ./editions { Edition }
+import ./listings
+import ./notice_format { is_notice }
 import ./notices
-import ./protocol { AgentRequest, Query, Request, StaffRequest }
+import ./protocol { AgentRequest, Request, StaffRequest }
 import ./rejection { Rejection }
-import ./state { database }
+import ./state { Notice, State, database }
 import ./writes { Write }
 
 const max_sign_in_size = 1_024
@@ -32,6 +35,10 @@ pub fn handle_connection(edit connection: listener.Connection, tokens: Tokens) {
     any Tokens.sign_in returned :valid(caller) { caller == asker }
   }
 
+  // Only that agent's subscriptions and notices are read for it.
+  claim before listings.subscriptions(_, agent) { is_signed_in(agent) }
+  claim before State.next_notice(_, agent, _) { is_signed_in(agent) }
+
   connection.mark_idle()
   line = connection.read_line(max_sign_in_size)
   match tokens.sign_in(connection.socket, line) {
@@ -39,6 +46,10 @@ pub fn handle_connection(edit connection: listener.Connection, tokens: Tokens) {
     :invalid => connection.send("ERR denied\n")
     :try_later => connection.send("ERR busy\n")
   }
+}
+
+spec fn is_signed_in(agent: Str) -> Bool {
+  any Tokens.sign_in returned :valid(:agent(name)) { name == agent }
 }
 
 pub fn send_goodbye(socket: net.Conn, reason: listener.EndReason) {
@@ -57,6 +68,8 @@ fn serve(edit connection: listener.Connection, caller: Caller) {
   var feed: Feed? = none
   send(edit connection, "OK\n")
   loop {
+    invariant if feed is some(listening) { caller == :agent(listening.agent) }
+
     connection.mark_idle()
     line = if edit feed is some(listening) {
       push_until_line(edit connection, edit listening)
@@ -86,12 +99,25 @@ fn serve(edit connection: listener.Connection, caller: Caller) {
 // Sends the agent's notices as they fall due, and returns the next line from the client. They wait
 // in the store, so a client that reads slowly holds nobody up and misses nothing.
 fn push_until_line(edit connection: listener.Connection, edit feed: Feed) -> List<u8> {
+  claim feed.agent == old feed.agent
+  claim before State.next_notice(_, agent, _) { agent == old feed.agent }
+
+  // It only moves past a notice that it has sent.
+  claim before State.next_notice(_, _, after) { after == old feed.last_sent or is_sent(after) }
+  claim feed.last_sent == old feed.last_sent or is_sent(feed.last_sent)
+
+  // What it sends is a notice from the agent's inbox, written by the saved editions.
+  claim before send_notice(_, history, notice) {
+    (any State.next_notice returned some(next) { identical(next, notice) })
+      and any State.history returned saved { identical(saved[..], history) }
+  }
+
   loop {
+    invariant feed.last_sent == old feed.last_sent or is_sent(feed.last_sent)
+
     if database.state().next_notice(feed.agent, feed.last_sent) is some(notice) {
       history = database.state().history()
-      text =
-        cores.compute(() => notices.write(history, notice)) else fail listener.EndReason.aborted
-      send(edit connection, text)
+      send_notice(edit connection, history, notice)
       feed.last_sent = notice.number
     }
 
@@ -104,6 +130,18 @@ fn push_until_line(edit connection: listener.Connection, edit feed: Feed) -> Lis
     connection.mark_idle()
     return connection.read_line_or(max_line_size, news.key, () => news.is_due()) else continue
   }
+}
+
+fn send_notice(edit connection: listener.Connection, history: [Frozen<Edition>], notice: Notice) {
+  claim before send(_, text) { is_notice(text, history, notice) }
+  claim if succeeds { send returned _ }
+
+  text = cores.compute(() => notices.write(history, notice)) else fail listener.EndReason.aborted
+  send(edit connection, text)
+}
+
+spec fn is_sent(number: Int) -> Bool {
+  any send_notice(_, _, notice) returned _ { notice.number == number }
 }
 
 // Reads while it writes, since a client may be stuck sending ACKs until they're taken.
@@ -126,17 +164,10 @@ fn respond(
   claim before respond_to_agent(request: command) { request == :agent(command) }
 
   match (caller, request) {
-    (_, :query(query)) => answer(query)
+    (_, :query(query)) => listings.answer(database.state(), query)
     (:staff, :staff(command)) => respond_to_staff(edit connection, command)
     (:agent(name), :agent(command)) => respond_to_agent(edit connection, name, edit feed, command)
     (:staff, :agent(_)) | (:agent(_), :staff(_)) => fail Rejection.forbidden
-  }
-}
-
-fn answer(query: Query) -> Text {
-  match query {
-    :editions => listing(database.state().history().map(edition => "{edition.name}"))
-    :codes(name) => listing(database.state().edition(name).codes.map(code => "{code}").sorted())
   }
 }
 
@@ -175,11 +206,7 @@ fn respond_to_agent(
   match request {
     :subscribe(edition, codes) => writes.save(:subscribe(agent, edition, codes))
     :unsubscribe(edition, codes) => writes.save(:unsubscribe(agent, edition, codes))
-    :subscriptions => {
-      saved = database.state()
-      history = saved.history()
-      listing(saved.subscriptions(agent).map(held => "{history[held.edition].name} {held.code}"))
-    }
+    :subscriptions => listings.subscriptions(database.state(), agent)
     :listen => {
       feed = Feed { agent }
       connection.idle_timeout = forever  // Circulars can be weeks apart.
@@ -208,11 +235,4 @@ fn read_table(edit connection: listener.Connection) -> List<List<u8>> {
     if size > max_table_size { fail listener.EndReason.too_long }
     lines.push(line)
   }
-}
-
-fn listing(lines: [Text]) -> Text {
-  var reply = "OK {lines.size}\n"
-  for line in lines { reply.add("{line}\n") }
-
-  reply
 }
