@@ -1,5 +1,7 @@
 // The replies to the requests that only read.
+import ./editions { Edition }
 import ./protocol { Query }
+import ./relevance { Category }
 import ./state { State }
 
 pub fn answer(saved: State, query: Query) -> Text {
@@ -10,8 +12,11 @@ pub fn answer(saved: State, query: Query) -> Text {
 }
 
 pub fn subscriptions(saved: State, agent: Str) -> Text {
-  history = saved.history()
-  listing(saved.subscriptions(agent).map(held => "{history[held.edition].name} {held.code}"))
+  categories(saved.history(), saved.subscriptions(agent))
+}
+
+fn categories(history: [Frozen<Edition>], held: [Category]) -> Text {
+  listing(held.map(category => "{history[category.edition].name} {category.code}"))
 }
 
 fn listing(lines: [Text]) -> Text {

@@ -9,6 +9,7 @@ import tasks
 import server/listener
 import server/saved_state
 import ./access { Tokens }
+import ./privacy
 import ./state { database }
 import ./talk
 import ./writes

@@ -7,10 +7,8 @@ import server/scenarios {
 with scenarios
 
 const settings: List<Text> = [
-  "--listen",
-  "127.0.0.1:8090",
-  "STAFF_TOKENS=desk:token-made-up-for-desk",
-  "AGENT_TOKENS=amal:token-made-up-for-amal,bilal:token-made-up-for-bilal",
+  "--listen", "127.0.0.1:8090", "STAFF_TOKENS=desk:token-made-up-for-desk",
+  "AGENT_TOKENS=amal:token-made-up-for-amal,amala:token-made-up-for-amala,bilal:token-made-up-for-bilal",
 ]
 
 // Starts the server, with a member of staff signed in on the connection "desk".
@@ -359,4 +357,46 @@ test "a shutdown doesn't wait for a listening agent" {
     expect since.exit_codes() == [0]
     expect checkpoint().at - since.at < 1_000
   })
+}
+
+// ## Privacy
+
+// Returns all that Amal is sent, while another agent sends `secret` before each of her requests.
+// That agent's name begins with hers, so their inboxes are next to each other.
+fn sent_to_amal(secret: Str) -> List<Text> {
+  var sent = List<Text>()
+  with_server(() => {
+    add_sample_editions()
+    for name in ["amal", "amala"] { sign_in_agent(name, name) }
+
+    requests = [
+      "SUBSCRIPTIONS",
+      "SUBSCRIBE 2024 5610",
+      "SUBSCRIBE 2024 7310,5611",
+      "UNSUBSCRIBE 2024 4711",
+      "ACK 1",
+      "LISTEN",
+      "ACK 3",
+      "SUBSCRIPTIONS",
+      "EDITIONS\nCODES 2024",
+      "LISTEN",
+    ]
+    for index, request in requests {
+      _ = send("amala", secret)
+      sent.push(send("amal", request))
+      code = ["5630", "4710"][index % 2]
+      expect send("desk", "PUBLISH C{index} 2026 {code} Fees rise.") == "OK {index + 1}"
+    }
+  })
+
+  sent
+}
+
+test "nothing that an agent is sent depends on what another holds or acknowledges" {
+  alone = sent_to_amal("EDITIONS")
+  expect numbers_in(alone[9]) == [9, 5, 7, 9]
+
+  secret =
+    each("SUBSCRIBE 2024 4711,5610\nLISTEN", "SUBSCRIBE 2026 5630\nACK 5\nUNSUBSCRIBE 2024 5610")
+  expect sent_to_amal(secret) == alone
 }

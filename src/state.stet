@@ -93,6 +93,16 @@ spec fn State.are_inboxes_sound(self) -> Bool {
   }
 }
 
+// Whether two states differ only in the subscriptions and notices of agents other than this one.
+pub spec fn State.looks_like(self, other: State, agent: Str) -> Bool {
+  identical(@editions, other.editions)
+    and identical(@circulars, other.circulars)
+    and identical(@held_by(agent), other.held_by(agent))
+    and every number: Int {
+      identical(@waiting(agent, number), other.waiting(agent, number))
+    }
+}
+
 // ## Editions
 
 // Returns every edition, oldest first.
@@ -120,19 +130,22 @@ pub spec fn State.has_codes(self, name: EditionName, codes: Set<Code>) -> Bool {
 }
 
 // Checks that the edition has each of the codes.
-fn State.scope(self, name: EditionName, codes: Set<Code>) -> Scope {
-  claim succeeds == @has_codes(name, codes)
-  claim if succeeds {
-    @position(name) == result.edition and identical(result.codes, codes)
-  }
-
-  history = @history()
+fn scope_in(history: [Frozen<Edition>], name: EditionName, codes: Set<Code>) -> Scope {
   edition = history.find_where(each => each.name == name) else fail Rejection.no_edition(name)
   for code in codes {
     if not history[edition].codes.has(code) { fail Rejection.no_code(code) }
   }
 
   Scope { edition, codes }
+}
+
+fn State.scope(self, name: EditionName, codes: Set<Code>) -> Scope {
+  claim succeeds == @has_codes(name, codes)
+  claim if succeeds {
+    @position(name) == result.edition and identical(result.codes, codes)
+  }
+
+  scope_in(@history(), name, codes)
 }
 
 // `after` is the edition that the table starts from, which is none for the first.
