@@ -3,6 +3,7 @@ import tasks
 import server/scenarios {
   checkpoint, close, power_loss, send_sigterm, set_disk_fault, start, wait, write_bytes,
 }
+import ./model { Agent, Broker, Exchange, Number, Year }
 
 with scenarios
 
@@ -399,4 +400,110 @@ test "nothing that an agent is sent depends on what another holds or acknowledge
   secret =
     each("SUBSCRIBE 2024 4711,5610\nLISTEN", "SUBSCRIBE 2026 5630\nACK 5\nUNSUBSCRIBE 2024 5610")
   expect sent_to_amal(secret) == alone
+}
+
+// ## Against a plain broker
+
+type Codes = one(Number) | all_but(Number)
+
+fn Codes.list(self) -> List<Number> {
+  match self {
+    :one(code) => [code]
+    :all_but(code) => [Number(code % 3 + 1), Number((code + 1) % 3 + 1)]
+  }
+}
+
+type Action =
+  | add_edition
+  | subscribe(Agent, Year, Codes)
+  | unsubscribe(Agent, Year, Codes)
+  | publish(Year, Codes)
+  | acknowledge(Agent, Number)
+  | lose_power
+
+type Actions = List<Action> where it.size <= 16
+
+fn check(connection: Str, exchange: Exchange) {
+  expect send(connection, exchange.request) == exchange.reply
+}
+
+fn without_steps(text: Str) -> List<Text> {
+  text.lines().map(line => {
+    if line.starts_with("MATCH ") { line.words().list().first_items(3).join(" ") } else { "{line}" }
+  })
+}
+
+// Each agent has one connection for requests, and another that listens.
+fn connect_agents(broker: Broker) {
+  for agent in Agent.all {
+    sign_in_agent(agent.name, agent.name)
+    sign_in_agent("feed of {agent.name}", agent.name)
+    check(agent.name, broker.subscriptions(agent))
+    expect without_steps(send("feed of {agent.name}", "LISTEN"))
+      == ["OK"] + broker.notices(agent, 1)
+  }
+}
+
+fn take_action(edit broker: Broker, action: Action) {
+  match action {
+    :add_edition => check("desk", broker.add_edition())
+    :subscribe(agent, year, codes) => check(agent.name, broker.subscribe(agent, year, codes.list()))
+    :unsubscribe(agent, year, codes) =>
+      check(agent.name, broker.unsubscribe(agent, year, codes.list()))
+    :acknowledge(agent, number) => check(agent.name, broker.acknowledge(agent, number))
+    :publish(year, codes) => {
+      number = broker.next_number()
+      check("desk", broker.publish(year, codes.list()))
+      for agent in Agent.all {
+        expect without_steps(receive("feed of {agent.name}")) == broker.notices(agent, number)
+      }
+    }
+    :lose_power => {
+      power_loss()
+      start([])
+      close("desk")
+      sign_in_staff("desk")
+      for agent in Agent.all {
+        close(agent.name)
+        close("feed of {agent.name}")
+      }
+
+      connect_agents(broker)
+    }
+  }
+}
+
+fn compare_with_plain_broker(actions: [Action]) {
+  with_server(() => {
+    var broker = Broker()
+    connect_agents(broker)
+    for action in actions { take_action(edit broker, action) }
+
+    take_action(edit broker, :lose_power)
+  })
+}
+
+test "the server agrees with a plain broker" (latest: Year, actions: Actions) {
+  // Without a start like this, few random circulars would reach anyone.
+  var opening = List.filled(latest + 1, Action.add_edition)
+  opening.push(:subscribe(:amal, 0, :all_but(3)))
+  opening.push(:subscribe(:amala, latest, :all_but(1)))
+  compare_with_plain_broker(opening + actions)
+}
+
+test "the server agrees with a plain broker on every pair of codes" {
+  var actions = List.filled(4, Action.add_edition)
+  for year in 0..=3 {
+    for code in 1..=3 {
+      actions.push(:subscribe(Agent.all[code - 1], year, :one(code)))
+    }
+  }
+
+  for year in 0..=3 {
+    for code in 1..=3 {
+      actions.append([:publish(year, :one(code)), :publish(year, :all_but(code))])
+    }
+  }
+
+  compare_with_plain_broker(actions)
 }
