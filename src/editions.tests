@@ -53,3 +53,63 @@ test "a table can't have more than max_links links" {
   splits = ["a", "b", "c"].map(code => "{code} > {parts.join(" ")}")
   expect outcome((splits + parts.map(part => "a b c > {part}")).join(";")) == "too-many links"
 }
+
+// ## Every small table
+
+const small_codes: List<Code> = ["a", "b", "x"]
+
+fn small_rows() -> List<Row> {
+  sides = ["", "a", "b", "x", "a b", "a x", "b x", "a b x"].map(words => codes(words))
+  var found = List<Row>()
+  for older in sides {
+    for newer in sides {
+      if older.size == 1 or newer.size == 1 { found.push(Row { older, newer }) }
+    }
+  }
+
+  found
+}
+
+// Whether README.md allows the table, after an edition with the codes a and b.
+fn is_allowed(table: [Row]) -> Bool {
+  small_codes.all(code => {
+    from = table.filter(row => row.older.has(code))
+    into = table.filter(row => row.newer.has(code))
+    is_accounted_for = if code == "x" {
+      from.is_empty()
+    } else {
+      into.is_empty() or not from.is_empty()
+    }
+
+    is_accounted_for
+      and is_one_story(from.map(row => (row.older.size == 1, row.newer)))
+      and is_one_story(into.map(row => (row.newer.size == 1, row.older)))
+  })
+}
+
+// Each row about a code says whether the code is alone on its side, and what's on the other. One
+// where it's alone has to name every partner, and a code with several partners needs such a row.
+fn is_one_story(told: [(Bool, Set<Code>)]) -> Bool {
+  partners = Set.of(small_codes.filter(code => told.any(row => row.1.has(code))))
+  whole = told.filter(row => row.0)
+  whole.all(row => row.1 == partners) and (partners.size <= 1 or not whole.is_empty())
+}
+
+test "a table of up to three rows is accepted just if it tells one story of each code" {
+  all = small_rows()
+  for i, first in all {
+    for j, second in all[i..] {
+      for third in all[i + j..] {
+        table = [first, second, third]
+        is_accepted = {
+          _ = revise("new", codes("a b"), table)
+          true
+        } catch _ {
+          false
+        }
+
+        expect (table, is_accepted) == (table, is_allowed(table))
+      }
+    }
+  }
+}
