@@ -98,6 +98,19 @@ test "nothing runs without the right token for the role" {
   })
 }
 
+test "a connection is closed after five silent minutes, or 30 seconds into a table" {
+  with_server(() => {
+    sign_in_staff("slow")
+    expect send("slow", "EDITION 2024\nADD 1") == ""
+    expect not write_bytes("slow", "ADD 2\n", 15s).is_closed()
+    expect write_bytes("slow", "ADD 3\n", 10s).is_closed()
+
+    expect send("desk", "EDITIONS") == "OK 0"
+    expect not write_bytes("desk", "", 295s).is_closed()
+    expect write_bytes("desk", "", 10s).is_closed()
+  })
+}
+
 test "an agent can't add an edition" {
   with_server(() => {
     sign_in_agent("amal", "amal")
@@ -347,6 +360,67 @@ test "a circular that can't be saved isn't sent" {
     set_disk_fault(:full)
     expect send("desk", "PUBLISH C1 2024 5610 Fees rise.") == "ERR down"
     expect receive("amal") == ""
+  })
+}
+
+test "whatever fails, an ACK removes nothing but its own notice, and for good once it's answered" {
+  with_subscriber(() => {
+    sign_in_agent("bilal", "bilal")
+    expect send("bilal", "SUBSCRIBE 2024 5610") == "OK"
+    for n in 1..=2 {
+      expect send("desk", "PUBLISH C{n} 2024 5610 Fees rise.") == "OK {n}"
+    }
+
+    reply = simulate(() => send("amal", "ACK 2"))
+    power_loss()
+    start([])
+    waiting = waiting_for("amal")
+    expect waiting == [1] or (waiting == [1, 2] and reply != "OK")
+    expect waiting_for("bilal") == [1, 2]
+  })
+}
+
+test "a circular that races an ACK, a new edition and a move to newer codes isn't lost" {
+  with_subscriber(() => {
+    expect send("desk", "PUBLISH C1 2024 5610 Fees rise.") == "OK 1"
+    sign_in_staff("tables")
+    sign_in_agent("acks", "amal")
+    requests = [
+      ("desk", "PUBLISH C2 2026 7311 Fees fall."),
+      ("tables", "EDITION 2027 AFTER 2026\nMOVE 7311 TO 7312\nADD 7311\nEND"),
+      ("amal", "SUBSCRIBE 2026 7311\nUNSUBSCRIBE 2024 7310"),
+      ("acks", "ACK 1"),
+    ]
+    replies = simulate(only: [], () => tasks.map(requests, ((name, line)) => send(name, line)))
+    expect replies == ["OK 2", "OK", "OK\nOK", "OK"]
+    expect waiting_for("amal") == [2]
+  })
+}
+
+test "each listening connection gets every notice, and a second LISTEN starts again" {
+  with_subscriber(() => {
+    sign_in_agent("phone", "amal")
+    for name in ["amal", "phone"] { expect send(name, "LISTEN") == "OK" }
+    for n in 1..=2 {
+      expect send("desk", "PUBLISH C{n} 2024 5610 Fees rise.") == "OK {n}"
+    }
+
+    for name in ["amal", "phone"] { expect numbers_in(receive(name)) == [1, 2] }
+
+    expect send("phone", "ACK 1") == "OK"
+    expect numbers_in(send("amal", "LISTEN")) == [2]
+  })
+}
+
+test "an agent's data follows their name to a new token, and the old token stops working" {
+  with_subscriber(() => {
+    expect send("desk", "PUBLISH C1 2024 5610 Fees rise.") == "OK 1"
+    send_sigterm()
+    start(["AGENT_TOKENS=amal:another-token-made-up"])
+    expect send("old", "AGENT token-made-up-for-amal") == "ERR denied"
+    expect send("new", "AGENT another-token-made-up\nSUBSCRIPTIONS")
+      == "OK\nOK 2\n2024 5610\n2024 7310"
+    expect numbers_in(send("new", "LISTEN")) == [1]
   })
 }
 
