@@ -60,9 +60,11 @@ def timed(what):
     print(f"{what}: {time.monotonic() - began:.2f} s", flush=True)
 
 
-# Each edition gives every activity the number that its neighbor had, so every number is reused.
+# Each edition gives every activity the number that its neighbor had, so numbers are reused.
+# Agents hold the first edition's codes, which are as long as allowed. So a circular that reaches
+# them all makes a very large change, which the store has to accept.
 def code(activity, edition):
-    return str((activity + edition) % CODES)
+    return str((activity + edition) % CODES).zfill(32 if edition == 0 else 0)
 
 
 def codes(activities, edition):
@@ -80,7 +82,8 @@ server = start()
 try:
     desk = Client("STAFF", "desk")
     with timed("editions"):
-        desk.expect(f"EDITION 0\nADD {codes(range(CODES), 0)}\nEND", "OK")
+        rows = "".join(f"ADD {code(a, 0)}\n" for a in range(CODES))
+        desk.expect(f"EDITION 0\n{rows}END", "OK")
         for new in range(1, EDITIONS):
             rows = "".join(f"MOVE {code(a, new - 1)} TO {code(a, new)}\n" for a in range(CODES))
             desk.expect(f"EDITION {new} AFTER {new - 1}\n{rows}END", "OK")
@@ -122,7 +125,7 @@ try:
     assert agent.notice()[1:] == every_match
 
     desk = Client("STAFF", "desk")
-    desk.expect(f"PUBLISH long 0 0 {'x' * 65_536}", "ERR too-long")
+    desk.expect(f"PUBLISH long 1 0 {'x' * 65_536}", "ERR too-long")
     desk = Client("STAFF", "desk")
     desk.expect("EDITION long\n" + f"#{'x' * 1_023}\n" * 2_048 + "END", "ERR too-long")
 
