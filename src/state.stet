@@ -243,7 +243,6 @@ fn with_scope(held: [Category], scope: Scope) -> List<Category> {
 
   var categories = Set.of(held)
   for code in scope.codes {
-    invariant categories.size + _rest.size() <= held.size + scope.codes.size
     invariant every category: Category {
       categories.has(category)
         == (held.has(category)

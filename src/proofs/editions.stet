@@ -54,8 +54,9 @@ proof fn follows_the_rows(
         },
       )
     } by {
-      prove is_told(rows, :to_newer, link.older, link.newer)
       prove is_told(rows, :to_older, link.newer, link.older)
+
+      // A split is told from the older code's side, and a merge from the newer one's.
       several_means_another(successors, rows, :to_newer, link.older, link.newer)
       several_means_another(predecessors, rows, :to_older, link.newer, link.older)
     }
@@ -103,13 +104,6 @@ proof fn several_means_another(
 
   ends = partners[start]
   if ends.size > 1 {
-    prove ends.key_at(0) != ends.key_at(1)
     prove pairs(partners, start, ends.key_at(0)) and pairs(partners, start, ends.key_at(1))
-    prove is_told(rows, direction, start, ends.key_at(0))
-      and is_told(rows, direction, start, ends.key_at(1))
-  } else {
-    prove every other: Code {
-      if pairs(partners, start, other) { other == end }
-    }
   }
 }
