@@ -3,6 +3,7 @@
 ## Open questions
 - **What should happen when a saved table turns out to be wrong?** An edition can't be changed or withdrawn, because subscriptions and notices refer to it. A further edition can renumber, split and merge again, but it can't restore a link that the wrong table left out.
 - **Does a merge lose the old categories for good?** Here it does. If A and B merge and are later split again, the tables don't say which part is which, so a circular for either part is only possibly relevant to holders of A and of B.
+- **May an agent learn that the broker is full?** Here they may. `ERR too-many agents` tells one with no subscriptions that 2,000 others have some, though not who or what. Hiding that would take a limit on tokens instead, and a way to remove a former agent's data.
 
 ## Rules that must always hold
 1. Renumbering never makes me miss a circular. If the tables connect my code to one of its codes, in an older edition or a newer one, I get it.
@@ -26,3 +27,4 @@
 - Notices never expire. An agent is known by name, so a new token keeps their subscriptions and notices, and taking a token away (which needs a restart) doesn't remove them.
 - A connection that isn't listening is closed after five silent minutes, and a request, with its table, has to arrive within 30 seconds. A client that closes its sending side is sent no more notices.
 - The broker won't start if a token is in both lists.
+- Wrong tokens are slowed down only for a client with a public address, so behind a proxy nobody is.

@@ -97,12 +97,25 @@ There's a `MATCH` for each subscription that the circular reaches, and the notic
 | `denied`, `unknown`, `too-long`, `busy` | A bad sign-in, a line that isn't a command, a line over 64 KiB or a table over 2 MiB, or too many clients or wrong tokens. These close the connection |
 
 ## What's proved
-- **Tables.** In an accepted table, a code leads exactly where the rows say, or to itself if they don't name it. No category is lost unless it's retired. A retired code leads nowhere and nothing leads to an added one, even if they share a number.
-- **Delivery.** The step that delivers a circular puts it in the inbox of every agent who holds a code that the tables connect to it, and in no other. It loses nothing that was waiting.
-- **Verdicts.** A match is `certainly` exactly when every way through the tables leads from the subscription to one of the circular's codes. So if a business's codes follow the tables, a circular that applies to it always reaches its code, and one that doesn't is never certain for its code.
-- **Chains.** Each step is a link of the saved edition, or a code that it kept, and together they lead from the subscription to one of the circular's codes.
-- **Roles.** An agent's request is never handed to the staff's commands, and is run only under that agent's name.
+- **Tables.** An accepted table is applied to the latest edition, and saved after it. The new edition has exactly the codes that the table gives out and the earlier ones that it doesn't name. A code leads exactly where the rows say, or to itself if they don't name it. No category is lost unless it's retired. A retired code leads nowhere and nothing leads to an added one, even if they share a number.
+- **Subscriptions.** `SUBSCRIBE` adds just the named codes and `UNSUBSCRIBE` drops just those, for that agent alone. Nothing else changes a subscription.
+- **Publishing.** `PUBLISH` saves the circular as it was given, under the number in the reply. It goes into the inbox of every agent who holds a code that the saved editions connect to it, and no other. A repeat changes nothing. It's refused only for an unknown edition or code, or a different circular's reference.
+- **Waiting.** A notice leaves an inbox only by its own agent's `ACK` of that number. No edition or circular is ever changed or removed, and a refused write changes nothing. A listening connection takes its agent's notices oldest first, and moves past one only after sending it.
+- **Verdicts.** A match is `certainly` exactly when every way through the tables leads from the subscription to one of the circular's codes. So if a business's codes follow the tables, a circular that applies to it always reaches its code, and one that doesn't is never certain for its code. Later editions change no verdict.
+- **Notices.** A notice's text is as shown above, with one `MATCH` for each subscription reached, and it's `certainly` just if one of them is. Each chain leads from the subscription to one of the circular's codes, by links of the saved editions or codes that they kept. A step is called a split just if its table also takes the older code elsewhere, and a merge just if it also brings another code to the newer one.
+- **Roles.** Once a connection has signed in, an agent's request never gets to the staff's commands, and reads and writes only under that agent's name. A write is made just as it was parsed, and its `OK` comes only after the store has taken it.
+- **Privacy.** An agent's listings, notices and replies to writes, including refusals, are the same whatever other agents hold or have acknowledged. The exception is `ERR too-many agents`, which tells an agent with no subscriptions that 2,000 others have some.
 
+### Where the proofs stop
+- They're about calls that return, and take the store's word for what its tables do. They don't rule out a panic, or say that a reply or a notice ever arrives.
+- Some start from saved data that's in order: editions and circulars are numbered without gaps, and each waiting notice reaches its subscriptions. That's proved of a new broker and after every write, but isn't checked when the data is loaded.
+- The privacy proof is about the functions that make each reply (src/privacy.stet), so a new command that reads has to be added to it. It doesn't cover timing, or `ERR down` and `ERR busy` when the machine is full.
+
+### Checked at run time
 Every write is also checked, as it's made, not to change or remove an edition or a circular.
 
-The rest is only tested. That includes signing in, parsing, which tables are accepted or refused, keeping subscriptions, handing the right editions and codes to the delivery step, the word for each change, a notice's text and overall mark, pushing and acknowledging, and surviving crashes and races. test/largest.py runs the built broker with the most editions, codes, agents and subscriptions that it allows.
+### Only tested
+- Checking tokens, parsing, which tables are accepted, the exact quotas, which error a refusal gives, and the text of listings and errors.
+- Putting replies on the connection, where `LISTEN` starts, waking a listener, timeouts, and surviving crashes and races.
+
+The tests compare the whole server with a plain broker (src/model.tests) through power failures, and what one agent is sent with and without another's data. test/largest.py runs the built broker with the most editions, codes, agents and subscriptions that it allows. Nothing tests `ERR busy`.
