@@ -64,11 +64,15 @@ pub fn send_goodbye(socket: net.Conn, reason: listener.EndReason) {
 // order that they're saved, so none can turn up behind it.
 data Feed { agent: Text, last_sent: Int = 0 }
 
+spec fn is_feed_of(feed: Feed?, caller: Caller) -> Bool {
+  if feed is some(listening) { caller is :agent(name) and name == listening.agent } else { true }
+}
+
 fn serve(edit connection: listener.Connection, caller: Caller) {
   var feed: Feed? = none
   send(edit connection, "OK\n")
   loop {
-    invariant if feed is some(listening) { caller == :agent(listening.agent) }
+    invariant is_feed_of(feed, caller)
 
     connection.mark_idle()
     line = if edit feed is some(listening) {
@@ -158,6 +162,7 @@ fn respond(
   // An agent's request never gets to the staff's commands, and acts only in that agent's name.
   claim if caller is not :staff { respond_to_staff never called }
   claim before respond_to_agent(agent: name) { caller is :agent(signed_in) and signed_in == name }
+  claim if is_feed_of(old feed, caller) { is_feed_of(feed, caller) }
 
   // Each command gets the request that was made.
   claim before respond_to_staff(request: command) { request == :staff(command) }
