@@ -343,6 +343,7 @@ test "whatever fails, a circular reaches everyone or nobody, and a retry doesn't
     expect send("bilal", "SUBSCRIBE 2025 5612") == "OK"
     request = "PUBLISH C1 2026 5630 Fees rise."
     reply = simulate(() => send("desk", request))
+    wait(10s)  // The desk may have been cut off while its circular was still being saved.
 
     waiting = waiting_for("amal")
     expect waiting_for("bilal") == waiting
