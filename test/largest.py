@@ -1,63 +1,12 @@
 #!/usr/bin/env python3
 """Runs the built broker at its limits: 100 editions that each renumber all of 10,000 codes, and
-2,000 agents with 500 subscriptions each. The test runner sets PROGRAM and PORT."""
-import os
-import resource
+2,000 agents with 500 subscriptions each."""
 import socket
-import subprocess
-import time
-from contextlib import contextmanager
+
+from broker import Client, start, timed
 
 EDITIONS, CODES, AGENTS, SUBSCRIPTIONS = 100, 10_000, 2_000, 500
 LATEST = EDITIONS - 1
-PORT = int(os.environ["PORT"])
-
-
-def token(name):
-    return f"made-up-token-of-{name}"
-
-
-def start():
-    agents = ",".join(f"{n}:{token(n)}" for n in range(AGENTS))
-    server = subprocess.Popen(
-        [os.environ["PROGRAM"], "--listen", f"127.0.0.1:{PORT}"],
-        env={**os.environ, "STAFF_TOKENS": f"desk:{token('desk')}", "AGENT_TOKENS": agents},
-        stdout=subprocess.PIPE,
-    )
-    assert server.stdout.readline().startswith(b"listening")
-    return server
-
-
-class Client:
-    def __init__(self, role, name):
-        self.socket = socket.create_connection(("127.0.0.1", PORT), timeout=120)
-        self.lines = self.socket.makefile(encoding="utf-8")
-        self.expect(f"{role} {token(name)}", "OK")
-
-    def send(self, request):
-        self.socket.sendall(f"{request}\n".encode())
-
-    def read(self):
-        return self.lines.readline().rstrip("\n")
-
-    def expect(self, request, reply):
-        self.send(request)
-        got = self.read()
-        assert got == reply, f"{request[:60]} gave {got[:60]}"
-
-    def notice(self):
-        lines = []
-        while (line := self.read()) != "END":
-            assert line, "the connection closed"
-            lines.append(line)
-        return lines
-
-
-@contextmanager
-def timed(what):
-    began = time.monotonic()
-    yield
-    print(f"{what}: {time.monotonic() - began:.2f} s", flush=True)
 
 
 # Each edition gives every activity the number that its neighbor had, so numbers are reused.
@@ -76,9 +25,7 @@ def match_line(activity):
     return "MATCH certainly " + " moved-to ".join(labels)
 
 
-_, most_files = resource.getrlimit(resource.RLIMIT_NOFILE)
-resource.setrlimit(resource.RLIMIT_NOFILE, (most_files, most_files))
-server = start()
+server = start(AGENTS)
 try:
     desk = Client("STAFF", "desk")
     with timed("editions"):
@@ -119,7 +66,7 @@ try:
     server.kill()
     server.wait()
     with timed("a restart"):
-        server = start()
+        server = start(AGENTS)
     agent = Client("AGENT", AGENTS - 1)
     agent.expect("LISTEN", "OK")
     assert agent.notice()[1:] == every_match
