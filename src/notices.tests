@@ -1,3 +1,4 @@
+import tasks
 import ./names
 import ./samples { codes, rows }
 import ./state { State }
@@ -37,4 +38,47 @@ test "a notice is certain if any of its matches is" {
     MATCH possibly 1:a split-into 2:d merged-into 3:f
     END\n
     """
+}
+
+// ## What a notice costs
+// Every listening agent may be sent a circular at the same moment, so each notice has to be cheap.
+
+// What a table does with the codes that the agent doesn't hold.
+type Fate = kept | moved | merged_with_mine | split_from_mine
+
+fn table_for(fate: Fate, others: [Text]) -> Text {
+  match fate {
+    :kept => ""
+    :moved => others.map(code => "{code} > n{code}").join(";")
+    :merged_with_mine => "mine {others.join(" ")} > mine"
+    :split_from_mine => "mine > mine {others.join(" ")}"
+  }
+}
+
+test "the memory for a notice doesn't grow with what the circular means to other agents" {
+  fate = each(Fate.all)
+  others = List.filled_by(4_000, i => "{i}")
+  first = if fate is :split_from_mine { "> mine" } else { "> mine; > {others.join("; > ")}" }
+
+  var saved = State.new()
+  saved.add_edition("1", none, rows(first))
+  saved.add_edition("2", "1", [])
+  saved.add_edition("3", "2", rows(table_for(fate, others)))
+  saved.add_edition("4", "3", [])
+
+  // The agent is on the side of a split or a merge where their code is one of the many.
+  is_agent_newer = fate is :split_from_mine or (fate is :kept | :moved and each(true, false))
+  (held, addressed): (names.EditionName, names.EditionName) = if is_agent_newer {
+    ("4", "1")
+  } else {
+    ("1", "4")
+  }
+
+  saved.subscribe("amal", held, codes("mine"))
+  _ = saved.publish("C1", addressed, saved.edition(addressed).codes, "Fees rise.")
+
+  history = saved.history()
+  notice = saved.next_notice("amal", 0) else panic("the circular is for every code")
+  text = tasks.isolated(limits: tasks.Limits { memory: 512 << 10 }, () => write(history, notice))
+  expect text.starts_with("NOTICE 1 certainly C1")
 }

@@ -16,11 +16,11 @@ def token(name):
     return f"made-up-token-of-{name}"
 
 
-def start(agents, **settings):
+def start(agents, data="data", **settings):
     tokens = ",".join(f"{n}:{token(n)}" for n in range(agents))
     settings.update(STAFF_TOKENS=f"desk:{token('desk')}", AGENT_TOKENS=tokens)
     server = subprocess.Popen(
-        [os.environ["PROGRAM"], "--listen", f"127.0.0.1:{PORT}"],
+        [os.environ["PROGRAM"], "--listen", f"127.0.0.1:{PORT}", "--data", data],
         env={**os.environ, **settings},
         stdout=subprocess.PIPE,
     )

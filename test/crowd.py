@@ -1,29 +1,65 @@
 #!/usr/bin/env python3
-"""Sends one circular to 2,000 listening agents at once, on a machine with 1 GB of memory."""
+"""Sends a circular to 2,000 listening agents at once, on a machine with 1 GB of memory. Each has to
+get it, whatever makes it costly: the circular, the tables or the agent's own subscriptions."""
 from broker import Client, start, timed
 
-EDITIONS, CODES, AGENTS = 20, 10_000, 2_000
-LATEST = EDITIONS - 1
-ALL = ",".join(str(code) for code in range(CODES))
+EDITIONS, AGENTS = 20, 2_000
+MIDDLE, LATEST = EDITIONS // 2, EDITIONS - 1
+MANY = range(10_000)
 
-server = start(AGENTS, STET_MEMORY="1G")
-try:
-    desk = Client("STAFF", "desk")
-    desk.expect(f"EDITION 0\nADD {ALL}\nEND", "OK")
-    for new in range(1, EDITIONS):
-        desk.expect(f"EDITION {new} AFTER {new - 1}\nEND", "OK")
 
-    agents = [Client("AGENT", n) for n in range(AGENTS)]
-    for n, agent in enumerate(agents):
-        agent.send(f"SUBSCRIBE 0 {n}\nLISTEN")
-    for agent in agents:
-        assert [agent.read(), agent.read()] == ["OK", "OK"]
+def listed(codes):
+    return ",".join(str(code) for code in codes)
 
-    with timed("a circular for every code"):
-        desk.expect(f"PUBLISH all {LATEST} {ALL} Fees rise.", "OK 1")
+
+def match_line(held, change, code):
+    before = " kept-as ".join(f"{edition}:{held}" for edition in range(MIDDLE))
+    after = " kept-as ".join(f"{edition}:{code}" for edition in range(MIDDLE, EDITIONS))
+    return f"MATCH certainly {before} {change} {after}"
+
+
+def broadcast(what, first, table, addressed, held, matches):
+    """The first edition has the codes `first`, and `table` makes the middle one. The rest
+    change nothing. Agent n holds `held(n)`, and expects `matches(n)`."""
+    server = start(AGENTS, data=what, STET_MEMORY="1G")
+    try:
+        desk = Client("STAFF", "desk")
+        desk.expect(f"EDITION 0\nADD {listed(first)}\nEND", "OK")
+        for new in range(1, EDITIONS):
+            rows = table if new == MIDDLE else ""
+            desk.expect(f"EDITION {new} AFTER {new - 1}\n{rows}\nEND", "OK")
+
+        agents = [Client("AGENT", n) for n in range(AGENTS)]
         for n, agent in enumerate(agents):
-            chain = " kept-as ".join(f"{edition}:{n}" for edition in range(EDITIONS))
-            heading = f"NOTICE 1 certainly all {LATEST} {ALL} Fees rise."
-            assert agent.notice() == [heading, f"MATCH certainly {chain}"]
-finally:
-    server.kill()
+            agent.send(f"SUBSCRIBE 0 {listed(held(n))}\nLISTEN")
+        for agent in agents:
+            assert [agent.read(), agent.read()] == ["OK", "OK"]
+
+        with timed(what):
+            circular = f"C1 {LATEST} {listed(addressed)} Fees rise."
+            desk.expect(f"PUBLISH {circular}", "OK 1")
+            for n, agent in enumerate(agents):
+                assert agent.notice() == [f"NOTICE 1 certainly {circular}"] + matches(n)
+    finally:
+        server.kill()
+        server.wait()
+
+
+broadcast(
+    "every code", first=MANY, table="", addressed=MANY,
+    held=lambda n: [n], matches=lambda n: [match_line(n, "kept-as", n)],
+)
+broadcast(
+    "a merge of every code", first=MANY, table=f"MERGE {listed(MANY)} INTO 0", addressed=[0],
+    held=lambda n: [n], matches=lambda n: [match_line(n, "merged-into", 0)],
+)
+broadcast(
+    "every part of a split", first=[0], table=f"SPLIT 0 INTO {listed(MANY)}", addressed=MANY,
+    held=lambda n: [0], matches=lambda n: [match_line(0, "split-into", 0)],
+)
+
+most = [match_line(code, "kept-as", code) for code in range(500)]
+broadcast(
+    "500 subscriptions each", first=MANY, table="", addressed=MANY,
+    held=lambda n: range(500), matches=lambda n: most,
+)
