@@ -475,6 +475,16 @@ pub fn State.next_notice(self, agent: Str, after: Int) -> Notice? {
   Notice { number, circular, reached: row.value().reached }
 }
 
+// Whether `next_notice` has one to return. This doesn't copy its circular.
+pub fn State.has_notice(self, agent: Str, after: Int) -> Bool {
+  claim result == any number: Int { number > after and not @waiting(agent, number).is_empty() }
+
+  var waiting = @inboxes.all().under(agent).after((agent, after))
+  row = waiting.next() else return false
+  prove row.key().1 > after and not @waiting(agent, row.key().1).is_empty()
+  true
+}
+
 // Acknowledging what isn't waiting does nothing, so it's safe to retry.
 pub fn State.acknowledge(edit self, agent: Str, number: Int) {
   claim identical(self, State { ..old self, inboxes: @inboxes })

@@ -5,19 +5,23 @@ import error
 import net
 import server/listener
 import server/saved_state { Database, Store }
+import server/slots
 import ./access { Caller, Tokens }
-import ./editions { Edition }
 import ./listings
 import ./notice_format { is_notice }
 import ./notices
 import ./protocol { AgentRequest, Request, StaffRequest }
 import ./rejection { Rejection }
-import ./state { Notice, State, database }
+import ./state { State, database }
 import ./writes { Write }
 
 const max_sign_in_size = 1_024
 const max_line_size = 64 << 10
 const max_table_size = 2 << 20
+
+// A circular wakes every listener at once, and writing a notice can take many megabytes. So only
+// this many are read and written at a time, and the other listeners hold nothing while they wait.
+const max_writers = 4
 
 pub const options: listener.Options = listener.Options {
   idle_timeout: 5m,
@@ -37,6 +41,7 @@ pub fn handle_connection(edit connection: listener.Connection, tokens: Tokens) {
 
   // Only that agent's subscriptions and notices are read for it.
   claim before listings.subscriptions(_, agent) { is_signed_in(agent) }
+  claim before State.has_notice(_, agent, _) { is_signed_in(agent) }
   claim before State.next_notice(_, agent, _) { is_signed_in(agent) }
 
   connection.mark_idle()
@@ -104,30 +109,31 @@ fn serve(edit connection: listener.Connection, caller: Caller) {
 // in the store, so a client that reads slowly holds nobody up and misses nothing.
 fn push_until_line(edit connection: listener.Connection, edit feed: Feed) -> List<u8> {
   claim feed.agent == old feed.agent
+  claim before State.has_notice(_, agent, _) { agent == old feed.agent }
   claim before State.next_notice(_, agent, _) { agent == old feed.agent }
 
   // It only moves past a notice that it has sent.
   claim before State.next_notice(_, _, after) { after == old feed.last_sent or is_sent(after) }
   claim feed.last_sent == old feed.last_sent or is_sent(feed.last_sent)
 
-  // What it sends is a notice from the agent's inbox, written by the saved editions.
-  claim before send_notice(_, history, notice) {
-    (any State.next_notice returned some(next) { identical(next, notice) })
-      and any State.history returned saved { identical(saved[..], history) }
+  // It sends nothing but the notices that were written for it.
+  claim before send(_, text) {
+    any write_next returned some(next) { next.text == text }
   }
 
   loop {
     invariant feed.last_sent == old feed.last_sent or is_sent(feed.last_sent)
 
-    if database.state().next_notice(feed.agent, feed.last_sent) is some(notice) {
-      history = database.state().history()
-      send_notice(edit connection, history, notice)
-      feed.last_sent = notice.number
+    if database.state().has_notice(feed.agent, feed.last_sent) {
+      written = slots.run_when_free("notices", () => max_writers, forever, () => write_next(feed))
+        else fail listener.EndReason.aborted
+      if written is some(next) {
+        send(edit connection, next.text)
+        feed.last_sent = next.number
+      }
     }
 
-    news = database.watch(
-      state => state.next_notice(feed.agent, feed.last_sent) is not none
-    ) catch _ {
+    news = database.watch(state => state.has_notice(feed.agent, feed.last_sent)) catch _ {
       fail listener.EndReason.aborted
     }
 
@@ -136,16 +142,27 @@ fn push_until_line(edit connection: listener.Connection, edit feed: Feed) -> Lis
   }
 }
 
-fn send_notice(edit connection: listener.Connection, history: [Frozen<Edition>], notice: Notice) {
-  claim before send(_, text) { is_notice(text, history, notice) }
-  claim if succeeds { send returned _ }
+data Written { number: Int, text: Text }
 
+// Returns none if no notice is waiting, as when another connection has just acknowledged it.
+fn write_next(feed: Feed) -> Written? {
+  // It's a notice from the agent's inbox, written by the saved editions.
+  claim if succeeds and result is some(written) {
+    any State.next_notice returned some(notice) {
+      notice.number == written.number
+        and any State.history returned history { is_notice(written.text, history, notice) }
+    }
+  }
+
+  notice = try database.state().next_notice(feed.agent, feed.last_sent)
+  history = database.state().history()
   text = cores.compute(() => notices.write(history, notice)) else fail listener.EndReason.aborted
-  send(edit connection, text)
+  prove is_notice(text, history, notice)
+  Written { number: notice.number, text }
 }
 
 spec fn is_sent(number: Int) -> Bool {
-  any send_notice(_, _, notice) returned _ { notice.number == number }
+  any write_next returned some(next) { next.number == number and send(_, next.text) returned _ }
 }
 
 // Reads while it writes, since a client may be stuck sending ACKs until they're taken.
