@@ -3,6 +3,29 @@ import ./editions { Change, Direction, Edition, Link }
 import ./names { Code }
 import ./relevance { Relevance }
 
+// Returns the codes that these lead to, across the table that made `edition`.
+pub fn follow(edition: Edition, direction: Direction, codes: Set<Code>) -> Set<Code> {
+  claim is_followed(edition, direction, codes, result)
+
+  var next = codes.difference(edition.changed)
+  for link in edition.links {
+    if codes.has(link.start(direction)) { next.add(link.end(direction)) }
+  }
+
+  next
+}
+
+pub spec fn is_followed(
+  edition: Edition,
+  direction: Direction,
+  codes: Set<Code>,
+  next: Set<Code>,
+) -> Bool {
+  every end: Code {
+    next.has(end) == any start: Code { codes.has(start) and leads(edition, direction, start, end) }
+  }
+}
+
 // How a circular reaches a code. `via` is the code that it came through, one edition closer to the
 // circular's own.
 pub data Mark { relevance: Relevance, via: Code, change: Change }

@@ -5,9 +5,9 @@ import server/saved_state
 import server/store
 import ./editions { Edition, Row }
 import ./names { Code, EditionName, Reference, Wording }
+import ./reach { Reach }
 import ./rejection { Rejection }
 import ./relevance { Category, Scope, overlapping, overlaps, reaches_all }
-import ./tracing { Trace }
 
 const max_editions = 100
 
@@ -345,7 +345,7 @@ pub fn State.publish(
 
   number = @circulars.size() + 1
   @circulars.insert(number, circular)
-  @deliver(number, Trace(@history(), circular.scope))
+  @deliver(number, Reach(@history(), circular.scope))
   number
 }
 
@@ -372,7 +372,7 @@ pub spec fn State.has_reference(self, reference: Reference) -> Bool {
   any number: Int { @circulars.row(number)?.reference == reference }
 }
 
-fn State.deliver(edit self, number: Int, trace: Trace) {
+fn State.deliver(edit self, number: Int, reach: Reach) {
   claim identical(self, State { ..old self, inboxes: @inboxes })
   claim every key: (Text, Int) {
     key.1 == number or identical(@inboxes.row(key), (old @inboxes).row(key))
@@ -380,14 +380,14 @@ fn State.deliver(edit self, number: Int, trace: Trace) {
 
   claim every agent: Text {
     if (old @inboxes).row((agent, number)) is none {
-      @waiting(agent, number) == overlapping(trace.history, trace.scope, @held_by(agent))
+      @waiting(agent, number) == overlapping(reach.history, reach.scope, @held_by(agent))
     }
   }
 
   // Nobody misses the circular.
   claim every agent: Text {
     every held in @subscriptions(agent) {
-      if overlaps(trace.history, trace.scope, held.edition, held.code) {
+      if overlaps(reach.history, reach.scope, held.edition, held.code) {
         @is_waiting(agent, number, held)
       }
     }
@@ -398,7 +398,7 @@ fn State.deliver(edit self, number: Int, trace: Trace) {
     every held: Category {
       if @is_waiting(agent, number, held) and not (old self).is_waiting(agent, number, held) {
         @subscriptions(agent).has(held)
-          and overlaps(trace.history, trace.scope, held.edition, held.code)
+          and overlaps(reach.history, reach.scope, held.edition, held.code)
       }
     }
   }
@@ -412,7 +412,7 @@ fn State.deliver(edit self, number: Int, trace: Trace) {
   for done, agent in agents {
     invariant every i in 0..done {
       every held in @subscriptions(agents[i]) {
-        if overlaps(trace.history, trace.scope, held.edition, held.code) {
+        if overlaps(reach.history, reach.scope, held.edition, held.code) {
           @is_waiting(agents[i], number, held)
         }
       }
@@ -421,13 +421,13 @@ fn State.deliver(edit self, number: Int, trace: Trace) {
     invariant every name: Text {
       if agents[..done].has(name) {
         (old @inboxes).row((name, number)) is not none
-          or @waiting(name, number) == overlapping(trace.history, trace.scope, @held_by(name))
+          or @waiting(name, number) == overlapping(reach.history, reach.scope, @held_by(name))
       } else {
         identical(@inboxes.row((name, number)), (old @inboxes).row((name, number)))
       }
     }
 
-    reached = trace.select(@subscriptions(agent))
+    reached = reach.select(@subscriptions(agent))
     if not reached.is_empty() { @inboxes.insert((agent, number), Delivery { reached }) }
   }
 }

@@ -6,8 +6,7 @@ import ./crossing { Layer, cross, first_layer, is_certain, is_crossing, is_start
 import ./editions { Edition }
 import ./names { Code }
 import ./relevance {
-  Category, Relevance, Scope, Step, is_chain, is_covered, is_step, overlapping, overlaps,
-  place_after, toward,
+  Category, Relevance, Scope, Step, is_chain, is_covered, is_step, overlaps, place_after, toward,
 }
 
 // `chain` leads from a subscriber's category to one of the circular's.
@@ -52,28 +51,6 @@ pub fn Trace.new(history: [Frozen<Edition>], scope: Scope) -> Trace {
   }
 
   Trace { history, scope, layers }
-}
-
-// Returns the categories that the circular is at least possibly relevant to.
-pub fn Trace.select(self, categories: [Category]) -> List<Category> {
-  claim result == overlapping(@history, @scope, categories)
-  claim every held in categories {
-    if overlaps(@history, @scope, held.edition, held.code) { result.has(held) }
-  }
-
-  claim every held in result {
-    categories.has(held) and overlaps(@history, @scope, held.edition, held.code)
-  }
-
-  categories.filter(category => @reaches(category))
-}
-
-fn Trace.reaches(self, category: Category) -> Bool {
-  require category.edition < @history.size
-  claim result == overlaps(@history, @scope, category.edition, category.code)
-
-  proof layer_is_right(self, category.edition)
-  @layers[category.edition].has(category.code)
 }
 
 // Returns none if the circular has nothing to do with the category.

@@ -1,4 +1,5 @@
 import ./editions { Row }
+import ./reach { Reach }
 import ./samples { codes, rows }
 
 fn history_of(tables: [List<Row>]) -> List<Frozen<Edition>> {
@@ -102,7 +103,9 @@ test "verdicts agree with what became of each business" (world: Numberings, chos
 
   for origin, addressed in world {
     wanted = chosen.filter(number => addressed.has(number))
-    trace = Trace(history, Scope { edition: origin, codes: Set.of(wanted.map(n => code_of(n))) })
+    scope = Scope { edition: origin, codes: Set.of(wanted.map(n => code_of(n))) }
+    trace = Trace(history, scope)
+    reach = Reach(history, scope)
     for edition, numbering in world {
       for number in numbering {
         holders = [0, 1, 2, 3, 4, 5].filter(business => numbering[business] == number)
@@ -115,7 +118,9 @@ test "verdicts agree with what became of each business" (world: Numberings, chos
           :certainly
         }
 
-        told = trace.explain(Category { edition, code: code_of(number) })?.relevance
+        held = Category { edition, code: code_of(number) }
+        told = trace.explain(held)?.relevance
+        expect reach.select([held]).is_empty() == (told is none)
 
         // One table tells the whole truth. Several may leave doubt, but never mislead.
         if (edition - origin).abs() <= 1 or told != :possibly { expect told == truth }
