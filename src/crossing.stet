@@ -33,30 +33,34 @@ pub data Mark { relevance: Relevance, via: Code, change: Change }
 // The codes of one edition that a circular reaches.
 pub type Layer = Map<Code, Mark>
 
-pub fn first_layer(codes: Set<Code>) -> Layer {
-  claim is_start(codes, result)
+// Marks those of the circular's codes that are wanted.
+pub fn first_layer(codes: Set<Code>, wanted: Set<Code>) -> Layer {
+  claim is_start(codes, wanted, result)
 
   var layer = Layer()
-  for code in codes {
-    layer[code] = Mark { relevance: :certainly, via: code, change: :kept }
+  for code in wanted {
+    if codes.has(code) {
+      layer[code] = Mark { relevance: :certainly, via: code, change: :kept }
+    }
   }
 
   layer
 }
 
-// Carries a layer across the table that made `edition`.
-pub fn cross(edition: Edition, direction: Direction, layer: Layer) -> Layer {
-  claim is_crossing(edition, direction, layer, result)
+// Carries a layer across the table that made `edition`, to just the codes that are wanted there.
+pub fn cross(edition: Edition, direction: Direction, layer: Layer, wanted: Set<Code>) -> Layer {
+  claim is_crossing(edition, direction, layer, wanted, result)
 
-  var next = carry_unchanged(edition, layer)
-  follow_links(edition.links, direction, layer, edit next)
-  add_doubt(edition.links, direction, layer, edit next)
+  links = edition.links.filter(link => wanted.has(link.end(direction)))
+  var next = carry_unchanged(edition, layer, wanted)
+  follow_links(links, direction, layer, edit next)
+  add_doubt(links, direction, layer, edit next)
   next
 }
 
-fn carry_unchanged(edition: Edition, layer: Layer) -> Layer {
+fn carry_unchanged(edition: Edition, layer: Layer, wanted: Set<Code>) -> Layer {
   claim every code: Code {
-    result.has(code) == (layer.has(code) and not edition.changed.has(code))
+    result.has(code) == (layer.has(code) and wanted.has(code) and not edition.changed.has(code))
   }
 
   claim every code, mark in result {
@@ -65,7 +69,7 @@ fn carry_unchanged(edition: Edition, layer: Layer) -> Layer {
 
   var next = Layer()
   for code, mark in layer {
-    if not edition.changed.has(code) {
+    if wanted.has(code) and not edition.changed.has(code) {
       next[code] = Mark { relevance: mark.relevance, via: code, change: :kept }
     }
   }
@@ -144,14 +148,24 @@ spec fn leads_by(
   }
 }
 
-pub spec fn is_crossing(edition: Edition, direction: Direction, layer: Layer, next: Layer) -> Bool {
+pub spec fn is_crossing(
+  edition: Edition,
+  direction: Direction,
+  layer: Layer,
+  wanted: Set<Code>,
+  next: Layer,
+) -> Bool {
   (every start: Code {
     every end: Code {
-      if layer.has(start) and leads(edition, direction, start, end) { next.has(end) }
+      if layer.has(start) and wanted.has(end) and leads(edition, direction, start, end) {
+        next.has(end)
+      }
     }
   })
     and (every end, mark in next {
-      layer.has(mark.via) and leads_by(edition, direction, mark.via, end, mark.change)
+      wanted.has(end)
+        and layer.has(mark.via)
+        and leads_by(edition, direction, mark.via, end, mark.change)
     })
     and (every end, _ in next {
       is_certain(next, end) == every start: Code {
@@ -160,8 +174,9 @@ pub spec fn is_crossing(edition: Edition, direction: Direction, layer: Layer, ne
     })
 }
 
-pub spec fn is_start(codes: Set<Code>, layer: Layer) -> Bool {
+pub spec fn is_start(codes: Set<Code>, wanted: Set<Code>, layer: Layer) -> Bool {
   every code: Code {
-    layer.has(code) == codes.has(code) and is_certain(layer, code) == codes.has(code)
+    layer.has(code) == (codes.has(code) and wanted.has(code))
+      and is_certain(layer, code) == layer.has(code)
   }
 }

@@ -9,7 +9,7 @@ pub fn write(history: [Frozen<Edition>], notice: Notice) -> Text {
   claim is_notice(result, history, notice)
 
   Notice { number, circular, reached } = notice
-  trace = Trace(history, circular.scope)
+  trace = Trace(history, circular.scope, reached)
   var lines = "", relevance = Relevance.possibly
   spec var reasons = List<Reason>()
   for done, held in reached {

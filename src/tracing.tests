@@ -15,8 +15,9 @@ fn history_of(tables: [List<Row>]) -> List<Frozen<Edition>> {
 // subscription are each an edition and its codes.
 fn verdict(tables: [Str], circular: (Size, Str), held: (Size, Str)) -> Text {
   history = history_of([rows("> a; > b; > c")] + tables.map(table => rows(table)))
-  trace = Trace(history, Scope { edition: circular.0, codes: codes(circular.1) })
-  found = trace.explain(Category { edition: held.0, code: Code(held.1) }) else return "nothing"
+  category = Category { edition: held.0, code: Code(held.1) }
+  trace = Trace(history, Scope { edition: circular.0, codes: codes(circular.1) }, [category])
+  found = trace.explain(category) else return "nothing"
   steps = found.chain.map(step => " {step.change.name} {step.to.edition}:{step.to.code}")
   "{found.relevance.name}{steps.join("")}"
 }
@@ -104,7 +105,6 @@ test "verdicts agree with what became of each business" (world: Numberings, chos
   for origin, addressed in world {
     wanted = chosen.filter(number => addressed.has(number))
     scope = Scope { edition: origin, codes: Set.of(wanted.map(n => code_of(n))) }
-    trace = Trace(history, scope)
     reach = Reach(history, scope)
     for edition, numbering in world {
       for number in numbering {
@@ -119,7 +119,7 @@ test "verdicts agree with what became of each business" (world: Numberings, chos
         }
 
         held = Category { edition, code: code_of(number) }
-        told = trace.explain(held)?.relevance
+        told = Trace(history, scope, [held]).explain(held)?.relevance
         expect reach.select([held]).is_empty() == (told is none)
 
         // One table tells the whole truth. Several may leave doubt, but never mislead.
