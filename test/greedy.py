@@ -1,18 +1,40 @@
 #!/usr/bin/env python3
 """Has one client open more connections than the broker has room for, which is 256 in 128 MB of
-memory. The desk and the other agents have to get in all the same."""
+memory. Whatever it does with them, the desk and the other agents have to be served."""
 import socket
 
 from broker import PORT, Client, start, token
 
-server = start(2, STET_MEMORY="128M")
-try:
-    held = []
-    for _ in range(300):
-        held.append(socket.create_connection(("127.0.0.1", PORT), timeout=120))
-        held[-1].sendall(f"AGENT {token(0)}\nLISTEN\n".encode())
-        held[-1].recv(1)
+SIGN_IN = f"AGENT {token(0)}\n"
 
-    Client("STAFF", "desk").expect("EDITION 1\nADD a\nEND", "OK")
-finally:
-    server.kill()
+# What the client sends on each connection, before it goes quiet.
+OPENINGS = {
+    "nothing": "",
+    "part of a token": SIGN_IN[:-5],
+    "a wrong token": "AGENT wrong\n",
+    "a sign-in": SIGN_IN,
+    "part of a request": SIGN_IN + "SUBSCRIBE 1",
+    "LISTEN": SIGN_IN + "LISTEN\n",
+}
+
+for what, opening in OPENINGS.items():
+    print(what, flush=True)
+    server = start(2, data=what, STET_MEMORY="128M")
+    try:
+        held = []
+        for _ in range(300):
+            held.append(socket.create_connection(("127.0.0.1", PORT), timeout=120))
+            held[-1].sendall(opening.encode())
+            if "\n" in opening:
+                held[-1].recv(1)
+
+        desk = Client("STAFF", "desk")
+        desk.expect("EDITION 1\nADD a\nEND", "OK")
+        other = Client("AGENT", 1)
+        other.expect("SUBSCRIBE 1 a", "OK")
+        other.expect("LISTEN", "OK")
+        desk.expect("PUBLISH C1 1 a Fees rise.", "OK 1")
+        assert other.notice() == ["NOTICE 1 certainly C1 1 a Fees rise.", "MATCH certainly 1:a"]
+    finally:
+        server.kill()
+        server.wait()
