@@ -94,7 +94,7 @@ There's a `MATCH` for each subscription that the circular reaches, and the notic
 | `conflict code` | The table's rows disagree about the code |
 | `too-many what` | It's over 100 `editions`, 10,000 `codes` or 20,000 old-to-new `links` in one edition, 2,000 subscribed `agents`, or 500 `subscriptions` for one agent |
 | `down` | The write couldn't be confirmed, and may or may not be saved. Send it again |
-| `denied`, `unknown`, `too-long`, `busy` | A bad sign-in, a line that isn't a command, a line over 64 KiB or a table over 2 MiB, or too many clients or wrong tokens. These close the connection |
+| `denied`, `unknown`, `too-long`, `busy` | A bad sign-in, a line that isn't a command, a line over 64 KiB or a table over 2 MiB, or too many clients, wrong tokens or connections for one agent, who may have 32. These close the connection |
 
 ## What's proved
 - **Tables.** An accepted table is applied to the latest edition, and saved after it. The new edition has exactly the codes that the table gives out and the earlier ones that it doesn't name. A code leads exactly where the rows say, or to itself if they don't name it. No category is lost unless it's retired. A retired code leads nowhere and nothing leads to an added one, even if they share a number.
@@ -118,4 +118,4 @@ Every write is also checked, as it's made, not to change or remove an edition or
 - Checking tokens, parsing, which tables are accepted, the exact quotas, which error a refusal gives, and the text of listings and errors.
 - Putting replies on the connection, where `LISTEN` starts, waking a listener, timeouts, and surviving crashes and races.
 
-The tests compare the whole server with a plain broker (src/model.tests) through power failures, and what one agent is sent with and without another's data. test/largest.py runs the built broker with the most editions, codes, agents and subscriptions that it allows. Nothing tests `ERR busy`.
+The tests compare the whole server with a plain broker (src/model.tests) through power failures, and what one agent is sent with and without another's data. test/largest.py runs the built broker with the most editions, codes, agents and subscriptions that it allows. test/crowd.py sends costly circulars to 2,000 listeners at once, and test/greedy.py has one client try to fill the broker.

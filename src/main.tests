@@ -111,6 +111,24 @@ test "a connection is closed after five silent minutes, or 30 seconds into a tab
   })
 }
 
+test "an agent has room for 32 connections, and one that closes makes room for another" {
+  with_server(() => {
+    for n in 0..30 { sign_in_agent("{n}", "amal") }
+
+    sign_in = "AGENT token-made-up-for-amal"
+    replies = simulate(only: [], () => tasks.map(["a", "b", "c"], name => send(name, sign_in)))
+    expect replies.sorted() == ["ERR busy", "OK", "OK"]
+
+    refused = write_bytes("extra", "{sign_in}\nEDITIONS\n", 1s)
+    expect refused.bytes() == "ERR busy\n" and refused.is_closed()
+    sign_in_agent("amala", "amala")
+
+    expect send("0", "LISTEN") == "OK"
+    close("0")
+    sign_in_agent("again", "amal")
+  })
+}
+
 test "an agent can't add an edition" {
   with_server(() => {
     sign_in_agent("amal", "amal")

@@ -23,6 +23,9 @@ const max_table_size = 2 << 20
 // this many are read and written at a time, and the other listeners hold nothing while they wait.
 const max_writers = 4
 
+// For each agent. Otherwise one could take them all, and keep the desk out.
+const connections: slots.Limit = slots.Limit { name: "connections", max_per_key: 32 }
+
 pub const options: listener.Options = listener.Options {
   idle_timeout: 5m,
   request_read_timeout: 30s,
@@ -47,7 +50,11 @@ pub fn handle_connection(edit connection: listener.Connection, tokens: Tokens) {
   connection.mark_idle()
   line = connection.read_line(max_sign_in_size)
   match tokens.sign_in(connection.socket, line) {
-    :valid(caller) => serve(edit connection, caller)
+    :valid(:staff) => serve(edit connection, :staff)
+    :valid(:agent(name)) => {
+      served = slots.try_run(connections, name, () => serve(edit connection, :agent(name)))
+      if served is none { connection.send("ERR busy\n") }
+    }
     :invalid => connection.send("ERR denied\n")
     :try_later => connection.send("ERR busy\n")
   }
