@@ -171,6 +171,13 @@ test "a table with a bad row, or with no end, is dropped whole" {
   })
 }
 
+test "a table's END may have a comment" {
+  with_server(() => {
+    expect send("desk", "EDITION 2024\nADD 1\nEND  # 2024\nPUBLISH C1 2024 1 Fees rise.")
+      == "OK\nOK 1"
+  })
+}
+
 test "of two tables that start from the same edition at once, only one is accepted" {
   with_server(() => {
     expect send("desk", "EDITION 2024\nADD 1\nEND") == "OK"
