@@ -178,6 +178,22 @@ test "a table's END may have a comment" {
   })
 }
 
+// What may follow the words on a line of a table.
+table Padding | text: Str {
+  bare        | ""
+  blanks      | " \t\r"
+  comment     | "#END"
+  spaced      | "  # ADD 9 # مطاعم"
+}
+
+test "comments and blanks change nothing, on any line of a table" (paddings: [Padding; 4]) {
+  lines = ["ADD 1,2", "", "ADD END", "END"]
+  padded = List.filled_by(lines.size, i => "{lines[i]}{paddings[i].text}\n").join("")
+  with_server(() => {
+    expect send("desk", "EDITION 2024\n{padded}CODES 2024") == "OK\nOK 3\n1\n2\nEND"
+  })
+}
+
 test "of two tables that start from the same edition at once, only one is accepted" {
   with_server(() => {
     expect send("desk", "EDITION 2024\nADD 1\nEND") == "OK"
