@@ -52,6 +52,11 @@ pub fn parse_table(lines: [List<u8>]) -> List<Row> {
   rows
 }
 
+pub fn is_table_end(line: [u8]) -> Bool {
+  (content, _comment) = line.cut('#')
+  content.trim() == "END"
+}
+
 fn parse_rows(line: [u8]) -> List<Row> {
   text = line.utf8() else fail Rejection.syntax
   (content, _comment) = text.cut('#')

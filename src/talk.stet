@@ -259,7 +259,7 @@ fn read_table(edit connection: listener.Connection) -> List<List<u8>> {
   var lines = List<List<u8>>(), size = 0
   loop {
     line = connection.read_line(max_line_size)
-    if line.trim() == "END" { return lines }
+    if protocol.is_table_end(line) { return lines }
     size += line.size + 1
     if size > max_table_size { fail listener.EndReason.too_long }
     lines.push(line)
