@@ -81,6 +81,14 @@ test "a line that isn't a command closes the connection, but a mistyped argument
   })
 }
 
+test "a line that isn't text closes the connection too" {
+  with_server(() => {
+    reply = write_bytes("desk", concat([[0xff, 0xfe], "\nEDITION 2024\nEND\n"]), 1s)
+    expect reply.bytes() == "ERR unknown\n"
+    expect reply.is_closed()
+  })
+}
+
 test "nothing runs without the right token for the role" {
   with_server(() => {
     first_line = each(
