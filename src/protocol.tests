@@ -46,3 +46,13 @@ test "bytes that aren't UTF-8 are refused" {
   expect parse_request(concat(["PUBLISH C1 2024 a caf", [0xe9]])) fails :syntax
   expect parse_table([concat(["ADD a # caf", [0xe9]])]) fails :bad_row(1)
 }
+
+test "only a line's first word decides whether it's a command" (start: List<u8>, rest: List<u8>) {
+  named = [
+    "EDITIONS", "CODES", "EDITION", "PUBLISH", "SUBSCRIBE", "UNSUBSCRIBE", "SUBSCRIPTIONS",
+    "LISTEN", "ACK",
+  ]
+  line = concat([start, each(named), " ", rest])
+  is_taken = (parse_request(line) is not none) catch _ { true }
+  expect is_taken == named.any(name => line.words().first() == name.bytes)
+}
