@@ -22,6 +22,9 @@ pub type AgentRequest =
 
 // Returns none if the line doesn't begin with a command.
 pub fn parse_request(line: [u8]) -> Request? {
+  command = try line.words().first()
+  if not commands.bytes.words().has(command) { return none }
+
   text = line.utf8() else fail Rejection.syntax
   match text.words().list() {
     ["EDITIONS"] => :query(:editions)
@@ -38,8 +41,7 @@ pub fn parse_request(line: [u8]) -> Request? {
     ["SUBSCRIPTIONS"] => :agent(:subscriptions)
     ["LISTEN"] => :agent(:listen)
     ["ACK", number] => :agent(:acknowledge(number.to_int() else fail Rejection.syntax))
-    [command, ..] if commands.words().has(command) => fail Rejection.syntax
-    else => none
+    else => fail Rejection.syntax
   }
 }
 
