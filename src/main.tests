@@ -347,6 +347,17 @@ test "a notice waits until its own agent acknowledges it" {
   })
 }
 
+test "acknowledging a later number doesn't make a listener skip a notice" {
+  with_subscriber(() => {
+    expect send("amal", "LISTEN\nACK 2") == "OK\nOK"
+    for n in 1..=2 {
+      expect send("desk", "PUBLISH C{n} 2024 5610 Fees rise.") == "OK {n}"
+    }
+
+    expect numbers_in(receive("amal")) == [1, 2]
+  })
+}
+
 test "an agent who moves to newer codes keeps what was waiting" {
   with_subscriber(() => {
     expect send("desk", "PUBLISH C1 2026 5611 Fees rise.") == "OK 1"

@@ -47,6 +47,11 @@ pub fn handle_connection(edit connection: listener.Connection, tokens: Tokens) {
   claim before State.has_notice(_, agent, _) { is_signed_in(agent) }
   claim before State.next_notice(_, agent, _) { is_signed_in(agent) }
 
+  // Whatever the client asks for, it reads on only from the start or from a notice that it has
+  // sent.
+  claim before State.has_notice(_, _, after) { after == 0 or is_sent(after) }
+  claim before State.next_notice(_, _, after) { after == 0 or is_sent(after) }
+
   connection.mark_idle()
   line = connection.read_line(max_sign_in_size)
   match tokens.sign_in(connection.socket, line) {
@@ -85,6 +90,9 @@ fn serve(edit connection: listener.Connection, caller: Caller) {
   send(edit connection, "OK\n")
   loop {
     invariant is_feed_of(feed, caller)
+    invariant if feed is some(listening) {
+      listening.last_sent == 0 or is_sent(listening.last_sent)
+    }
 
     connection.mark_idle()
     line = if edit feed is some(listening) {
@@ -187,6 +195,13 @@ fn respond(
   claim if caller is not :staff { respond_to_staff never called }
   claim before respond_to_agent(agent: name) { caller is :agent(signed_in) and signed_in == name }
   claim if is_feed_of(old feed, caller) { is_feed_of(feed, caller) }
+
+  // LISTEN starts from the oldest notice, and no other request moves the feed.
+  claim if caller is :agent(_) and request is :agent(:listen) {
+    feed?.last_sent == 0
+  } else {
+    feed == old feed
+  }
 
   // Each command gets the request that was made.
   claim before respond_to_staff(request: command) { request == :staff(command) }
