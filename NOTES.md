@@ -1,9 +1,12 @@
 # Notes
 
 ## Open questions
+- **What should become of an agent who has left, or never acknowledges?** Here nothing does. Their notices pile up in memory, at about 1 MB for each 20,000 matches, and once it's full every `PUBLISH` gets `ERR down`. Taking their token away doesn't stop that, or free their place among the 2,000 agents. The only cure is to sign in under their name, unsubscribe and acknowledge. The alternatives are a staff command that removes an agent, or an expiry, which would weaken rule 5.
 - **What should happen when a saved table turns out to be wrong?** An edition can't be changed or withdrawn, because subscriptions and notices refer to it. A further edition can renumber, split and merge again, but it can't restore a link that the wrong table left out.
 - **Does a merge lose the old categories for good?** Here it does. If A and B merge and are later split again, the tables don't say which part is which, so a circular for either part is only possibly relevant to holders of A and of B.
 - **May an agent learn that the broker is full?** Here they may. `ERR too-many agents` tells one with no subscriptions that 2,000 others have some, though not who or what. Hiding that would take a limit on tokens instead, and a way to remove a former agent's data.
+- **Are 32 connections enough for one agent?** There has to be a limit, or one agent could keep the desk out. Enough agents together still can, since no room is set aside for staff.
+- **Should a client that sends `LISTEN` and closes its sending side get all that's waiting?** Here it may get only the first notice, and then an ordinary close, so a script that pipes its requests in can take that for the whole inbox. The rest still wait. The alternative is to send them all before closing.
 
 ## Rules that must always hold
 1. Renumbering never makes me miss a circular. If the tables connect my code to one of its codes, in an older edition or a newer one, I get it.
@@ -12,6 +15,7 @@
 4. The chain in a notice is true. It leads from my subscription to one of the circular's codes, by changes that staff supplied.
 5. Once staff are told that a circular is published, it waits for me until I acknowledge it, through disconnections and crashes.
 6. Only staff add editions and publish, and no other agent can see or change my subscriptions and notices.
+7. No one agent can keep the desk or me from connecting.
 
 ## Other rules
 - Editions form one line, in the order that they were added. Their names needn't be years, and don't decide the order.
@@ -26,5 +30,6 @@
 - Each of an agent's listening connections gets every notice. A second `LISTEN` starts again from the oldest unacknowledged one.
 - Notices never expire. An agent is known by name, so a new token keeps their subscriptions and notices, and taking a token away (which needs a restart) doesn't remove them.
 - A connection that isn't listening is closed after five silent minutes, and a request, with its table, has to arrive within 30 seconds. A client that closes its sending side is sent no more notices.
-- The broker won't start if a token is in both lists.
-- Wrong tokens are slowed down only for a client with a public address, so behind a proxy nobody is.
+- A client that reads nothing of what it's sent for a minute is disconnected, or sooner if memory is short. Its notices still wait.
+- The broker won't start if a token is in both lists. A token with a space in it, or of over 1,018 bytes, can't sign in.
+- Wrong tokens are slowed down only if they're under 16 bytes and the client has a public address, so behind a proxy nobody is. Only a long random token is safe from guessing.

@@ -93,14 +93,14 @@ There's a `MATCH` for each subscription that the circular reaches, and the notic
 | `taken code` | The table gives out a number without saying what became of its category |
 | `conflict code` | The table's rows disagree about the code |
 | `too-many what` | It's over 100 `editions`, 10,000 `codes` or 20,000 old-to-new `links` in one edition, 2,000 subscribed `agents`, or 500 `subscriptions` for one agent |
-| `down` | The write couldn't be confirmed, and may or may not be saved. Send it again |
+| `down` | The write couldn't be confirmed, and may or may not be saved. Send it again. A table that was saved then gets `exists` |
 | `denied`, `unknown`, `too-long`, `busy` | A bad sign-in, a line that isn't a command, a line over 64 KiB or a table over 2 MiB, or too many clients, wrong tokens or connections for one agent, who may have 32. These close the connection |
 
 ## What's proved
 - **Tables.** An accepted table is applied to the latest edition, and saved after it. The new edition has exactly the codes that the table gives out and the earlier ones that it doesn't name. A code leads exactly where the rows say, or to itself if they don't name it. No category is lost unless it's retired. A retired code leads nowhere and nothing leads to an added one, even if they share a number.
 - **Subscriptions.** `SUBSCRIBE` adds just the named codes and `UNSUBSCRIBE` drops just those, for that agent alone. Nothing else changes a subscription.
 - **Publishing.** `PUBLISH` saves the circular as it was given, under the number in the reply. It goes into the inbox of every agent who holds a code that the saved editions connect to it, and no other. A repeat changes nothing. It's refused only for an unknown edition or code, or a different circular's reference.
-- **Waiting.** A notice leaves an inbox only by its own agent's `ACK` of that number. No edition or circular is ever changed or removed, and a refused write changes nothing. A listening connection takes its agent's notices oldest first, and moves past one only after sending it.
+- **Waiting.** A notice leaves an inbox only by its own agent's `ACK` of that number. No edition or circular is ever changed or removed, and a refused write changes nothing. `LISTEN` starts from the agent's oldest waiting notice. The connection takes them in order, and moves past one only after sending it, whatever else the client asks for.
 - **Verdicts.** A match is `certainly` exactly when every way through the tables leads from the subscription to one of the circular's codes. So if a business's codes follow the tables, a circular that applies to it always reaches its code, and one that doesn't is never certain for its code. Later editions change no verdict.
 - **Notices.** A notice's text is as shown above, with one `MATCH` for each subscription reached, and it's `certainly` just if one of them is. Each chain leads from the subscription to one of the circular's codes, by links of the saved editions or codes that they kept. A step is called a split just if its table also takes the older code elsewhere, and a merge just if it also brings another code to the newer one.
 - **Roles.** Once a connection has signed in, an agent's request never gets to the staff's commands, and reads and writes only under that agent's name. A write is made just as it was parsed, and its `OK` comes only after the store has taken it.
@@ -116,6 +116,6 @@ Every write is also checked, as it's made, not to change or remove an edition or
 
 ### Only tested
 - Checking tokens, parsing, which tables are accepted, the exact quotas, which error a refusal gives, and the text of listings and errors.
-- Putting replies on the connection, where `LISTEN` starts, waking a listener, timeouts, and surviving crashes and races.
+- Putting replies on the connection, waking a listener, timeouts, time and memory, and surviving crashes and races.
 
-The tests compare the whole server with a plain broker (src/model.tests) through power failures, and what one agent is sent with and without another's data. test/largest.py runs the built broker with the most editions, codes, agents and subscriptions that it allows. test/crowd.py sends costly circulars to 2,000 listeners at once, and test/greedy.py has one client try to fill the broker.
+The tests compare the whole server with a plain broker (src/model.tests) through power failures, and what one agent is sent with and without another's data. test/largest.py runs the built broker with the most editions, codes, agents and subscriptions that it allows. test/crowd.py sends costly circulars to 2,000 listeners at once, and test/greedy.py has one client try to fill the broker. Nothing tests the slowing of wrong tokens.

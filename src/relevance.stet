@@ -1,5 +1,5 @@
 // What it means for a circular to be relevant to a category. This is the definition that
-// tracing.stet is proved against.
+// reach.stet and tracing.stet are proved against.
 import ./editions { Change, Edition }
 import ./names { Code }
 
