@@ -29,7 +29,6 @@ pub fn Reach.new(history: [Frozen<Edition>], scope: Scope) -> Reach {
   var codes = List.filled(history.size, Set<Code>())
   codes[origin] = scope.codes
   for at in origin + 1..history.size {
-    invariant codes.size == history.size and identical(codes[origin], scope.codes)
     invariant every done in origin + 1..at {
       is_followed(history[done], :to_newer, codes[done - 1], codes[done])
     }

@@ -54,8 +54,6 @@ proof fn follows_the_rows(
         },
       )
     } by {
-      prove is_told(rows, :to_older, link.newer, link.older)
-
       // A split is told from the older code's side, and a merge from the newer one's.
       several_means_another(successors, rows, :to_newer, link.older, link.newer)
       several_means_another(predecessors, rows, :to_older, link.newer, link.older)
