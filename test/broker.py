@@ -17,7 +17,8 @@ def token(name):
 
 
 def start(agents, data="data", **settings):
-    tokens = ",".join(f"{n}:{token(n)}" for n in range(agents))
+    """Gives a token to the desk, and to each of the agents' names."""
+    tokens = ",".join(f"{name}:{token(name)}" for name in agents) or "{}"
     settings.update(STAFF_TOKENS=f"desk:{token('desk')}", AGENT_TOKENS=tokens)
     server = subprocess.Popen(
         [os.environ["PROGRAM"], "--listen", f"127.0.0.1:{PORT}", "--data", data],
@@ -26,6 +27,16 @@ def start(agents, data="data", **settings):
     )
     assert server.stdout.readline().startswith(b"listening")
     return server
+
+
+@contextmanager
+def running(agents, data, **settings):
+    server = start(agents, data, **settings)
+    try:
+        yield server
+    finally:
+        server.kill()
+        server.wait()
 
 
 class Client:
@@ -40,10 +51,17 @@ class Client:
     def read(self):
         return self.lines.readline().rstrip("\n")
 
-    def expect(self, request, reply):
+    def ask(self, request):
         self.send(request)
-        got = self.read()
+        return self.read()
+
+    def expect(self, request, reply):
+        got = self.ask(request)
         assert got == reply, f"{request[:60]} gave {got[:60]}"
+
+    def expect_listing(self, request, lines):
+        self.expect(request, f"OK {len(lines)}")
+        assert [self.read() for _ in lines] == lines
 
     def notice(self):
         lines = []

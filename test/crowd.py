@@ -21,7 +21,7 @@ def match_line(held, change, code):
 def broadcast(what, first, table, addressed, held, matches):
     """The first edition has the codes `first`, and `table` makes the middle one. The rest
     change nothing. Agent n holds `held(n)`, and expects `matches(n)`."""
-    server = start(AGENTS, data=what, STET_MEMORY="1G")
+    server = start(range(AGENTS), data=what, STET_MEMORY="1G")
     try:
         desk = Client("STAFF", "desk")
         desk.expect(f"EDITION 0\nADD {listed(first)}\nEND", "OK")

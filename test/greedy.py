@@ -19,7 +19,7 @@ OPENINGS = {
 
 for what, opening in OPENINGS.items():
     print(what, flush=True)
-    server = start(2, data=what, STET_MEMORY="128M")
+    server = start(range(2), data=what, STET_MEMORY="128M")
     try:
         held = []
         for _ in range(300):

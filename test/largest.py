@@ -25,7 +25,7 @@ def match_line(activity):
     return "MATCH certainly " + " moved-to ".join(labels)
 
 
-server = start(AGENTS)
+server = start(range(AGENTS))
 try:
     desk = Client("STAFF", "desk")
     with timed("editions"):
@@ -66,7 +66,7 @@ try:
     server.kill()
     server.wait()
     with timed("a restart"):
-        server = start(AGENTS)
+        server = start(range(AGENTS))
     agent = Client("AGENT", AGENTS - 1)
     agent.expect("LISTEN", "OK")
     assert agent.notice()[1:] == every_match

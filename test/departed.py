@@ -1,0 +1,50 @@
+#!/usr/bin/env python3
+"""Has agents who have lost their tokens fill the broker. The desk has to be able to see who they
+are, clear them out, and use the room that they took without a restart."""
+from broker import Client, running, timed
+
+
+def subscribe_all(data, names, codes, **settings):
+    with running(names, data, **settings):
+        Client("STAFF", "desk").expect(f"EDITION 1\nADD {codes}\nEND", "OK")
+        for name in names:
+            Client("AGENT", name).expect(f"SUBSCRIBE 1 {codes}", "OK")
+
+
+def fill_memory(what, names, codes):
+    listed = ",".join(str(code) for code in range(codes))
+    subscribe_all(what, names, listed, STET_MEMORY="128M")
+
+    def circular(number):
+        return f"PUBLISH C{number} 1 {listed} Fees rise."
+
+    with running([], what, STET_MEMORY="128M"):
+        desk = Client("STAFF", "desk")
+        published = 0
+        while (reply := desk.ask(circular(published + 1))) != "ERR down":
+            published += 1
+            assert reply == f"OK {published}", reply
+
+        desk = Client("STAFF", "desk")
+        with timed(f"{what}, with {published} notices each"):
+            desk.expect_listing(
+                "AGENTS", [f"{codes} {published} no-token {name}" for name in sorted(names)]
+            )
+            for name in names:
+                desk.expect(f"REMOVE {name}", "OK")
+        desk.expect(circular(published + 1), f"OK {published + 1}")
+        desk.expect_listing("AGENTS", [])
+
+
+def fill_places():
+    names = [str(n) for n in range(2_000)]
+    subscribe_all("places", names, "5610")
+    with running(["amal"], "places"):
+        amal = Client("AGENT", "amal")
+        amal.expect("SUBSCRIBE 1 5610", "ERR too-many agents")
+        Client("STAFF", "desk").expect("REMOVE 7", "OK")
+        amal.expect("SUBSCRIBE 1 5610", "OK")
+
+
+fill_memory("40 agents", [str(n) for n in range(40)], codes=500)
+fill_places()
