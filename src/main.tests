@@ -20,12 +20,20 @@ fn with_server(scenario: fn()) {
   })
 }
 
+// Returns the setting that gives tokens to just these agents.
+fn tokens_for(names: [Text]) -> Text {
+  pairs = names.map(name => "{name}:{token_of(name)}")
+  "AGENT_TOKENS={if pairs.is_empty() { "\{}" } else { pairs.join(",") }}"
+}
+
+fn token_of(name: Str) -> Text { "token-made-up-for-{name.replace(" ", "-")}" }
+
 fn sign_in_staff(connection: Str) {
   expect send(connection, "STAFF token-made-up-for-desk") == "OK"
 }
 
 fn sign_in_agent(connection: Str, name: Str) {
-  expect send(connection, "AGENT token-made-up-for-{name}") == "OK"
+  expect send(connection, "AGENT {token_of(name)}") == "OK"
 }
 
 // Sends lines on the named connection, which stays open, and returns the lines that come back.
@@ -554,6 +562,8 @@ type Action =
   | unsubscribe(Agent, Year, Codes)
   | publish(Year, Codes)
   | acknowledge(Agent, Number)
+  | remove(Agent)
+  | switch_token(Agent)
   | lose_power
 
 type Actions = List<Action> where it.size <= 16
@@ -570,7 +580,7 @@ fn without_steps(text: Str) -> List<Text> {
 
 // Each agent has one connection for requests, and another that listens.
 fn connect_agents(broker: Broker) {
-  for agent in Agent.all {
+  for agent in broker.with_tokens() {
     sign_in_agent(agent.name, agent.name)
     sign_in_agent("feed of {agent.name}", agent.name)
     check(agent.name, broker.subscriptions(agent))
@@ -579,7 +589,27 @@ fn connect_agents(broker: Broker) {
   }
 }
 
+fn lose_power(edit broker: Broker, switched_token: Agent?) {
+  power_loss()
+  close("desk")
+  for agent in broker.with_tokens() {
+    close(agent.name)
+    close("feed of {agent.name}")
+  }
+
+  if switched_token is some(agent) { broker.switch_token(agent) }
+  start([tokens_for(broker.with_tokens().map(agent => "{agent.name}"))])
+  sign_in_staff("desk")
+  check("desk", broker.agents())
+  connect_agents(broker)
+}
+
 fn take_action(edit broker: Broker, action: Action) {
+  if action is :subscribe(agent, _, _) | :unsubscribe(agent, _, _) | :acknowledge(agent, _)
+      and not broker.with_tokens().has(agent) {
+    return
+  }
+
   match action {
     :add_edition => check("desk", broker.add_edition())
     :subscribe(agent, year, codes) => check(agent.name, broker.subscribe(agent, year, codes.list()))
@@ -589,22 +619,16 @@ fn take_action(edit broker: Broker, action: Action) {
     :publish(year, codes) => {
       number = broker.next_number()
       check("desk", broker.publish(year, codes.list()))
-      for agent in Agent.all {
+      for agent in broker.with_tokens() {
         expect without_steps(receive("feed of {agent.name}")) == broker.notices(agent, number)
       }
     }
-    :lose_power => {
-      power_loss()
-      start([])
-      close("desk")
-      sign_in_staff("desk")
-      for agent in Agent.all {
-        close(agent.name)
-        close("feed of {agent.name}")
-      }
-
-      connect_agents(broker)
+    :remove(agent) => {
+      check("desk", broker.remove(agent))
+      check("desk", broker.agents())
     }
+    :switch_token(agent) => lose_power(edit broker, agent)
+    :lose_power => lose_power(edit broker, none)
   }
 }
 
@@ -624,6 +648,17 @@ test "the server agrees with a plain broker" (latest: Year, actions: Actions) {
   opening.push(:subscribe(:amal, 0, :all_but(3)))
   opening.push(:subscribe(:amala, latest, :all_but(1)))
   compare_with_plain_broker(opening + actions)
+}
+
+test "the server agrees with a plain broker about an agent who leaves, and later returns" (
+  leaver: Agent,
+  actions: Actions,
+) {
+  var opening: List<Action> = [:add_edition]
+  for agent in Agent.all { opening.push(:subscribe(agent, 0, :all_but(3))) }
+
+  opening.append([:publish(0, :one(1)), :switch_token(leaver)])
+  compare_with_plain_broker(opening + actions + [:remove(leaver), :switch_token(leaver)])
 }
 
 test "the server agrees with a plain broker on every pair of codes" {

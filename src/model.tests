@@ -42,6 +42,7 @@ pub type Broker {
   held: List<Held> = [],
   published: Int = 0,
   waiting: List<Waiting> = [],
+  without_tokens: List<Agent> = [],
 }
 
 pub fn Broker.new() -> Broker { Broker {} }
@@ -109,6 +110,39 @@ pub fn Broker.publish(edit self, year: Year, codes: [Number]) -> Exchange {
 pub fn Broker.acknowledge(edit self, agent: Agent, number: Int) -> Exchange {
   @waiting.retain(notice => notice.agent != agent or notice.number != number)
   Exchange { request: "ACK {number}", reply: "OK" }
+}
+
+pub fn Broker.with_tokens(self) -> List<Agent> {
+  Agent.all.filter(agent => not @without_tokens.has(agent))
+}
+
+// Takes the agent's token away, or gives it back.
+pub fn Broker.switch_token(edit self, agent: Agent) {
+  if @without_tokens.has(agent) {
+    @without_tokens.retain(other => other != agent)
+  } else {
+    @without_tokens.push(agent)
+  }
+}
+
+pub fn Broker.agents(self) -> Exchange {
+  var lines = List<Text>()
+  for agent in Agent.all.sorted_by(agent => agent.name) {
+    held = @held.count(held => held.agent == agent)
+    waiting = @waiting.count(notice => notice.agent == agent)
+    standing = if @without_tokens.has(agent) { "no-token" } else { "token" }
+    if held + waiting > 0 { lines.push("\n{held} {waiting} {standing} {agent.name}") }
+  }
+
+  Exchange { request: "AGENTS", reply: "OK {lines.size}{lines.join("")}" }
+}
+
+pub fn Broker.remove(edit self, agent: Agent) -> Exchange {
+  request = "REMOVE {agent.name}"
+  if not @without_tokens.has(agent) { return Exchange { request, reply: "ERR has-token" } }
+  @held.retain(held => held.agent != agent)
+  @waiting.retain(notice => notice.agent != agent)
+  Exchange { request, reply: "OK" }
 }
 
 // Returns the lines of the agent's waiting notices from that number on. It leaves out the steps of

@@ -4,21 +4,21 @@ are, clear them out, and use the room that they took without a restart."""
 from broker import Client, running, timed
 
 
-def subscribe_all(data, names, codes, **settings):
-    with running(names, data, **settings):
+def subscribe_all(data, names, codes):
+    with running(names, data):
         Client("STAFF", "desk").expect(f"EDITION 1\nADD {codes}\nEND", "OK")
         for name in names:
             Client("AGENT", name).expect(f"SUBSCRIBE 1 {codes}", "OK")
 
 
-def fill_memory(what, names, codes):
+def fill_memory(what, names, codes, memory="128M"):
     listed = ",".join(str(code) for code in range(codes))
-    subscribe_all(what, names, listed, STET_MEMORY="128M")
+    subscribe_all(what, names, listed)
 
     def circular(number):
         return f"PUBLISH C{number} 1 {listed} Fees rise."
 
-    with running([], what, STET_MEMORY="128M"):
+    with running([], what, STET_MEMORY=memory):
         desk = Client("STAFF", "desk")
         published = 0
         while (reply := desk.ask(circular(published + 1))) != "ERR down":
@@ -46,5 +46,9 @@ def fill_places():
         amal.expect("SUBSCRIBE 1 5610", "OK")
 
 
+# Notices can be large, or many and small, and a name can have 255 bytes.
 fill_memory("40 agents", [str(n) for n in range(40)], codes=500)
+fill_memory("one agent with large notices", ["amal"], codes=500)
+fill_memory("one agent with small notices", ["x" * 255], codes=1, memory="32M")
+fill_memory("the most agents", [str(n) for n in range(2_000)], codes=1)
 fill_places()
