@@ -1,7 +1,6 @@
 # Notes
 
 ## Open questions
-- **What should become of an agent who has left, or never acknowledges?** Here nothing does. Their notices pile up in memory, at about 1 MB for each 20,000 matches, and once it's full every `PUBLISH` gets `ERR down`. Taking their token away doesn't stop that, or free their place among the 2,000 agents. The only cure is to sign in under their name, unsubscribe and acknowledge. The alternatives are a staff command that removes an agent, or an expiry, which would weaken rule 5.
 - **What should happen when a saved table turns out to be wrong?** An edition can't be changed or withdrawn, because subscriptions and notices refer to it. A further edition can renumber, split and merge again, but it can't restore a link that the wrong table left out.
 - **Does a merge lose the old categories for good?** Here it does. If A and B merge and are later split again, the tables don't say which part is which, so a circular for either part is only possibly relevant to holders of A and of B.
 - **May an agent learn that the broker is full?** Here they may. `ERR too-many agents` tells one with no subscriptions that 2,000 others have some, though not who or what. Hiding that would take a limit on tokens instead, and a way to remove a former agent's data.
@@ -13,9 +12,10 @@
 2. "Certainly" means that the circular covers everything that my code covers. A circular for one part of my split category is only "possibly".
 3. A reused code number never inherits its former meaning. I get no circular that the tables don't connect to my code.
 4. The chain in a notice is true. It leads from my subscription to one of the circular's codes, by changes that staff supplied.
-5. Once staff are told that a circular is published, it waits for me until I acknowledge it, through disconnections and crashes.
-6. Only staff add editions and publish, and no other agent can see or change my subscriptions and notices.
-7. No one agent can keep the desk or me from connecting.
+5. Once staff are told that a circular is published, it waits for me until I acknowledge it or am removed, through disconnections and crashes.
+6. Only staff add editions, publish and remove agents. No agent learns who the other agents are or what they hold, or can change it.
+7. While I have a token, only I can drop my subscriptions or clear my notices. Removing an agent changes nothing for any other.
+8. No one agent can keep the desk or me from connecting.
 
 ## Other rules
 - Editions form one line, in the order that they were added. Their names needn't be years, and don't decide the order.
@@ -29,6 +29,9 @@
 - A circular's wording is one line, with no control characters. A list can't repeat a code.
 - Each of an agent's listening connections gets every notice. A second `LISTEN` starts again from the oldest unacknowledged one.
 - Notices never expire. An agent is known by name, so a new token keeps their subscriptions and notices, and taking a token away (which needs a restart) doesn't remove them.
+- `REMOVE` takes a name exactly as `AGENTS` shows it, apart from spaces around it. A mistyped one holds nothing, so it gets `OK`.
+- `REMOVE` drops the subscriptions first, and then the notices, oldest first and 100 at a time. So one that's cut short, with no `OK`, may leave just the newer notices. Sending it again finishes it.
+- Removing agents doesn't free the memory that editions and circulars take.
 - A connection that isn't listening is closed after five silent minutes, and a request, with its table, has to arrive within 30 seconds. A client that closes its sending side is sent no more notices.
 - A client that reads nothing of what it's sent for a minute is disconnected, or sooner if memory is short. Its notices still wait.
 - The broker won't start if a token is in both lists. A token with a space in it, or of over 1,018 bytes, can't sign in.

@@ -64,6 +64,8 @@ Requests and replies are lines of UTF-8. A code, an edition's name and a circula
 | Both | `CODES edition` | Lists an edition's codes |
 | Staff | `EDITION name AFTER latest`, a table, `END` | Adds an edition. The first has no `AFTER` |
 | Staff | `PUBLISH reference edition codes wording…` | Publishes a circular, and replies `OK number`. It's safe to repeat |
+| Staff | `AGENTS` | Lists each agent who has a subscription or a waiting notice, in byte order of their names. A line is `subscriptions notices standing name`, where the standing is `token` or `no-token` |
+| Staff | `REMOVE name` | Drops the subscriptions and waiting notices of an agent who has no token, and frees their place. The name is the rest of the line. It's safe to repeat |
 | Agent | `SUBSCRIBE edition codes`, `UNSUBSCRIBE edition codes` | Changes the agent's saved subscriptions |
 | Agent | `SUBSCRIPTIONS` | Lists them |
 | Agent | `LISTEN` | Sends every unacknowledged notice, and then new ones as they come. Requests still work, and their replies come between notices |
@@ -82,6 +84,9 @@ END
 ```
 There's a `MATCH` for each subscription that the circular reaches, and the notice is `certainly` if any of them is. Its chain runs from the subscription to one of the circular's codes, with a step for each edition. Toward a newer edition, a change is `kept-as`, `moved-to`, `split-into`, `merged-into` or `regrouped-into`, which is a split and a merge at once. Toward an older one, each ends in `-from`.
 
+### Agents who have left
+Notices never expire, so an agent who has left goes on collecting them, at about 1 MB for each 20,000 matches. Once memory is full, `PUBLISH` gets `ERR down`. Restart without that agent's token, and `REMOVE` them. `AGENTS` and `REMOVE` work when memory is full, and what's freed can be used at once.
+
 ### Errors
 | `ERR …` | Means |
 |-|-|
@@ -92,19 +97,21 @@ There's a `MATCH` for each subscription that the circular reaches, and the notic
 | `not-latest` | The table doesn't start from the latest edition |
 | `taken code` | The table gives out a number without saying what became of its category |
 | `conflict code` | The table's rows disagree about the code |
+| `has-token` | The agent can't be removed, since the running broker has a token for them |
 | `too-many what` | It's over 100 `editions`, 10,000 `codes` or 20,000 old-to-new `links` in one edition, 2,000 subscribed `agents`, or 500 `subscriptions` for one agent |
 | `down` | The write couldn't be confirmed, and may or may not be saved. Send it again. A table that was saved then gets `exists` |
 | `denied`, `unknown`, `too-long`, `busy` | A bad sign-in, a line that isn't a command, a line over 64 KiB or a table over 2 MiB, or too many clients, wrong tokens or connections for one agent, who may have 32. These close the connection |
 
 ## What's proved
 - **Tables.** An accepted table is applied to the latest edition, and saved after it. The new edition has exactly the codes that the table gives out and the earlier ones that it doesn't name. A code leads exactly where the rows say, or to itself if they don't name it. No category is lost unless it's retired. A retired code leads nowhere and nothing leads to an added one, even if they share a number.
-- **Subscriptions.** `SUBSCRIBE` adds just the named codes and `UNSUBSCRIBE` drops just those, for that agent alone. Nothing else changes a subscription.
+- **Subscriptions.** `SUBSCRIBE` adds just the named codes and `UNSUBSCRIBE` drops just those, for that agent alone. Nothing else changes a subscription, apart from that agent's removal.
 - **Publishing.** `PUBLISH` saves the circular as it was given, under the number in the reply. It goes into the inbox of every agent who holds a code that the saved editions connect to it, and no other. A repeat changes nothing. It's refused only for an unknown edition or code, or a different circular's reference.
-- **Waiting.** A notice leaves an inbox only by its own agent's `ACK` of that number. No edition or circular is ever changed or removed, and a refused write changes nothing. `LISTEN` starts from the agent's oldest waiting notice. The connection takes them in order, and moves past one only after sending it, whatever else the client asks for.
+- **Waiting.** A notice leaves an inbox only by its own agent's `ACK` of that number, or that agent's removal. No edition or circular is ever changed or removed, and a refused write changes nothing. `LISTEN` starts from the agent's oldest waiting notice. The connection takes them in order, and moves past one only after sending it, whatever else the client asks for.
+- **Removing.** An agent is never removed while the broker's list of tokens has their name. `REMOVE` changes only the named agent's subscriptions and notices, and says `OK` only once the saved state has none of them.
 - **Verdicts.** A match is `certainly` exactly when every way through the tables leads from the subscription to one of the circular's codes. So if a business's codes follow the tables, a circular that applies to it always reaches its code, and one that doesn't is never certain for its code. Later editions change no verdict.
 - **Notices.** A notice's text is as shown above, with one `MATCH` for each subscription reached, and it's `certainly` just if one of them is. Each chain leads from the subscription to one of the circular's codes, by links of the saved editions or codes that they kept. A step is called a split just if its table also takes the older code elsewhere, and a merge just if it also brings another code to the newer one.
-- **Roles.** Once a connection has signed in, an agent's request never gets to the staff's commands, and reads and writes only under that agent's name. A write is made just as it was parsed, and its `OK` comes only after the store has taken it.
-- **Privacy.** An agent's listings, notices and replies to writes, including refusals, are the same whatever other agents hold or have acknowledged. The exception is `ERR too-many agents`, which tells an agent with no subscriptions that 2,000 others have some.
+- **Roles.** Once a connection has signed in, an agent's request never gets to the staff's commands, which include `AGENTS` and `REMOVE`, and reads and writes only under that agent's name. A write is made just as it was parsed, and its `OK` comes only after the store has taken it.
+- **Privacy.** An agent's listings, notices and replies to writes, including refusals, are the same whatever other agents hold or have acknowledged, and whether or not they've been removed. The exception is `ERR too-many agents`, which tells an agent with no subscriptions that 2,000 others have some.
 
 ### Where the proofs stop
 - They're about calls that return, and take the store's word for what its tables do. They don't rule out a panic, or say that a reply or a notice ever arrives.
@@ -115,7 +122,7 @@ There's a `MATCH` for each subscription that the circular reaches, and the notic
 Every write is also checked, as it's made, not to change or remove an edition or a circular.
 
 ### Only tested
-- Checking tokens, parsing, which tables are accepted, the exact quotas, which error a refusal gives, and the text of listings and errors.
+- Checking tokens, parsing, which tables are accepted, the exact quotas, which error a refusal gives, the text of listings and errors, and who and what `AGENTS` counts.
 - Putting replies on the connection, waking a listener, timeouts, time and memory, and surviving crashes and races.
 
-The tests compare the whole server with a plain broker (src/model.tests) through power failures, and what one agent is sent with and without another's data. test/largest.py runs the built broker with the most editions, codes, agents and subscriptions that it allows. test/crowd.py sends costly circulars to 2,000 listeners at once, and test/greedy.py has one client try to fill the broker. Nothing tests the slowing of wrong tokens.
+The tests compare the whole server with a plain broker (src/model.tests) through power failures, and what one agent is sent with and without another's data. test/largest.py runs the built broker with the most editions, codes, agents and subscriptions that it allows. test/crowd.py sends costly circulars to 2,000 listeners at once, test/departed.py clears out agents who have filled its memory, and test/greedy.py has one client try to fill the broker. Nothing tests the slowing of wrong tokens.

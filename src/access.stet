@@ -17,6 +17,8 @@ pub fn Tokens.from_env() -> Tokens {
   Tokens { staff, agents }
 }
 
+pub fn Tokens.has_agent(self, name: Str) -> Bool { @agents.has(name) }
+
 // Reads a connection's first line, which is "STAFF token" or "AGENT token".
 pub fn Tokens.sign_in(self, socket: net.Conn, line: [u8]) -> auth_throttle.Outcome<Caller> {
   text = line.utf8() else return :invalid

@@ -1,4 +1,5 @@
 // The replies to the requests that only read.
+import ./access { Tokens }
 import ./editions { Edition }
 import ./protocol { Query }
 import ./relevance { Category }
@@ -13,6 +14,12 @@ pub fn answer(saved: State, query: Query) -> Text {
 
 pub fn subscriptions(saved: State, agent: Str) -> Text {
   categories(saved.history(), saved.subscriptions(agent))
+}
+
+// Returns a line of AGENTS, which is for staff alone.
+pub fn agent_line(saved: State, tokens: Tokens, agent: Str) -> Text {
+  standing = if tokens.has_agent(agent) { "token" } else { "no-token" }
+  "{saved.subscriptions(agent).size} {saved.count_waiting(agent)} {standing} {agent}\n"
 }
 
 fn categories(history: [Frozen<Edition>], held: [Category]) -> Text {

@@ -21,6 +21,9 @@ claim never uses talk.respond_to_staff except [talk.respond]
 claim never uses talk.respond_to_agent except [talk.respond]
 claim never uses talk.respond except [talk.handle_connection]
 
+// Only staff can find out who the agents are.
+claim never uses state.State.agent_after except [talk.respond_to_staff]
+
 data Options is cli.Cli {
   listen: net.Address,  // where clients connect
   data: cli.File?,      // the folder that holds everything that's saved (data by default)

@@ -1,8 +1,9 @@
 // Proves that nothing an agent is sent depends on another agent's subscriptions or notices. Nothing
 // calls this code.
 //
-// Take two brokers that look the same to one agent. They still do after any other agent's write to
-// either, and after any write that's made to both. And they send that agent the same bytes.
+// Take two brokers that look the same to one agent. They still do after any other agent's write or
+// removal in either, and after any write that's made to both. And they send that agent the same
+// bytes.
 import ./listings
 import ./notices
 import ./protocol { Query }
@@ -20,16 +21,19 @@ fn try_query(saved: State, query: Query) -> Outcome {
   :replied(listings.answer(saved, query) catch reason { return :refused(reason) })
 }
 
-fn is_by_another(write: Write, agent: Str) -> Bool {
-  write is :subscribe(asker, _, _) | :unsubscribe(asker, _, _) | :acknowledge(asker, _)
-    and asker != agent
+fn is_for_another(write: Write, agent: Str) -> Bool {
+  match write {
+    :subscribe(name, ..) | :unsubscribe(name, ..) | :acknowledge(name, _) | :remove(name, _) =>
+      name != agent
+    :edition(..) | :publish(..) => false
+  }
 }
 
 pub fn others_leave_no_trace(edit saved: State, agent: Str, write: Write) -> ProofOnly<Bool>
     fails nothing {
   claim result
 
-  if not is_by_another(write, agent) { return proof_only(true) }
+  if not is_for_another(write, agent) { return proof_only(true) }
   spec before = saved
   _ = try_write(edit saved, write)
   proof_only(saved.looks_like(before, agent))
@@ -45,7 +49,7 @@ pub fn writes_tell_nothing(
 ) -> ProofOnly<Bool> fails nothing {
   claim result
 
-  if is_by_another(write, agent) { return proof_only(true) }
+  if is_for_another(write, agent) { return proof_only(true) }
   spec are_alike = a.is_valid()
     and b.is_valid()
     and a.looks_like(b, agent)

@@ -3,7 +3,8 @@ import ./editions { Row }
 import ./names { Code, EditionName, Reference, Wording }
 import ./rejection { Rejection }
 
-const commands = "EDITIONS CODES EDITION PUBLISH SUBSCRIBE UNSUBSCRIBE SUBSCRIPTIONS LISTEN ACK"
+const commands =
+  "EDITIONS CODES EDITION PUBLISH AGENTS REMOVE SUBSCRIBE UNSUBSCRIBE SUBSCRIPTIONS LISTEN ACK"
 
 pub type Request = query(Query) | staff(StaffRequest) | agent(AgentRequest)
 
@@ -12,6 +13,8 @@ pub type Query = editions | codes(EditionName)
 pub type StaffRequest =
   | edition(name: EditionName, after: EditionName?)  // Its table is on the lines that follow.
   | publish(Reference, EditionName, Set<Code>, Wording)
+  | agents
+  | remove(agent: Text)
 
 pub type AgentRequest =
   | subscribe(EditionName, Set<Code>)
@@ -36,6 +39,8 @@ pub fn parse_request(line: [u8]) -> Request? {
       wording = Wording.of(after_words(text, 4)) else fail Rejection.syntax
       :staff(:publish(reference, edition_name(name), codes(list), wording))
     }
+    ["AGENTS"] => :staff(:agents)
+    ["REMOVE", _, ..] => :staff(:remove(after_words(text, 1)))
     ["SUBSCRIBE", name, list] => :agent(:subscribe(edition_name(name), codes(list)))
     ["UNSUBSCRIBE", name, list] => :agent(:unsubscribe(edition_name(name), codes(list)))
     ["SUBSCRIPTIONS"] => :agent(:subscriptions)

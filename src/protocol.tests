@@ -36,6 +36,11 @@ test "a circular's wording is the rest of its line" {
   expect parse_request(each("PUBLISH C/1 2024 a", "PUBLISH C/1 2024 a x\rOK")) fails :syntax
 }
 
+test "the name to remove is the rest of the line" {
+  expect parse_request(" REMOVE \tAl  Noor # النور ") == :staff(:remove("Al  Noor # النور"))
+  expect parse_request(each("REMOVE", "REMOVE  ", "AGENTS amal")) fails :syntax
+}
+
 test "a command with a bad argument is a syntax error, and any other line isn't a command" {
   line = each("CODES 20:24", "PUBLISH C:1 2024 a x", "SUBSCRIBE 2024 a b", "ACK one", "LISTEN 1")
   expect parse_request(line) fails :syntax
@@ -50,7 +55,7 @@ test "bytes that aren't UTF-8 are refused" {
 test "only a line's first word decides whether it's a command" (start: List<u8>, rest: List<u8>) {
   named = [
     "EDITIONS", "CODES", "EDITION", "PUBLISH", "SUBSCRIBE", "UNSUBSCRIBE", "SUBSCRIPTIONS",
-    "LISTEN", "ACK",
+    "LISTEN", "ACK", "AGENTS", "REMOVE",
   ]
   line = concat([start, each(named), " ", rest])
   is_taken = (parse_request(line) is not none) catch _ { true }

@@ -12,6 +12,7 @@ pub type Rejection =
   | taken(Code)     // A table gives out a number without saying what became of its category.
   | conflict(Code)  // A table's rows disagree about a code.
   | too_many(Limit)
+  | has_token  // The agent who was to be removed can still sign in.
 
 pub type Limit = editions | codes | links | agents | subscriptions
 
@@ -28,5 +29,6 @@ pub fn Rejection.words(self) -> Text {
     :taken(code) => "taken {code}"
     :conflict(code) => "conflict {code}"
     :too_many(limit) => "too-many {limit.name}"
+    :has_token => "has-token"
   }
 }

@@ -23,6 +23,9 @@ const max_table_size = 2 << 20
 // this many are read and written at a time, and the other listeners hold nothing while they wait.
 const max_writers = 4
 
+// An inbox can be too large for one change, so it's removed this many notices at a time.
+const max_removed = 100
+
 // For each agent. Otherwise one could take them all, and keep the desk out.
 const connections: slots.Limit = slots.Limit { name: "connections", max_per_key: 32 }
 
@@ -42,6 +45,11 @@ pub fn handle_connection(edit connection: listener.Connection, tokens: Tokens) {
     any Tokens.sign_in returned :valid(caller) { caller == asker }
   }
 
+  // An agent who has a token is never removed.
+  claim before writes.save(write) {
+    if write is :remove(agent, _) { not tokens.has_agent(agent) }
+  }
+
   // Only that agent's subscriptions and notices are read for it.
   claim before listings.subscriptions(_, agent) { is_signed_in(agent) }
   claim before State.has_notice(_, agent, _) { is_signed_in(agent) }
@@ -55,9 +63,9 @@ pub fn handle_connection(edit connection: listener.Connection, tokens: Tokens) {
   connection.mark_idle()
   line = connection.read_line(max_sign_in_size)
   match tokens.sign_in(connection.socket, line) {
-    :valid(:staff) => serve(edit connection, :staff)
+    :valid(:staff) => serve(edit connection, tokens, :staff)
     :valid(:agent(name)) => {
-      served = slots.try_run(connections, name, () => serve(edit connection, :agent(name)))
+      served = slots.try_run(connections, name, () => serve(edit connection, tokens, :agent(name)))
       if served is none { connection.send("ERR busy\n") }
     }
     :invalid => connection.send("ERR denied\n")
@@ -85,7 +93,7 @@ spec fn is_feed_of(feed: Feed?, caller: Caller) -> Bool {
   if feed is some(listening) { caller is :agent(name) and name == listening.agent } else { true }
 }
 
-fn serve(edit connection: listener.Connection, caller: Caller) {
+fn serve(edit connection: listener.Connection, tokens: Tokens, caller: Caller) {
   var feed: Feed? = none
   send(edit connection, "OK\n")
   loop {
@@ -104,7 +112,7 @@ fn serve(edit connection: listener.Connection, caller: Caller) {
     reply = {
       // The client may be speaking another protocol, so its later lines mustn't run as commands.
       request = protocol.parse_request(line) else return send(edit connection, "ERR unknown\n")
-      respond(edit connection, caller, edit feed, request)
+      respond(edit connection, tokens, caller, edit feed, request)
     } catch e {
       match e {
         Rejection(reason) => "ERR {reason.words()}\n"
@@ -187,6 +195,7 @@ fn send(edit connection: listener.Connection, text: Str) {
 
 fn respond(
   edit connection: listener.Connection,
+  tokens: Tokens,
   caller: Caller,
   edit feed: Feed?,
   request: Request,
@@ -209,14 +218,18 @@ fn respond(
 
   match (caller, request) {
     (_, :query(query)) => listings.answer(database.state(), query)
-    (:staff, :staff(command)) => respond_to_staff(edit connection, command)
+    (:staff, :staff(command)) => respond_to_staff(edit connection, tokens, command)
     (:agent(name), :agent(command)) => respond_to_agent(edit connection, name, edit feed, command)
     (:staff, :agent(_)) | (:agent(_), :staff(_)) => fail Rejection.forbidden
   }
 }
 
-fn respond_to_staff(edit connection: listener.Connection, request: StaffRequest) -> Text {
-  // It saves just what was asked for, and its reply is the one that saving gave.
+fn respond_to_staff(
+  edit connection: listener.Connection,
+  tokens: Tokens,
+  request: StaffRequest,
+) -> Text {
+  // It saves just what was asked for, and a write's reply is the one that saving gave.
   claim before writes.save(write) {
     match request {
       :edition(name, after) => {
@@ -225,16 +238,50 @@ fn respond_to_staff(edit connection: listener.Connection, request: StaffRequest)
       :publish(reference, edition, codes, wording) => {
         write == :publish(reference, edition, codes, wording)
       }
+      :agents => false
+      :remove(agent) => write is :remove(removed, _) and removed == agent
     }
   }
 
-  claim if succeeds { writes.save returned result }
+  claim if succeeds and request is :edition(..) | :publish(..) { writes.save returned result }
+  claim if succeeds and request is :remove(agent) { remove(_, agent) returned result }
 
-  writes.save(match request {
+  match request {
     :edition(name, after) =>
-      :edition(name, after, protocol.parse_table(read_table(edit connection)))
-    :publish(reference, edition, codes, wording) => :publish(reference, edition, codes, wording)
-  })
+      writes.save(:edition(name, after, protocol.parse_table(read_table(edit connection))))
+    :publish(reference, edition, codes, wording) =>
+      writes.save(:publish(reference, edition, codes, wording))
+    :agents => {
+      send_agents(edit connection, tokens)
+      ""
+    }
+    :remove(agent) => remove(tokens, agent)
+  }
+}
+
+// Sends a line at a time, since staff need this most when there's no memory for the whole listing.
+fn send_agents(edit connection: listener.Connection, tokens: Tokens) {
+  saved = database.state()
+  send(edit connection, "OK {saved.count_agents()}\n")
+  var previous: Text? = none
+  while saved.agent_after(previous) is some(agent) {
+    send(edit connection, listings.agent_line(saved, tokens, agent))
+    previous = agent
+  }
+}
+
+// The first change drops the subscriptions, so no more notices come in while the rest are removed.
+fn remove(tokens: Tokens, agent: Str) -> Text {
+  // It says OK only once the saved state has nothing of theirs.
+  claim if succeeds { last State.has_agent(_, agent) returned false }
+
+  if tokens.has_agent(agent) { fail Rejection.has_token }
+  while database.state().has_agent(agent) {
+    numbers = database.state().oldest_waiting(agent, max_removed)
+    _ = writes.save(:remove(agent, numbers))
+  }
+
+  "OK\n"
 }
 
 fn respond_to_agent(
@@ -265,7 +312,7 @@ spec fn is_asked(agent: Str, request: AgentRequest, write: Write) -> Bool {
     :subscribe(name, edition, codes) => name == agent and request == :subscribe(edition, codes)
     :unsubscribe(name, edition, codes) => name == agent and request == :unsubscribe(edition, codes)
     :acknowledge(name, number) => name == agent and request == :acknowledge(number)
-    :edition(..) | :publish(..) => false
+    :edition(..) | :publish(..) | :remove(..) => false
   }
 }
 

@@ -11,6 +11,7 @@ pub type Write =
   | subscribe(agent: Text, edition: EditionName, codes: Set<Code>)
   | unsubscribe(agent: Text, edition: EditionName, codes: Set<Code>)
   | acknowledge(agent: Text, number: Int)
+  | remove(agent: Text, numbers: List<Int>)  // all of their subscriptions, and these notices
 
 // Returns the reply, once the change is on disk.
 pub fn save(write: Write) -> Text {
@@ -19,19 +20,23 @@ pub fn save(write: Write) -> Text {
     any apply returned reply { reply == result }
   }
 
-  database.change(rules.no_caller(), (state, _) => apply(edit state, write))
+  database.change(rules.no_caller(), (state, tx) => {
+    if write is :remove(..) { tx.allow_when_full() }
+    apply(edit state, write)
+  })
 }
 
 pub fn apply(edit state: State, write: Write) -> Text {
   claim if (old state).is_valid() { state.is_valid() }
   claim if fails { identical(state, old state) }
 
-  // A waiting notice stays as it is, unless its own agent acknowledges that number.
+  // A waiting notice stays as it is, unless its own agent acknowledges that number or is removed.
   claim every agent: Text {
     every number: Int {
       (old state).waiting(agent, number).is_empty()
         or state.waiting(agent, number) == (old state).waiting(agent, number)
         or (write is :acknowledge(asker, asked) and asker == agent and asked == number)
+        or (write is :remove(removed, _) and removed == agent)
     }
   }
 
@@ -45,10 +50,11 @@ pub fn apply(edit state: State, write: Write) -> Text {
   claim write is :publish(..) or state.has_circulars_of(old state)
   claim write is :edition(..) or identical(state.saved_editions(), (old state).saved_editions())
 
-  // An agent's subscriptions change only when that agent subscribes or unsubscribes.
+  // An agent's subscriptions change only when that agent subscribes, unsubscribes or is removed.
   claim every agent: Text {
     state.held_by(agent) == (old state).held_by(agent)
       or (write is :subscribe(asker, _, _) | :unsubscribe(asker, _, _) and asker == agent)
+      or (write is :remove(removed, _) and removed == agent)
   }
 
   // "OK" means that this very change was made. Each method claims what that does.
@@ -67,6 +73,7 @@ pub fn apply(edit state: State, write: Write) -> Text {
       :subscribe(agent, edition, codes) => State.subscribe(_, agent, edition, codes) returned _
       :unsubscribe(agent, edition, codes) => State.unsubscribe(_, agent, edition, codes) returned _
       :acknowledge(agent, number) => state.waiting(agent, number).is_empty()
+      :remove(agent, numbers) => State.remove(_, agent, numbers) returned _
     }
   }
 
@@ -78,6 +85,7 @@ pub fn apply(edit state: State, write: Write) -> Text {
     :subscribe(agent, edition, codes) => state.subscribe(agent, edition, codes)
     :unsubscribe(agent, edition, codes) => state.unsubscribe(agent, edition, codes)
     :acknowledge(agent, number) => state.acknowledge(agent, number)
+    :remove(agent, numbers) => state.remove(agent, numbers)
   }
 
   "OK\n"

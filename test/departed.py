@@ -5,10 +5,14 @@ from broker import Client, running, timed
 
 
 def subscribe_all(data, names, codes):
-    with running(names, data):
+    with running([], data):
         Client("STAFF", "desk").expect(f"EDITION 1\nADD {codes}\nEND", "OK")
-        for name in names:
-            Client("AGENT", name).expect(f"SUBSCRIBE 1 {codes}", "OK")
+
+    # A variable has room for the tokens of only so many long names.
+    for at in range(0, len(names), 200):
+        with running(names[at:at + 200], data):
+            for name in names[at:at + 200]:
+                Client("AGENT", name).expect(f"SUBSCRIBE 1 {codes}", "OK")
 
 
 def fill_memory(what, names, codes, memory="128M"):
@@ -50,5 +54,5 @@ def fill_places():
 fill_memory("40 agents", [str(n) for n in range(40)], codes=500)
 fill_memory("one agent with large notices", ["amal"], codes=500)
 fill_memory("one agent with small notices", ["x" * 255], codes=1, memory="32M")
-fill_memory("the most agents", [str(n) for n in range(2_000)], codes=1)
+fill_memory("the most agents", [str(n).zfill(255) for n in range(2_000)], codes=1, memory="32M")
 fill_places()
