@@ -40,10 +40,12 @@ def running(agents, data, **settings):
 
 
 class Client:
-    def __init__(self, role, name):
+    def __init__(self, role=None, name=None):
+        """Connects, and signs in if it's given a role."""
         self.socket = socket.create_connection(("127.0.0.1", PORT), timeout=120)
         self.lines = self.socket.makefile(encoding="utf-8")
-        self.expect(f"{role} {token(name)}", "OK")
+        if role:
+            self.expect(f"{role} {token(name)}", "OK")
 
     def send(self, request):
         self.socket.sendall(f"{request}\n".encode())
