@@ -4,7 +4,6 @@
 - **What should happen when a saved table turns out to be wrong?** An edition can't be changed or withdrawn, because subscriptions and notices refer to it. A further edition can renumber, split and merge again, but it can't restore a link that the wrong table left out.
 - **Does a merge lose the old categories for good?** Here it does. If A and B merge and are later split again, the tables don't say which part is which, so a circular for either part is only possibly relevant to holders of A and of B.
 - **May an agent learn that the broker is full?** Here they may. `ERR too-many agents` tells one with no subscriptions that 2,000 others have some, though not who or what. Hiding that would take a limit on tokens instead, and a way to remove a former agent's data.
-- **Are 32 connections enough for one agent?** There has to be a limit, or one agent could keep the desk out. Enough agents together still can, since no room is set aside for staff.
 - **Should a client that sends `LISTEN` and closes its sending side get all that's waiting?** Here it may get only the first notice, and then an ordinary close, so a script that pipes its requests in can take that for the whole inbox. The rest still wait. The alternative is to send them all before closing.
 
 ## Rules that must always hold
@@ -15,7 +14,7 @@
 5. Once staff are told that a circular is published, it waits for me until I acknowledge it or am removed, through disconnections and crashes.
 6. Only staff add editions, publish and remove agents. No agent learns who the other agents are or what they hold, or can change it.
 7. While I have a token, only I can drop my subscriptions or clear my notices. Removing an agent changes nothing for any other.
-8. No one agent can keep the desk or me from connecting.
+8. Agents, however many, can't keep the desk from connecting, and no one agent can keep me from it.
 
 ## Other rules
 - Editions form one line, in the order that they were added. Their names needn't be years, and don't decide the order.
@@ -32,6 +31,9 @@
 - `REMOVE` takes a name exactly as `AGENTS` shows it, apart from spaces around it. A mistyped one holds nothing, so it gets `OK`.
 - `REMOVE` drops the subscriptions first, and then the notices, oldest first and 100 at a time. So one that's cut short, with no `OK`, may leave just the newer notices. Sending it again finishes it.
 - Removing agents doesn't free the memory that editions and circulars take.
+- One agent may have 32 connections. No listener is cut off to make room for another client.
+- After an error that closes the connection, the broker reads on for up to 8 seconds, so that a client that's still sending gets it. If many are in that state, it closes the next at once.
+- One public address is refused more connections when it holds half of them and the broker is as full as agents and 8 staff can make it. So the desk shouldn't share a public address with most of the agents. A proxy on the same machine or a private network is exempt.
 - A connection that isn't listening is closed after five silent minutes, and a request, with its table, has to arrive within 30 seconds. A client that closes its sending side is sent no more notices.
 - A client that reads nothing of what it's sent for a minute is disconnected, or sooner if memory is short. Its notices still wait.
 - The broker won't start if a token is in both lists. A token with a space in it, or of over 1,018 bytes, can't sign in.

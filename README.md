@@ -54,6 +54,15 @@ END
 ```
 Each of the two variables is a list of `name:token` pairs, with commas between them. The broker has no TLS, so put a TLS proxy in front of it on a public network.
 
+## How many listeners fit
+Agents may have two connections for each MB of memory, less 8 or 9, whether they listen or not. The memory is `STET_MEMORY`, or else the container's or the machine's.
+
+| Memory | 64M | 128M | 256M | 512M | 1G | 2G |
+|-|-:|-:|-:|-:|-:|-:|
+| Listeners | 119 | 247 | 503 | 1,015 | 2,039 | 4,087 |
+
+Those who arrive after that get `ERR busy`, and there's still room for 8 staff connections. Fewer may fit if the limit on open files (`ulimit -Hn`) is under twice the number above.
+
 ## The protocol
 Requests and replies are lines of UTF-8. A code, an edition's name and a circular's reference are each 1 to 32 letters, digits or `.-/_`. A list of codes has commas and no spaces. A listing is `OK n` and then n lines. A write gets its `OK` once it's on disk.
 
@@ -123,6 +132,6 @@ Every write is also checked, as it's made, not to change or remove an edition or
 
 ### Only tested
 - Checking tokens, parsing, which tables are accepted, the exact quotas, which error a refusal gives, the text of listings and errors, and who and what `AGENTS` counts.
-- Putting replies on the connection, waking a listener, timeouts, time and memory, and surviving crashes and races.
+- Putting replies on the connection, waking a listener, timeouts, time and memory, the room that's kept for staff, and surviving crashes and races.
 
-The tests compare the whole server with a plain broker (src/model.tests) through power failures, and what one agent is sent with and without another's data. test/largest.py runs the built broker with the most editions, codes, agents and subscriptions that it allows. test/crowd.py sends costly circulars to 2,000 listeners at once, test/departed.py clears out agents who have filled its memory, and test/greedy.py has one client try to fill the broker. Nothing tests the slowing of wrong tokens.
+The tests compare the whole server with a plain broker (src/model.tests) through power failures, and what one agent is sent with and without another's data. test/largest.py runs the built broker with the most editions, codes, agents and subscriptions that it allows. test/crowd.py sends costly circulars to 2,000 listeners at once, test/departed.py clears out agents who have filled its memory, and test/greedy.py and test/room.py have one client, or many, try to keep the desk out. Nothing tests the slowing of wrong tokens, or clients at public addresses.

@@ -10,6 +10,7 @@ import server/listener
 import server/saved_state
 import ./access { Tokens }
 import ./privacy
+import ./room
 import ./state { database }
 import ./talk
 import ./writes
@@ -33,7 +34,7 @@ fn serve(address: net.Address, tokens: Tokens) {
   has_listened = listener.serve(
     address.host,
     address.port,
-    talk.options,
+    room.options,
     port => Console.line("listening on {address.line_with_port(port)}"),
     connection => talk.handle_connection(edit connection, tokens),
     talk.send_goodbye,

@@ -3,6 +3,8 @@ import ./editions { Row }
 import ./names { Code, EditionName, Reference, Wording }
 import ./rejection { Rejection }
 
+pub const max_line_size = 64 << 10
+
 const commands =
   "EDITIONS CODES EDITION PUBLISH AGENTS REMOVE SUBSCRIBE UNSUBSCRIBE SUBSCRIPTIONS LISTEN ACK"
 

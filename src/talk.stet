@@ -10,13 +10,13 @@ import ./access { Caller, Tokens }
 import ./listings
 import ./notice_format { is_notice }
 import ./notices
-import ./protocol { AgentRequest, Request, StaffRequest }
+import ./protocol { AgentRequest, Request, StaffRequest, max_line_size }
 import ./rejection { Rejection }
+import ./room
 import ./state { State, database }
 import ./writes { Write }
 
 const max_sign_in_size = 1_024
-const max_line_size = 64 << 10
 const max_table_size = 2 << 20
 
 // A circular wakes every listener at once, and writing a notice can take many megabytes. So only
@@ -25,17 +25,6 @@ const max_writers = 4
 
 // An inbox can be too large for one change, so it's removed this many notices at a time.
 const max_removed = 100
-
-// For each agent. Otherwise one could take them all, and keep the desk out.
-const connections: slots.Limit = slots.Limit { name: "connections", max_per_key: 32 }
-
-pub const options: listener.Options = listener.Options {
-  idle_timeout: 5m,
-  request_read_timeout: 30s,
-  shutdown_timeout: 4s,
-  files_per_connection: 0,
-  memory_per_connection: 4 * max_line_size,
-}
 
 pub fn handle_connection(edit connection: listener.Connection, tokens: Tokens) {
   claim never uses Store except [Database.state, Database.watch, writes.save]
@@ -60,12 +49,29 @@ pub fn handle_connection(edit connection: listener.Connection, tokens: Tokens) {
   claim before State.has_notice(_, _, after) { after == 0 or is_sent(after) }
   claim before State.next_notice(_, _, after) { after == 0 or is_sent(after) }
 
+  sign_in_and_serve(edit connection, tokens) catch reason {
+    match reason {
+      :too_long => {
+        connection.write_timeout = 1s  // It no longer counts among the agents, so it mustn't stay.
+        connection.send("ERR too-long\n")
+      }
+      :closed => {}
+      :full | :idle | :draining | :stopped(_) | :aborted => fail reason
+    }
+  }
+
+  connection.flush()
+  connection.mark_idle()
+  room.hang_up(connection.socket)
+}
+
+fn sign_in_and_serve(edit connection: listener.Connection, tokens: Tokens) {
   connection.mark_idle()
   line = connection.read_line(max_sign_in_size)
   match tokens.sign_in(connection.socket, line) {
     :valid(:staff) => serve(edit connection, tokens, :staff)
     :valid(:agent(name)) => {
-      served = slots.try_run(connections, name, () => serve(edit connection, tokens, :agent(name)))
+      served = room.seat_agent(name, () => serve(edit connection, tokens, :agent(name)))
       if served is none { connection.send("ERR busy\n") }
     }
     :invalid => connection.send("ERR denied\n")
@@ -80,8 +86,7 @@ spec fn is_signed_in(agent: Str) -> Bool {
 pub fn send_goodbye(socket: net.Conn, reason: listener.EndReason) {
   match reason {
     :full => _ = Net.write(socket, "ERR busy\n")
-    :too_long => _ = Net.write(socket, "ERR too-long\n")
-    :draining | :idle | :stopped(_) | :closed | :aborted => {}
+    :draining | :idle | :stopped(_) | :too_long | :closed | :aborted => {}
   }
 }
 

@@ -1,5 +1,5 @@
 #!/usr/bin/env python3
-"""Has one client open more connections than the broker has room for, which is 256 in 128 MB of
+"""Has one client open more connections than the broker has room for, which is 341 in 128 MB of
 memory. Whatever it does with them, the desk and the other agents have to be served."""
 import socket
 
@@ -22,7 +22,7 @@ for what, opening in OPENINGS.items():
     server = start(range(2), data=what, STET_MEMORY="128M")
     try:
         held = []
-        for _ in range(300):
+        for _ in range(400):
             held.append(socket.create_connection(("127.0.0.1", PORT), timeout=120))
             held[-1].sendall(opening.encode())
             if "\n" in opening:

@@ -80,12 +80,19 @@ def latecomers(agents, opening, keep_sending):
         sender.join()
 
 
-# However many fit, which depends on the memory.
-for memory, agents in [("16M", 50), ("128M", 300), ("1G", 2_100)]:
+# However many fit, which README.md gives for each amount of memory.
+for memory, agents, fit in [("16M", 50, 23), ("128M", 300, 247), ("1G", 2_100, 2_039)]:
     print(memory, flush=True)
     with running(range(agents), memory, STET_MEMORY=memory):
         add_edition()
-        check_staff_reach(listen_in_turn(range(agents)))
+        listeners = listen_in_turn(range(agents))
+        assert len(listeners) == fit, len(listeners)
+        check_staff_reach(listeners)
+
+        # Once the broker has closed a listener's connection, another agent can have its place.
+        listeners[0].expect("BYE", "ERR unknown")
+        assert listeners[0].read() == ""
+        Client("AGENT", agents - 1)
 
 # Whatever those who come after them do. One listener leaves first, so that they can get in.
 for what, opening in OPENINGS.items():
