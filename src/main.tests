@@ -1,4 +1,5 @@
 // These tests run the real main on a simulated network, disk and clock.
+import net
 import tasks
 import server/scenarios {
   checkpoint, close, kill, power_loss, send_sigterm, set_disk_fault, start, wait, write_bytes,
@@ -616,6 +617,51 @@ test "removals that race each other and a circular leave nothing, and cost nobod
 
     expect replies[2] == "OK 102"
     expect send("desk", "AGENTS") == "OK 1\n1 1 token amal"
+  })
+}
+
+// ## Clients that close their sending side
+
+// Sends the agent's sign-in and these lines in one piece, and closes the sending side.
+fn pipe(agent: Str, lines: Str) -> net.Conn {
+  socket = net.connect("127.0.0.1", 8090)
+  socket.add("AGENT {token_of(agent)}\n{lines}\n")
+  Net.shutdown(socket)
+  socket
+}
+
+// Returns the lines that arrive before the broker closes the connection, and fails if it's reset.
+fn read_to_end(socket: net.Conn) -> Text {
+  var bytes = List<u8>()
+  while tasks.limit_waits(10s, () => socket.next()) is some(more) { bytes.append(more) }
+
+  bytes.utf8_lossy().trim_end()
+}
+
+// Returns what Amal is sent for the circulars from `first` to `last`.
+fn notices_for_amal(first: Int, last: Int) -> Text {
+  List
+    .filled_by(last + 1 - first, i => {
+      "NOTICE {first + i} certainly FZ/{first + i} 2024 5610 Fees rise.\nMATCH certainly 2024:5610\nEND"
+    })
+    .join("\n")
+}
+
+test "a script that pipes in LISTEN gets every waiting notice, and acknowledges none" {
+  with_two_agents(() => {
+    restart_with(["amal"])
+    expect send("desk", "REMOVE Al Noor") == "OK"
+    restart_with(["amal", "Al Noor"])
+    for n in 3..=24 {
+      expect send("desk", "PUBLISH FZ/{n} 2024 5610 Fees rise.") == "OK {n}"
+    }
+
+    for _ in 0..2 {
+      expect read_to_end(pipe("amal", "LISTEN")) == "OK\nOK\n{notices_for_amal(3, 24)}"
+    }
+
+    expect read_to_end(pipe("amal", "ACK 3\nLISTEN")) == "OK\nOK\nOK\n{notices_for_amal(4, 24)}"
+    expect read_to_end(pipe("Al Noor", "LISTEN")) == "OK\nOK"
   })
 }
 
