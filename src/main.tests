@@ -665,6 +665,101 @@ test "a script that pipes in LISTEN gets every waiting notice, and acknowledges 
   })
 }
 
+// Amal has notices 1 to `count`, and each is about `size` bytes.
+fn with_inbox(count: Int, size: Size, scenario: fn()) {
+  with_subscriber(() => {
+    for n in 1..=count {
+      expect send("desk", "PUBLISH C{n} 2024 5610 {"x".repeat(size)}") == "OK {n}"
+    }
+
+    scenario()
+  })
+}
+
+type Piped = listen | acknowledge(Number) | mistype
+type Pipeline = List<Piped> where it.size <= 4
+
+test "whatever is piped in around LISTEN, the close comes after every reply and waiting notice" (
+  before: Pipeline,
+  after: Pipeline,
+  are_large: Bool,
+) {
+  var lines = List<Text>(), replies: List<Text> = ["OK"], waiting: List<Int> = [1, 2, 3, 4, 5, 6]
+  var last_listen = 0
+  for request in before + [:listen] + after {
+    match request {
+      :listen => {
+        last_listen = replies.size
+        lines.push("LISTEN")
+      }
+      :acknowledge(number) => {
+        waiting.retain(other => other != number)
+        lines.push("ACK {number}")
+      }
+      :mistype => lines.push("ACK")
+    }
+
+    replies.push(if request is :mistype { "ERR syntax" } else { "OK" })
+  }
+
+  with_inbox(6, if are_large { 40_000 } else { 1 }, () => {
+    var answered = List<Text>(), numbers = List<Int>()
+    for line in read_to_end(pipe("amal", lines.join("\n"))).lines() {
+      if line == "OK" or line.starts_with("ERR ") { answered.push(line) }
+      if answered.size > last_listen { numbers.append(numbers_in(line)) }
+    }
+
+    expect answered == replies
+
+    // One that's acknowledged after the LISTEN may have been sent by then.
+    expect numbers.is_sorted() and numbers.filter(number => waiting.has(number)) == waiting
+    expect waiting_for("amal") == waiting
+  })
+}
+
+test "the broker doesn't stay for circulars that are published while a script reads" {
+  with_inbox(6, 40_000, () => {
+    expect send("desk", "PUBLISH other 2024 4711 Fees rise.") == "OK 7"
+    socket = pipe("amal", "LISTEN")
+    wait(1s)
+    expect send("desk", "PUBLISH later 2024 5610 Fees rise.") == "OK 8"
+    expect numbers_in(read_to_end(socket)) == [1, 2, 3, 4, 5, 6]
+  })
+}
+
+test "a script that's reading when the broker is shut down still gets its whole inbox" {
+  with_inbox(6, 40_000, () => {
+    // The second keeps the broker from reading as far as the close until after the signal.
+    socket = pipe("amal", each("LISTEN", "LISTEN\nACK 7\nACK 8\nACK 9"))
+    wait(1s)
+    (_, text) = tasks.all(
+      () => send_sigterm(),
+      () => {
+        _ = tasks.sleep(100ms)
+        read_to_end(socket)
+      },
+    )
+
+    expect numbers_in(text) == [1, 2, 3, 4, 5, 6]
+  })
+}
+
+test "a script that's cut off gets a reset, so it can't take a part of its inbox for the whole" {
+  with_inbox(6, 40_000, () => {
+    socket = pipe("amal", "LISTEN")
+    wait(1s)
+    match each("stops reading", "shutdown", "crash") {
+      "stops reading" => wait(65s)
+      "shutdown" => send_sigterm()
+      else => kill()
+    }
+
+    expect read_to_end(socket) fails
+    start([])
+    expect waiting_for("amal") == [1, 2, 3, 4, 5, 6]
+  })
+}
+
 // ## Privacy
 
 // Returns all that Amal is sent, while another agent sends `secret` before each of her requests.
