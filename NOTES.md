@@ -4,7 +4,6 @@
 - **What should happen when a saved table turns out to be wrong?** An edition can't be changed or withdrawn, because subscriptions and notices refer to it. A further edition can renumber, split and merge again, but it can't restore a link that the wrong table left out.
 - **Does a merge lose the old categories for good?** Here it does. If A and B merge and are later split again, the tables don't say which part is which, so a circular for either part is only possibly relevant to holders of A and of B.
 - **May an agent learn that the broker is full?** Here they may. `ERR too-many agents` tells one with no subscriptions that 2,000 others have some, though not who or what. Hiding that would take a limit on tokens instead, and a way to remove a former agent's data.
-- **Should a client that sends `LISTEN` and closes its sending side get all that's waiting?** Here it may get only the first notice, and then an ordinary close, so a script that pipes its requests in can take that for the whole inbox. The rest still wait. The alternative is to send them all before closing.
 
 ## Rules that must always hold
 1. Renumbering never makes me miss a circular. If the tables connect my code to one of its codes, in an older edition or a newer one, I get it.
@@ -34,7 +33,8 @@
 - One agent may have 32 connections. No listener is cut off to make room for another client.
 - After an error that closes the connection, the broker reads on for up to 8 seconds, so that a client that's still sending gets it. If many are in that state, it closes the next at once.
 - One public address is refused more connections when it holds half of them and the broker is as full as agents and 8 staff can make it. So the desk shouldn't share a public address with most of the agents. A proxy on the same machine or a private network is exempt.
-- A connection that isn't listening is closed after five silent minutes, and a request, with its table, has to arrive within 30 seconds. A client that closes its sending side is sent no more notices.
+- A connection that isn't listening is closed after five silent minutes, and a request, with its table, has to arrive within 30 seconds.
+- A listener that closes its sending side gets the notices that are waiting when the broker reads that far, and no later ones. If it's cut off after that, the connection is reset, so that a part of the inbox can't pass for the whole. An error that closes the connection, such as `ERR unknown` for a blank line, still does so at once.
 - A client that reads nothing of what it's sent for a minute is disconnected, or sooner if memory is short. Its notices still wait.
 - The broker won't start if a token is in both lists. A token with a space in it, or of over 1,018 bytes, can't sign in.
 - Wrong tokens are slowed down only if they're under 16 bytes and the client has a public address, so behind a proxy nobody is. Only a long random token is safe from guessing.

@@ -93,6 +93,8 @@ END
 ```
 There's a `MATCH` for each subscription that the circular reaches, and the notice is `certainly` if any of them is. Its chain runs from the subscription to one of the circular's codes, with a step for each edition. Toward a newer edition, a change is `kept-as`, `moved-to`, `split-into`, `merged-into` or `regrouped-into`, which is a split and a merge at once. Toward an older one, each ends in `-from`.
 
+A script can send its sign-in and `LISTEN`, and close its sending side. It gets the reply to each request and every notice that's waiting, and then the broker closes the connection. Nothing is acknowledged for it.
+
 ### Agents who have left
 Notices never expire, so an agent who has left goes on collecting them, at about 1 MB for each 20,000 matches. Once memory is full, `PUBLISH` gets `ERR down`. Restart without that agent's token, and `REMOVE` them. `AGENTS` and `REMOVE` work when memory is full, and what's freed can be used at once.
 
@@ -132,6 +134,6 @@ Every write is also checked, as it's made, not to change or remove an edition or
 
 ### Only tested
 - Checking tokens, parsing, which tables are accepted, the exact quotas, which error a refusal gives, the text of listings and errors, and who and what `AGENTS` counts.
-- Putting replies on the connection, waking a listener, timeouts, time and memory, the room that's kept for staff, and surviving crashes and races.
+- Putting replies on the connection, waking a listener, sending a script its whole inbox, timeouts, time and memory, the room that's kept for staff, and surviving crashes and races.
 
 The tests compare the whole server with a plain broker (src/model.tests) through power failures, and what one agent is sent with and without another's data. test/largest.py runs the built broker with the most editions, codes, agents and subscriptions that it allows. test/crowd.py sends costly circulars to 2,000 listeners at once, test/departed.py clears out agents who have filled its memory, and test/greedy.py and test/room.py have one client, or many, try to keep the desk out. Nothing tests the slowing of wrong tokens, or clients at public addresses.

@@ -485,6 +485,16 @@ pub fn State.has_notice(self, agent: Str, after: Int) -> Bool {
   true
 }
 
+// Returns the number of the agent's newest waiting notice, or 0 if there's none.
+pub fn State.newest_waiting(self, agent: Str) -> Int {
+  claim result == 0 or not @waiting(agent, result).is_empty()
+  claim every number: Int { number <= result or @waiting(agent, number).is_empty() }
+
+  var waiting = @inboxes.all().under(agent).reversed()
+  row = waiting.next() else return 0
+  row.key().1
+}
+
 // Acknowledging what isn't waiting does nothing, so it's safe to retry.
 pub fn State.acknowledge(edit self, agent: Str, number: Int) {
   claim identical(self, State { ..old self, inboxes: @inboxes })

@@ -43,6 +43,7 @@ pub fn handle_connection(edit connection: listener.Connection, tokens: Tokens) {
   claim before listings.subscriptions(_, agent) { is_signed_in(agent) }
   claim before State.has_notice(_, agent, _) { is_signed_in(agent) }
   claim before State.next_notice(_, agent, _) { is_signed_in(agent) }
+  claim before State.newest_waiting(_, agent) { is_signed_in(agent) }
 
   // Whatever the client asks for, it reads on only from the start or from a notice that it has
   // sent.
@@ -139,6 +140,7 @@ fn push_until_line(edit connection: listener.Connection, edit feed: Feed) -> Lis
   claim feed.agent == old feed.agent
   claim before State.has_notice(_, agent, _) { agent == old feed.agent }
   claim before State.next_notice(_, agent, _) { agent == old feed.agent }
+  claim before State.newest_waiting(_, agent) { agent == old feed.agent }
 
   // It only moves past a notice that it has sent.
   claim before State.next_notice(_, _, after) { after == old feed.last_sent or is_sent(after) }
@@ -153,12 +155,7 @@ fn push_until_line(edit connection: listener.Connection, edit feed: Feed) -> Lis
     invariant feed.last_sent == old feed.last_sent or is_sent(feed.last_sent)
 
     if database.state().has_notice(feed.agent, feed.last_sent) {
-      written = slots.run_when_free("notices", () => max_writers, forever, () => write_next(feed))
-        else fail listener.EndReason.aborted
-      if written is some(next) {
-        send(edit connection, next.text)
-        feed.last_sent = next.number
-      }
+      send_next(edit connection, edit feed)
     }
 
     news = database.watch(state => state.has_notice(feed.agent, feed.last_sent)) catch _ {
@@ -166,7 +163,32 @@ fn push_until_line(edit connection: listener.Connection, edit feed: Feed) -> Lis
     }
 
     connection.mark_idle()
-    return connection.read_line_or(max_line_size, news.key, () => news.is_due()) else continue
+    line = connection.read_line_or(max_line_size, news.key, () => news.is_due()) catch :closed {
+      send_rest(edit connection, edit feed)
+      fail listener.EndReason.closed
+    }
+
+    return line else continue
+  }
+}
+
+// Sends all that's waiting now, to a client that has closed its sending side and may still be
+// reading.
+fn send_rest(edit connection: listener.Connection, edit feed: Feed) {
+  // Only the close tells the client that it has everything, so any other ending has to be a reset.
+  Net.reset_on_close(connection.socket)
+  newest = database.state().newest_waiting(feed.agent)
+  while feed.last_sent < newest and database.state().has_notice(feed.agent, feed.last_sent) {
+    send_next(edit connection, edit feed)
+  }
+}
+
+fn send_next(edit connection: listener.Connection, edit feed: Feed) {
+  written = slots.run_when_free("notices", () => max_writers, forever, () => write_next(feed))
+    else fail listener.EndReason.aborted
+  if written is some(next) {
+    send(edit connection, next.text)
+    feed.last_sent = next.number
   }
 }
 

@@ -72,6 +72,18 @@ try:
     assert agent.notice()[1:] == every_match
 
     desk = Client("STAFF", "desk")
+    desk.expect(f"PUBLISH again {LATEST} {codes(range(CODES), LATEST)} Fees rise.", "OK 3")
+    script = Client("AGENT", 0)
+    script.send("LISTEN")
+    script.socket.shutdown(socket.SHUT_WR)
+    assert script.read() == "OK"
+    assert [script.notice()[1:], script.notice()[1:]] == [every_match, every_match]
+    assert script.lines.read() == ""
+
+    with timed("a list of the agents"):
+        names = sorted(str(n) for n in range(AGENTS))
+        desk.expect_listing("AGENTS", [f"{SUBSCRIPTIONS} 2 token {name}" for name in names])
+
     desk.expect(f"PUBLISH long 1 0 {'x' * 65_536}", "ERR too-long")
     desk = Client("STAFF", "desk")
     desk.expect("EDITION long\n" + f"#{'x' * 1_023}\n" * 2_048 + "END", "ERR too-long")
