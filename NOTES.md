@@ -1,9 +1,7 @@
 # Notes
 
 ## Open questions
-- **What should happen when a saved table turns out to be wrong?** An edition can't be changed or withdrawn, because subscriptions and notices refer to it. A further edition can renumber, split and merge again, but it can't restore a link that the wrong table left out.
-- **Does a merge lose the old categories for good?** Here it does. If A and B merge and are later split again, the tables don't say which part is which, so a circular for either part is only possibly relevant to holders of A and of B.
-- **May an agent learn that the broker is full?** Here they may. `ERR too-many agents` tells one with no subscriptions that 2,000 others have some, though not who or what. Hiding that would take a limit on tokens instead, and a way to remove a former agent's data.
+- **What should happen when a saved table turns out to be wrong?** An edition can't be changed or withdrawn, because subscriptions and notices refer to it. A further edition can renumber, split and merge again, but it can't restore a link that the wrong table left out. This is to have its own ticket.
 
 ## Rules that must always hold
 1. Renumbering never makes me miss a circular. If the tables connect my code to one of its codes, in an older edition or a newer one, I get it.
@@ -22,6 +20,7 @@
 - A subscription gets the circulars that are published while it's held, and no earlier ones. Dropping it doesn't withdraw a notice that's already waiting.
 - Subscribing twice, dropping a subscription that isn't held, and acknowledging a notice that isn't waiting are all answered `OK`, and do nothing.
 - If several chains connect a subscription to a circular, the notice shows one.
+- A merge loses the old categories for good. If A and B merge and are later split again, a circular for one part is only possibly relevant to holders of A and of B.
 - If one part of a split is retired, a circular for all the remaining parts is only possibly relevant to holders of the old code.
 - A table can't say that a category gained a wholly new activity, or lost one. Add the activity under its own code and merge it in a further edition, or split it off and then retire it.
 - A circular's wording is one line, with no control characters. A list can't repeat a code.
@@ -30,6 +29,7 @@
 - `REMOVE` takes a name exactly as `AGENTS` shows it, apart from spaces around it. A mistyped one holds nothing, so it gets `OK`.
 - `REMOVE` drops the subscriptions first, and then the notices, oldest first and 100 at a time. So one that's cut short, with no `OK`, may leave just the newer notices. Sending it again finishes it.
 - Removing agents doesn't free the memory that editions and circulars take.
+- An agent may learn from `ERR too-many agents` that 2,000 others have subscriptions, though not who they are or what they hold.
 - One agent may have 32 connections. No listener is cut off to make room for another client.
 - After an error that closes the connection, the broker reads on for up to 8 seconds, so that a client that's still sending gets it. If many are in that state, it closes the next at once.
 - One public address is refused more connections when it holds half of them and the broker is as full as agents and 8 staff can make it. So the desk shouldn't share a public address with most of the agents. A proxy on the same machine or a private network is exempt.
