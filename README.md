@@ -118,7 +118,7 @@ Notices never expire, so an agent who has left goes on collecting them, at about
 - **Subscriptions.** `SUBSCRIBE` adds just the named codes and `UNSUBSCRIBE` drops just those, for that agent alone. Nothing else changes a subscription, apart from that agent's removal.
 - **Publishing.** `PUBLISH` saves the circular as it was given, under the number in the reply. It goes into the inbox of every agent who holds a code that the saved editions connect to it, and no other. A repeat changes nothing. It's refused only for an unknown edition or code, or a different circular's reference.
 - **Waiting.** A notice leaves an inbox only by its own agent's `ACK` of that number, or that agent's removal. No edition or circular is ever changed or removed, and a refused write changes nothing. `LISTEN` starts from the agent's oldest waiting notice. The connection takes them in order, and moves past one only after sending it, whatever else the client asks for.
-- **Removing.** An agent is never removed while the broker's list of tokens has their name. `REMOVE` changes only the named agent's subscriptions and notices, and says `OK` only once the saved state has none of them.
+- **Removing.** An agent is never removed if a token is found for their name. `REMOVE` changes only the named agent's subscriptions and notices, and says `OK` only once the saved state has none of them. Finding the token, and that a removal finishes, are only tested.
 - **Verdicts.** A match is `certainly` exactly when every way through the tables leads from the subscription to one of the circular's codes. So if a business's codes follow the tables, a circular that applies to it always reaches its code, and one that doesn't is never certain for its code. Later editions change no verdict.
 - **Notices.** A notice's text is as shown above, with one `MATCH` for each subscription reached, and it's `certainly` just if one of them is. Each chain leads from the subscription to one of the circular's codes, by links of the saved editions or codes that they kept. A step is called a split just if its table also takes the older code elsewhere, and a merge just if it also brings another code to the newer one.
 - **Roles.** Once a connection has signed in, an agent's request never gets to the staff's commands, which include `AGENTS` and `REMOVE`, and reads and writes only under that agent's name. A write is made just as it was parsed, and its `OK` comes only after the store has taken it.
