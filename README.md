@@ -71,6 +71,7 @@ Requests and replies are lines of UTF-8. A code, an edition's name and a circula
 | | `STAFF token` or `AGENT token` | Signs in. It has to be the first line |
 | Both | `EDITIONS` | Lists the editions, oldest first |
 | Both | `CODES edition` | Lists an edition's codes |
+| Both | `TABLE edition` | Lists the table that leads to an edition, with its rows and their codes in byte order |
 | Staff | `EDITION name AFTER latest`, a table, `END` | Adds an edition. The first has no `AFTER` |
 | Staff | `PUBLISH reference edition codes wording…` | Publishes a circular, and replies `OK number`. It's safe to repeat |
 | Staff | `AGENTS` | Lists each agent who has a subscription or a waiting notice, in byte order of their names. A line is `subscriptions notices standing name`, where the standing is `token` or `no-token` |

@@ -1,7 +1,9 @@
 // The replies to the requests that only read.
 import ./access { Tokens }
 import ./editions { Edition }
+import ./names { Code, EditionName }
 import ./protocol { Query }
+import ./rejection { Rejection }
 import ./relevance { Category }
 import ./state { State }
 
@@ -9,7 +11,35 @@ pub fn answer(saved: State, query: Query) -> Text {
   match query {
     :editions => listing(saved.history().map(edition => "{edition.name}"))
     :codes(name) => listing(saved.edition(name).codes.map(code => "{code}").sorted())
+    :table(name) => listing(table_rows(saved.history(), name))
   }
+}
+
+// Returns the rows of the table that made the edition, in byte order.
+fn table_rows(history: [Frozen<Edition>], name: EditionName) -> List<Text> {
+  at = history.find_where(each => each.name == name) else fail Rejection.no_edition(name)
+  edition = history[at]
+
+  var rows = List<Text>(), splits = Map<Code, List<Str>>(), merges = Map<Code, List<Str>>()
+  for link in edition.links {
+    if link.change is :moved { rows.push("MOVE {link.older} TO {link.newer}") }
+    if link.change is :split | :regrouped { splits.get_or_insert(link.older, []).push(link.newer) }
+    if link.change is :merged | :regrouped { merges.get_or_insert(link.newer, []).push(link.older) }
+  }
+
+  for older, parts in splits { rows.push("SPLIT {older} INTO {parts.sorted().join(",")}") }
+  for newer, parts in merges { rows.push("MERGE {parts.sorted().join(",")} INTO {newer}") }
+
+  continued = Set.of(edition.links.map(link => link.older))
+  inherited = Set.of(edition.links.map(link => link.newer))
+  for code in edition.changed {
+    was_there = at > 0 and history[at - 1].codes.has(code)
+    if was_there and not continued.has(code) { rows.push("RETIRE {code}") }
+    if edition.codes.has(code) and not inherited.has(code) { rows.push("ADD {code}") }
+  }
+
+  rows.sort()
+  rows
 }
 
 pub fn subscriptions(saved: State, agent: Str) -> Text {

@@ -188,6 +188,18 @@ test "a table with a bad row, or with no end, is dropped whole" {
   })
 }
 
+test "both roles can read a table" {
+  with_server(() => {
+    add_sample_editions()
+    sign_in_agent("amal", "amal")
+    for who in ["desk", "amal"] {
+      expect send(who, "TABLE 2024") == "OK 4\nADD 4711\nADD 4719\nADD 5610\nADD 7310"
+      expect send(who, "TABLE 2025") == "OK 2\nMERGE 4711,4719 INTO 4710\nSPLIT 5610 INTO 5611,5612"
+      expect send(who, "TABLE 2030") == "ERR no-edition 2030"
+    }
+  })
+}
+
 test "a table's END may have a comment" {
   with_server(() => {
     expect send("desk", "EDITION 2024\nADD 1\nEND  # 2024\nPUBLISH C1 2024 1 Fees rise.")

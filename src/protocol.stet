@@ -5,12 +5,12 @@ import ./rejection { Rejection }
 
 pub const max_line_size = 64 << 10
 
-const commands =
-  "EDITIONS CODES EDITION PUBLISH AGENTS REMOVE SUBSCRIBE UNSUBSCRIBE SUBSCRIPTIONS LISTEN ACK"
+const commands = "EDITIONS CODES TABLE EDITION PUBLISH AGENTS REMOVE "
+  + "SUBSCRIBE UNSUBSCRIBE SUBSCRIPTIONS LISTEN ACK"
 
 pub type Request = query(Query) | staff(StaffRequest) | agent(AgentRequest)
 
-pub type Query = editions | codes(EditionName)
+pub type Query = editions | codes(EditionName) | table(EditionName)
 
 pub type StaffRequest =
   | edition(name: EditionName, after: EditionName?)  // Its table is on the lines that follow.
@@ -34,6 +34,7 @@ pub fn parse_request(line: [u8]) -> Request? {
   match text.words().list() {
     ["EDITIONS"] => :query(:editions)
     ["CODES", name] => :query(:codes(edition_name(name)))
+    ["TABLE", name] => :query(:table(edition_name(name)))
     ["EDITION", name] => :staff(:edition(edition_name(name), none))
     ["EDITION", name, "AFTER", after] => :staff(:edition(edition_name(name), edition_name(after)))
     ["PUBLISH", word, name, list, _, ..] => {
