@@ -15,7 +15,25 @@ const max_editions = 100
 const max_agents = 2_000
 const max_subscriptions = 500  // for each agent
 
-data Subscriber { categories: List<Category> = [] }
+// `made_after` is the last number that had been given to a circular when it was made.
+pub data Subscription { category: Category, made_after: Int }
+
+data Subscriber { subscriptions: List<Subscription> }
+
+pub Subscriber is store.Row {
+  version = 2
+
+  fn upgrade(take old: SubscriberV1) -> Subscriber {
+    Subscriber {
+      subscriptions: old.categories.map(category => Subscription { category, made_after: 0 }),
+    }
+  }
+}
+
+// These were saved without saying when they were made, so they count as older than every circular.
+data SubscriberV1 { categories: List<Category> = [] }
+
+pub SubscriberV1 is store.Row
 
 pub data Circular { reference: Reference, scope: Scope, wording: Wording }
 
@@ -97,7 +115,7 @@ spec fn State.are_inboxes_sound(self) -> Bool {
 pub spec fn State.looks_like(self, other: State, agent: Str) -> Bool {
   identical(@editions, other.editions)
     and identical(@circulars, other.circulars)
-    and identical(@held_by(agent), other.held_by(agent))
+    and identical(@subscriptions_of(agent), other.subscriptions_of(agent))
     and every number: Int {
       identical(@waiting(agent, number), other.waiting(agent, number))
     }
@@ -185,11 +203,22 @@ pub fn State.add_edition(edit self, name: EditionName, after: EditionName?, rows
 pub fn State.subscriptions(self, agent: Str) -> List<Category> {
   claim identical(result[..], @held_by(agent))
 
-  @subscribers.get(agent)?.categories else []
+  @subscribers.read(agent, subscriber => subscriber.subscriptions.map(held => held.category))
+    else []
 }
 
 pub spec fn State.held_by(self, agent: Str) -> [Category] {
-  if @subscribers.row(agent) is some(subscriber) { subscriber.categories } else { [] }
+  @subscriptions_of(agent).map(held => held.category)
+}
+
+pub spec fn State.subscriptions_of(self, agent: Str) -> [Subscription] {
+  if @subscribers.row(agent) is some(subscriber) { subscriber.subscriptions } else { [] }
+}
+
+fn State.dated_subscriptions(self, agent: Str) -> List<Subscription> {
+  claim identical(result[..], @subscriptions_of(agent))
+
+  @subscribers.get(agent)?.subscriptions else []
 }
 
 // Whether a request that gives this edition and these codes names the category.
@@ -215,6 +244,17 @@ pub fn State.subscribe(edit self, agent: Str, edition: EditionName, codes: Set<C
     }
   }
 
+  // A new subscription is dated now, and one that's already held keeps its date.
+  claim if succeeds {
+    every held in @subscriptions_of(agent) {
+      if (old self).held_by(agent).has(held.category) {
+        (old self).subscriptions_of(agent).has(held)
+      } else {
+        held.made_after == @circulars.count_in(:all)
+      }
+    }
+  }
+
   // It's refused only for an unknown edition or code, or over a quota.
   claim if succeeds { @has_codes(edition, codes) }
   claim if @has_codes(edition, codes)
@@ -224,37 +264,38 @@ pub fn State.subscribe(edit self, agent: Str, edition: EditionName, codes: Set<C
   }
 
   scope = @scope(edition, codes)
-  categories = with_scope(@subscriptions(agent), scope)
-  if categories.size > max_subscriptions { fail Rejection.too_many(:subscriptions) }
+  subscriptions = with_scope(@dated_subscriptions(agent), scope, @circulars.size())
+  if subscriptions.size > max_subscriptions { fail Rejection.too_many(:subscriptions) }
   if not @subscribers.has(agent) and @subscribers.size() >= max_agents {
     fail Rejection.too_many(:agents)
   }
 
-  @subscribers.put(agent, Subscriber { categories })
+  @subscribers.put(agent, Subscriber { subscriptions })
 }
 
-fn with_scope(held: [Category], scope: Scope) -> List<Category> {
-  claim result.size <= held.size + scope.codes.size and result.all_distinct(category => category)
+fn with_scope(held: [Subscription], scope: Scope, now: Int) -> List<Subscription> {
+  claim result.size <= held.size + scope.codes.size and result.all_distinct(each => each.category)
   claim every category: Category {
-    result.has(category)
-      == (held.has(category)
+    has_category(result, category)
+      == (has_category(held, category)
         or (category.edition == scope.edition and scope.codes.has(category.code)))
   }
 
-  var categories = Set.of(held)
-  for code in scope.codes {
-    invariant every category: Category {
-      categories.has(category)
-        == (held.has(category)
-          or (category.edition == scope.edition
-            and scope.codes.has(category.code)
-            and not _rest.has(category.code)))
-    }
-
-    categories.add(Category { edition: scope.edition, code })
+  claim every each in result {
+    if has_category(held, each.category) { held.has(each) } else { each.made_after == now }
   }
 
-  categories.into_list()
+  var dates = Map.of(held, each => (each.category, each.made_after))
+  for code in scope.codes {
+    category = Category { edition: scope.edition, code }
+    if not dates.has(category) { dates[category] = now }
+  }
+
+  dates.map((category, made_after) => Subscription { category, made_after })
+}
+
+spec fn has_category(held: [Subscription], category: Category) -> Bool {
+  any each in held { each.category == category }
 }
 
 pub spec fn State.has_room_for(self, agent: Str) -> Bool {
@@ -274,15 +315,18 @@ pub fn State.unsubscribe(edit self, agent: Str, edition: EditionName, codes: Set
     }
   }
 
+  // The rest keep their dates.
+  claim every held in @subscriptions_of(agent) { (old self).subscriptions_of(agent).has(held) }
+
   scope = @scope(edition, codes)
-  categories = @subscriptions(agent).filter(held => {
-    held.edition != scope.edition or not scope.codes.has(held.code)
+  subscriptions = @dated_subscriptions(agent).filter(held => {
+    held.category.edition != scope.edition or not scope.codes.has(held.category.code)
   })
 
-  if categories.is_empty() {
+  if subscriptions.is_empty() {
     @subscribers.remove(agent)
   } else {
-    @subscribers.put(agent, Subscriber { categories })
+    @subscribers.put(agent, Subscriber { subscriptions })
   }
 }
 

@@ -43,6 +43,16 @@ test "a subscription names a code of its own edition, and is made only once" {
   expect state.subscriptions("amal") == [Category { edition: 0, code: "a" }]
 }
 
+test "a subscription keeps its date for as long as it's held" {
+  var state = sample()
+  state.subscribe("amal", "2024", codes("a b"))
+  _ = state.publish("C1", "2025", codes("x"), "Fees rise.")
+  state.unsubscribe("amal", "2024", codes("b"))
+  state.subscribe("amal", "2024", codes("b a"))
+  expect state.dated_subscriptions("amal").map(held => "{held.category.code} {held.made_after}")
+    == ["a 0", "b 1"]
+}
+
 test "an agent has room for max_subscriptions subscriptions" {
   var state = State {}
   numbers = List.filled_by(max_subscriptions, i => "{i}")
