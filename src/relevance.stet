@@ -1,5 +1,5 @@
 // What it means for a circular to be relevant to a category. This is the definition that
-// reach.stet and tracing.stet are proved against.
+// reach.stet, tracing.stet and verdicts.stet are proved against.
 import ./editions { Change, Edition }
 import ./names { Code }
 
@@ -72,6 +72,13 @@ pub spec fn is_covered(history: [Frozen<Edition>], scope: Scope, at: Size, code:
       is_covered(history, scope, toward(scope.edition, at), next)
     }
   }
+}
+
+// The circular's relevance to a category, which is none if there's no such category.
+pub spec fn verdict(history: [Frozen<Edition>], scope: Scope, category: Category) -> Relevance? {
+  if category.edition >= history.size { return none }
+  if not overlaps(history, scope, category.edition, category.code) { return none }
+  if is_covered(history, scope, category.edition, category.code) { :certainly } else { :possibly }
 }
 
 // Whether a table has this step, which goes one edition closer to `origin`.

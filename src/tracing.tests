@@ -1,6 +1,7 @@
 import ./editions { Row }
 import ./reach { Reach }
 import ./samples { codes, rows }
+import ./verdicts { IndexedHistory }
 
 fn history_of(tables: [List<Row>]) -> List<Frozen<Edition>> {
   var history = List<Frozen<Edition>>()
@@ -17,6 +18,9 @@ fn verdict(tables: [Str], circular: (Size, Str), held: (Size, Str)) -> Text {
   history = history_of([rows("> a; > b; > c")] + tables.map(table => rows(table)))
   category = Category { edition: held.0, code: Code(held.1) }
   trace = Trace(history, Scope { edition: circular.0, codes: codes(circular.1) }, [category])
+  expect IndexedHistory(history).verdicts_in(trace.scope, held.0).get(category.code)
+    == trace.explain(category)?.relevance
+
   found = trace.explain(category) else return "nothing"
   steps = found.chain.map(step => " {step.change.name} {step.to.edition}:{step.to.code}")
   "{found.relevance.name}{steps.join("")}"
@@ -101,12 +105,15 @@ test "verdicts agree with what became of each business" (world: Numberings, chos
   ]
   for at in 1..world.size { tables.push(table_between(world[at - 1], world[at])) }
   history = history_of(tables)
+  indexed = IndexedHistory(history)
 
   for origin, addressed in world {
     wanted = chosen.filter(number => addressed.has(number))
     scope = Scope { edition: origin, codes: Set.of(wanted.map(n => code_of(n))) }
     reach = Reach(history, scope)
+    everywhere = indexed.verdicts(scope)
     for edition, numbering in world {
+      expect indexed.verdicts_in(scope, edition) == everywhere[edition]
       for number in numbering {
         holders = [0, 1, 2, 3, 4, 5].filter(business => numbering[business] == number)
         affected = holders.count(business => wanted.has(addressed[business]))
@@ -121,6 +128,7 @@ test "verdicts agree with what became of each business" (world: Numberings, chos
         held = Category { edition, code: code_of(number) }
         told = Trace(history, scope, [held]).explain(held)?.relevance
         expect reach.select([held]).is_empty() == (told is none)
+        expect everywhere[edition].get(held.code) == told
 
         // One table tells the whole truth. Several may leave doubt, but never mislead.
         if (edition - origin).abs() <= 1 or told != :possibly { expect told == truth }
