@@ -1,13 +1,14 @@
 // What a notice has to say, as README.md gives it. This is the definition that notices.stet is
 // proved against.
 import ./editions { Change, Edition }
-import ./relevance { Category, Scope, Step, is_chain, is_covered }
+import ./relevance { Category, Scope, Step, is_chain, is_covered, overlaps }
 import ./state { Notice }
 
 // What one MATCH line shows.
 pub data Reason { held: Category, chain: List<Step> }
 
-// Whether the text is the notice, with a true chain for each subscription that it reached.
+// Whether the text is the notice, with a true chain for each subscription that it names and
+// that the circular reaches.
 pub spec fn is_notice(text: [u8], history: [Frozen<Edition>], notice: Notice) -> Bool {
   any reasons: List<Reason> { is_notice_with(text, history, notice, reasons) }
 }
@@ -19,35 +20,53 @@ pub spec fn is_notice_with(
   reasons: [Reason],
 ) -> Bool {
   scope = notice.circular.scope
-  are_reasons(history, scope, notice.reached, reasons)
-    and text == heading(history, notice) + match_lines(history, scope, reasons) + "END\n".bytes
+  are_reasons(history, scope, notice.named, reasons)
+    and text
+      == heading(history, notice)
+        + reissue_line(notice)
+        + match_lines(history, scope, reasons)
+        + "END\n".bytes
 }
 
 pub spec fn are_reasons(
   history: [Frozen<Edition>],
   scope: Scope,
-  reached: [Category],
+  named: [Category],
   reasons: [Reason],
 ) -> Bool {
-  reasons.size == reached.size and every i, reason in reasons {
-    reason.held == reached[i] and is_chain(history, scope, reason.held, reason.chain)
+  reasons.size == named.size and every i, reason in reasons {
+    reason.held == named[i]
+      and if overlaps(history, scope, reason.held.edition, reason.held.code) {
+        is_chain(history, scope, reason.held, reason.chain)
+      } else {
+        reason.chain.is_empty()
+      }
   }
 }
 
-// A notice is certain if the circular covers any of the subscriptions.
+// A notice is certain if the circular covers any of the subscriptions, and `no-longer` if it
+// reaches none of them.
 pub spec fn heading(history: [Frozen<Edition>], notice: Notice) -> [u8] {
   circular = notice.circular
-  is_certain = any held in notice.reached {
+  is_reached = any held in notice.named {
+    overlaps(history, circular.scope, held.edition, held.code)
+  }
+
+  is_certain = any held in notice.named {
     is_covered(history, circular.scope, held.edition, held.code)
   }
 
   "NOTICE {notice.number} ".bytes
-    + mark(is_certain)
+    + mark(is_reached, is_certain)
     + " {circular.reference} ".bytes
     + edition_name(history, circular.scope.edition)
     + " ".bytes
     + circular.scope.codes.keys().map(code => code.bytes).join(",".bytes)
     + " {circular.wording}\n".bytes
+}
+
+pub spec fn reissue_line(notice: Notice) -> [u8] {
+  if notice.reissue_of is some(first) { "REISSUE {first}\n".bytes } else { [] }
 }
 
 pub spec fn match_lines(history: [Frozen<Edition>], scope: Scope, reasons: [Reason]) -> [u8] {
@@ -61,7 +80,10 @@ pub spec fn match_line(
   chain: [Step],
 ) -> [u8] {
   "MATCH ".bytes
-    + mark(is_covered(history, scope, held.edition, held.code))
+    + mark(
+      overlaps(history, scope, held.edition, held.code),
+      is_covered(history, scope, held.edition, held.code),
+    )
     + " ".bytes
     + label(history, held)
     + steps(history, held.edition < scope.edition, chain)
@@ -88,7 +110,8 @@ pub spec fn word(change: Change, is_to_newer: Bool) -> [u8] {
   change.name.bytes + ending.bytes
 }
 
-spec fn mark(is_certain: Bool) -> [u8] {
+spec fn mark(is_reached: Bool, is_certain: Bool) -> [u8] {
+  if not is_reached { return "no-longer".bytes }
   if is_certain { "certainly".bytes } else { "possibly".bytes }
 }
 

@@ -3,8 +3,7 @@ import ./names
 import ./samples { codes, rows }
 import ./state { State }
 
-// Returns what an agent who holds one code is sent, for a circular about another.
-fn notice_for(held: (Str, Str), addressed: (Str, Str)) -> Text {
+fn sample() -> State {
   var saved = State.new()
   saved.add_edition("1", none, rows("> a; > b; > c"))
   saved.add_edition("2", "1", rows("a > d e"))
@@ -12,7 +11,12 @@ fn notice_for(held: (Str, Str), addressed: (Str, Str)) -> Text {
   saved.add_edition("4", "3", rows("f > g h; f c > h"))
   saved.add_edition("5", "4", rows("h > i"))
   saved.add_edition("6", "5", [])
+  saved
+}
 
+// Returns what an agent who holds one code is sent, for a circular about another.
+fn notice_for(held: (Str, Str), addressed: (Str, Str)) -> Text {
+  var saved = sample()
   saved.subscribe("amal", names.EditionName(held.0), codes(held.1))
   _ = saved.publish("C1", names.EditionName(addressed.0), codes(addressed.1), "Fees rise.")
   write(saved.history(), saved.next_notice("amal", 0) else return "nothing")
@@ -36,6 +40,31 @@ test "a notice is certain if any of its matches is" {
     NOTICE 1 certainly C1 3 f Fees rise.
     MATCH certainly 1:b kept-as 2:b merged-into 3:f
     MATCH possibly 1:a split-into 2:d merged-into 3:f
+    END\n
+    """
+}
+
+// Returns a reissue of a circular for 2:d, which names these codes of the first edition.
+fn reissue_for(held: Str) -> Text {
+  scope = Scope { edition: 1, codes: codes("d") }
+  circular = state.Circular { reference: "C1", scope, wording: "Fees rise." }
+  named = codes(held).map(code => Category { edition: 0, code })
+  write(sample().history(), Notice { number: 7, reissue_of: 3, circular, named })
+}
+
+test "a reissue gives its first number, and is no longer relevant only if none of its matches is" {
+  expect reissue_for("b a c") == """
+    NOTICE 7 possibly C1 2 d Fees rise.
+    REISSUE 3
+    MATCH no-longer 1:b
+    MATCH possibly 1:a split-into 2:d
+    MATCH no-longer 1:c
+    END\n
+    """
+  expect reissue_for("b") == """
+    NOTICE 7 no-longer C1 2 d Fees rise.
+    REISSUE 3
+    MATCH no-longer 1:b
     END\n
     """
 }

@@ -45,9 +45,12 @@ CircularIndexes is store.Indexes<Int, Circular> {
   }
 }
 
-// The subscriptions that a circular reached when it was published. They stay here if the agent
-// drops them, so moving to a newer edition's codes loses nothing that's waiting.
-data Delivery { reached: List<Category> } where not reached.is_empty()
+// The subscriptions that a notice names, which at first are those that its circular reached. They
+// stay here if the agent drops them, so moving to a newer edition's codes loses nothing that's
+// waiting. A reissue has its circular's first number.
+data Delivery { named: List<Category>, reissue_of: Int? = none } where not named.is_empty()
+
+pub Delivery is store.Row { named as "reached" }
 
 pub type State {
   // By position, from 0 for the oldest.
@@ -56,11 +59,13 @@ pub type State {
   // By the agent's name. An agent with no subscriptions has no row.
   subscribers: store.Table<Text, Subscriber> = store.Table(max_rows: max_agents),
 
-  // By number, from 1 in the order that they were published.
+  // By the number that each was first published under. Reissues take numbers in between.
   circulars: store.Table<Int, Circular, store.InMemory, CircularIndexes> = store.Table(),
 
-  // What each agent has yet to acknowledge, by their name and the circular's number.
+  // What each agent has yet to acknowledge, by their name and the notice's number.
   inboxes: store.Table<(Text, Int), Delivery> = store.Table(),
+
+  reissues: Int = 0,  // how many numbers they've taken
 }
 
 pub State is store.Tables
@@ -106,7 +111,7 @@ spec fn State.are_inboxes_sound(self) -> Bool {
   every key: (Text, Int) {
     if @inboxes.row(key) is some(delivery) {
       @circulars.row(key.1) is some(circular)
-        and reaches_all(@saved_editions(), circular.scope, delivery.reached)
+        and reaches_all(@saved_editions(), circular.scope, delivery.named)
     }
   }
 }
@@ -250,7 +255,7 @@ pub fn State.subscribe(edit self, agent: Str, edition: EditionName, codes: Set<C
       if (old self).held_by(agent).has(held.category) {
         (old self).subscriptions_of(agent).has(held)
       } else {
-        held.made_after == @circulars.count_in(:all)
+        held.made_after == @numbers_used()
       }
     }
   }
@@ -264,7 +269,7 @@ pub fn State.subscribe(edit self, agent: Str, edition: EditionName, codes: Set<C
   }
 
   scope = @scope(edition, codes)
-  subscriptions = with_scope(@dated_subscriptions(agent), scope, @circulars.size())
+  subscriptions = with_scope(@dated_subscriptions(agent), scope, @last_number())
   if subscriptions.size > max_subscriptions { fail Rejection.too_many(:subscriptions) }
   if not @subscribers.has(agent) and @subscribers.size() >= max_agents {
     fail Rejection.too_many(:agents)
@@ -332,6 +337,15 @@ pub fn State.unsubscribe(edit self, agent: Str, edition: EditionName, codes: Set
 
 // ## Circulars
 
+// Returns the last number that was given to a circular or a reissue.
+fn State.last_number(self) -> Int {
+  claim result == @numbers_used()
+
+  @circulars.size() + @reissues
+}
+
+spec fn State.numbers_used(self) -> Int { @circulars.count_in(:all) + @reissues }
+
 // Returns the circular's number. Publishing the same one again does nothing, so it's safe to retry.
 pub fn State.publish(
   edit self,
@@ -359,7 +373,7 @@ pub fn State.publish(
     if (old self).has_reference(reference) {
       identical(self, old self)
     } else {
-      result == (old @circulars).count_in(:all) + 1
+      result == (old self).numbers_used() + 1
         and (old @circulars).row(result) is none
         and @circulars.differs_only_at(old @circulars, result)
     }
@@ -387,7 +401,7 @@ pub fn State.publish(
     return number
   }
 
-  number = @circulars.size() + 1
+  number = @last_number() + 1
   @circulars.insert(number, circular)
   @deliver(number, Reach(@history(), circular.scope))
   number
@@ -472,32 +486,35 @@ fn State.deliver(edit self, number: Int, reach: Reach) {
     }
 
     reached = reach.select(@subscriptions(agent))
-    if not reached.is_empty() { @inboxes.insert((agent, number), Delivery { reached }) }
+    if not reached.is_empty() {
+      @inboxes.insert((agent, number), Delivery { named: reached })
+    }
   }
 }
 
 // The subscriptions for which a circular is waiting in an agent's inbox, which are none if it
 // isn't.
 pub spec fn State.waiting(self, agent: Str, number: Int) -> [Category] {
-  if @inboxes.row((agent, number)) is some(delivery) { delivery.reached } else { [] }
+  if @inboxes.row((agent, number)) is some(delivery) { delivery.named } else { [] }
 }
 
 spec fn State.is_waiting(self, agent: Text, number: Int, held: Category) -> Bool {
-  @inboxes.row((agent, number)) is some(delivery) and delivery.reached.has(held)
+  @inboxes.row((agent, number)) is some(delivery) and delivery.named.has(held)
 }
 
 // ## Inboxes
 
-pub data Notice { number: Int, circular: Circular, reached: List<Category> }
+pub data Notice { number: Int, reissue_of: Int?, circular: Circular, named: List<Category> }
 
 // Returns the agent's oldest unacknowledged notice with a number above `after`.
 pub fn State.next_notice(self, agent: Str, after: Int) -> Notice? {
-  // It's the agent's own notice, with the circular of that number.
+  // It's the agent's own notice, with the circular of that number, or the one that it reissues.
   claim if result is some(notice) {
     notice.number > after
-      and not notice.reached.is_empty()
-      and identical(notice.reached[..], @waiting(agent, notice.number))
-      and identical(@circulars.row(notice.number), some(notice.circular))
+      and not notice.named.is_empty()
+      and identical(notice.named[..], @waiting(agent, notice.number))
+      and notice.reissue_of == @inboxes.row((agent, notice.number))?.reissue_of
+      and identical(@circulars.row(notice.reissue_of else notice.number), some(notice.circular))
   }
 
   // None is passed over.
@@ -507,16 +524,18 @@ pub fn State.next_notice(self, agent: Str, after: Int) -> Notice? {
     }
   }
 
-  // It can still be explained, whatever editions have been added since it was published.
-  claim if @is_valid() and result is some(notice) {
-    reaches_all(@saved_editions(), notice.circular.scope, notice.reached)
+  // Only a reissue can name a subscription that the circular doesn't reach, whatever editions have
+  // been added or corrected since it was published.
+  claim if @is_valid() and result is some(notice) and notice.reissue_of is none {
+    reaches_all(@saved_editions(), notice.circular.scope, notice.named)
   }
 
   var waiting = @inboxes.all().under(agent).after((agent, after))
   row = try waiting.next()
   (_, number) = row.key()
-  circular = @circulars.get(number) else panic("a circular is never removed")
-  Notice { number, circular, reached: row.value().reached }
+  Delivery { named, reissue_of } = row.value()
+  circular = @circulars.get(reissue_of else number) else panic("a circular is never removed")
+  Notice { number, reissue_of, circular, named }
 }
 
 // Whether `next_notice` has one to return. This doesn't copy its circular.

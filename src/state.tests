@@ -81,8 +81,8 @@ test "a circular goes once to each agent whose subscriptions it reaches" {
     expect state.publish("C1", "2025", codes("x"), "Fees rise.") == 1
   }
 
-  reached: List<Category> = [Category { edition: 0, code: "a" }, Category { edition: 1, code: "x" }]
-  expect state.inboxes.all().to_list() == [(("amal", 1), Delivery { reached })]
+  named: List<Category> = [Category { edition: 0, code: "a" }, Category { edition: 1, code: "x" }]
+  expect state.inboxes.all().to_list() == [(("amal", 1), Delivery { named })]
 }
 
 test "the store refuses to lose a circular" {

@@ -10,11 +10,11 @@ proof fn inboxes_stay_sound(was: State, now: State) {
   prove every key: (Text, Int) {
     if now.inboxes.row(key) is some(delivery) {
       now.circulars.row(key.1) is some(circular)
-        and reaches_all(now.saved_editions(), circular.scope, delivery.reached)
+        and reaches_all(now.saved_editions(), circular.scope, delivery.named)
     }
   } by {
     if now.inboxes.row(key) is some(delivery) and now.circulars.row(key.1) is some(circular) {
-      prove every held in delivery.reached {
+      prove every held in delivery.named {
         overlaps(now.saved_editions(), circular.scope, held.edition, held.code)
       } by {
         relevance.later_editions_change_nothing(
