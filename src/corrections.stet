@@ -1,0 +1,134 @@
+// Works out what replacing one table changes about a circular, and what an agent has to be told.
+import ./editions { Edition }
+import ./relevance { Category, Relevance, Scope, verdict }
+import ./verdicts { IndexedHistory, Verdicts, are_right }
+
+// ## The rules
+// `was` is the editions before the correction, and `now` is the editions after it.
+
+pub spec fn is_changed(
+  was: [Frozen<Edition>],
+  now: [Frozen<Edition>],
+  scope: Scope,
+  category: Category,
+) -> Bool {
+  verdict(was, scope, category) != verdict(now, scope, category)
+}
+
+// It doesn't matter whether anyone holds the category, so the numbers tell agents nothing about
+// each other.
+pub spec fn is_reissued(was: [Frozen<Edition>], now: [Frozen<Edition>], scope: Scope) -> Bool {
+  any category: Category { is_changed(was, now, scope, category) }
+}
+
+// The subscriptions that an agent's reissue names, which are none if they don't get it. Those that
+// count are the ones `named` by their waiting notice, and those held that are `older` than the
+// circular.
+pub spec fn reissue_matches(
+  was: [Frozen<Edition>],
+  now: [Frozen<Edition>],
+  scope: Scope,
+  named: [Category],
+  older: [Category],
+) -> [Category] {
+  is_told = any held in named + older { is_changed(was, now, scope, held) }
+  if not is_told { return [] }
+  named + older.filter(held => {
+    (verdict(was, scope, held) is not none or verdict(now, scope, held) is not none)
+      and not named.has(held)
+  })
+}
+
+// ## Applying them
+
+pub type Correction { pub readonly was: IndexedHistory, pub readonly now: IndexedHistory, at: Size }
+
+pub fn Correction.new(
+  history: [Frozen<Edition>],
+  at: Size,
+  edition: Frozen<Edition>,
+) -> Correction {
+  require at < history.size
+  claim identical(result.was.history[..], history)
+  claim identical(result.now.history[..], history.with_item_at(at, edition))
+
+  was = IndexedHistory(history)
+  now = was.with_edition(at, edition)
+  Correction { was, now, at }
+}
+
+pub fn Correction.reissues(self, scope: Scope) -> Bool {
+  require scope.edition < @was.history.size
+  claim result == is_reissued(@was.history, @now.history, scope)
+
+  // Nothing changes on the circular's side of the table, and the editions on the far side all
+  // follow from the first of them.
+  if @at == 0 { return false }
+  beyond = if scope.edition < @at { @at } else { @at - 1 }
+  @was.verdicts_in(scope, beyond) != @now.verdicts_in(scope, beyond)
+}
+
+// What a correction does to one circular.
+pub type Effect {
+  pub readonly was: List<Frozen<Edition>>,
+  pub readonly now: List<Frozen<Edition>>,
+  pub readonly scope: Scope,
+  before: List<Verdicts>,  // for each edition
+  after: List<Verdicts>,
+}
+
+pub fn Correction.effect_on(self, scope: Scope) -> Effect {
+  require scope.edition < @was.history.size
+  claim identical(result.was, @was.history) and identical(result.now, @now.history)
+  claim identical(result.scope, scope)
+
+  Effect {
+    was: @was.history,
+    now: @now.history,
+    scope,
+    before: @was.verdicts(scope),
+    after: @now.verdicts(scope),
+  }
+}
+
+fn Effect.verdicts_for(self, category: Category) -> (Relevance?, Relevance?) {
+  require category.edition < @before.size
+  claim result == (verdict(@was, @scope, category), verdict(@now, @scope, category))
+
+  (@before[category.edition].get(category.code), @after[category.edition].get(category.code))
+}
+
+pub fn Effect.changes(self, category: Category) -> Bool {
+  claim result == is_changed(@was, @now, @scope, category)
+
+  (before, after) = @verdicts_for(category)
+  before != after
+}
+
+pub fn Effect.changed_categories(self) -> List<Category> {
+  claim every category: Category {
+    result.has(category) == is_changed(@was, @now, @scope, category)
+  }
+
+  var changed = List<Category>()
+  for edition, before in @before {
+    after = @after[edition]
+    for code, relevance in before {
+      if after.get(code) != relevance { changed.push(Category { edition, code }) }
+    }
+
+    for code, _ in after {
+      if not before.has(code) { changed.push(Category { edition, code }) }
+    }
+  }
+
+  changed
+}
+
+pub fn Effect.matches(self, named: [Category], older: [Category]) -> List<Category> {
+  claim result == reissue_matches(@was, @now, @scope, named, older)
+
+  if not named.any(held => @changes(held)) and not older.any(held => @changes(held)) { return [] }
+  is_named = Set.of(named)
+  named + older.filter(held => @verdicts_for(held) != (none, none) and not is_named.has(held))
+}
