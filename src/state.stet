@@ -1,8 +1,9 @@
 // The stored data, and the changes that can be made to it. Nothing here waits.
-part proofs/state
+part correcting, proofs/state
 
 import server/saved_state
 import server/store
+import ./corrections { Correction, Effect }
 import ./editions { Edition, Row }
 import ./names { Code, EditionName, Reference, Wording }
 import ./reach { Reach }
@@ -13,7 +14,8 @@ const max_editions = 100
 
 // A circular can match every subscription, and what it matched has to fit in one change.
 const max_agents = 2_000
-const max_subscriptions = 500  // for each agent
+const max_subscriptions = 500         // for each agent
+const max_reissued_matches = 100_000  // for each correction
 
 // `made_after` is the last number that had been given to a circular when it was made.
 pub data Subscription { category: Category, made_after: Int }
@@ -76,8 +78,18 @@ pub fn State.new() -> State { State {} }
 
 pub State is saved_state.Stored {
   fn rules(before: State, after: State, edit tx: saved_state.Tx) {
-    editions_are_fixed = after.editions.all_old_rows(before.editions, _ => false)
-    kept_editions = tx.keeps_rule("an edition is never changed or removed", editions_are_fixed)
+    latest = before.editions.size() - 1
+    editions_stay = after.editions.all_changes(before.editions, (at, was, now) => {
+      earlier = was else return true
+      now is some(later)
+        and later.name == earlier.name
+        and (at == latest or later.codes == earlier.codes)
+    })
+
+    kept_editions = tx.keeps_rule(
+      "an edition keeps its name, and its codes unless it's the latest",
+      editions_stay,
+    )
     proved require kept_editions
 
     circulars_are_fixed = after.circulars.all_old_rows(before.circulars, _ => false)
@@ -346,7 +358,14 @@ fn State.last_number(self) -> Int {
 
 spec fn State.numbers_used(self) -> Int { @circulars.count_in(:all) + @reissues }
 
-// Returns the circular's number. Publishing the same one again does nothing, so it's safe to retry.
+fn State.circular(self, first: Int) -> Circular {
+  claim identical(@circulars.row(first), some(result))
+
+  @circulars.get(first) else panic("a circular is never removed")
+}
+
+// Returns the circular's first number. Publishing the same one again does nothing, so it's safe to
+// retry.
 pub fn State.publish(
   edit self,
   reference: Reference,
@@ -534,8 +553,7 @@ pub fn State.next_notice(self, agent: Str, after: Int) -> Notice? {
   row = try waiting.next()
   (_, number) = row.key()
   Delivery { named, reissue_of } = row.value()
-  circular = @circulars.get(reissue_of else number) else panic("a circular is never removed")
-  Notice { number, reissue_of, circular, named }
+  Notice { number, reissue_of, circular: @circular(reissue_of else number), named }
 }
 
 // Whether `next_notice` has one to return. This doesn't copy its circular.

@@ -92,3 +92,87 @@ test "the store refuses to lose a circular" {
   after.circulars.remove(1)
   expect not is_allowed(before, after)
 }
+
+// ## Corrections
+
+test "the store lets a table change, but not an earlier edition's codes or any edition's name" {
+  before = sample()
+  (at, edition, is_right) = each(
+    (1, editions.revise("2025", codes("a b"), rows("a > z")), true),
+    (1, editions.revise("2026", codes("a b"), rows("a > x y")), false),
+    (0, editions.revise("2024", Set(), rows("> a")), false),
+  )
+  var after = copy before
+  after.editions.put(at, Frozen.of(edition))
+  expect is_allowed(before, after) == is_right
+}
+
+test "a correction is checked against the edition before, and only the latest's codes can change" {
+  var state = sample()
+  expect state.correct("2023", []) fails :no_edition("2023")
+  expect state.correct("2025", rows("x > y")) fails :no_code("x")
+  expect state.correct("2024", rows("a > b")) fails :no_code("a")
+  expect state.correct("2024", rows("> a; > c; > b")) fails :fixed_code("c")
+  expect state.correct("2024", rows("> c; > a")) fails :fixed_code("b")
+  expect state.correct("2024", rows("> b; > a")) == []
+
+  expect state.correct("2025", rows("a > z")) == []
+  expect state.edition("2025").codes == codes("b z")
+}
+
+test "the latest edition can't lose a code that a circular, a subscription or a notice names" {
+  var state = sample()
+  state.subscribe("amal", "2024", codes("a b"))
+  state.subscribe("amal", "2025", codes("y"))
+  _ = state.publish("C1", "2024", codes("a"), "Fees rise.")
+  state.subscribe("bilal", "2025", codes("x"))
+  state.unsubscribe("amal", "2025", codes("y"))
+  expect state.correct("2025", rows("b >")) fails :in_use("x")
+
+  state.unsubscribe("bilal", "2025", codes("x"))
+  expect state.correct("2025", rows("b >")) fails :in_use("y")
+
+  state.acknowledge("amal", 1)
+  expect state.correct("2025", rows("b >")) == [Reissued { number: 2, reference: "C1", agents: 0 }]
+  _ = state.publish("C2", "2025", codes("a"), "Fees rise.")
+  expect state.correct("2025", rows("a > x")) fails :in_use("a")
+}
+
+test "a subscription counts if it's older than the circular, or a waiting notice names it" {
+  var state = sample()
+  for agent in ["acked", "again", "dropped", "gone", "remade"] {
+    state.subscribe(agent, "2024", codes("a"))
+  }
+
+  _ = state.publish("C1", "2025", codes("x"), "Fees rise.")
+  for agent in ["acked", "again", "gone", "remade"] { state.acknowledge(agent, 1) }
+  for agent in ["dropped", "gone", "remade"] { state.unsubscribe(agent, "2024", codes("a")) }
+  for agent in ["again", "late", "remade"] { state.subscribe(agent, "2024", codes("a")) }
+
+  // The second is judged by when the circular was first published, and not by its reissue.
+  for index, table in ["a > x; > y", "a > y; > x"] {
+    number = index + 2
+    expect state.correct("2025", rows(table)) == [Reissued { number, reference: "C1", agents: 3 }]
+    expect state.inboxes.all().keys() == [("acked", number), ("again", number), ("dropped", number)]
+  }
+}
+
+test "a correction's reissues may have max_reissued_matches matches in all, and no more" {
+  var state = State {}
+  numbers = List.filled_by(500, i => "{i}")
+  state.add_edition("2024", none, rows("> {numbers.join("; > ")}"))
+  state.add_edition("2025", "2024", rows("{numbers.join(" >; ")} >; > x; > y"))
+  for agent in 0..100 { state.subscribe("{agent}", "2024", codes(numbers.join(" "))) }
+
+  _ = state.publish("C1", "2025", codes("x"), "Fees rise.")
+  state.subscribe("extra", "2024", codes("0"))
+  _ = state.publish("C2", "2025", codes("x"), "Fees rise.")
+
+  merge = rows("{numbers.join(" ")} > x; > y")
+  before = state.history()
+  expect state.correct("2025", merge) fails :too_many(:matches)
+  expect state.history() == before and state.last_number() == 2 and state.inboxes.size() == 0
+
+  state.unsubscribe("extra", "2024", codes("0"))
+  expect state.correct("2025", merge).map(reissue => reissue.agents) == [100, 100]
+}
