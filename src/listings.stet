@@ -1,11 +1,11 @@
-// The replies to the requests that only read.
+// The replies that are listings.
 import ./access { Tokens }
 import ./editions { Edition }
 import ./names { Code, EditionName }
 import ./protocol { Query }
 import ./rejection { Rejection }
 import ./relevance { Category }
-import ./state { State }
+import ./state { Reissued, State }
 
 pub fn answer(saved: State, query: Query) -> Text {
   match query {
@@ -50,6 +50,11 @@ pub fn subscriptions(saved: State, agent: Str) -> Text {
 pub fn agent_line(saved: State, tokens: Tokens, agent: Str) -> Text {
   standing = if tokens.has_agent(agent) { "token" } else { "no-token" }
   "{saved.subscriptions(agent).size} {saved.count_waiting(agent)} {standing} {agent}\n"
+}
+
+// Returns the reply to CORRECT, which is for staff alone.
+pub fn reissues(reissued: [Reissued]) -> Text {
+  listing(reissued.map(each => "{each.number} {each.reference} {each.agents}"))
 }
 
 fn categories(history: [Frozen<Edition>], held: [Category]) -> Text {

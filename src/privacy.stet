@@ -25,7 +25,7 @@ fn is_for_another(write: Write, agent: Str) -> Bool {
   match write {
     :subscribe(name, ..) | :unsubscribe(name, ..) | :acknowledge(name, _) | :remove(name, _) =>
       name != agent
-    :edition(..) | :publish(..) => false
+    :edition(..) | :correct(..) | :publish(..) => false
   }
 }
 

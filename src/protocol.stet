@@ -5,7 +5,7 @@ import ./rejection { Rejection }
 
 pub const max_line_size = 64 << 10
 
-const commands = "EDITIONS CODES TABLE EDITION PUBLISH AGENTS REMOVE "
+const commands = "EDITIONS CODES TABLE EDITION CORRECT PUBLISH AGENTS REMOVE "
   + "SUBSCRIBE UNSUBSCRIBE SUBSCRIPTIONS LISTEN ACK"
 
 pub type Request = query(Query) | staff(StaffRequest) | agent(AgentRequest)
@@ -14,6 +14,7 @@ pub type Query = editions | codes(EditionName) | table(EditionName)
 
 pub type StaffRequest =
   | edition(name: EditionName, after: EditionName?)  // Its table is on the lines that follow.
+  | correct(EditionName)                             // So is this one's.
   | publish(Reference, EditionName, Set<Code>, Wording)
   | agents
   | remove(agent: Text)
@@ -37,6 +38,7 @@ pub fn parse_request(line: [u8]) -> Request? {
     ["TABLE", name] => :query(:table(edition_name(name)))
     ["EDITION", name] => :staff(:edition(edition_name(name), none))
     ["EDITION", name, "AFTER", after] => :staff(:edition(edition_name(name), edition_name(after)))
+    ["CORRECT", name] => :staff(:correct(edition_name(name)))
     ["PUBLISH", word, name, list, _, ..] => {
       reference = Reference.of(word) else fail Rejection.syntax
       wording = Wording.of(after_words(text, 4)) else fail Rejection.syntax

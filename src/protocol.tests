@@ -55,7 +55,7 @@ test "bytes that aren't UTF-8 are refused" {
 test "only a line's first word decides whether it's a command" (start: List<u8>, rest: List<u8>) {
   named = [
     "EDITIONS", "CODES", "EDITION", "PUBLISH", "SUBSCRIBE", "UNSUBSCRIBE", "SUBSCRIPTIONS",
-    "LISTEN", "ACK", "AGENTS", "REMOVE", "TABLE",
+    "LISTEN", "ACK", "AGENTS", "REMOVE", "TABLE", "CORRECT",
   ]
   line = concat([start, each(named), " ", rest])
   is_taken = (parse_request(line) is not none) catch _ { true }

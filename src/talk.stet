@@ -91,8 +91,8 @@ pub fn send_goodbye(socket: net.Conn, reason: listener.EndReason) {
   }
 }
 
-// How far a listening connection has got through an agent's inbox. Circulars are numbered in the
-// order that they're saved, so none can turn up behind it.
+// How far a listening connection has got through an agent's inbox. Circulars and reissues are
+// numbered in the order that they're saved, so none can turn up behind it.
 data Feed { agent: Text, last_sent: Int = 0 }
 
 spec fn is_feed_of(feed: Feed?, caller: Caller) -> Bool {
@@ -262,6 +262,9 @@ fn respond_to_staff(
       :edition(name, after) => {
         any protocol.parse_table returned rows { write == :edition(name, after, rows) }
       }
+      :correct(name) => {
+        any protocol.parse_table returned rows { write == :correct(name, rows) }
+      }
       :publish(reference, edition, codes, wording) => {
         write == :publish(reference, edition, codes, wording)
       }
@@ -270,12 +273,20 @@ fn respond_to_staff(
     }
   }
 
-  claim if succeeds and request is :edition(..) | :publish(..) { writes.save returned result }
+  claim if succeeds and request is :edition(..) | :correct(_) | :publish(..) {
+    writes.save returned result
+  }
+
   claim if succeeds and request is :remove(agent) { remove(_, agent) returned result }
 
   match request {
     :edition(name, after) =>
       writes.save(:edition(name, after, protocol.parse_table(read_table(edit connection))))
+    :correct(name) => {
+      lines = read_table(edit connection)
+      _ = database.state().edition(name)  // An unknown edition is refused before a malformed row.
+      writes.save(:correct(name, protocol.parse_table(lines)))
+    }
     :publish(reference, edition, codes, wording) =>
       writes.save(:publish(reference, edition, codes, wording))
     :agents => {
@@ -297,7 +308,7 @@ fn send_agents(edit connection: listener.Connection, tokens: Tokens) {
   }
 }
 
-// The first change drops the subscriptions, so no more notices come in while the rest are removed.
+// The first change drops the subscriptions, so the inbox can't grow while the rest are removed.
 fn remove(tokens: Tokens, agent: Str) -> Text {
   // It says OK only once the saved state has nothing of theirs.
   claim if succeeds { last State.has_agent(_, agent) returned false }
@@ -339,7 +350,7 @@ spec fn is_asked(agent: Str, request: AgentRequest, write: Write) -> Bool {
     :subscribe(name, edition, codes) => name == agent and request == :subscribe(edition, codes)
     :unsubscribe(name, edition, codes) => name == agent and request == :unsubscribe(edition, codes)
     :acknowledge(name, number) => name == agent and request == :acknowledge(number)
-    :edition(..) | :publish(..) | :remove(..) => false
+    :edition(..) | :correct(..) | :publish(..) | :remove(..) => false
   }
 }
 

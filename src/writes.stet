@@ -2,11 +2,13 @@
 // `apply` also cover a command that's added later.
 import server/rules
 import ./editions { Row }
+import ./listings
 import ./names { Code, EditionName, Reference, Wording }
 import ./state { State, database }
 
 pub type Write =
   | edition(name: EditionName, after: EditionName?, rows: List<Row>)
+  | correct(name: EditionName, rows: List<Row>)
   | publish(Reference, EditionName, Set<Code>, Wording)
   | subscribe(agent: Text, edition: EditionName, codes: Set<Code>)
   | unsubscribe(agent: Text, edition: EditionName, codes: Set<Code>)
@@ -61,6 +63,11 @@ pub fn apply(edit state: State, write: Write) -> Text {
   claim if succeeds {
     match write {
       :edition(name, after, rows) => State.add_edition(_, name, after, rows) returned _
+      :correct(name, rows) => {
+        any State.correct(_, given_name, given_rows) returned reissued {
+          given_name == name and given_rows == rows and result == listings.reissues(reissued)
+        }
+      }
       :publish(reference, edition, codes, wording) => {
         any State.publish(
           _, given_reference, given_edition, given_codes, given_wording,
@@ -79,6 +86,7 @@ pub fn apply(edit state: State, write: Write) -> Text {
 
   match write {
     :edition(name, after, rows) => state.add_edition(name, after, rows)
+    :correct(name, rows) => return listings.reissues(state.correct(name, rows))
     :publish(reference, edition, codes, wording) => {
       return "OK {state.publish(reference, edition, codes, wording)}\n"
     }
