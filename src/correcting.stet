@@ -23,6 +23,7 @@ pub fn State.correct(edit self, name: EditionName, rows: [Row]) -> List<Reissued
 
   reissues = @plan(Correction(history, at, edition))
   @editions.put(at, edition)
+  @corrections += 1
   @reissue_all(reissues)
 }
 

@@ -67,7 +67,8 @@ pub type State {
   // What each agent has yet to acknowledge, by their name and the notice's number.
   inboxes: store.Table<(Text, Int), Delivery> = store.Table(),
 
-  reissues: Int = 0,  // how many numbers they've taken
+  reissues: Int = 0,     // how many numbers they've taken
+  corrections: Int = 0,  // how many times a table has been replaced
 }
 
 pub State is store.Tables
@@ -150,6 +151,9 @@ pub fn State.history(self) -> List<Frozen<Edition>> {
 pub spec fn State.saved_editions(self) -> [Frozen<Edition>] {
   @editions.entries().map(entry => entry.1)
 }
+
+// What was worked out from the editions stays true for as long as this doesn't change.
+pub fn State.count_corrections(self) -> Int { @corrections }
 
 pub fn State.edition(self, name: EditionName) -> Frozen<Edition> {
   @history().first_where(edition => edition.name == name) else fail Rejection.no_edition(name)

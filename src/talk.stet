@@ -186,13 +186,15 @@ fn send_rest(edit connection: listener.Connection, edit feed: Feed) {
 fn send_next(edit connection: listener.Connection, edit feed: Feed) {
   written = slots.run_when_free("notices", () => max_writers, forever, () => write_next(feed))
     else fail listener.EndReason.aborted
-  if written is some(next) {
+
+  // If a table was corrected meanwhile, the text may be false. The caller then asks again.
+  if written is some(next) and next.corrections == database.state().count_corrections() {
     send(edit connection, next.text)
     feed.last_sent = next.number
   }
 }
 
-data Written { number: Int, text: Text }
+data Written { number: Int, text: Text, corrections: Int }
 
 // Returns none if no notice is waiting, as when another connection has just acknowledged it.
 fn write_next(feed: Feed) -> Written? {
@@ -204,11 +206,14 @@ fn write_next(feed: Feed) -> Written? {
     }
   }
 
-  notice = try database.state().next_notice(feed.agent, feed.last_sent)
-  history = database.state().history()
+  (notice, history, corrections) = {
+    saved = database.state()
+    (try saved.next_notice(feed.agent, feed.last_sent), saved.history(), saved.count_corrections())
+  }
+
   text = cores.compute(() => notices.write(history, notice)) else fail listener.EndReason.aborted
   prove is_notice(text, history, notice)
-  Written { number: notice.number, text }
+  Written { number: notice.number, text, corrections }
 }
 
 spec fn is_sent(number: Int) -> Bool {
