@@ -972,6 +972,19 @@ test "a correction that races its repeat, an ACK and a circular tells each agent
   })
 }
 
+test "a script gets the reissue of a notice that's replaced before its turn" {
+  with_inbox(6, 40_000, () => {
+    expect send("desk", "PUBLISH replaced 2025 7310 Fees rise.") == "OK 7"
+    expect send("desk", "PUBLISH last 2024 5610 Fees rise.") == "OK 8"
+    socket = pipe("amal", "LISTEN")
+    wait(1s)
+    table = "SPLIT 5610 INTO 5611,5612; MERGE 4711,4719 INTO 4710; RETIRE 7310; ADD 7310"
+    expect correct("2025", table) == "OK 1\n9 replaced 1"
+    expect send("desk", "PUBLISH later 2024 5610 Fees rise.") == "OK 10"
+    expect numbers_in(read_to_end(socket)) == [1, 2, 3, 4, 5, 6, 8, 9]
+  })
+}
+
 // ## Privacy
 
 // Returns all that Amal is sent, while another agent sends `secret` before each of her requests.

@@ -68,11 +68,14 @@ pub fn listings_tell_nothing(a: State, b: State, agent: Str, query: Query) -> Bo
     and listings.subscriptions(a, agent) == listings.subscriptions(b, agent)
 }
 
-pub fn notices_tell_nothing(a: State, b: State, agent: Str, after: Int) -> Bool fails nothing {
+pub fn notices_tell_nothing(a: State, b: State, agent: Str, after: Int, newest: Int) -> Bool
+    fails nothing {
   claim if a.looks_like(b, agent) { result }
 
   if a.newest_waiting(agent) != b.newest_waiting(agent) { return false }
   if a.has_notice(agent, after) != b.has_notice(agent, after) { return false }
+  if a.has_reissue(agent, after, newest) != b.has_reissue(agent, after, newest) { return false }
+  if a.count_corrections() != b.count_corrections() { return false }
   match (a.next_notice(agent, after), b.next_notice(agent, after)) {
     (some(in_a), some(in_b)) => notices.write(a.history(), in_a) == notices.write(b.history(), in_b)
     (none, none) => true

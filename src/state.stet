@@ -580,6 +580,19 @@ pub fn State.newest_waiting(self, agent: Str) -> Int {
   row.key().1
 }
 
+// Whether the agent has a notice above `after` that reissues a circular numbered up to `newest`.
+pub fn State.has_reissue(self, agent: Str, after: Int, newest: Int) -> Bool {
+  claim result == any number: Int {
+    number > after and @inboxes.row((agent, number))?.reissue_of is some(first) and first <= newest
+  }
+
+  for row in @inboxes.all().under(agent).after((agent, after)) {
+    if row.value().reissue_of is some(first) and first <= newest { return true }
+  }
+
+  false
+}
+
 // Acknowledging what isn't waiting does nothing, so it's safe to retry.
 pub fn State.acknowledge(edit self, agent: Str, number: Int) {
   claim identical(self, State { ..old self, inboxes: @inboxes })

@@ -44,6 +44,7 @@ pub fn handle_connection(edit connection: listener.Connection, tokens: Tokens) {
   claim before State.has_notice(_, agent, _) { is_signed_in(agent) }
   claim before State.next_notice(_, agent, _) { is_signed_in(agent) }
   claim before State.newest_waiting(_, agent) { is_signed_in(agent) }
+  claim before State.has_reissue(_, agent, _, _) { is_signed_in(agent) }
 
   // Whatever the client asks for, it reads on only from the start or from a notice that it has
   // sent.
@@ -141,6 +142,7 @@ fn push_until_line(edit connection: listener.Connection, edit feed: Feed) -> Lis
   claim before State.has_notice(_, agent, _) { agent == old feed.agent }
   claim before State.next_notice(_, agent, _) { agent == old feed.agent }
   claim before State.newest_waiting(_, agent) { agent == old feed.agent }
+  claim before State.has_reissue(_, agent, _, _) { agent == old feed.agent }
 
   // It only moves past a notice that it has sent.
   claim before State.next_notice(_, _, after) { after == old feed.last_sent or is_sent(after) }
@@ -178,9 +180,13 @@ fn send_rest(edit connection: listener.Connection, edit feed: Feed) {
   // Only the close tells the client that it has everything, so any other ending has to be a reset.
   Net.reset_on_close(connection.socket)
   newest = database.state().newest_waiting(feed.agent)
-  while feed.last_sent < newest and database.state().has_notice(feed.agent, feed.last_sent) {
-    send_next(edit connection, edit feed)
-  }
+  while is_owed_more(database.state(), feed, newest) { send_next(edit connection, edit feed) }
+}
+
+// A correction may replace a notice before its turn, and then the client needs the reissue.
+fn is_owed_more(saved: State, feed: Feed, newest: Int) -> Bool {
+  if feed.last_sent < newest { return saved.has_notice(feed.agent, feed.last_sent) }
+  saved.has_reissue(feed.agent, feed.last_sent, newest)
 }
 
 fn send_next(edit connection: listener.Connection, edit feed: Feed) {
