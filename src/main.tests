@@ -4,7 +4,7 @@ import tasks
 import server/scenarios {
   checkpoint, close, kill, power_loss, send_sigterm, set_disk_fault, start, wait, write_bytes,
 }
-import ./model { Agent, Broker, Exchange, Number, Year }
+import ./model { Agent, Broker, Choice, Exchange, Number, Year }
 
 with scenarios
 
@@ -1018,6 +1018,27 @@ fn sent_to_amal(secret: Str) -> List<Text> {
   sent
 }
 
+// Returns all that Amal is sent, when two corrections are accepted after Bilal has sent `secret`.
+fn sent_to_amal_with_corrections(secret: Str) -> List<Text> {
+  var sent = List<Text>()
+  with_wrong_table(() => {
+    _ = send("bilal", secret)
+    for table in ["MOVE 5610 TO 5611; ADD 5612; RETIRE 7310; ADD 7311", with_the_move] {
+      expect correct("2025", table).starts_with("OK ")
+      expect send("desk", "PUBLISH C{sent.size} 2024 7310 Fees rise.").starts_with("OK ")
+      sent.push(send("amal", "TABLE 2025\nLISTEN"))
+    }
+  })
+
+  sent
+}
+
+test "the numbers that a correction uses don't depend on what another agent holds" {
+  alone = sent_to_amal_with_corrections("UNSUBSCRIBE 2024 5610\nACK 2")
+  expect numbers_in(alone[0]) == [4]
+  expect sent_to_amal_with_corrections(each("EDITIONS", "ACK 2", "UNSUBSCRIBE 2024 5610")) == alone
+}
+
 test "nothing that an agent is sent depends on what another holds or acknowledges" {
   alone = sent_to_amal("EDITIONS")
   expect numbers_in(alone[9]) == [9, 5, 7, 9]
@@ -1043,6 +1064,7 @@ type Action =
   | subscribe(Agent, Year, Codes)
   | unsubscribe(Agent, Year, Codes)
   | publish(Year, Codes)
+  | correct(Year, Choice)
   | acknowledge(Agent, Number)
   | remove(Agent)
   | switch_token(Agent)
@@ -1086,6 +1108,12 @@ fn lose_power(edit broker: Broker, switched_token: Agent?) {
   connect_agents(broker)
 }
 
+fn check_feeds(broker: Broker, from: Int) {
+  for agent in broker.with_tokens() {
+    expect without_steps(receive("feed of {agent.name}")) == broker.notices(agent, from)
+  }
+}
+
 fn take_action(edit broker: Broker, action: Action) {
   if action is :subscribe(agent, _, _) | :unsubscribe(agent, _, _) | :acknowledge(agent, _)
       and not broker.with_tokens().has(agent) {
@@ -1101,9 +1129,12 @@ fn take_action(edit broker: Broker, action: Action) {
     :publish(year, codes) => {
       number = broker.next_number()
       check("desk", broker.publish(year, codes.list()))
-      for agent in broker.with_tokens() {
-        expect without_steps(receive("feed of {agent.name}")) == broker.notices(agent, number)
-      }
+      check_feeds(broker, number)
+    }
+    :correct(year, choice) => {
+      number = broker.next_number()
+      check("desk", broker.correct(year, choice))
+      check_feeds(broker, number)
     }
     :remove(agent) => {
       check("desk", broker.remove(agent))
@@ -1141,6 +1172,27 @@ test "the server agrees with a plain broker about an agent who leaves, and later
 
   opening.append([:publish(0, :one(1)), :switch_token(leaver)])
   compare_with_plain_broker(opening + actions + [:remove(leaver), :switch_token(leaver)])
+}
+
+// A correction, and what happens before it.
+data Round { before: [Action; 3], year: Year, choice: Choice }
+
+test "the server agrees with a plain broker through one correction after another" (
+  rounds: [Round; 4],
+) {
+  var actions = List.filled(4, Action.add_edition)
+  for year in 0..=3 {
+    actions.push(:subscribe(:amal, year, :all_but(3)))
+    actions.push(:subscribe(:bilal, year, :one(Number(year % 3 + 1))))
+  }
+
+  actions.append([:publish(0, :one(1)), :publish(3, :all_but(3)), :publish(1, :one(3))])
+  for round in rounds {
+    actions.extend(round.before)
+    actions.push(:correct(round.year, round.choice))
+  }
+
+  compare_with_plain_broker(actions)
 }
 
 test "the server agrees with a plain broker on every pair of codes" {
