@@ -64,8 +64,9 @@ pub fn Correction.reissues(self, scope: Scope) -> Bool {
   // Nothing changes on the circular's side of the table, and the editions on the far side all
   // follow from the first of them.
   if @at == 0 { return false }
-  beyond = if scope.edition < @at { @at } else { @at - 1 }
-  @was.verdicts_in(scope, beyond) != @now.verdicts_in(scope, beyond)
+  (near, far) = if scope.edition < @at { (@at - 1, @at) } else { (@at, @at - 1) }
+  closer = @was.verdicts_in(scope, near)
+  @was.step(scope, far, closer) != @now.step(scope, far, closer)
 }
 
 // What a correction does to one circular.

@@ -3,7 +3,7 @@
 // reach.stet and tracing.stet read every link of every table, which suits one circular. A
 // correction looks at them all, so this indexes the links once, and each costs only as much as it
 // reaches.
-import ./editions { Direction, Edition, Link }
+import ./editions { Direction, Edition }
 import ./names { Code }
 import ./relevance { Category, Relevance, Scope, toward, verdict }
 
@@ -21,45 +21,50 @@ pub spec fn are_right(
   }
 }
 
-// For each code on one side of a table, the codes that it's linked to.
-type Ends = Map<Code, List<Code>>
+// For each of a table's changed codes, in their order, the positions of the links that start there.
+// It takes far less memory than a map of codes would.
+type LinkIndex = List<List<Size>>
 
-fn ends_of(links: [Link], direction: Direction) -> Ends {
-  var ends = Ends()
-  for link in links {
-    ends.get_or_insert(link.start(direction), []).push(link.end(direction))
+fn index_links(edition: Edition, direction: Direction) -> LinkIndex {
+  var index = List.filled(edition.changed.size, List<Size>())
+  for position, link in edition.links {
+    index[place_of(edition, link.start(direction))].push(position)
   }
 
-  ends
+  index
 }
 
-type IndexedTable { edition: Frozen<Edition>, successors: Ends, predecessors: Ends }
+fn place_of(edition: Edition, code: Code) -> Int {
+  edition.changed.position(code) else panic("a link joins two changed codes")
+}
+
+type IndexedTable { edition: Frozen<Edition>, by_older: LinkIndex, by_newer: LinkIndex }
 
 fn IndexedTable.new(edition: Frozen<Edition>) -> IndexedTable {
   IndexedTable {
     edition,
-    successors: ends_of(edition.links, :to_newer),
-    predecessors: ends_of(edition.links, :to_older),
+    by_older: index_links(edition, :to_newer),
+    by_newer: index_links(edition, :to_older),
   }
+}
+
+fn IndexedTable.links_from(self, direction: Direction, code: Code) -> [Size] {
+  place = place_of(@edition, code)
+  if direction is :to_newer { @by_older[place] } else { @by_newer[place] }
 }
 
 fn IndexedTable.carry(self, direction: Direction, verdicts: Verdicts) -> Verdicts {
-  if direction is :to_newer {
-    carry(@edition.changed, @successors, @predecessors, verdicts)
-  } else {
-    carry(@edition.changed, @predecessors, @successors, verdicts)
-  }
-}
-
-fn carry(changed: Set<Code>, onward: Ends, back: Ends, verdicts: Verdicts) -> Verdicts {
   var next = Verdicts()
+  next.reserve(verdicts.size)
   for code, relevance in verdicts {
-    if not changed.has(code) {
+    if not @edition.changed.has(code) {
       next[code] = relevance
-    } else if onward.get(code) is some(ends) {
-      for end in ends {
-        if not next.has(end) { next[end] = joint_verdict(back[end], verdicts) }
-      }
+      continue
+    }
+
+    for position in @links_from(direction, code) {
+      end = @edition.links[position].end(direction)
+      if not next.has(end) { next[end] = @joint_verdict(direction, end, verdicts) }
     }
   }
 
@@ -67,8 +72,18 @@ fn carry(changed: Set<Code>, onward: Ends, back: Ends, verdicts: Verdicts) -> Ve
 }
 
 // A category is covered only if everything that it's linked to is covered.
-fn joint_verdict(linked: [Code], verdicts: Verdicts) -> Relevance {
-  if linked.all(code => verdicts.get(code) == :certainly) { :certainly } else { :possibly }
+fn IndexedTable.joint_verdict(
+  self,
+  direction: Direction,
+  end: Code,
+  verdicts: Verdicts,
+) -> Relevance {
+  back: Direction = if direction is :to_newer { :to_older } else { :to_newer }
+  is_certain = @links_from(back, end).all(position => {
+    verdicts.get(@edition.links[position].start(direction)) == :certainly
+  })
+
+  if is_certain { :certainly } else { :possibly }
 }
 
 pub type IndexedHistory {
@@ -128,7 +143,7 @@ fn own_verdicts(scope: Scope) -> Verdicts {
 }
 
 // `closer` has the verdicts in the edition that's next to `at`, on the way to the circular's.
-fn IndexedHistory.step(self, scope: Scope, at: Size, closer: Verdicts) -> Verdicts {
+pub fn IndexedHistory.step(self, scope: Scope, at: Size, closer: Verdicts) -> Verdicts {
   require scope.edition < @history.size and at < @history.size and at != scope.edition
   proved require are_right(closer, @history, scope, toward(scope.edition, at))
   claim are_right(result, @history, scope, at)
