@@ -1,0 +1,125 @@
+#!/usr/bin/env python3
+"""Has the built broker make the costliest corrections: with the most matches, the most circulars,
+and the largest tables."""
+from broker import Client, running, timed
+
+
+def listed(codes):
+    return ",".join(str(code) for code in codes)
+
+
+def subscribe_all(data, names, request):
+    # A variable has room for the tokens of only so many long names.
+    for at in range(0, len(names), 200):
+        with running(names[at:at + 200], data):
+            for name in names[at:at + 200]:
+                Client("AGENT", name).expect(request, "OK")
+
+
+def publish_all(desk, circulars):
+    for at in range(0, len(circulars), 500):
+        batch = circulars[at:at + 500]
+        desk.send("\n".join(f"PUBLISH {circular} Fees rise." for circular in batch))
+        assert all(desk.read().startswith("OK ") for _ in batch)
+
+
+def too_many_matches():
+    codes = listed(range(500))
+    with running(range(201), "too many"):
+        desk = Client("STAFF", "desk")
+        desk.expect(f"EDITION 2024\nADD {codes}\nEND", "OK")
+        desk.expect(f"EDITION 2025 AFTER 2024\nRETIRE {codes}\nADD 9000\nEND", "OK")
+        agents = [Client("AGENT", n) for n in range(201)]
+        for agent in agents:
+            agent.expect(f"SUBSCRIBE 2024 {codes}", "OK")
+        desk.expect("PUBLISH FZ/1 2025 9000 Fees rise.", "OK 1")
+
+        merge = f"CORRECT 2025\nMERGE {codes} INTO 9000\nEND"
+        desk.expect(merge, "ERR too-many matches")
+        desk.expect_listing("TABLE 2025", ["ADD 9000"] + sorted(f"RETIRE {n}" for n in range(500)))
+        agents[0].expect(f"UNSUBSCRIBE 2024 {codes}", "OK")
+        desk.expect_listing(merge, ["2 FZ/1 200"])
+
+
+def largest_change():
+    """Replaces 100,000 notices, whose names are all as long as allowed, and a table of 2 MB."""
+    names, old, new = [str(n).zfill(255) for n in range(2_000)], "a" * 32, "b" * 32
+    others = [str(n).zfill(32) for n in range(9_998)]
+    pairs = [listed(others[at:at + 2]) for at in range(0, len(others), 2)]
+    rows = "".join(
+        f"SPLIT {code} INTO {pair}\nMERGE {pair} INTO {code}\n"
+        for pair in pairs[:4_000] for code in pair.split(",")
+    )
+    with running([], "largest"):
+        desk = Client("STAFF", "desk")
+        added = "".join(f"ADD {code}\n" for code in [old] + others)
+        desk.expect(f"EDITION 1\n{added}END", "OK")
+        desk.expect(f"EDITION 2 AFTER 1\nMOVE {old} TO {new}\nEND", "OK")
+
+    subscribe_all("largest", names, f"SUBSCRIBE 1 {old}")
+    with running([], "largest"):
+        desk = Client("STAFF", "desk")
+        publish_all(desk, [f"C{n} 2 {new}" for n in range(50)])
+        with timed("100,000 notices replaced"):
+            desk.expect_listing(
+                f"CORRECT 2\n{rows}RETIRE {old}\nADD {new}\nEND",
+                [f"{51 + n} C{n} 2000" for n in range(50)],
+            )
+
+    with running(names[-1:], "largest"):
+        agent = Client("AGENT", names[-1])
+        agent.expect("LISTEN", "OK")
+        heading = f"NOTICE 51 no-longer C0 2 {new} Fees rise."
+        assert agent.notice() == [heading, "REISSUE 1", f"MATCH no-longer 1:{old}"]
+
+
+def many_circulars():
+    """100 editions each renumber all of 10,000 codes, and every row of one table is wrong. So every
+    narrow circular is reissued, among the most subscriptions."""
+    editions, codes, agents, narrow, broad = 100, 10_000, 2_000, 500, 10
+
+    def table(shift):
+        return "".join(f"MOVE {code} TO {(code + shift) % codes}\n" for code in range(codes))
+
+    with running(range(agents), "many", STET_MEMORY="1G"):
+        desk = Client("STAFF", "desk")
+        desk.expect(f"EDITION 0\nADD {listed(range(codes))}\nEND", "OK")
+        for new in range(1, editions):
+            desk.expect(f"EDITION {new} AFTER {new - 1}\n{table(1)}END", "OK")
+
+        publish_all(desk, [f"B{n} {editions - 1} {listed(range(codes))}" for n in range(broad)])
+        publish_all(desk, [f"C{n} {editions - 1} {n}" for n in range(narrow)])
+        for n in range(agents):
+            Client("AGENT", n).expect(f"SUBSCRIBE 0 {listed(range(500))}", "OK")
+
+        with timed(f"{narrow} circulars reissued"):
+            desk.expect_listing(
+                f"CORRECT 1\n{table(2)}END",
+                [f"{broad + narrow + 1 + n} C{n} 0" for n in range(narrow)],
+            )
+        with timed("the table"):
+            desk.expect_listing("TABLE 1", sorted(table(2).splitlines()))
+
+
+def many_reissues():
+    """Each of 20,000 circulars should have gone to the next agent along."""
+    agents, circulars = 2_000, 20_000
+    with running(range(agents), "reissues"):
+        desk = Client("STAFF", "desk")
+        desk.expect(f"EDITION 1\nADD {listed(range(agents))}\nEND", "OK")
+        desk.expect("EDITION 2 AFTER 1\nEND", "OK")
+        for n in range(agents):
+            Client("AGENT", n).expect(f"SUBSCRIBE 1 {n}", "OK")
+        publish_all(desk, [f"C{n} 2 {n % agents}" for n in range(circulars)])
+
+        rows = "".join(f"MOVE {(n + 1) % agents} TO {n}\n" for n in range(agents))
+        with timed(f"{circulars} circulars reissued"):
+            desk.expect_listing(
+                f"CORRECT 2\n{rows}END", [f"{circulars + 1 + n} C{n} 2" for n in range(circulars)]
+            )
+
+
+too_many_matches()
+largest_change()
+many_circulars()
+many_reissues()
