@@ -1,6 +1,9 @@
 // Works out what replacing one table changes about a circular, and what an agent has to be told.
+part proofs/corrections
+
 import ./editions { Edition }
-import ./relevance { Category, Relevance, Scope, verdict }
+import ./names { Code }
+import ./relevance { Category, Relevance, Scope, is_covered, overlaps, toward, verdict }
 import ./verdicts { IndexedHistory, Verdicts, are_right }
 
 // ## The rules
@@ -42,6 +45,12 @@ pub spec fn reissue_matches(
 // ## Applying them
 
 pub type Correction { pub readonly was: IndexedHistory, pub readonly now: IndexedHistory, at: Size }
+  claim @at < @was.history.size and differ_only_at(@was.history, @now.history, @at)
+
+spec fn differ_only_at(was: [Frozen<Edition>], now: [Frozen<Edition>], at: Size) -> Bool {
+  was.size == now.size
+    and every other in 0..was.size { other == at or identical(was[other], now[other]) }
+}
 
 pub fn Correction.new(
   history: [Frozen<Edition>],
@@ -63,10 +72,30 @@ pub fn Correction.reissues(self, scope: Scope) -> Bool {
 
   // Nothing changes on the circular's side of the table, and the editions on the far side all
   // follow from the first of them.
+  prove every edition in 0..@was.history.size {
+    if not is_beyond(scope, @at, edition) { agree_in(@was.history, @now.history, scope, edition) }
+  } by {
+    near_side_is_unchanged(@was.history, @now.history, @at, scope, edition)
+  }
+
   if @at == 0 { return false }
   (near, far) = if scope.edition < @at { (@at - 1, @at) } else { (@at, @at - 1) }
   closer = @was.verdicts_in(scope, near)
-  @was.step(scope, far, closer) != @now.step(scope, far, closer)
+  prove agree_in(@was.history, @now.history, scope, near)
+  before = @was.step(scope, far, closer)
+  after = @now.step(scope, far, closer)
+  prove if before == after {
+    every edition in 0..@was.history.size { agree_in(@was.history, @now.history, scope, edition) }
+  } by {
+    prove agree_in(@was.history, @now.history, scope, far)
+    prove every edition in 0..@was.history.size {
+      if is_beyond(scope, @at, edition) { agree_in(@was.history, @now.history, scope, edition) }
+    } by {
+      far_side_follows(@was.history, @now.history, @at, scope, edition)
+    }
+  }
+
+  before != after
 }
 
 // What a correction does to one circular.
@@ -77,6 +106,9 @@ pub type Effect {
   before: List<Verdicts>,  // for each edition
   after: List<Verdicts>,
 }
+  claim @before.size == @was.size and @after.size == @now.size and @was.size == @now.size
+  claim every at in 0..@was.size { are_right(@before[at], @was, @scope, at) }
+  claim every at in 0..@now.size { are_right(@after[at], @now, @scope, at) }
 
 pub fn Correction.effect_on(self, scope: Scope) -> Effect {
   require scope.edition < @was.history.size
@@ -112,18 +144,24 @@ pub fn Effect.changed_categories(self) -> List<Category> {
   }
 
   var changed = List<Category>()
-  for edition, before in @before {
-    after = @after[edition]
-    for code, relevance in before {
-      if after.get(code) != relevance { changed.push(Category { edition, code }) }
+  for edition in 0..@before.size {
+    invariant every category: Category {
+      changed.has(category)
+        == (category.edition < edition and is_changed(@was, @now, @scope, category))
     }
 
-    for code, _ in after {
-      if not before.has(code) { changed.push(Category { edition, code }) }
-    }
+    codes = differing_codes(@before[edition], @after[edition])
+    changed.append(codes.map(code => Category { edition, code }))
   }
 
   changed
+}
+
+fn differing_codes(before: Verdicts, after: Verdicts) -> List<Code> {
+  claim every code: Code { result.has(code) == (before.get(code) != after.get(code)) }
+
+  before.keys().filter(code => after.get(code) != before.get(code))
+    + after.keys().filter(code => not before.has(code))
 }
 
 pub fn Effect.matches(self, named: [Category], older: [Category]) -> List<Category> {

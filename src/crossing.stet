@@ -130,7 +130,7 @@ pub spec fn is_certain(layer: Layer, code: Code) -> Bool {
   layer.get(code) is some(mark) and mark.relevance is :certainly
 }
 
-spec fn leads(edition: Edition, direction: Direction, start: Code, end: Code) -> Bool {
+pub spec fn leads(edition: Edition, direction: Direction, start: Code, end: Code) -> Bool {
   if direction is :to_newer { edition.continues(start, end) } else { edition.continues(end, start) }
 }
 

@@ -4,7 +4,9 @@
 // Take two brokers that look the same to one agent. They still do after any other agent's write or
 // removal in either, and after any write that's made to both. And they send that agent the same
 // bytes.
+import ./editions { Row }
 import ./listings
+import ./names { EditionName }
 import ./notices
 import ./protocol { Query }
 import ./rejection { Rejection }
@@ -39,8 +41,8 @@ pub fn others_leave_no_trace(edit saved: State, agent: Str, write: Write) -> Pro
   proof_only(saved.looks_like(before, agent))
 }
 
-// This is for the staff's writes and the agent's own. The one thing that an agent can learn is that
-// the quota of subscribed agents is used up.
+// This is for the agent's own writes, and the staff's apart from corrections. The one thing that an
+// agent can learn is that the quota of subscribed agents is used up.
 pub fn writes_tell_nothing(
   edit a: State,
   edit b: State,
@@ -49,7 +51,7 @@ pub fn writes_tell_nothing(
 ) -> ProofOnly<Bool> fails nothing {
   claim result
 
-  if is_for_another(write, agent) { return proof_only(true) }
+  if is_for_another(write, agent) or write is :correct(..) { return proof_only(true) }
   spec are_alike = a.is_valid()
     and b.is_valid()
     and a.looks_like(b, agent)
@@ -59,6 +61,29 @@ pub fn writes_tell_nothing(
   prove if are_alike { from_a == from_b } by { cases write }
   prove if are_alike { a.looks_like(b, agent) } by { cases write }
   proof_only(not are_alike or (from_a == from_b and a.looks_like(b, agent)))
+}
+
+// Only staff get a correction's reply. If both brokers accept it, they still look the same. If one
+// refuses, it's as it was, which is all that the agent can learn.
+pub fn corrections_tell_nothing(
+  edit a: State,
+  edit b: State,
+  agent: Str,
+  name: EditionName,
+  rows: [Row],
+) -> ProofOnly<Bool> fails nothing {
+  claim result
+
+  spec (was_a, was_b) = (a, b)
+  spec are_alike = a.is_valid() and b.is_valid() and a.looks_like(b, agent)
+  _ = a.correct(name, rows) catch _ { return proof_only(true) }
+  _ = b.correct(name, rows) catch _ { return proof_only(true) }
+  prove if are_alike { identical(a.saved_editions(), b.saved_editions()) }
+  prove if are_alike { a.looks_like(b, agent) } by {
+    state.corrections_look_alike(was_a, was_b, a, b, agent)
+  }
+
+  proof_only(not are_alike or a.looks_like(b, agent))
 }
 
 pub fn listings_tell_nothing(a: State, b: State, agent: Str, query: Query) -> Bool fails nothing {
@@ -75,7 +100,7 @@ pub fn notices_tell_nothing(a: State, b: State, agent: Str, after: Int, newest: 
   if a.newest_waiting(agent) != b.newest_waiting(agent) { return false }
   if a.has_notice(agent, after) != b.has_notice(agent, after) { return false }
   if a.has_reissue(agent, after, newest) != b.has_reissue(agent, after, newest) { return false }
-  if a.count_corrections() != b.count_corrections() { return false }
+  if a.corrections != b.corrections { return false }
   match (a.next_notice(agent, after), b.next_notice(agent, after)) {
     (some(in_a), some(in_b)) => notices.write(a.history(), in_a) == notices.write(b.history(), in_b)
     (none, none) => true

@@ -1,9 +1,9 @@
 // The stored data, and the changes that can be made to it. Nothing here waits.
-part correcting, proofs/state
+part correcting, proofs/correcting, proofs/state
 
 import server/saved_state
 import server/store
-import ./corrections { Correction, Effect }
+import ./corrections { Correction, Effect, is_changed, is_reissued, reissue_matches }
 import ./editions { Edition, Row }
 import ./names { Code, EditionName, Reference, Wording }
 import ./reach { Reach }
@@ -67,8 +67,8 @@ pub type State {
   // What each agent has yet to acknowledge, by their name and the notice's number.
   inboxes: store.Table<(Text, Int), Delivery> = store.Table(),
 
-  reissues: Int = 0,     // how many numbers they've taken
-  corrections: Int = 0,  // how many times a table has been replaced
+  reissues: Int = 0,                  // how many numbers they've taken
+  pub readonly corrections: Int = 0,  // how many times a table has been replaced
 }
 
 pub State is store.Tables
@@ -87,11 +87,7 @@ pub State is saved_state.Stored {
         and (at == latest or later.codes == earlier.codes)
     })
 
-    kept_editions = tx.keeps_rule(
-      "an edition keeps its name, and its codes unless it's the latest",
-      editions_stay,
-    )
-    proved require kept_editions
+    tx.guard_rule("an edition keeps its name, and its codes unless it's the latest", editions_stay)
 
     circulars_are_fixed = after.circulars.all_old_rows(before.circulars, _ => false)
     kept_circulars = tx.keeps_rule("a circular is never changed or removed", circulars_are_fixed)
@@ -99,13 +95,17 @@ pub State is saved_state.Stored {
 
     if not tx.skips_proof {
       proved require if before.is_valid() { after.is_valid() }
+      proved require if before.is_valid() { editions_stay }
     }
   }
 }
 
 // What's true of every state that the broker can get into.
 pub spec fn State.is_valid(self) -> Bool {
-  @are_editions_numbered() and @are_circulars_numbered() and @are_inboxes_sound()
+  @are_editions_numbered()
+    and @are_circulars_numbered()
+    and @are_inboxes_sound()
+    and @has_one_notice_each()
 }
 
 pub proof fn new_state_is_valid() { claim State.new().is_valid() }
@@ -115,16 +115,32 @@ spec fn State.are_editions_numbered(self) -> Bool {
 }
 
 spec fn State.are_circulars_numbered(self) -> Bool {
-  every number: Int {
-    (@circulars.row(number) is not none) == (1 <= number <= @circulars.count_in(:all))
+  @reissues >= 0 and @numbers_used() <= Int.max_value() and every number: Int {
+    if @circulars.row(number) is not none { 1 <= number <= @numbers_used() }
   }
 }
 
 spec fn State.are_inboxes_sound(self) -> Bool {
   every key: (Text, Int) {
     if @inboxes.row(key) is some(delivery) {
-      @circulars.row(key.1) is some(circular)
-        and reaches_all(@saved_editions(), circular.scope, delivery.named)
+      1 <= key.1 <= @numbers_used() and @is_sound(key.1, delivery)
+    }
+  }
+}
+
+spec fn State.is_sound(self, number: Int, delivery: Delivery) -> Bool {
+  @circulars.row(delivery.reissue_of else number) is some(circular)
+    and (delivery.reissue_of is not none
+      or reaches_all(@saved_editions(), circular.scope, delivery.named))
+}
+
+// No agent has two notices of one circular waiting.
+spec fn State.has_one_notice_each(self) -> Bool {
+  every agent: Text {
+    every a: Int {
+      every b: Int {
+        if @circular_of(agent, a) is some(first) and @circular_of(agent, b) == first { a == b }
+      }
     }
   }
 }
@@ -133,10 +149,16 @@ spec fn State.are_inboxes_sound(self) -> Bool {
 pub spec fn State.looks_like(self, other: State, agent: Str) -> Bool {
   identical(@editions, other.editions)
     and identical(@circulars, other.circulars)
+    and @reissues == other.reissues
+    and @corrections == other.corrections
     and identical(@subscriptions_of(agent), other.subscriptions_of(agent))
-    and every number: Int {
-      identical(@waiting(agent, number), other.waiting(agent, number))
-    }
+    and @has_same_inbox(other, agent)
+}
+
+spec fn State.has_same_inbox(self, other: State, agent: Str) -> Bool {
+  every number: Int {
+    identical(@inboxes.row((agent, number)), other.inboxes.row((agent, number)))
+  }
 }
 
 // ## Editions
@@ -152,8 +174,16 @@ pub spec fn State.saved_editions(self) -> [Frozen<Edition>] {
   @editions.entries().map(entry => entry.1)
 }
 
-// What was worked out from the editions stays true for as long as this doesn't change.
-pub fn State.count_corrections(self) -> Int { @corrections }
+// Whether each edition still has its name, and its codes unless it was the latest.
+pub spec fn State.keeps_editions_of(self, was: State) -> Bool {
+  every at: Int {
+    if was.editions.row(at) is some(earlier) {
+      @editions.row(at) is some(later)
+        and later.name == earlier.name
+        and (at == was.editions.count_in(:all) - 1 or later.codes == earlier.codes)
+    }
+  }
+}
 
 pub fn State.edition(self, name: EditionName) -> Frozen<Edition> {
   @history().first_where(edition => edition.name == name) else fail Rejection.no_edition(name)
@@ -360,7 +390,7 @@ fn State.last_number(self) -> Int {
   @circulars.size() + @reissues
 }
 
-spec fn State.numbers_used(self) -> Int { @circulars.count_in(:all) + @reissues }
+pub spec fn State.numbers_used(self) -> Int { @circulars.count_in(:all) + @reissues }
 
 fn State.circular(self, first: Int) -> Circular {
   claim identical(@circulars.row(first), some(result))
@@ -484,6 +514,13 @@ fn State.deliver(edit self, number: Int, reach: Reach) {
     }
   }
 
+  // None of the new notices is a reissue.
+  claim every key: (Text, Int) {
+    if (old @inboxes).row(key) is none and @inboxes.row(key) is some(delivery) {
+      delivery.reissue_of is none
+    }
+  }
+
   // Nothing that was waiting is lost.
   claim every key: (Text, Int) {
     if (old @inboxes).row(key) is some(delivery) { @inboxes.row(key) == delivery }
@@ -519,6 +556,11 @@ fn State.deliver(edit self, number: Int, reach: Reach) {
 // isn't.
 pub spec fn State.waiting(self, agent: Str, number: Int) -> [Category] {
   if @inboxes.row((agent, number)) is some(delivery) { delivery.named } else { [] }
+}
+
+// The first number of the circular that a waiting notice is about.
+pub spec fn State.circular_of(self, agent: Str, number: Int) -> Int? {
+  (try @inboxes.row((agent, number))).reissue_of else number
 }
 
 spec fn State.is_waiting(self, agent: Text, number: Int, held: Category) -> Bool {
@@ -587,7 +629,10 @@ pub fn State.has_reissue(self, agent: Str, after: Int, newest: Int) -> Bool {
   }
 
   for row in @inboxes.all().under(agent).after((agent, after)) {
-    if row.value().reissue_of is some(first) and first <= newest { return true }
+    if row.value().reissue_of is some(first) and first <= newest {
+      prove row.key().1 > after and @inboxes.row((agent, row.key().1))?.reissue_of == first
+      return true
+    }
   }
 
   false

@@ -190,11 +190,19 @@ fn is_owed_more(saved: State, feed: Feed, newest: Int) -> Bool {
 }
 
 fn send_next(edit connection: listener.Connection, edit feed: Feed) {
+  // When a notice begins, no table has been corrected since it was written.
+  claim before send(_, text) {
+    last write_next returned some(next)
+      and next.text == text
+      and last Database<State>.state returned saved
+      and saved.corrections == next.corrections
+  }
+
   written = slots.run_when_free("notices", () => max_writers, forever, () => write_next(feed))
     else fail listener.EndReason.aborted
 
   // If a table was corrected meanwhile, the text may be false. The caller then asks again.
-  if written is some(next) and next.corrections == database.state().count_corrections() {
+  if written is some(next) and next.corrections == database.state().corrections {
     send(edit connection, next.text)
     feed.last_sent = next.number
   }
@@ -208,13 +216,16 @@ fn write_next(feed: Feed) -> Written? {
   claim if succeeds and result is some(written) {
     any State.next_notice returned some(notice) {
       notice.number == written.number
-        and any State.history returned history { is_notice(written.text, history, notice) }
+        and any Database<State>.state returned saved {
+          saved.corrections == written.corrections
+            and is_notice(written.text, saved.saved_editions(), notice)
+        }
     }
   }
 
   (notice, history, corrections) = {
     saved = database.state()
-    (try saved.next_notice(feed.agent, feed.last_sent), saved.history(), saved.count_corrections())
+    (try saved.next_notice(feed.agent, feed.last_sent), saved.history(), saved.corrections)
   }
 
   text = cores.compute(() => notices.write(history, notice)) else fail listener.EndReason.aborted

@@ -32,29 +32,45 @@ pub fn apply(edit state: State, write: Write) -> Text {
   claim if (old state).is_valid() { state.is_valid() }
   claim if fails { identical(state, old state) }
 
-  // A waiting notice stays as it is, unless its own agent acknowledges that number or is removed.
+  // A waiting notice stays as it is, unless its own agent acknowledges that number or is removed,
+  // or a correction replaces it with a reissue.
   claim every agent: Text {
     every number: Int {
       (old state).waiting(agent, number).is_empty()
         or state.waiting(agent, number) == (old state).waiting(agent, number)
         or (write is :acknowledge(asker, asked) and asker == agent and asked == number)
         or (write is :remove(removed, _) and removed == agent)
+        or (write is :correct(..)
+          and (not (old state).is_valid() or state.has_replaced(old state, agent, number)))
     }
   }
 
-  // Only publishing adds a notice or a circular, and only a table adds an edition.
-  claim write is :publish(..) or every agent: Text {
+  // Only publishing or a correction adds a notice, only publishing adds a circular, and only a
+  // table adds or changes an edition.
+  claim write is :publish(..) | :correct(..) or every agent: Text {
     every number: Int {
       state.waiting(agent, number).is_empty() or not (old state).waiting(agent, number).is_empty()
     }
   }
 
   claim write is :publish(..) or state.has_circulars_of(old state)
-  claim write is :edition(..) or identical(state.saved_editions(), (old state).saved_editions())
+  claim write is :edition(..) | :correct(..)
+    or identical(state.saved_editions(), (old state).saved_editions())
+
+  claim if (old state).is_valid() { state.keeps_editions_of(old state) }
+
+  // For as long as the count of corrections stays the same, so do the editions that there were.
+  claim if (old state).is_valid() {
+    was = (old state).saved_editions()
+    state.corrections > (old state).corrections
+      or (state.corrections == (old state).corrections
+        and was.size <= state.saved_editions().size
+        and identical(state.saved_editions()[..was.size], was))
+  }
 
   // An agent's subscriptions change only when that agent subscribes, unsubscribes or is removed.
   claim every agent: Text {
-    state.held_by(agent) == (old state).held_by(agent)
+    state.subscriptions_of(agent) == (old state).subscriptions_of(agent)
       or (write is :subscribe(asker, _, _) | :unsubscribe(asker, _, _) and asker == agent)
       or (write is :remove(removed, _) and removed == agent)
   }

@@ -8,12 +8,11 @@ proof fn inboxes_stay_sound(was: State, now: State) {
   claim now.are_inboxes_sound()
 
   prove every key: (Text, Int) {
-    if now.inboxes.row(key) is some(delivery) {
-      now.circulars.row(key.1) is some(circular)
-        and reaches_all(now.saved_editions(), circular.scope, delivery.named)
-    }
+    if now.inboxes.row(key) is some(delivery) { now.is_sound(key.1, delivery) }
   } by {
-    if now.inboxes.row(key) is some(delivery) and now.circulars.row(key.1) is some(circular) {
+    if now.inboxes.row(key) is some(delivery)
+        and delivery.reissue_of is none
+        and now.circulars.row(key.1) is some(circular) {
       prove every held in delivery.named {
         overlaps(now.saved_editions(), circular.scope, held.edition, held.code)
       } by {

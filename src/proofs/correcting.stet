@@ -1,0 +1,272 @@
+// The steps from a correction's plan to the claims of `State.correct`.
+part of state
+
+spec fn State.are_all_in(self, holders: Holders) -> Bool {
+  every agent: Text {
+    every held in @subscriptions_of(agent) { is_listed(holders, agent, held) }
+  }
+}
+
+spec fn is_listed(holders: Holders, agent: Text, held: Subscription) -> Bool {
+  holders.get(held.category) is some(listed) and any holder in listed {
+    holder.agent == agent and holder.made_after == held.made_after
+  }
+}
+
+spec fn has_earlier(agents: Set<Text>, holders: Holders, category: Category, first: Int) -> Bool {
+  if holders.get(category) is some(listed) {
+    every holder in listed {
+      if holder.made_after < first { agents.has(holder.agent) }
+    }
+  } else {
+    true
+  }
+}
+
+spec fn State.is_all_waiting(self, first: Int, waiting: Waiting) -> Bool {
+  (every agent, number in waiting { @circular_of(agent, number) == first }) and every agent: Text {
+    every number: Int {
+      if @circular_of(agent, number) == first { waiting.has(agent) }
+    }
+  }
+}
+
+spec fn State.is_about(self, effect: Effect, first: Int) -> Bool {
+  identical(effect.was[..], @saved_editions())
+    and @circulars.row(first) is some(circular)
+    and identical(circular.scope, effect.scope)
+}
+
+spec fn State.are_letters(
+  self,
+  now: [Frozen<Edition>],
+  first: Int,
+  letters: Map<Text, Letter>,
+) -> Bool {
+  every agent: Text {
+    if letters.get(agent) is some(letter) {
+      letter.named == @owed(now, agent, first)
+        and not letter.named.is_empty()
+        and letter.replaces == @notice_of(agent, first)
+    } else {
+      @owed(now, agent, first).is_empty()
+    }
+  }
+}
+
+spec fn State.is_plan(self, now: [Frozen<Edition>], reissues: [Reissue]) -> Bool {
+  firsts = @to_reissue(now)
+  reissues.size == firsts.size and every i in 0..firsts.size {
+    reissues[i].first == firsts[i] and @are_letters(now, firsts[i], reissues[i].letters)
+  }
+}
+
+spec fn Reissue.replaces(self, agent: Text, number: Int) -> Bool {
+  @letters.get(agent) is some(letter) and letter.replaces == number
+}
+
+spec fn State.has_letter(self, was: State, agent: Text, number: Int, reissue: Reissue) -> Bool {
+  every other: Int {
+    row = @inboxes.row((agent, other))
+    if reissue.letters.get(agent) is some(letter) and other == number {
+      row is some(delivery)
+        and delivery.named == letter.named
+        and delivery.reissue_of == reissue.first
+    } else if reissue.replaces(agent, other) {
+      row is none
+    } else {
+      identical(row, was.inboxes.row((agent, other)))
+    }
+  }
+}
+
+// Whether the next numbers are free, and the reissues replace none of them.
+spec fn State.is_ready_for(self, reissues: [Reissue]) -> Bool {
+  every agent: Text {
+    every number: Int {
+      if number > @numbers_used() {
+        @inboxes.row((agent, number)) is none
+          and every reissue in reissues { not reissue.replaces(agent, number) }
+      }
+    }
+  }
+}
+
+spec fn State.has_sent(self, was: State, reissues: [Reissue]) -> Bool {
+  used = was.numbers_used()
+  every agent: Text {
+    every number: Int {
+      row = @inboxes.row((agent, number))
+      if used < number <= used + reissues.size {
+        reissue = reissues[number - used - 1]
+        if reissue.letters.get(agent) is some(letter) {
+          row is some(delivery)
+            and delivery.named == letter.named
+            and delivery.reissue_of == reissue.first
+        } else {
+          row is none
+        }
+      } else if any reissue in reissues { reissue.replaces(agent, number) } {
+        row is none
+      } else {
+        identical(row, was.inboxes.row((agent, number)))
+      }
+    }
+  }
+}
+
+// An agent is owed only a circular that's reissued.
+proof fn owed_is_reissued(was: State, now: [Frozen<Edition>], agent: Text, first: Int) {
+  require not was.owed(now, agent, first).is_empty()
+  claim was.to_reissue(now).has(first)
+}
+
+proof fn follows_the_plan(was: State, corrected: State, after: State, reissues: [Reissue]) {
+  require was.is_valid() and was.is_plan(after.saved_editions(), reissues)
+  require identical(corrected.inboxes, was.inboxes)
+    and corrected.numbers_used() == was.numbers_used()
+  require if corrected.is_ready_for(reissues) { after.has_sent(corrected, reissues) }
+  require after.reissues == was.reissues + reissues.size
+  claim after.has_reissues_since(was)
+
+  now = after.saved_editions()
+  prove corrected.is_ready_for(reissues)
+  prove every agent: Text {
+    every number: Int {
+      (any reissue in reissues { reissue.replaces(agent, number) })
+        == (was.circular_of(agent, number) is some(first)
+          and not was.owed(now, agent, first).is_empty())
+    }
+  } by {
+    if was.circular_of(agent, number) is some(first)
+        and not was.owed(now, agent, first).is_empty() {
+      owed_is_reissued(was, now, agent, first)
+      prove was.notice_of(agent, first) == number
+    }
+  }
+}
+
+// Whether `after` is what a correction makes of a valid state.
+spec fn is_corrected(was: State, after: State) -> Bool {
+  was.is_valid()
+    and identical(after.circulars, was.circulars)
+    and after.are_editions_numbered()
+    and after.numbers_used() <= Int.max_value()
+    and after.saved_editions().size == was.saved_editions().size
+    and after.has_reissues_since(was)
+}
+
+proof fn stays_valid(was: State, after: State) {
+  require is_corrected(was, after)
+  claim after.is_valid()
+
+  now = after.saved_editions()
+  firsts = was.to_reissue(now)
+  prove after.are_circulars_numbered()
+  prove every first in firsts { was.circulars.row(first) is not none }
+  prove every key: (Text, Int) {
+    if after.inboxes.row(key) is some(delivery) {
+      1 <= key.1 <= after.numbers_used() and after.is_sound(key.1, delivery)
+    }
+  } by {
+    if after.inboxes.row(key) is some(delivery) and delivery.reissue_of is none {
+      prove identical(was.inboxes.row(key), some(delivery))
+      prove was.notice_of(key.0, key.1) == key.1
+      prove was.owed(now, key.0, key.1).is_empty()
+      if was.circulars.row(key.1) is some(circular) {
+        prove every held in delivery.named {
+          not is_changed(was.saved_editions(), now, circular.scope, held)
+        }
+      }
+    }
+  }
+
+  prove every i in 0..firsts.size {
+    every j in 0..firsts.size {
+      if firsts[i] == firsts[j] { i == j }
+    }
+  }
+
+  prove after.has_one_notice_each()
+}
+
+proof fn gets_what_is_owed(was: State, after: State, agent: Text, first: Int) {
+  require is_corrected(was, after) and not was.owed(after.saved_editions(), agent, first).is_empty()
+  claim any number: Int {
+    number > was.numbers_used()
+      and after.circular_of(agent, number) == first
+      and after.waiting(agent, number) == was.owed(after.saved_editions(), agent, first)
+  }
+
+  now = after.saved_editions()
+  owed_is_reissued(was, now, agent, first)
+  if was.to_reissue(now).find(first) is some(i) {
+    number = was.numbers_used() + 1 + i
+    prove after.waiting(agent, number) == was.owed(now, agent, first)
+      and after.circular_of(agent, number) == first
+  }
+}
+
+proof fn tells_everyone(was: State, after: State) {
+  require is_corrected(was, after)
+  claim after.has_told_everyone_since(was)
+
+  now = after.saved_editions()
+  prove every agent: Text {
+    every first: Int {
+      every held: Category {
+        if was.circulars.row(first) is some(circular)
+            and was.counts(agent, first, held)
+            and is_changed(was.saved_editions(), now, circular.scope, held) {
+          any number: Int {
+            number > was.numbers_used()
+              and after.circular_of(agent, number) == first
+              and after.waiting(agent, number).has(held)
+          }
+        }
+      }
+    }
+  } by {
+    prove was.named_for(agent, first).has(held) or was.held_before(agent, first).has(held)
+    prove was.owed(now, agent, first).has(held)
+    gets_what_is_owed(was, after, agent, first)
+  }
+}
+
+proof fn loses_nothing(was: State, after: State) {
+  require is_corrected(was, after)
+  claim every agent: Text {
+    every number: Int {
+      if not was.waiting(agent, number).is_empty() {
+        identical(after.inboxes.row((agent, number)), was.inboxes.row((agent, number)))
+          or after.has_replaced(was, agent, number)
+      }
+    }
+  } by {
+    now = after.saved_editions()
+    if was.circular_of(agent, number) is some(first)
+        and not was.owed(now, agent, first).is_empty() {
+      prove was.notice_of(agent, first) == number
+      prove every held in was.waiting(agent, number) { was.owed(now, agent, first).has(held) }
+      gets_what_is_owed(was, after, agent, first)
+    }
+  }
+}
+
+// What a correction does to an agent's inbox depends on nothing of any other agent's.
+pub proof fn corrections_look_alike(a: State, b: State, next_a: State, next_b: State, agent: Str) {
+  require a.is_valid() and b.is_valid() and a.looks_like(b, agent)
+  require next_a.has_reissues_since(a) and next_b.has_reissues_since(b)
+  require identical(next_a.saved_editions(), next_b.saved_editions())
+  claim next_a.reissues == next_b.reissues and next_a.has_same_inbox(next_b, agent)
+
+  now = next_a.saved_editions()
+  prove every first: Int { a.has_to_reissue(now, first) == b.has_to_reissue(now, first) }
+  prove a.to_reissue(now) == b.to_reissue(now)
+  prove every number: Int { a.circular_of(agent, number) == b.circular_of(agent, number) }
+  prove every first: Int { a.notice_of(agent, first) == b.notice_of(agent, first) }
+  prove every first: Int { a.owed(now, agent, first) == b.owed(now, agent, first) } by {
+    prove a.named_for(agent, first) == b.named_for(agent, first)
+    prove a.held_before(agent, first) == b.held_before(agent, first)
+  }
+}
