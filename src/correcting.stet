@@ -531,8 +531,6 @@ fn earlier_holders(holders: Holders, categories: [Category], first: Int) -> Set<
 
   var agents = Set<Text>()
   for done, category in categories {
-    invariant every earlier in categories[..done] { has_earlier(agents, holders, earlier, first) }
-
     listed = holders.get(category) else continue
     for count, holder in listed {
       invariant every earlier in categories[..done] { has_earlier(agents, holders, earlier, first) }
@@ -574,9 +572,7 @@ fn State.reissue_all(edit self, reissues: [Reissue]) -> List<Reissued> {
 
   var done = List<Reissued>()
   for count, reissue in reissues {
-    invariant identical(self, State { ..old self, inboxes: @inboxes, reissues: @reissues })
     invariant @reissues == old @reissues + count
-    invariant count == 0 or @numbers_used() <= Int.max_value()
     invariant if (old self).is_ready_for(reissues) { @has_sent(old self, reissues[..count]) }
     invariant done.size == count and every i, reissued in done {
       reissued.number == (old self).numbers_used() + 1 + i
@@ -598,7 +594,6 @@ fn State.send_letters(edit self, number: Int, reissue: Reissue) {
   claim every agent: Text { @has_letter(old self, agent, number, reissue) }
 
   for agent, letter in reissue.letters {
-    invariant identical(self, State { ..old self, inboxes: @inboxes })
     invariant every other: Text {
       if _rest.has(other) {
         @has_same_inbox(old self, other)

@@ -81,7 +81,6 @@ pub fn Correction.reissues(self, scope: Scope) -> Bool {
   if @at == 0 { return false }
   (near, far) = if scope.edition < @at { (@at - 1, @at) } else { (@at, @at - 1) }
   closer = @was.verdicts_in(scope, near)
-  prove agree_in(@was.history, @now.history, scope, near)
   before = @was.step(scope, far, closer)
   after = @now.step(scope, far, closer)
   prove if before == after {

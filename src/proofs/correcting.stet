@@ -162,7 +162,6 @@ proof fn stays_valid(was: State, after: State) {
 
   now = after.saved_editions()
   firsts = was.to_reissue(now)
-  prove after.are_circulars_numbered()
   prove every first in firsts { was.circulars.row(first) is not none }
   prove every key: (Text, Int) {
     if after.inboxes.row(key) is some(delivery) {
@@ -170,7 +169,6 @@ proof fn stays_valid(was: State, after: State) {
     }
   } by {
     if after.inboxes.row(key) is some(delivery) and delivery.reissue_of is none {
-      prove identical(was.inboxes.row(key), some(delivery))
       prove was.notice_of(key.0, key.1) == key.1
       prove was.owed(now, key.0, key.1).is_empty()
       if was.circulars.row(key.1) is some(circular) {
@@ -246,8 +244,6 @@ proof fn loses_nothing(was: State, after: State) {
     now = after.saved_editions()
     if was.circular_of(agent, number) is some(first)
         and not was.owed(now, agent, first).is_empty() {
-      prove was.notice_of(agent, first) == number
-      prove every held in was.waiting(agent, number) { was.owed(now, agent, first).has(held) }
       gets_what_is_owed(was, after, agent, first)
     }
   }
