@@ -1,5 +1,5 @@
 // The stored data, and the changes that can be made to it. Nothing here waits.
-part correcting, proofs/correcting, proofs/state
+part correcting, reissue_rules, reissuing, proofs/correcting, proofs/state
 
 import server/saved_state
 import server/store

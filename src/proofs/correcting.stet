@@ -233,7 +233,9 @@ proof fn tells_everyone(was: State, after: State) {
 
 proof fn loses_nothing(was: State, after: State) {
   require is_corrected(was, after)
-  claim every agent: Text {
+  claim after.has_lost_nothing_since(was)
+
+  prove every agent: Text {
     every number: Int {
       if not was.waiting(agent, number).is_empty() {
         identical(after.inboxes.row((agent, number)), was.inboxes.row((agent, number)))

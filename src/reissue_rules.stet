@@ -1,0 +1,122 @@
+// The definitions that `State.correct` is proved against.
+part of state
+
+// ## What a correction has to do
+// `now` is the editions as corrected.
+
+// The first numbers of the circulars that it reissues, in order.
+spec fn State.to_reissue(self, now: [Frozen<Edition>]) -> [Int] {
+  @circulars.entries().map(entry => entry.0).filter(first => @has_to_reissue(now, first))
+}
+
+spec fn State.has_to_reissue(self, now: [Frozen<Edition>], first: Int) -> Bool {
+  opaque
+  @circulars.row(first) is some(circular) and is_reissued(@saved_editions(), now, circular.scope)
+}
+
+// The number of the agent's waiting notice of a circular.
+spec fn State.notice_of(self, agent: Str, first: Int) -> Int? {
+  opaque
+
+  claim if result is some(number) { @circular_of(agent, number) == first }
+  claim every number: Int {
+    if @circular_of(agent, number) == first { result is not none }
+  }
+
+  at = try @inboxes.entries()
+    .find_where(entry => entry.0.0 == agent and (entry.1.reissue_of else entry.0.1) == first)
+  @inboxes.entries()[at].0.1
+}
+
+spec fn State.named_for(self, agent: Str, first: Int) -> [Category] {
+  if @notice_of(agent, first) is some(number) { @waiting(agent, number) } else { [] }
+}
+
+spec fn State.held_before(self, agent: Str, first: Int) -> [Category] {
+  @subscriptions_of(agent).filter(held => held.made_after < first).map(held => held.category)
+}
+
+// The subscriptions that the agent's reissue of a circular names, which are none if they get none.
+spec fn State.owed(self, now: [Frozen<Edition>], agent: Str, first: Int) -> [Category] {
+  circular = @circulars.row(first) else return []
+  reissue_matches(
+    @saved_editions(),
+    now,
+    circular.scope,
+    @named_for(agent, first),
+    @held_before(agent, first),
+  )
+}
+
+// Whether the reissues have the next numbers, each agent has those that they're owed in place of
+// their earlier notices, and every other notice is as it was.
+pub spec fn State.has_reissues_since(self, was: State) -> Bool {
+  now = @saved_editions()
+  firsts = was.to_reissue(now)
+  used = was.numbers_used()
+  @reissues == was.reissues + firsts.size and every agent: Text {
+    every number: Int {
+      if used < number <= used + firsts.size {
+        first = firsts[number - used - 1]
+        @waiting(agent, number) == was.owed(now, agent, first)
+          and (@inboxes.row((agent, number)) is none
+            or @inboxes.row((agent, number))?.reissue_of == first)
+      } else if was.circular_of(agent, number) is some(first)
+          and not was.owed(now, agent, first).is_empty() {
+        @inboxes.row((agent, number)) is none
+      } else {
+        identical(@inboxes.row((agent, number)), was.inboxes.row((agent, number)))
+      }
+    }
+  }
+}
+
+// ## What it must never do
+
+spec fn State.counts(self, agent: Str, first: Int, category: Category) -> Bool {
+  (any number: Int {
+    @circular_of(agent, number) == first and @waiting(agent, number).has(category)
+  })
+    or any held in @subscriptions_of(agent) {
+      held.category == category and held.made_after < first
+    }
+}
+
+// Whether each subscription that counted, and whose relevance has changed, is in a new notice.
+spec fn State.has_told_everyone_since(self, was: State) -> Bool {
+  every agent: Text {
+    every first: Int {
+      every held: Category {
+        if was.circulars.row(first) is some(circular)
+            and was.counts(agent, first, held)
+            and is_changed(was.saved_editions(), @saved_editions(), circular.scope, held) {
+          any number: Int {
+            number > was.numbers_used()
+              and @circular_of(agent, number) == first
+              and @waiting(agent, number).has(held)
+          }
+        }
+      }
+    }
+  }
+}
+
+spec fn State.has_lost_nothing_since(self, was: State) -> Bool {
+  every agent: Text {
+    every number: Int {
+      if not was.waiting(agent, number).is_empty() {
+        identical(@inboxes.row((agent, number)), was.inboxes.row((agent, number)))
+          or @has_replaced(was, agent, number)
+      }
+    }
+  }
+}
+
+// Whether a notice that was waiting has a later one of its circular, which names all that it did.
+pub spec fn State.has_replaced(self, was: State, agent: Str, number: Int) -> Bool {
+  any later: Int {
+    later > was.numbers_used()
+      and @circular_of(agent, later) == was.circular_of(agent, number)
+      and every held in was.waiting(agent, number) { @waiting(agent, later).has(held) }
+  }
+}
