@@ -1,7 +1,7 @@
 # Notes
 
 ## Open questions
-None.
+- **What should staff do when one row's correction is over 100,000 matches?** It's refused, as the ticket says, and the table stays wrong. One missing move is enough if 2,000 agents hold the code and it has over 50 circulars. Agents can't clear that by acknowledging.
 
 ## Rules that must always hold
 1. Renumbering never makes me miss a circular. If the tables connect my code to one of its codes, in an older edition or a newer one, I get it.
@@ -19,7 +19,7 @@ None.
 - Editions form one line, in the order that they were added. Their names needn't be years, and don't decide the order.
 - A code is a plain label, and case matters. `0111` isn't `111`, and `47` doesn't include `4711`.
 - A subscription or a circular may use any edition, including a code that has since been retired.
-- A subscription gets the circulars that are published while it's held, and no earlier ones. Dropping it doesn't withdraw a notice that's already waiting.
+- A subscription gets the circulars that are published while it's held, and their reissues, and no earlier ones. Dropping it doesn't withdraw a notice that's already waiting.
 - Subscribing twice, dropping a subscription that isn't held, and acknowledging a notice that isn't waiting are all answered `OK`, and do nothing.
 - If several chains connect a subscription to a circular, the notice shows one.
 - A merge loses the old categories for good. If A and B merge and are later split again, a circular for one part is only possibly relevant to holders of A and of B.

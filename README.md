@@ -73,7 +73,8 @@ Requests and replies are lines of UTF-8. A code, an edition's name and a circula
 | Both | `CODES edition` | Lists an edition's codes |
 | Both | `TABLE edition` | Lists the table that leads to an edition, with its rows and their codes in byte order |
 | Staff | `EDITION name AFTER latest`, a table, `END` | Adds an edition. The first has no `AFTER` |
-| Staff | `PUBLISH reference edition codes wording…` | Publishes a circular, and replies `OK number`. It's safe to repeat |
+| Staff | `CORRECT edition`, a table, `END` | Replaces an edition's table, and reissues the circulars whose relevance that changes. It lists them, each as `number reference agents` |
+| Staff | `PUBLISH reference edition codes wording…` | Publishes a circular, and replies `OK number`. It's safe to repeat, and a repeat gets the first number even after a reissue |
 | Staff | `AGENTS` | Lists each agent who has a subscription or a waiting notice, in byte order of their names. A line is `subscriptions notices standing name`, where the standing is `token` or `no-token` |
 | Staff | `REMOVE name` | Drops the subscriptions and waiting notices of an agent who has no token, and frees their place. The name is the rest of the line. It's safe to repeat |
 | Agent | `SUBSCRIBE edition codes`, `UNSUBSCRIBE edition codes` | Changes the agent's saved subscriptions |
@@ -94,7 +95,24 @@ END
 ```
 There's a `MATCH` for each subscription that the circular reaches, and the notice is `certainly` if any of them is. Its chain runs from the subscription to one of the circular's codes, with a step for each edition. Toward a newer edition, a change is `kept-as`, `moved-to`, `split-into`, `merged-into` or `regrouped-into`, which is a split and a merge at once. Toward an older one, each ends in `-from`.
 
-A script can send its sign-in and `LISTEN`, and close its sending side. It gets the reply to each request and every notice that's waiting, and then the broker closes the connection. Nothing is acknowledged for it.
+A script can send its sign-in and `LISTEN`, and close its sending side. It gets the reply to each request and every notice that's waiting, and then the broker closes the connection. Nothing is acknowledged for it. If a correction replaces one of those notices first, it gets the reissue.
+
+### Correcting a table
+Read the table with `TABLE`, and send the whole of the right one with `CORRECT`. It's checked as `EDITION`'s is, against the edition before. Only the latest edition can gain or lose codes, and it can't lose one that a circular, a subscription or a waiting notice names.
+
+A circular is reissued, under the next number, if its relevance changes for any code of any edition, whether or not anyone holds that code. An agent gets the reissue if the relevance changes for a subscription that *counts*: one that their waiting notice of the circular names, or one that they hold and made before the circular was first published. They get it even if they had acknowledged the circular, and it replaces their waiting notice.
+```text
+NOTICE 5 possibly FZ/2 2025 5612 Cafés need a terrace permit.
+REISSUE 2
+MATCH no-longer 2024:7310
+MATCH possibly 2024:5610 split-into 2025:5612
+END
+```
+`REISSUE` gives the circular's first number. There's a `MATCH` for each subscription that counts and is reached now, was reached just before, or was named in the replaced notice. If none is reached now, the notice is `no-longer`. Any other waiting notice keeps its number, and shows its chains by the corrected tables.
+
+A correction is one change, and other writes wait for it. It looks at every circular. With 100 editions that each renumber 10,000 codes, it takes about a second and 100 MB, and about 0.1 s more for each circular that's for every code. It also needs about 60 bytes for each waiting notice of a circular that it reissues. If that doesn't fit, the connection is reset and nothing changes.
+
+Data from before there was a `CORRECT` opens as it is, but that older build can't open it again afterward, so take a backup first.
 
 ### Agents who have left
 Notices never expire, so an agent who has left goes on collecting them, at about 1 MB for each 20,000 matches. Once memory is full, `PUBLISH` gets `ERR down`. Restart without that agent's token, and `REMOVE` them. `AGENTS` and `REMOVE` work when memory is full, and what's freed can be used at once.
@@ -109,32 +127,36 @@ Notices never expire, so an agent who has left goes on collecting them, at about
 | `not-latest` | The table doesn't start from the latest edition |
 | `taken code` | The table gives out a number without saying what became of its category |
 | `conflict code` | The table's rows disagree about the code |
+| `fixed-code code` | The correction adds or drops that code, in an edition that isn't the latest |
+| `in-use code` | The correction drops that code, and something still names it |
 | `has-token` | The agent can't be removed, since the running broker has a token for them |
-| `too-many what` | It's over 100 `editions`, 10,000 `codes` or 20,000 old-to-new `links` in one edition, 2,000 subscribed `agents`, or 500 `subscriptions` for one agent |
-| `down` | The write couldn't be confirmed, and may or may not be saved. Send it again. A table that was saved then gets `exists` |
+| `too-many what` | It's over 100 `editions`, 10,000 `codes` or 20,000 old-to-new `links` in one edition, 2,000 subscribed `agents`, 500 `subscriptions` for one agent, or 100,000 `matches` in one correction's reissues |
+| `down` | The write couldn't be confirmed, and may or may not be saved. Send it again. A table that was saved then gets `exists`, and a correction gets `OK 0` |
 | `denied`, `unknown`, `too-long`, `busy` | A bad sign-in, a line that isn't a command, a line over 64 KiB or a table over 2 MiB, or too many clients, wrong tokens or connections for one agent, who may have 32. These close the connection |
 
 ## What's proved
 - **Tables.** An accepted table is applied to the latest edition, and saved after it. The new edition has exactly the codes that the table gives out and the earlier ones that it doesn't name. A code leads exactly where the rows say, or to itself if they don't name it. No category is lost unless it's retired. A retired code leads nowhere and nothing leads to an added one, even if they share a number.
-- **Subscriptions.** `SUBSCRIBE` adds just the named codes and `UNSUBSCRIBE` drops just those, for that agent alone. Nothing else changes a subscription, apart from that agent's removal.
+- **Subscriptions.** `SUBSCRIBE` adds just the named codes and `UNSUBSCRIBE` drops just those, for that agent alone. One that's already held keeps its age. Nothing else changes a subscription, apart from that agent's removal.
 - **Publishing.** `PUBLISH` saves the circular as it was given, under the number in the reply. It goes into the inbox of every agent who holds a code that the saved editions connect to it, and no other. A repeat changes nothing. It's refused only for an unknown edition or code, or a different circular's reference.
-- **Waiting.** A notice leaves an inbox only by its own agent's `ACK` of that number, or that agent's removal. No edition or circular is ever changed or removed, and a refused write changes nothing. `LISTEN` starts from the agent's oldest waiting notice. The connection takes them in order, and moves past one only after sending it, whatever else the client asks for.
+- **Waiting.** A notice leaves an inbox only by its own agent's `ACK` of that number, that agent's removal, or a reissue that names all that it did. No circular is ever changed or removed, only a correction changes an edition, and a refused write changes nothing. `LISTEN` starts from the agent's oldest waiting notice. The connection takes them in order, and moves past one only after sending it, whatever else the client asks for.
+- **Correcting.** An accepted correction replaces just that edition, with the table applied to the one before, as under Tables. Only the latest edition's codes change, and it loses none that's in use. If the edition comes out as it was saved, nothing changes. Which corrections are refused is only tested.
+- **Reissuing.** Just the circulars whose relevance changes for some code are reissued, under the next numbers and in order of first publication. Each goes to just the agents, with just the matches, that are described above, and replaces their waiting notice. No other notice changes. So if the relevance changes for a subscription that counts, a notice names it under a number that no earlier notice had. The count of agents in the reply is only tested.
 - **Removing.** An agent is never removed if a token is found for their name. `REMOVE` changes only the named agent's subscriptions and notices, and says `OK` only once the saved state has none of them. Finding the token, and that a removal finishes, are only tested.
 - **Verdicts.** A match is `certainly` exactly when every way through the tables leads from the subscription to one of the circular's codes. So if a business's codes follow the tables, a circular that applies to it always reaches its code, and one that doesn't is never certain for its code. Later editions change no verdict.
-- **Notices.** A notice's text is as shown above, with one `MATCH` for each subscription reached, and it's `certainly` just if one of them is. Each chain leads from the subscription to one of the circular's codes, by links of the saved editions or codes that they kept. A step is called a split just if its table also takes the older code elsewhere, and a merge just if it also brings another code to the newer one.
-- **Roles.** Once a connection has signed in, an agent's request never gets to the staff's commands, which include `AGENTS` and `REMOVE`, and reads and writes only under that agent's name. A write is made just as it was parsed, and its `OK` comes only after the store has taken it.
-- **Privacy.** An agent's listings, notices and replies to writes, including refusals, are the same whatever other agents hold or have acknowledged, and whether or not they've been removed. The exception is `ERR too-many agents`, which tells an agent with no subscriptions that 2,000 others have some.
+- **Notices.** A notice's text is as shown above, with one `MATCH` for each subscription that it names, and it's `certainly` just if one of them is. A match is `no-longer` just if the tables don't connect it, which only happens in a reissue. A notice is handed to the connection only if no table has been corrected since it was worked out. Each chain leads from the subscription to one of the circular's codes, by links of the saved editions or codes that they kept. A step is called a split just if its table also takes the older code elsewhere, and a merge just if it also brings another code to the newer one.
+- **Roles.** Once a connection has signed in, an agent's request never gets to the staff's commands, which include `CORRECT`, `AGENTS` and `REMOVE`, and reads and writes only under that agent's name. A write is made just as it was parsed, and its `OK` comes only after the store has taken it.
+- **Privacy.** An agent's listings, notices and replies to writes, including refusals, are the same whatever other agents hold or have acknowledged, and whether or not they've been removed. There are two exceptions. `ERR too-many agents` tells an agent with no subscriptions that 2,000 others have some. And an agent can see whether a correction was accepted, which may depend on what others hold.
 
 ### Where the proofs stop
 - They're about calls that return, and take the store's word for what its tables do. They don't rule out a panic, or say that a reply or a notice ever arrives.
-- Some start from saved data that's in order: editions and circulars are numbered without gaps, and each waiting notice reaches its subscriptions. That's proved of a new broker and after every write, but isn't checked when the data is loaded.
+- Some start from saved data that's in order: editions are numbered without gaps, no number is ahead of the count, an agent has at most one notice of a circular, and each that isn't a reissue reaches its subscriptions. That's proved of a new broker and after every write, but isn't checked when the data is loaded.
 - The privacy proof is about the functions that make each reply (src/privacy.stet), so a new command that reads has to be added to it. It doesn't cover timing, or `ERR down` and `ERR busy` when the machine is full.
 
 ### Checked at run time
-Every write is also checked, as it's made, not to change or remove an edition or a circular.
+Every write is also checked, as it's made, not to change or remove a circular, remove or rename an edition, or change the codes of any but the latest.
 
 ### Only tested
-- Checking tokens, parsing, which tables are accepted, the exact quotas, which error a refusal gives, the text of listings and errors, and who and what `AGENTS` counts.
+- Checking tokens, parsing, which tables are accepted, the exact quotas, which error a refusal gives, the text of listings and errors, including `TABLE`'s rows, reading older data, and who and what `AGENTS` counts.
 - Putting replies on the connection, waking a listener, sending a script its whole inbox, timeouts, time and memory, the room that's kept for staff, and surviving crashes and races.
 
-The tests compare the whole server with a plain broker (src/model.tests) through power failures, and what one agent is sent with and without another's data. test/largest.py runs the built broker with the most editions, codes, agents and subscriptions that it allows. test/crowd.py sends costly circulars to 2,000 listeners at once, test/departed.py clears out agents who have filled its memory, and test/greedy.py and test/room.py have one client, or many, try to keep the desk out. Nothing tests the slowing of wrong tokens, or clients at public addresses.
+The tests compare the whole server with a plain broker (src/model.tests) through power failures, and what one agent is sent with and without another's data. test/largest.py runs the built broker with the most editions, codes, agents and subscriptions that it allows. test/corrections.py makes the costliest corrections, test/overtaken.py makes one while notices are being worked out, and test/upgrade.py makes one in an older build's data. test/crowd.py sends costly circulars to 2,000 listeners at once, test/departed.py clears out agents who have filled its memory, and test/greedy.py and test/room.py have one client, or many, try to keep the desk out. Nothing tests the slowing of wrong tokens, or clients at public addresses.
