@@ -20,7 +20,7 @@ fn State.plan(self, correction: Correction) -> List<Reissue> {
   if firsts.is_empty() { return [] }
 
   holders = @holders()
-  waiting = @waiting_notices(firsts)
+  unread = @unread_notices(firsts)
   var reissues = List<Reissue>(), matches = 0
   for done, first in firsts {
     invariant reissues.size == done and every i in 0..done {
@@ -30,7 +30,7 @@ fn State.plan(self, correction: Correction) -> List<Reissue> {
     }
 
     effect = correction.effect_on(@circular(first).scope)
-    letters = @letters(first, effect, holders, waiting[first])
+    letters = @letters(first, effect, holders, by_agent(unread[first]))
     for _, letter in letters { matches += letter.named.size }
     if matches > max_reissued_matches { fail Rejection.too_many(:matches) }
 
@@ -89,36 +89,53 @@ fn add_holder(edit holders: Holders, agent: Frozen<Text>, subscriptions: [Subscr
   }
 }
 
-// The number of each agent's waiting notice of one circular.
-type Waiting = Map<Text, Int>
+// There may be millions of these, so an agent's all share one copy of the name.
+data Unread { agent: Frozen<Text>, number: Int }
 
-fn State.waiting_notices(self, firsts: [Int]) -> Map<Int, Waiting> {
+// Returns the waiting notices of each of these circulars.
+fn State.unread_notices(self, firsts: [Int]) -> Map<Int, List<Unread>> {
   claim every first in firsts {
-    result.get(first) is some(waiting) and @is_all_waiting(first, waiting)
+    result.get(first) is some(unread) and @is_all_unread(first, unread)
   }
 
-  var found = Map.of(firsts, first => (first, Waiting()))
+  var found = Map.of(firsts, first => (first, List<Unread>())), name = Frozen.of(Text(""))
   for row in @inboxes.all() {
     invariant every first in firsts { found.has(first) }
-    invariant every first, waiting in found {
-      every agent, number in waiting { @circular_of(agent, number) == first }
+    invariant every first, unread in found {
+      every notice in unread { @circular_of(notice.agent, notice.number) == first }
     }
 
     invariant every agent: Text {
       every number: Int {
-        if @circular_of(agent, number) is some(first) and found.get(first) is some(waiting) {
-          waiting.has(agent) or _rest.rows_left().has((agent, number))
+        if @circular_of(agent, number) is some(first) and found.get(first) is some(unread) {
+          is_among(unread, agent) or _rest.rows_left().has((agent, number))
         }
       }
     }
 
     (agent, number) = row.key()
-    if edit found.get(row.value().reissue_of else number) is some(waiting) {
-      waiting[agent] = number
+    if name.bytes != agent.bytes { name = Frozen.of(agent) }
+    if edit found.get(row.value().reissue_of else number) is some(unread) {
+      unread.push(Unread { agent: name, number })
     }
   }
 
   found
+}
+
+// The number of each agent's waiting notice of one circular.
+type Waiting = Map<Text, Int>
+
+fn by_agent(unread: [Unread]) -> Waiting {
+  claim every notice in unread { result.has(notice.agent) }
+  claim every agent, number in result {
+    any notice in unread { notice.agent == agent and notice.number == number }
+  }
+
+  var waiting = Waiting()
+  for notice in unread { waiting[notice.agent] = notice.number }
+
+  waiting
 }
 
 fn State.letters(

@@ -119,7 +119,26 @@ def many_reissues():
             )
 
 
+def full_inboxes():
+    """A million notices wait, in a third of the memory, and all of their circulars are reissued."""
+    agents, circulars = 2_000, 500
+    with running(range(agents), "inboxes", STET_MEMORY="64M"):
+        desk = Client("STAFF", "desk")
+        desk.expect("EDITION 1\nADD a,b\nEND", "OK")
+        desk.expect("EDITION 2 AFTER 1\nEND", "OK")
+        for n in range(agents):
+            Client("AGENT", n).expect("SUBSCRIBE 1 a", "OK")
+        publish_all(desk, [f"C{n} 2 a" for n in range(circulars)])
+
+        desk.expect("CORRECT 2\nRETIRE a\nADD a\nEND", "ERR too-many matches")
+        desk.expect_listing(
+            "CORRECT 2\nMERGE a,b INTO a\nEND",
+            [f"{circulars + 1 + n} C{n} 0" for n in range(circulars)],
+        )
+
+
 too_many_matches()
 largest_change()
 many_circulars()
 many_reissues()
+full_inboxes()

@@ -23,6 +23,19 @@ spec fn has_earlier(agents: Set<Text>, holders: Holders, category: Category, fir
   }
 }
 
+spec fn is_among(unread: [Unread], agent: Text) -> Bool {
+  any notice in unread { notice.agent == agent }
+}
+
+spec fn State.is_all_unread(self, first: Int, unread: [Unread]) -> Bool {
+  (every notice in unread { @circular_of(notice.agent, notice.number) == first })
+    and every agent: Text {
+      every number: Int {
+        if @circular_of(agent, number) == first { is_among(unread, agent) }
+      }
+    }
+}
+
 spec fn State.is_all_waiting(self, first: Int, waiting: Waiting) -> Bool {
   (every agent, number in waiting { @circular_of(agent, number) == first }) and every agent: Text {
     every number: Int {
