@@ -1187,6 +1187,8 @@ test "the server agrees with a plain broker through one correction after another
   }
 
   actions.append([:publish(0, :one(1)), :publish(3, :all_but(3)), :publish(1, :one(3))])
+  for year in 0..=3 { actions.push(:subscribe(:amala, year, :all_but(3))) }  // just too late
+
   for round in rounds {
     actions.extend(round.before)
     actions.push(:correct(round.year, round.choice))
