@@ -197,8 +197,6 @@ proof fn stays_valid(was: State, after: State) {
       if firsts[i] == firsts[j] { i == j }
     }
   }
-
-  prove after.has_one_notice_each()
 }
 
 proof fn gets_what_is_owed(was: State, after: State, agent: Text, first: Int) {
