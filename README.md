@@ -110,7 +110,7 @@ END
 ```
 `REISSUE` gives the circular's first number. There's a `MATCH` for each subscription that counts and is reached now, was reached just before, or was named in the replaced notice. If none is reached now, the notice is `no-longer`. Any other waiting notice keeps its number, and shows its chains by the corrected tables.
 
-A correction is one change, and other writes wait for it. It looks at every circular. With 100 editions that each renumber 10,000 codes, it takes about a second and 100 MB, and about 0.1 s more for each circular that's for every code. It also needs about 20 bytes for each waiting notice of a circular that it reissues. If that doesn't fit, the connection is reset and nothing changes.
+A correction is one change, and other writes wait for it. It looks at every circular. With 100 editions that each renumber 10,000 codes, it takes about a second and 100 MB, and about 0.1 s more for each circular that's for every code. It also needs about 20 bytes for each waiting notice of a circular that it reissues, and over 100 for each notice that it makes. If that doesn't fit, the connection is reset and nothing changes.
 
 Data from before there was a `CORRECT` opens as it is, but that older build can't open it again afterward, so take a backup first.
 

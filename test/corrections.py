@@ -120,9 +120,9 @@ def many_reissues():
 
 
 def full_inboxes():
-    """A million notices wait, in a third of the memory, and all of their circulars are reissued."""
+    """A million notices wait, in a quarter of the memory, and all of their circulars are reissued."""
     agents, circulars = 2_000, 500
-    with running(range(agents), "inboxes", STET_MEMORY="64M"):
+    with running(range(agents), "inboxes", STET_MEMORY="96M"):
         desk = Client("STAFF", "desk")
         desk.expect("EDITION 1\nADD a,b\nEND", "OK")
         desk.expect("EDITION 2 AFTER 1\nEND", "OK")
