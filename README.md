@@ -112,6 +112,8 @@ END
 
 A correction is one change, and other writes wait for it. It looks at every circular. With 100 editions that each renumber 10,000 codes, it takes about a second and 100 MB, and about 0.1 s more for each circular that's for every code. It also needs about 20 bytes for each waiting notice of a circular that it reissues, and over 100 for each notice that it makes. If that doesn't fit, the connection is reset and nothing changes.
 
+A correction whose reissues would have over 100,000 matches gets `ERR too-many matches`, and changes nothing. Correct fewer rows at a time, sending the whole table each time with the other rows as they were. Where one row is too much, publish for the old code too, in its own edition and under another reference, and ask its holders to subscribe to the new one.
+
 Data from before there was a `CORRECT` opens as it is, but that older build can't open it again afterward, so take a backup first.
 
 ### Agents who have left
