@@ -81,6 +81,7 @@ Requests and replies are lines of UTF-8. A code, an edition's name and a circula
 | Agent | `SUBSCRIPTIONS` | Lists them |
 | Agent | `LISTEN` | Sends every unacknowledged notice, and then new ones as they come. Requests still work, and their replies come between notices |
 | Agent | `ACK number` | Acknowledges one notice, so that it isn't sent again |
+| Agent | `DONE reference` | Acknowledges the agent's notice of that circular, unless it's a reissue, and replies `OK number` with the notice's number, or `OK 0` if it acknowledged nothing. It's safe to repeat |
 
 ### Tables
 A table's rows are `MOVE code TO code`, `SPLIT code INTO codes`, `MERGE codes INTO code`, `RETIRE codes` and `ADD codes`, and `#` begins a comment. They all take effect together, and a code that no row names is kept as it was.
@@ -96,6 +97,11 @@ END
 There's a `MATCH` for each subscription that the circular reaches, and the notice is `certainly` if any of them is. Its chain runs from the subscription to one of the circular's codes, with a step for each edition. Toward a newer edition, a change is `kept-as`, `moved-to`, `split-into`, `merged-into` or `regrouped-into`, which is a split and a merge at once. Toward an older one, each ends in `-from`.
 
 A script can send its sign-in and `LISTEN`, and close its sending side. It gets the reply to each request and every notice that's waiting, and then the broker closes the connection. Nothing is acknowledged for it. If a correction replaces one of those notices first, it gets the reissue.
+
+### Acknowledging by reference
+`DONE FZ/14` works on any of the agent's connections, listening or not. The reference has to match exactly, case included, and one that's all digits is never taken for a notice's number. The reply is `OK 0` if there's no such circular, or the agent has no notice of it waiting.
+
+It's also `OK 0` if their waiting notice is a reissue, which stays until they `ACK` its number. Otherwise a client's confirmation of the earlier notice, or a script's retry, could clear a correction that nobody had read.
 
 ### Correcting a table
 Read the table with `TABLE`, and send the whole of the right one with `CORRECT`. It's checked as `EDITION`'s is, against the edition before. Only the latest edition can gain or lose codes, and it can't lose one that a circular, a subscription or a waiting notice names.

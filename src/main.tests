@@ -985,6 +985,119 @@ test "a script gets the reissue of a notice that's replaced before its turn" {
   })
 }
 
+// ## Acknowledging by reference
+
+// Amal has notices 1 to 3, and Bilal has notice 1. The third circular's reference is "1".
+fn with_three_circulars(scenario: fn()) {
+  with_server(() => {
+    for name in ["amal", "bilal"] { sign_in_agent(name, name) }
+
+    expect send("desk", "EDITION 2024\nADD 5610,7310\nEND") == "OK"
+    table = "SPLIT 5610 INTO 5611,5612\nMOVE 7310 TO 7311"
+    expect send("desk", "EDITION 2025 AFTER 2024\n{table}\nEND") == "OK"
+    expect send("amal", "SUBSCRIBE 2024 5610,7310") == "OK"
+    expect send("bilal", "SUBSCRIBE 2025 5612") == "OK"
+    expect send("desk", "PUBLISH FZ/14 2025 5612 Cafés.") == "OK 1"
+    expect send("desk", "PUBLISH FZ/15 2025 7311 Signs.") == "OK 2"
+    expect send("desk", "PUBLISH 1 2025 5611 Menus.") == "OK 3"
+    scenario()
+  })
+}
+
+fn done_on_a_new_connection() {
+  expect numbers_in(send("amal", "LISTEN")) == [1, 2, 3]
+  close("amal")
+  sign_in_agent("amal", "amal")
+  expect send("amal", "DONE FZ/14") == "OK 1"
+  expect waiting_for("amal") == [2, 3] and waiting_for("bilal") == [1]
+  expect send("desk", "AGENTS") == "OK 2\n2 2 token amal\n1 1 token bilal"
+}
+
+fn done_with_nothing_to_acknowledge() {
+  for reference in ["FZ/14", "fz/15", "FZ/99", "2"] {
+    expect send("amal", "DONE {reference}") == "OK 0"
+  }
+
+  expect send("bilal", "DONE FZ/15") == "OK 0"
+  expect waiting_for("amal") == [2, 3] and waiting_for("bilal") == [1]
+}
+
+fn done_before_a_crash() {
+  expect send("amal", "DONE 1") == "OK 3"
+  restart_with(["amal", "bilal"])
+  expect waiting_for("amal") == [2]
+  for name in ["amal", "bilal"] {
+    close(name)
+    sign_in_agent(name, name)
+  }
+}
+
+fn done_while_listening() {
+  expect numbers_in(send("bilal", "LISTEN")) == [1]
+  expect send("bilal", "DONE FZ/14") == "OK 1"
+  expect send("desk", "PUBLISH FZ/16 2025 5612 Tea.") == "OK 4"
+  expect receive("bilal") == """
+    NOTICE 4 certainly FZ/16 2025 5612 Tea.
+    MATCH certainly 2025:5612
+    END
+    """
+}
+
+fn done_after_unsubscribe_or_ack() {
+  expect send("amal", "UNSUBSCRIBE 2024 7310\nDONE FZ/15") == "OK\nOK 2"
+  expect send("amal", "ACK 4\nDONE FZ/16") == "OK\nOK 0"
+  expect inbox_of("amal") == "" and waiting_for("bilal") == [4]
+}
+
+fn done_refused() {
+  for request in ["DONE", "DONE FZ/16 FZ/14", "DONE FZ/16,FZ/14", "DONE FZ:16"] {
+    expect send("bilal", request) == "ERR syntax"
+  }
+
+  expect send("desk", "DONE FZ/16") == "ERR forbidden"
+  for who in ["bilal", "desk"] { expect send(who, "EDITIONS") == "OK 2\n2024\n2025" }
+
+  expect waiting_for("bilal") == [4]
+}
+
+test "DONE acknowledges the agent's own notice of the circular with just that reference" {
+  with_three_circulars(() => {
+    done_on_a_new_connection()
+    done_with_nothing_to_acknowledge()
+    done_before_a_crash()
+    done_while_listening()
+    done_after_unsubscribe_or_ack()
+    done_refused()
+  })
+}
+
+const without_the_move = "SPLIT 5610 INTO 5611,5612; RETIRE 7310; ADD 7311"
+
+test "a DONE that's late or repeated doesn't clear a reissue, even one that's been sent" {
+  with_three_circulars(() => {
+    is_repeated = each(false, true)
+    if is_repeated { expect send("amal", "DONE FZ/15") == "OK 2" }
+    expect correct("2025", without_the_move) == "OK 1\n4 FZ/15 1"
+
+    is_sent = each(false, true)
+    if is_sent { expect numbers_in(send("amal", "LISTEN")) == [1, 3, 4] }
+    expect send("amal", "DONE FZ/15") == "OK 0"
+    expect waiting_for("amal") == [1, 3, 4]
+
+    expect send("amal", "ACK 4") == "OK"
+    expect waiting_for("amal") == [1, 3]
+  })
+}
+
+test "DONE still clears a notice whose circular was reissued only to others" {
+  with_three_circulars(() => {
+    expect correct("2025", "MOVE 5610 TO 5612; ADD 5611; MOVE 7310 TO 7311")
+      == "OK 2\n4 FZ/14 1\n5 1 1"
+    expect send("bilal", "DONE FZ/14") == "OK 1"
+    expect waiting_for("amal") == [2, 4, 5] and inbox_of("bilal") == ""
+  })
+}
+
 // ## Privacy
 
 // Returns all that Amal is sent, while another agent sends `secret` before each of her requests.

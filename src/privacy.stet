@@ -25,8 +25,8 @@ fn try_query(saved: State, query: Query) -> Outcome {
 
 fn is_for_another(write: Write, agent: Str) -> Bool {
   match write {
-    :subscribe(name, ..) | :unsubscribe(name, ..) | :acknowledge(name, _) | :remove(name, _) =>
-      name != agent
+    :subscribe(name, ..) | :unsubscribe(name, ..) | :remove(name, _) => name != agent
+    :acknowledge(name, _) | :done(name, _) => name != agent
     :edition(..) | :correct(..) | :publish(..) => false
   }
 }

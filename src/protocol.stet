@@ -6,7 +6,7 @@ import ./rejection { Rejection }
 pub const max_line_size = 64 << 10
 
 const commands = "EDITIONS CODES TABLE EDITION CORRECT PUBLISH AGENTS REMOVE "
-  + "SUBSCRIBE UNSUBSCRIBE SUBSCRIPTIONS LISTEN ACK"
+  + "SUBSCRIBE UNSUBSCRIBE SUBSCRIPTIONS LISTEN ACK DONE"
 
 pub type Request = query(Query) | staff(StaffRequest) | agent(AgentRequest)
 
@@ -25,6 +25,7 @@ pub type AgentRequest =
   | subscriptions
   | listen
   | acknowledge(Int)
+  | done(Reference)
 
 // Returns none if the line doesn't begin with a command.
 pub fn parse_request(line: [u8]) -> Request? {
@@ -51,6 +52,7 @@ pub fn parse_request(line: [u8]) -> Request? {
     ["SUBSCRIPTIONS"] => :agent(:subscriptions)
     ["LISTEN"] => :agent(:listen)
     ["ACK", number] => :agent(:acknowledge(number.to_int() else fail Rejection.syntax))
+    ["DONE", word] => :agent(:done(Reference.of(word) else fail Rejection.syntax))
     else => fail Rejection.syntax
   }
 }

@@ -41,6 +41,11 @@ test "the name to remove is the rest of the line" {
   expect parse_request(each("REMOVE", "REMOVE  ", "AGENTS amal")) fails :syntax
 }
 
+test "DONE takes one reference, which stays as it's written" {
+  expect parse_request(" DONE \t007 ") == :agent(:done("007"))
+  expect parse_request("DONE {each("", "a b", "a,b", "+1", "é", "x".repeat(33))}") fails :syntax
+}
+
 test "a command with a bad argument is a syntax error, and any other line isn't a command" {
   line = each("CODES 20:24", "PUBLISH C:1 2024 a x", "SUBSCRIBE 2024 a b", "ACK one", "LISTEN 1")
   expect parse_request(line) fails :syntax
@@ -55,7 +60,7 @@ test "bytes that aren't UTF-8 are refused" {
 test "only a line's first word decides whether it's a command" (start: List<u8>, rest: List<u8>) {
   named = [
     "EDITIONS", "CODES", "EDITION", "PUBLISH", "SUBSCRIBE", "UNSUBSCRIBE", "SUBSCRIPTIONS",
-    "LISTEN", "ACK", "AGENTS", "REMOVE", "TABLE", "CORRECT",
+    "LISTEN", "ACK", "AGENTS", "REMOVE", "TABLE", "CORRECT", "DONE",
   ]
   line = concat([start, each(named), " ", rest])
   is_taken = (parse_request(line) is not none) catch _ { true }

@@ -649,6 +649,22 @@ pub fn State.acknowledge(edit self, agent: Str, number: Int) {
   @inboxes.remove((agent, number))
 }
 
+// Returns the number of the notice that it acknowledged, or 0. A reissue has a number of its own,
+// and is left waiting, since a late or repeated request may be meant for the notice before it.
+pub fn State.acknowledge_circular(edit self, agent: Str, reference: Reference) -> Int {
+  (first, _) = @circulars.find(it => it.reference, reference) else return 0
+  if not @inboxes.has((agent, first)) { return 0 }
+  @acknowledge(agent, first)
+  first
+}
+
+// Whether the agent has this notice waiting, and it's of that circular and isn't a reissue.
+pub spec fn State.is_original_notice(self, agent: Str, number: Int, reference: Reference) -> Bool {
+  @inboxes.row((agent, number)) is some(delivery)
+    and delivery.reissue_of is none
+    and @circulars.row(number)?.reference == reference
+}
+
 // ## Agents
 
 // Returns the next name, in byte order, of an agent who has a subscription or a waiting notice.

@@ -364,6 +364,7 @@ fn respond_to_agent(
       "OK\n"
     }
     :acknowledge(number) => writes.save(:acknowledge(agent, number))
+    :done(reference) => writes.save(:done(agent, reference))
   }
 }
 
@@ -372,6 +373,7 @@ spec fn is_asked(agent: Str, request: AgentRequest, write: Write) -> Bool {
     :subscribe(name, edition, codes) => name == agent and request == :subscribe(edition, codes)
     :unsubscribe(name, edition, codes) => name == agent and request == :unsubscribe(edition, codes)
     :acknowledge(name, number) => name == agent and request == :acknowledge(number)
+    :done(name, reference) => name == agent and request == :done(reference)
     :edition(..) | :correct(..) | :publish(..) | :remove(..) => false
   }
 }

@@ -13,6 +13,7 @@ pub type Write =
   | subscribe(agent: Text, edition: EditionName, codes: Set<Code>)
   | unsubscribe(agent: Text, edition: EditionName, codes: Set<Code>)
   | acknowledge(agent: Text, number: Int)
+  | done(agent: Text, reference: Reference)
   | remove(agent: Text, numbers: List<Int>)  // all of their subscriptions, and these notices
 
 // Returns the reply, once the change is on disk.
@@ -32,13 +33,16 @@ pub fn apply(edit state: State, write: Write) -> Text {
   claim if (old state).is_valid() { state.is_valid() }
   claim if fails { identical(state, old state) }
 
-  // A waiting notice stays as it is, unless its own agent acknowledges that number or is removed,
-  // or a correction replaces it with a reissue.
+  // A waiting notice stays as it is, unless its own agent acknowledges it or is removed, or a
+  // correction replaces it with a reissue. A reissue can only be acknowledged by its number.
   claim every agent: Text {
     every number: Int {
       (old state).waiting(agent, number).is_empty()
         or state.waiting(agent, number) == (old state).waiting(agent, number)
         or (write is :acknowledge(asker, asked) and asker == agent and asked == number)
+        or (write is :done(asker, reference)
+          and asker == agent
+          and (old state).is_original_notice(agent, number, reference))
         or (write is :remove(removed, _) and removed == agent)
         or (write is :correct(..)
           and (not (old state).is_valid() or state.has_replaced(old state, agent, number)))
@@ -96,6 +100,11 @@ pub fn apply(edit state: State, write: Write) -> Text {
       :subscribe(agent, edition, codes) => State.subscribe(_, agent, edition, codes) returned _
       :unsubscribe(agent, edition, codes) => State.unsubscribe(_, agent, edition, codes) returned _
       :acknowledge(agent, number) => state.waiting(agent, number).is_empty()
+      :done(agent, reference) => {
+        any State.acknowledge_circular(_, given_agent, given_reference) returned number {
+          given_agent == agent and given_reference == reference and result == "OK {number}\n"
+        }
+      }
       :remove(agent, numbers) => State.remove(_, agent, numbers) returned _
     }
   }
@@ -109,6 +118,7 @@ pub fn apply(edit state: State, write: Write) -> Text {
     :subscribe(agent, edition, codes) => state.subscribe(agent, edition, codes)
     :unsubscribe(agent, edition, codes) => state.unsubscribe(agent, edition, codes)
     :acknowledge(agent, number) => state.acknowledge(agent, number)
+    :done(agent, reference) => return "OK {state.acknowledge_circular(agent, reference)}\n"
     :remove(agent, numbers) => state.remove(agent, numbers)
   }
 
