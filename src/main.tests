@@ -1119,6 +1119,7 @@ fn sent_to_amal(secret: Str) -> List<Text> {
       "SUBSCRIPTIONS",
       "EDITIONS\nCODES 2024",
       "LISTEN",
+      "DONE C4\nDONE C5\nDONE C99",
     ]
     for index, request in requests {
       _ = send("amala", secret)
@@ -1155,9 +1156,13 @@ test "the numbers that a correction uses don't depend on what another agent hold
 test "nothing that an agent is sent depends on what another holds or acknowledges" {
   alone = sent_to_amal("EDITIONS")
   expect numbers_in(alone[9]) == [9, 5, 7, 9]
+  expect alone[10] == "OK 5\nOK 0\nOK 0"
 
-  secret =
-    each("SUBSCRIBE 2024 4711,5610\nLISTEN", "SUBSCRIBE 2026 5630\nACK 5\nUNSUBSCRIBE 2024 5610")
+  secret = each(
+    "SUBSCRIBE 2024 4711,5610\nLISTEN",
+    "SUBSCRIBE 2026 5630\nACK 5\nUNSUBSCRIBE 2024 5610",
+    "SUBSCRIBE 2026 5630\nDONE C4",
+  )
   expect sent_to_amal(secret) == alone
 }
 
@@ -1172,6 +1177,9 @@ fn Codes.list(self) -> List<Number> {
   }
 }
 
+// This is high enough for a circular that comes after some reissues.
+type FirstNumber = Int where 1 <= it <= 6
+
 type Action =
   | add_edition
   | subscribe(Agent, Year, Codes)
@@ -1179,6 +1187,7 @@ type Action =
   | publish(Year, Codes)
   | correct(Year, Choice)
   | acknowledge(Agent, Number)
+  | done(Agent, FirstNumber)
   | remove(Agent)
   | switch_token(Agent)
   | lose_power
@@ -1228,7 +1237,10 @@ fn check_feeds(broker: Broker, from: Int) {
 }
 
 fn take_action(edit broker: Broker, action: Action) {
-  if action is :subscribe(agent, _, _) | :unsubscribe(agent, _, _) | :acknowledge(agent, _)
+  if action is :subscribe(agent, _, _)
+        | :unsubscribe(agent, _, _)
+        | :acknowledge(agent, _)
+        | :done(agent, _)
       and not broker.with_tokens().has(agent) {
     return
   }
@@ -1239,6 +1251,7 @@ fn take_action(edit broker: Broker, action: Action) {
     :unsubscribe(agent, year, codes) =>
       check(agent.name, broker.unsubscribe(agent, year, codes.list()))
     :acknowledge(agent, number) => check(agent.name, broker.acknowledge(agent, number))
+    :done(agent, first) => check(agent.name, broker.done(agent, first))
     :publish(year, codes) => {
       number = broker.next_number()
       check("desk", broker.publish(year, codes.list()))

@@ -205,6 +205,17 @@ pub fn Broker.acknowledge(edit self, agent: Agent, number: Int) -> Exchange {
   Exchange { request: "ACK {number}", reply: "OK" }
 }
 
+// It's for the circular that was first published under that number, if there is one.
+pub fn Broker.done(edit self, agent: Agent, first: Int) -> Exchange {
+  request = "DONE C{first}"
+  found = @waiting.find_where(notice => {
+    notice.agent == agent and notice.circular.first == first and not notice.is_reissue()
+  })
+
+  at = found else return Exchange { request, reply: "OK 0" }
+  Exchange { request, reply: "OK {@waiting.remove(at).number}" }
+}
+
 pub fn Broker.with_tokens(self) -> List<Agent> {
   Agent.all.filter(agent => not @without_tokens.has(agent))
 }
@@ -246,11 +257,13 @@ pub fn Broker.notices(self, agent: Agent, from: Int) -> List<Text> {
     .flat_map(notice => notice.lines(@chosen))
 }
 
+fn Waiting.is_reissue(self) -> Bool { @number != @circular.first }
+
 fn Waiting.lines(self, chosen: [Int]) -> List<Text> {
   marks = @named.map(category => @circular.mark(chosen, category))
   overall = ["certainly", "possibly"].first_where(mark => marks.has(mark)) else "no-longer"
   var lines: List<Text> = ["NOTICE {@number} {overall} {@circular.text()}"]
-  if @number != @circular.first { lines.push("REISSUE {@circular.first}") }
+  if @is_reissue() { lines.push("REISSUE {@circular.first}") }
   for i, held in @named { lines.push("MATCH {marks[i]} {held.year}:{held.code}") }
 
   lines + ["END"]
