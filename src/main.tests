@@ -1098,6 +1098,39 @@ test "DONE still clears a notice whose circular was reissued only to others" {
   })
 }
 
+test "whatever fails, a DONE removes nothing but its own notice, and for good once it's answered" {
+  with_three_circulars(() => {
+    reply = simulate(() => send("amal", "DONE FZ/14"))
+    power_loss()
+    start([])
+    waiting = waiting_for("amal")
+    expect waiting == [2, 3] or (waiting == [1, 2, 3] and not reply.starts_with("OK"))
+
+    sign_in_agent("again", "amal")
+    expect send("again", "DONE FZ/14") == if waiting.has(1) { "OK 1" } else { "OK 0" }
+    expect waiting_for("amal") == [2, 3] and waiting_for("bilal") == [1]
+  })
+}
+
+test "of an agent's DONEs that race, just one gets the number, and so does another agent's" {
+  with_three_circulars(() => {
+    sign_in_agent("phone", "amal")
+    names = ["amal", "phone", "bilal"]
+    replies = simulate(only: [], () => tasks.map(names, name => send(name, "DONE FZ/14")))
+    expect replies[..2].sorted() == ["OK 0", "OK 1"] and replies[2] == "OK 1"
+    expect waiting_for("amal") == [2, 3] and inbox_of("bilal") == ""
+  })
+}
+
+test "a DONE that races a correction leaves the reissue" {
+  with_three_circulars(() => {
+    requests = [("amal", "DONE FZ/15"), ("desk", correction("2025", without_the_move))]
+    replies = simulate(only: [], () => tasks.map(requests, ((name, line)) => send(name, line)))
+    expect replies[0] is "OK 2" | "OK 0" and replies[1] == "OK 1\n4 FZ/15 1"
+    expect waiting_for("amal") == [1, 3, 4]
+  })
+}
+
 // ## Privacy
 
 // Returns all that Amal is sent, while another agent sends `secret` before each of her requests.
