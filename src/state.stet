@@ -130,6 +130,7 @@ spec fn State.are_inboxes_sound(self) -> Bool {
 
 spec fn State.is_sound(self, number: Int, delivery: Delivery) -> Bool {
   @circulars.row(delivery.reissue_of else number) is some(circular)
+    and (delivery.reissue_of is none or @circulars.row(number) is none)
     and (delivery.reissue_of is not none
       or reaches_all(@saved_editions(), circular.scope, delivery.named))
 }
@@ -652,6 +653,31 @@ pub fn State.acknowledge(edit self, agent: Str, number: Int) {
 // Returns the number of the notice that it acknowledged, or 0. A reissue has a number of its own,
 // and is left waiting, since a late or repeated request may be meant for the notice before it.
 pub fn State.acknowledge_circular(edit self, agent: Str, reference: Reference) -> Int {
+  claim identical(self, State { ..old self, inboxes: @inboxes })
+
+  // It finds the agent's notice of that circular, unless they have none or it's a reissue.
+  claim if (old self).is_valid() {
+    every number: Int {
+      (old self).is_original_notice(agent, number, reference) == (result != 0 and number == result)
+    }
+  }
+
+  // That notice is no longer waiting, and no other is touched.
+  claim result == 0 or @inboxes.row((agent, result)) is none
+  claim if (old self).is_valid() and result == 0 { identical(self, old self) }
+  claim every key: (Text, Int) {
+    (key.0 == agent and key.1 == result) or identical(@inboxes.row(key), (old @inboxes).row(key))
+  }
+
+  // Nobody loses the news of a correction.
+  claim if (old self).is_valid() {
+    every key: (Text, Int) {
+      if (old @inboxes).row(key) is some(delivery) and delivery.reissue_of is not none {
+        @inboxes.row(key) == delivery
+      }
+    }
+  }
+
   (first, _) = @circulars.find(it => it.reference, reference) else return 0
   if not @inboxes.has((agent, first)) { return 0 }
   @acknowledge(agent, first)

@@ -42,7 +42,8 @@ pub fn apply(edit state: State, write: Write) -> Text {
         or (write is :acknowledge(asker, asked) and asker == agent and asked == number)
         or (write is :done(asker, reference)
           and asker == agent
-          and (old state).is_original_notice(agent, number, reference))
+          and (not (old state).is_valid()
+            or (old state).is_original_notice(agent, number, reference)))
         or (write is :remove(removed, _) and removed == agent)
         or (write is :correct(..)
           and (not (old state).is_valid() or state.has_replaced(old state, agent, number)))
@@ -102,7 +103,10 @@ pub fn apply(edit state: State, write: Write) -> Text {
       :acknowledge(agent, number) => state.waiting(agent, number).is_empty()
       :done(agent, reference) => {
         any State.acknowledge_circular(_, given_agent, given_reference) returned number {
-          given_agent == agent and given_reference == reference and result == "OK {number}\n"
+          given_agent == agent
+            and given_reference == reference
+            and result == "OK {number}\n"
+            and (number == 0 or state.waiting(agent, number).is_empty())
         }
       }
       :remove(agent, numbers) => State.remove(_, agent, numbers) returned _
