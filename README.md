@@ -146,7 +146,8 @@ Notices never expire, so an agent who has left goes on collecting them, at about
 - **Tables.** An accepted table is applied to the latest edition, and saved after it. The new edition has exactly the codes that the table gives out and the earlier ones that it doesn't name. A code leads exactly where the rows say, or to itself if they don't name it. No category is lost unless it's retired. A retired code leads nowhere and nothing leads to an added one, even if they share a number.
 - **Subscriptions.** `SUBSCRIBE` adds just the named codes and `UNSUBSCRIBE` drops just those, for that agent alone. One that's already held keeps its age. Nothing else changes a subscription, apart from that agent's removal.
 - **Publishing.** `PUBLISH` saves the circular as it was given, under the number in the reply. It goes into the inbox of every agent who holds a code that the saved editions connect to it, and no other. A repeat changes nothing. It's refused only for an unknown edition or code, or a different circular's reference.
-- **Waiting.** A notice leaves an inbox only by its own agent's `ACK` of that number, that agent's removal, or a reissue that names all that it did. No circular is ever changed or removed, only a correction changes an edition, and a refused write changes nothing. `LISTEN` starts from the agent's oldest waiting notice. The connection takes them in order, and moves past one only after sending it, whatever else the client asks for.
+- **Waiting.** A notice leaves an inbox only by its own agent's `ACK` of that number or `DONE` of that circular, that agent's removal, or a reissue that names all that it did. No circular is ever changed or removed, only a correction changes an edition, and a refused write changes nothing. `LISTEN` starts from the agent's oldest waiting notice. The connection takes them in order, and moves past one only after sending it, whatever else the client asks for.
+- **Acknowledging by reference.** If the agent has a notice of the circular waiting, and it isn't a reissue, `DONE` removes it and replies with its number. Otherwise it replies `OK 0` and changes nothing. It touches no other notice, and never a reissue.
 - **Correcting.** An accepted correction replaces just that edition, with the table applied to the one before, as under Tables. Only the latest edition's codes change, and it loses none that's in use. If the edition comes out as it was saved, nothing changes. Which corrections are refused is only tested.
 - **Reissuing.** Just the circulars whose relevance changes for some code are reissued, under the next numbers and in order of first publication. Each goes to just the agents, with just the matches, that are described above, and replaces their waiting notice. No other notice changes. So if the relevance changes for a subscription that counts, a notice names it under a number that no earlier notice had. The count of agents in the reply is only tested.
 - **Removing.** An agent is never removed if a token is found for their name. `REMOVE` changes only the named agent's subscriptions and notices, and says `OK` only once the saved state has none of them. Finding the token, and that a removal finishes, are only tested.
@@ -157,7 +158,7 @@ Notices never expire, so an agent who has left goes on collecting them, at about
 
 ### Where the proofs stop
 - They're about calls that return, and take the store's word for what its tables do. They don't rule out a panic, or say that a reply or a notice ever arrives.
-- Some start from saved data that's in order: editions are numbered without gaps, no number is ahead of the count, an agent has at most one notice of a circular, and each that isn't a reissue reaches its subscriptions. That's proved of a new broker and after every write, but isn't checked when the data is loaded.
+- Some start from saved data that's in order: editions are numbered without gaps, no number is ahead of the count, no reissue has a circular's own number, an agent has at most one notice of a circular, and each that isn't a reissue reaches its subscriptions. That's proved of a new broker and after every write, but isn't checked when the data is loaded.
 - The privacy proof is about the functions that make each reply (src/privacy.stet), so a new command that reads has to be added to it. It doesn't cover timing, or `ERR down` and `ERR busy` when the machine is full.
 
 ### Checked at run time
@@ -167,4 +168,4 @@ Every write is also checked, as it's made, not to change or remove a circular, r
 - Checking tokens, parsing, which tables are accepted, the exact quotas, which error a refusal gives, the text of listings and errors, including `TABLE`'s rows, reading older data, and who and what `AGENTS` counts.
 - Putting replies on the connection, waking a listener, sending a script its whole inbox, timeouts, time and memory, the room that's kept for staff, and surviving crashes and races.
 
-The tests compare the whole server with a plain broker (src/model.tests) through power failures, and what one agent is sent with and without another's data. test/largest.py runs the built broker with the most editions, codes, agents and subscriptions that it allows. test/corrections.py makes the costliest corrections, test/overtaken.py makes one while notices are being worked out, and test/upgrade.py makes one in an older build's data. test/crowd.py sends costly circulars to 2,000 listeners at once, test/departed.py clears out agents who have filled its memory, and test/greedy.py and test/room.py have one client, or many, try to keep the desk out. Nothing tests the slowing of wrong tokens, or clients at public addresses.
+The tests compare the whole server with a plain broker (src/model.tests) through power failures, and what one agent is sent with and without another's data. test/largest.py runs the built broker with the most editions, codes, agents and subscriptions that it allows. test/corrections.py makes the costliest corrections, test/overtaken.py makes one while notices are being worked out, and test/upgrade.py makes one in an older build's data. test/crowd.py sends costly circulars to 2,000 listeners at once, test/departed.py clears out agents who have filled its memory, test/done.py acknowledges by reference from an inbox that fills it, and test/greedy.py and test/room.py have one client, or many, try to keep the desk out. Nothing tests the slowing of wrong tokens, or clients at public addresses.
