@@ -143,21 +143,24 @@ Notices never expire, so an agent who has left goes on collecting them, at about
 | `denied`, `unknown`, `too-long`, `busy` | A bad sign-in, a line that isn't a command, a line over 64 KiB or a table over 2 MiB, or too many clients, wrong tokens or connections for one agent, who may have 32. These close the connection |
 
 ## What's proved
+Each rule about a command is proved of the code that carries it out. The steps around that are only tested: that it's the command which the client sent, that just its change is saved, and that `OK` is sent only once it's on disk.
+
 - **Tables.** An accepted table is applied to the latest edition, and saved after it. The new edition has exactly the codes that the table gives out and the earlier ones that it doesn't name. A code leads exactly where the rows say, or to itself if they don't name it. No category is lost unless it's retired. A retired code leads nowhere and nothing leads to an added one, even if they share a number.
 - **Subscriptions.** `SUBSCRIBE` adds just the named codes and `UNSUBSCRIBE` drops just those, for that agent alone. One that's already held keeps its age. Nothing else changes a subscription, apart from that agent's removal.
-- **Publishing.** `PUBLISH` saves the circular as it was given, under the number in the reply. It goes into the inbox of every agent who holds a code that the saved editions connect to it, and no other. A repeat changes nothing. It's refused only for an unknown edition or code, or a different circular's reference.
-- **Waiting.** A notice leaves an inbox only by its own agent's `ACK` of that number or `DONE` of that circular, that agent's removal, or a reissue that names all that it did. No circular is ever changed or removed, only a correction changes an edition, and a refused write changes nothing. `LISTEN` starts from the agent's oldest waiting notice. The connection takes them in order, and moves past one only after sending it, whatever else the client asks for.
+- **Publishing.** `PUBLISH` saves the circular as it was given, under the number in the reply. It goes into the inbox of every agent who holds a code that the saved editions connect to it, and no other. A repeat changes nothing. Given enough memory and disk, it's refused only for an unknown edition or code, or a different circular's reference.
+- **Waiting.** A notice leaves an inbox only if its own agent acknowledges it or is removed, or if a reissue replaces it and names all of its subscriptions. No circular is ever changed or removed, and only a correction changes an edition. A refused write changes nothing, but one that gets `ERR down` may have been saved.
+- **Listening.** `LISTEN` starts from the agent's oldest waiting notice. The connection takes them in order, and moves past one only after sending it, whatever else the client asks for.
 - **Acknowledging by reference.** If the agent has a notice of the circular waiting, and it isn't a reissue, `DONE` removes it and replies with its number. Otherwise it replies `OK 0` and changes nothing. It touches no other notice, and never a reissue.
 - **Correcting.** An accepted correction replaces just that edition, with the table applied to the one before, as under Tables. Only the latest edition's codes change, and it loses none that's in use. If the edition comes out as it was saved, nothing changes. Which corrections are refused is only tested.
-- **Reissuing.** Just the circulars whose relevance changes for some code are reissued, under the next numbers and in order of first publication. Each goes to just the agents, with just the matches, that are described above, and replaces their waiting notice. No other notice changes. So if the relevance changes for a subscription that counts, a notice names it under a number that no earlier notice had. The count of agents in the reply is only tested.
+- **Reissuing.** A circular is reissued exactly when its relevance changes for some code. Reissues take the next numbers, in order of first publication. Who gets each, and with which matches, is exactly as under Correcting a table, and it replaces their waiting notice. No other notice changes. So if the relevance changes for a subscription that counts, a notice names it under a number that no earlier notice had. The count of agents in the reply is only tested.
 - **Removing.** An agent is never removed if a token is found for their name. `REMOVE` changes only the named agent's subscriptions and notices, and says `OK` only once the saved state has none of them. Finding the token, and that a removal finishes, are only tested.
 - **Verdicts.** A match is `certainly` exactly when every way through the tables leads from the subscription to one of the circular's codes. So if a business's codes follow the tables, a circular that applies to it always reaches its code, and one that doesn't is never certain for its code. Later editions change no verdict.
-- **Notices.** A notice's text is as shown above, with one `MATCH` for each subscription that it names, and it's `certainly` just if one of them is. A match is `no-longer` just if the tables don't connect it, which only happens in a reissue. A notice is handed to the connection only if no table has been corrected since it was worked out. Each chain leads from the subscription to one of the circular's codes, by links of the saved editions or codes that they kept. A step is called a split just if its table also takes the older code elsewhere, and a merge just if it also brings another code to the newer one.
-- **Roles.** Once a connection has signed in, an agent's request never gets to the staff's commands, which include `CORRECT`, `AGENTS` and `REMOVE`, and reads and writes only under that agent's name. A write is made just as it was parsed, and its `OK` comes only after the store has taken it.
+- **Notices.** A notice's text is as shown above, with one `MATCH` for each subscription that it names, and it's `certainly` exactly when one of them is. A match is `no-longer` exactly when the tables don't connect it, which only happens in a reissue. A notice is handed to the connection only if no table has been corrected since it was worked out. Each chain leads from the subscription to one of the circular's codes, by links of the saved editions or codes that they kept. A step is called a split exactly when its table also takes the older code elsewhere, and a merge exactly when it also brings another code to the newer one.
+- **Roles.** Once a connection has signed in, an agent's request never gets to the staff's commands, which include `CORRECT`, `AGENTS` and `REMOVE`, and reads and writes only under that agent's name.
 - **Privacy.** An agent's listings, notices and replies to writes, including refusals, are the same whatever other agents hold or have acknowledged, and whether or not they've been removed. There are two exceptions. `ERR too-many agents` tells an agent with no subscriptions that 2,000 others have some. And an agent can see whether a correction was accepted, which may depend on what others hold.
 
 ### Where the proofs stop
-- They're about calls that return, and take the store's word for what its tables do. They don't rule out a panic, or say that a reply or a notice ever arrives.
+- They don't rule out a panic or running out of memory, or say that a reply or a notice ever arrives. They take the store's word for what its tables do.
 - Some start from saved data that's in order: editions are numbered without gaps, no number is ahead of the count, no reissue has a circular's own number, an agent has at most one notice of a circular, and each that isn't a reissue reaches its subscriptions. That's proved of a new broker and after every write, but isn't checked when the data is loaded.
 - The privacy proof is about the functions that make each reply (src/privacy.stet), so a new command that reads has to be added to it. It doesn't cover timing, or `ERR down` and `ERR busy` when the machine is full.
 
