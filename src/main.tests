@@ -985,6 +985,60 @@ test "a script gets the reissue of a notice that's replaced before its turn" {
   })
 }
 
+// Amal got FZ/1 through 2024's 7310. She then subscribed to its own code too, and so did Bilal.
+fn with_newer_subscriptions(scenario: fn()) {
+  with_server(() => {
+    for name in ["amal", "bilal"] { sign_in_agent(name, name) }
+
+    expect send("desk", "EDITION 2024\nADD 5610,7310\nEND") == "OK"
+    expect send("desk", "EDITION 2025 AFTER 2024\nMOVE 7310 TO 7311\nEND") == "OK"
+    expect send("amal", "SUBSCRIBE 2024 7310") == "OK"
+    expect send("desk", "PUBLISH FZ/1 2025 7311 Signs.") == "OK 1"
+    expect send("amal", "SUBSCRIBE 2025 5610,7311") == "OK"
+    expect send("bilal", "SUBSCRIBE 2025 7311") == "OK"
+    scenario()
+  })
+}
+
+fn unlink_the_old_code() {
+  expect correct("2025", "RETIRE 7310; ADD 7311") == "OK 1\n2 FZ/1 1"
+  expect send("amal", "DONE FZ/1") == "OK 0"
+  expect inbox_of("amal") == """
+    NOTICE 2 certainly FZ/1 2025 7311 Signs.
+    REISSUE 1
+    MATCH no-longer 2024:7310
+    MATCH certainly 2025:7311
+    END
+    """
+  expect inbox_of("bilal") == ""
+}
+
+fn link_it_again() {
+  expect send("amal", "ACK 2") == "OK"
+  expect correct("2025", "MOVE 7310 TO 7311") == "OK 1\n3 FZ/1 1"
+  expect inbox_of("amal") == """
+    NOTICE 3 certainly FZ/1 2025 7311 Signs.
+    REISSUE 1
+    MATCH certainly 2024:7310 moved-to 2025:7311
+    MATCH certainly 2025:7311
+    END
+    """
+}
+
+fn unlink_it_once_it_is_dropped() {
+  expect send("amal", "ACK 3\nUNSUBSCRIBE 2024 7310") == "OK\nOK"
+  expect correct("2025", "RETIRE 7310; ADD 7311") == "OK 1\n4 FZ/1 0"
+  expect inbox_of("amal") == "" and inbox_of("bilal") == ""
+}
+
+test "a reissue names a newer subscription that it reaches, but isn't sent for that alone" {
+  with_newer_subscriptions(() => {
+    unlink_the_old_code()
+    link_it_again()
+    unlink_it_once_it_is_dropped()
+  })
+}
+
 // ## Acknowledging by reference
 
 // Amal has notices 1 to 3, and Bilal has notice 1. The third circular's reference is "1".
