@@ -53,6 +53,9 @@ pub fn State.correct(edit self, name: EditionName, rows: [Row]) -> List<Reissued
   // Nobody is left misled, and the news has a number that no earlier notice had.
   claim if succeeds and (old self).is_valid() { @has_told_everyone_since(old self) }
 
+  // No reissue makes a circular look less relevant to its agent than it is.
+  claim if succeeds and (old self).is_valid() { @has_left_out_nothing_since(old self) }
+
   // Nobody loses a circular that was waiting.
   claim if succeeds and (old self).is_valid() { @has_lost_nothing_since(old self) }
 

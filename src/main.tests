@@ -1400,7 +1400,12 @@ test "the server agrees with a plain broker through one correction after another
   }
 
   actions.append([:publish(0, :one(1)), :publish(3, :all_but(3)), :publish(1, :one(3))])
-  for year in 0..=3 { actions.push(:subscribe(:amala, year, :all_but(3))) }  // just too late
+
+  // These come just too late. They're all that Amala has, but Bilal has older ones too.
+  for year in 0..=3 {
+    actions.push(:subscribe(:amala, year, :all_but(3)))
+    actions.push(:subscribe(:bilal, year, :one(Number((year + 1) % 3 + 1))))
+  }
 
   for round in rounds {
     actions.extend(round.before)

@@ -189,11 +189,15 @@ fn Broker.reissue(edit self, was: [Int], circular: Circular, agent: Agent) -> Bo
   }
 
   if counting.all(each => circular.mark(was, each) == circular.mark(@chosen, each)) { return false }
-  named = counting.filter(each => {
+  var named = counting.filter(each => {
     circular.mark(@chosen, each) != "no-longer"
       or circular.mark(was, each) != "no-longer"
       or replaced.has(each)
   })
+
+  for held in @held_by(agent) {
+    if circular.mark(@chosen, held.category) != "no-longer" { named.push_unique(held.category) }
+  }
 
   @waiting.retain(notice => notice.agent != agent or notice.circular != circular)
   @waiting.push(Waiting { agent, number: @last_number, circular, named })

@@ -101,6 +101,22 @@ spec fn State.has_told_everyone_since(self, was: State) -> Bool {
   }
 }
 
+// Whether each new notice names every subscription of its agent's that the circular now reaches.
+spec fn State.has_left_out_nothing_since(self, was: State) -> Bool {
+  every agent: Text {
+    every number: Int {
+      if number > was.numbers_used()
+          and @circular_of(agent, number) is some(first)
+          and @circulars.row(first) is some(circular) {
+        every held in @subscriptions_of(agent) {
+          verdict(@saved_editions(), circular.scope, held.category) is none
+            or @waiting(agent, number).has(held.category)
+        }
+      }
+    }
+  }
+}
+
 spec fn State.has_lost_nothing_since(self, was: State) -> Bool {
   every agent: Text {
     every number: Int {

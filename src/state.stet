@@ -8,7 +8,7 @@ import ./editions { Edition, Row }
 import ./names { Code, EditionName, Reference, Wording }
 import ./reach { Reach }
 import ./rejection { Rejection }
-import ./relevance { Category, Scope, overlapping, overlaps, reaches_all }
+import ./relevance { Category, Scope, overlapping, overlaps, reaches_all, verdict }
 
 const max_editions = 100
 
