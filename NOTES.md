@@ -16,12 +16,13 @@
 10. If a correction changes a circular's relevance to a subscription of mine that counts, I'm told. Acknowledging an earlier notice can't clear that. A subscription counts if my waiting notice of that circular names it, or if I hold it and made it before the circular was first published.
 11. `DONE` touches only my own notice of that one circular.
 12. Once `DONE` has given me a notice's number, that notice is no longer waiting, even after a crash.
+13. A reissue names every subscription that I held when it was made and that the corrected tables connect to the circular.
 
 ## Other rules
 - Editions form one line, in the order that they were added. Their names needn't be years, and don't decide the order.
 - A code is a plain label, and case matters. `0111` isn't `111`, and `47` doesn't include `4711`.
 - A subscription or a circular may use any edition, including a code that has since been retired.
-- A subscription gets the circulars that are published while it's held, and their reissues, and no earlier ones. Dropping it doesn't withdraw a notice that's already waiting.
+- A subscription gets the circulars that are published while it's held, and their reissues. It never brings an earlier one, though it's named in a reissue that another subscription brings. Dropping it doesn't withdraw a notice that's already waiting.
 - Subscribing twice, dropping a subscription that isn't held, and acknowledging a notice that isn't waiting are all answered `OK`, and do nothing.
 - If several chains connect a subscription to a circular, the notice shows one.
 - A merge loses the old categories for good. If A and B merge and are later split again, a circular for one part is only possibly relevant to holders of A and of B.
@@ -30,7 +31,7 @@
 - `TABLE` leaves out a row that changed nothing, such as `MOVE a TO a`. A number that's retired and given out again has both a `RETIRE` and an `ADD`.
 - `CORRECT` of an unknown edition gets `ERR no-edition` even if its table is malformed too.
 - Subscribing again to a held code doesn't make it newer, but dropping it and subscribing again does. Subscriptions that were saved before there was a `CORRECT` count as made before every circular.
-- A `no-longer` match is named by its notice like any other. So while that notice waits, the subscription counts, and its code is in use.
+- A `no-longer` match, or a reissue's match for a newer subscription, is named by its notice like any other. So while that notice waits, the subscription counts, and its code is in use. A reissue keeps the matches of the notice that it replaces, so it can have more than 500.
 - A circular's wording is one line, with no control characters. A list can't repeat a code.
 - Each of an agent's listening connections gets every notice. A second `LISTEN` starts again from the oldest unacknowledged one.
 - Notices never expire. An agent is known by name, so a new token keeps their subscriptions and notices, and taking a token away (which needs a restart) doesn't remove them.

@@ -114,7 +114,9 @@ MATCH no-longer 2024:7310
 MATCH possibly 2024:5610 split-into 2025:5612
 END
 ```
-`REISSUE` gives the circular's first number. There's a `MATCH` for each subscription that counts and is reached now, was reached just before, or was named in the replaced notice. If none is reached now, the notice is `no-longer`. Any other waiting notice keeps its number, and shows its chains by the corrected tables.
+`REISSUE` gives the circular's first number. There's a `MATCH` for each subscription that counts and is reached now, was reached just before, or was named in the replaced notice. There's also one for each other subscription that the agent holds, however new, if it's reached now. If none is reached now, the notice is `no-longer`. Any other waiting notice keeps its number, and shows its chains by the corrected tables.
+
+**Keep your old subscriptions when you move to a newer edition's codes.** An agent who has dropped the code that a circular came through, and has no notice of it waiting, isn't told of a correction, even if they now hold the circular's own code.
 
 A correction is one change, and other writes wait for it. It looks at every circular. With 100 editions that each renumber 10,000 codes, it takes about a second and 100 MB, and about 0.1 s more for each circular that's for every code. It also needs about 20 bytes for each waiting notice of a circular that it reissues, and over 100 for each notice that it makes. If that doesn't fit, the connection is reset and nothing changes.
 
@@ -152,7 +154,7 @@ Each rule about a command is proved of the code that carries it out. The steps a
 - **Listening.** `LISTEN` starts from the agent's oldest waiting notice. The connection takes them in order, and moves past one only after sending it, whatever else the client asks for.
 - **Acknowledging by reference.** If the agent has a notice of the circular waiting, and it isn't a reissue, `DONE` removes it and replies with its number. Otherwise it replies `OK 0` and changes nothing. It touches no other notice, and never a reissue.
 - **Correcting.** An accepted correction replaces just that edition, with the table applied to the one before, as under Tables. Only the latest edition's codes change, and it loses none that's in use. If the edition comes out as it was saved, nothing changes. Which corrections are refused is only tested.
-- **Reissuing.** A circular is reissued exactly when its relevance changes for some code. Reissues take the next numbers, in order of first publication. Who gets each, and with which matches, is exactly as under Correcting a table, and it replaces their waiting notice. No other notice changes. So if the relevance changes for a subscription that counts, a notice names it under a number that no earlier notice had. The count of agents in the reply is only tested.
+- **Reissuing.** A circular is reissued exactly when its relevance changes for some code. Reissues take the next numbers, in order of first publication. Who gets each, and with which matches, is exactly as under Correcting a table, and it replaces their waiting notice. No other notice changes. So if the relevance changes for a subscription that counts, a notice names it under a number that no earlier notice had. And a reissue names every subscription that its agent holds and that the corrected tables connect to the circular. The count of agents in the reply is only tested.
 - **Removing.** An agent is never removed if a token is found for their name. `REMOVE` changes only the named agent's subscriptions and notices, and says `OK` only once the saved state has none of them. Finding the token, and that a removal finishes, are only tested.
 - **Verdicts.** A match is `certainly` exactly when every way through the tables leads from the subscription to one of the circular's codes. So if a business's codes follow the tables, a circular that applies to it always reaches its code, and one that doesn't is never certain for its code. Later editions change no verdict.
 - **Notices.** A notice's text is as shown above, with one `MATCH` for each subscription that it names, and it's `certainly` exactly when one of them is. A match is `no-longer` exactly when the tables don't connect it, which only happens in a reissue. A notice is handed to the connection only if no table has been corrected since it was worked out. Each chain leads from the subscription to one of the circular's codes, by links of the saved editions or codes that they kept. A step is called a split exactly when its table also takes the older code elsewhere, and a merge exactly when it also brings another code to the newer one.

@@ -89,6 +89,7 @@ pub fn State.correct(edit self, name: EditionName, rows: [Row]) -> List<Reissued
 
   prove if was.is_valid() { @is_valid() } by { stays_valid(was, self) }
   prove if was.is_valid() { @has_told_everyone_since(was) } by { tells_everyone(was, self) }
+  prove if was.is_valid() { @has_left_out_nothing_since(was) } by { leaves_out_nothing(was, self) }
   prove if was.is_valid() { @has_lost_nothing_since(was) } by { loses_nothing(was, self) }
   reissued
 }

@@ -26,20 +26,23 @@ pub spec fn is_reissued(was: [Frozen<Edition>], now: [Frozen<Edition>], scope: S
 
 // The subscriptions that an agent's reissue names, which are none if they don't get it. Those that
 // count are the ones `named` by their waiting notice, and those held that are `older` than the
-// circular.
+// circular. A `newer` one is never the reason for a reissue, but is named if it's reached.
 pub spec fn reissue_matches(
   was: [Frozen<Edition>],
   now: [Frozen<Edition>],
   scope: Scope,
   named: [Category],
   older: [Category],
+  newer: [Category],
 ) -> [Category] {
   is_told = any held in named + older { is_changed(was, now, scope, held) }
   if not is_told { return [] }
-  named + older.filter(held => {
+  counting = named + older.filter(held => {
     (verdict(was, scope, held) is not none or verdict(now, scope, held) is not none)
       and not named.has(held)
   })
+
+  counting + newer.filter(held => verdict(now, scope, held) is not none and not named.has(held))
 }
 
 // ## Applying them
@@ -163,10 +166,17 @@ fn differing_codes(before: Verdicts, after: Verdicts) -> List<Code> {
     + after.keys().filter(code => not before.has(code))
 }
 
-pub fn Effect.matches(self, named: [Category], older: [Category]) -> List<Category> {
-  claim result == reissue_matches(@was, @now, @scope, named, older)
+pub fn Effect.matches(
+  self,
+  named: [Category],
+  older: [Category],
+  newer: [Category],
+) -> List<Category> {
+  claim result == reissue_matches(@was, @now, @scope, named, older, newer)
 
   if not named.any(held => @changes(held)) and not older.any(held => @changes(held)) { return [] }
   is_named = Set.of(named)
-  named + older.filter(held => @verdicts_for(held) != (none, none) and not is_named.has(held))
+  counting =
+    named + older.filter(held => @verdicts_for(held) != (none, none) and not is_named.has(held))
+  counting + newer.filter(held => @verdicts_for(held).1 is not none and not is_named.has(held))
 }

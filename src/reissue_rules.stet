@@ -36,6 +36,10 @@ spec fn State.held_before(self, agent: Str, first: Int) -> [Category] {
   @subscriptions_of(agent).filter(held => held.made_after < first).map(held => held.category)
 }
 
+spec fn State.held_since(self, agent: Str, first: Int) -> [Category] {
+  @subscriptions_of(agent).filter(held => held.made_after >= first).map(held => held.category)
+}
+
 // The subscriptions that the agent's reissue of a circular names, which are none if they get none.
 spec fn State.owed(self, now: [Frozen<Edition>], agent: Str, first: Int) -> [Category] {
   circular = @circulars.row(first) else return []
@@ -45,6 +49,7 @@ spec fn State.owed(self, now: [Frozen<Edition>], agent: Str, first: Int) -> [Cat
     circular.scope,
     @named_for(agent, first),
     @held_before(agent, first),
+    @held_since(agent, first),
   )
 }
 

@@ -176,7 +176,11 @@ fn State.letters(
     }
 
     replaces = waiting.get(agent)
-    named = effect.matches(@named_in(agent, replaces), @older_than(agent, first))
+    named = effect.matches(
+      @named_in(agent, replaces),
+      @older_than(agent, first),
+      @newer_than(agent, first),
+    )
     prove if @has_one_notice_each() { named == @owed(effect.now, agent, first) }
     if not named.is_empty() { letters[agent] = Letter { named, replaces } }
   }
@@ -247,6 +251,12 @@ fn State.older_than(self, agent: Str, first: Int) -> List<Category> {
   claim result == @held_before(agent, first)
 
   @dated_subscriptions(agent).filter(held => held.made_after < first).map(held => held.category)
+}
+
+fn State.newer_than(self, agent: Str, first: Int) -> List<Category> {
+  claim result == @held_since(agent, first)
+
+  @dated_subscriptions(agent).filter(held => held.made_after >= first).map(held => held.category)
 }
 
 // ## Saving

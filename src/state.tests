@@ -176,3 +176,18 @@ test "a correction's reissues may have max_reissued_matches matches in all, and 
   state.unsubscribe("extra", "2024", codes("0"))
   expect state.correct("2025", merge).map(reissue => reissue.agents) == [100, 100]
 }
+
+test "the matches of newer subscriptions count toward max_reissued_matches" {
+  var state = sample()
+  numbers = List.filled_by(499, i => "{i}")
+  state.add_edition("2026", "2025", rows("x > {numbers.join(" ")}"))
+  for agent in 0..=200 { state.subscribe("{agent}", "2024", codes("a")) }
+
+  _ = state.publish("C1", "2025", codes("x"), "Fees rise.")
+  for agent in 0..200 { state.subscribe("{agent}", "2026", codes(numbers.join(" "))) }
+
+  unlink = rows("a > y; > x")
+  expect state.correct("2025", unlink) fails :too_many(:matches)
+  state.unsubscribe("0", "2026", codes("0"))
+  expect state.correct("2025", unlink).map(reissue => reissue.agents) == [201]
+}

@@ -242,6 +242,34 @@ proof fn tells_everyone(was: State, after: State) {
   }
 }
 
+proof fn leaves_out_nothing(was: State, after: State) {
+  require is_corrected(was, after) and identical(after.subscribers, was.subscribers)
+  claim after.has_left_out_nothing_since(was)
+
+  now = after.saved_editions()
+  prove every agent: Text {
+    every number: Int {
+      if number > was.numbers_used()
+          and after.circular_of(agent, number) is some(first)
+          and after.circulars.row(first) is some(circular) {
+        every held in after.subscriptions_of(agent) {
+          verdict(now, circular.scope, held.category) is none
+            or after.waiting(agent, number).has(held.category)
+        }
+      }
+    }
+  } by {
+    if after.circular_of(agent, number) is some(first) {
+      prove after.waiting(agent, number) == was.owed(now, agent, first)
+      prove not was.owed(now, agent, first).is_empty()
+      prove every held in was.subscriptions_of(agent) {
+        was.held_before(agent, first).has(held.category)
+          or was.held_since(agent, first).has(held.category)
+      }
+    }
+  }
+}
+
 proof fn loses_nothing(was: State, after: State) {
   require is_corrected(was, after)
   claim after.has_lost_nothing_since(was)
@@ -277,5 +305,6 @@ pub proof fn corrections_look_alike(a: State, b: State, next_a: State, next_b: S
   prove every first: Int { a.owed(now, agent, first) == b.owed(now, agent, first) } by {
     prove a.named_for(agent, first) == b.named_for(agent, first)
     prove a.held_before(agent, first) == b.held_before(agent, first)
+    prove a.held_since(agent, first) == b.held_since(agent, first)
   }
 }
