@@ -1,7 +1,7 @@
 # Notes
 
 ## Open questions
-- **Should `DONE` ever acknowledge a reissue?** The ticket has it acknowledge the agent's notice of the circular, but rule 10 says that acknowledging an earlier notice can't clear a reissue. A `DONE` for the earlier notice, sent days later or sent again after a lost reply, looks just like one for the reissue, and the broker doesn't know what an agent has read or once acknowledged. So the rule wins: `DONE` leaves any reissue waiting and replies `OK 0`, and the clerk still needs its number for `ACK`. Changing that means loosening rule 10, or having `DONE` say that it's for the reissue.
+None.
 
 ## Rules that must always hold
 1. Renumbering never makes me miss a circular. If the tables connect my code to one of its codes, in an older edition or a newer one, I get it.
@@ -14,7 +14,7 @@
 8. Agents, however many, can't keep the desk from connecting, and no one agent can keep me from it.
 9. A correction is saved whole, with all of its reissues, before its `OK`, or not at all, even through a crash. Sending it again changes nothing.
 10. If a correction changes a circular's relevance to a subscription of mine that counts, I'm told. Acknowledging an earlier notice can't clear that. A subscription counts if my waiting notice of that circular names it, or if I hold it and made it before the circular was first published.
-11. `DONE` touches only my own notice of that one circular.
+11. `DONE` touches only my own notice of that one circular, and never a reissue.
 12. Once `DONE` has given me a notice's number, that notice is no longer waiting, even after a crash.
 13. A reissue names every subscription that I held when it was made and that the corrected tables connect to the circular.
 
