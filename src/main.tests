@@ -1039,6 +1039,23 @@ test "a reissue names a newer subscription that it reaches, but isn't sent for t
   })
 }
 
+test "a stray space before a comma doesn't drop a circular's later codes" {
+  with_newer_subscriptions(() => {
+    unlink_the_old_code()
+    link_it_again()
+    unlink_it_once_it_is_dropped()
+
+    expect send("desk", "PUBLISH FZ/2 2025 5610 ,7311 Fees.") == "ERR syntax"
+    expect send("desk", "PUBLISH FZ/2 2025 5610 , 7311 Fees.") == "ERR syntax"
+    expect send("desk", "PUBLISH FZ/2 2025 5610,7311 2026 fees, in full.") == "OK 5"
+    expect inbox_of("bilal") == """
+      NOTICE 5 certainly FZ/2 2025 5610,7311 2026 fees, in full.
+      MATCH certainly 2025:7311
+      END
+      """
+  })
+}
+
 // ## Acknowledging by reference
 
 // Amal has notices 1 to 3, and Bilal has notice 1. The third circular's reference is "1".
