@@ -1,3 +1,4 @@
+import arrays
 import ./samples
 
 fn table(text: Str) -> List<Row> { parse_table(text.lines().map(line => copy line.bytes)) }
@@ -34,6 +35,44 @@ test "a circular's wording is the rest of its line" {
   expect parse_request(" PUBLISH  C/1 2024\ta,b  Fees  rise. # رسوم ")
     == :staff(:publish("C/1", "2024", samples.codes("a b"), "Fees  rise. # رسوم"))
   expect parse_request(each("PUBLISH C/1 2024 a", "PUBLISH C/1 2024 a x\rOK")) fails :syntax
+}
+
+type Blank = nothing | space | tab | spaces | no_break_space
+
+table text_of(blank: Blank) -> Str {
+  :nothing        => ""
+  :space          => " "
+  :tab            => "\t"
+  :spaces         => "  "
+  :no_break_space => "\u{a0}"
+}
+
+data Comma { before: Blank, after: Blank }
+
+// Returns what the line is taken for, or none if it's refused.
+fn meaning(line: Str) -> (Request?, List<Row>)? {
+  {
+    if parse_request(line) is some(request) { (request, []) } else { (none, table(line)) }
+  } catch _ {
+    none
+  }
+}
+
+test "a list with blanks around its commas is read whole or refused" (first: Comma, last: Comma) {
+  line = each(
+    "PUBLISH C1 2024 LIST Fees rise.",
+    "PUBLISH C1 2024 LIST",
+    "SUBSCRIBE 2024 LIST",
+    "UNSUBSCRIBE 2024 LIST",
+    "SPLIT z INTO LIST",
+    "MERGE LIST INTO z",
+    "RETIRE LIST",
+    "ADD LIST",
+  )
+  [one, two] = arrays.map([first, last], comma => "{text_of(comma.before)},{text_of(comma.after)}")
+  if meaning(line.replace("LIST", "a{one}b{two}c")) is some(taken) {
+    expect taken == meaning(line.replace("LIST", "a,b,c"))
+  }
 }
 
 test "the name to remove is the rest of the line" {
