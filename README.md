@@ -83,6 +83,8 @@ Requests and replies are lines of UTF-8. A code, an edition's name and a circula
 | Agent | `ACK number` | Acknowledges one notice, so that it isn't sent again |
 | Agent | `DONE reference` | Acknowledges the agent's notice of that circular, unless it's a reissue, and replies `OK number` with the notice's number, or `OK 0` if it acknowledged nothing. It's safe to repeat |
 
+**Check the commas in a `PUBLISH`.** Its codes end at the first space. Wording that begins with a comma gets `ERR syntax`, which catches `5610 ,7311 Fees.` But `5610 7311 Fees.` can't be told from wording that begins with a number, so it's accepted, and goes only to the holders of 5610.
+
 ### Tables
 A table's rows are `MOVE code TO code`, `SPLIT code INTO codes`, `MERGE codes INTO code`, `RETIRE codes` and `ADD codes`, and `#` begins a comment. They all take effect together, and a code that no row names is kept as it was.
 - To give out a number that's in use, also say what became of its category, as with 7310 above. To merge a into b, write `MERGE a,b INTO b`.

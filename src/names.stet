@@ -25,5 +25,5 @@ fn is_name(text: Str) -> Bool {
 expect Code.of("4711.01") is not none
 expect Code.of(each("", "47 11", "47,11", "47:11", "٤٧", "1".repeat(33))) is none
 
-expect Wording.of("تعميم \u{200f}14: fees") is not none
+expect Wording.of(each("تعميم \u{200f}14: fees", ",7311 Fees.")) is not none
 expect Wording.of(each("", " ", "a\rb", "a\u{1b}[2J", "a\u{85}b", "a\u{2028}b")) is none

@@ -42,8 +42,7 @@ pub fn parse_request(line: [u8]) -> Request? {
     ["CORRECT", name] => :staff(:correct(edition_name(name)))
     ["PUBLISH", word, name, list, _, ..] => {
       reference = Reference.of(word) else fail Rejection.syntax
-      wording = Wording.of(after_words(text, 4)) else fail Rejection.syntax
-      :staff(:publish(reference, edition_name(name), codes(list), wording))
+      :staff(:publish(reference, edition_name(name), codes(list), wording(after_words(text, 4))))
     }
     ["AGENTS"] => :staff(:agents)
     ["REMOVE", _, ..] => :staff(:remove(after_words(text, 1)))
@@ -94,6 +93,13 @@ fn after_words(text: Str, count: Size) -> Str {
 }
 
 fn edition_name(word: Str) -> EditionName { EditionName.of(word) else fail Rejection.syntax }
+
+// A leading comma is the rest of a list of codes, after a stray space. The rule isn't `Wording`'s,
+// since saved circulars may break it.
+fn wording(text: Str) -> Wording {
+  if text.starts_with(",") { fail Rejection.syntax }
+  Wording.of(text) else fail Rejection.syntax
+}
 
 fn code(word: Str) -> Code { Code.of(word) else fail Rejection.syntax }
 
