@@ -1,0 +1,49 @@
+#!/usr/bin/env python3
+"""Kills the built broker while it works out a script's first notice. That takes no time in a scene.
+The script mustn't take the crash for an empty inbox."""
+import socket
+import time
+
+from broker import Client, running
+
+EDITIONS, CODES, HELD = 100, 10_000, 500
+EVERY_CODE = ",".join(str(code) for code in range(CODES))
+
+
+def match_line(first):
+    labels = (f"{n + 1}:{(first + n) % CODES}" for n in range(EDITIONS))
+    return f"MATCH certainly {' moved-to '.join(labels)}\n"
+
+
+def script():
+    client = Client("AGENT", "amal")
+    client.send("LISTEN")
+    client.socket.shutdown(socket.SHUT_WR)
+    assert client.read() == "OK"
+    return client
+
+
+with running(["amal"], "data"):
+    desk = Client("STAFF", "desk")
+    desk.expect(f"EDITION 1\nADD {EVERY_CODE}\nEND", "OK")
+    rows = "".join(f"MOVE {code} TO {(code + 1) % CODES}\n" for code in range(CODES))
+    for new in range(2, EDITIONS + 1):
+        desk.expect(f"EDITION {new} AFTER {new - 1}\n{rows}END", "OK")
+    held = ",".join(str(code) for code in range(HELD))
+    Client("AGENT", "amal").expect(f"SUBSCRIBE 1 {held}", "OK")
+    desk.expect(f"PUBLISH A {EDITIONS} {EVERY_CODE} x", "OK 1")
+
+matches = "".join(match_line(code) for code in range(HELD))
+inbox = f"NOTICE 1 certainly A {EDITIONS} {EVERY_CODE} x\n{matches}END\n"
+
+with running(["amal"], "data") as server:
+    client = script()
+    time.sleep(0.005)
+    server.kill()
+    try:
+        assert client.lines.read() == inbox, "an ordinary close came before the whole inbox"
+    except ConnectionResetError:
+        pass
+
+with running(["amal"], "data"):
+    assert script().lines.read() == inbox
