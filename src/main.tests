@@ -772,6 +772,39 @@ test "a script that's cut off gets a reset, so it can't take a part of its inbox
   })
 }
 
+type Ending = crash | shutdown | stall
+type Closing = at_once | just_before | not_yet
+
+test "however and whenever a listener is cut off, an ordinary close follows only its whole inbox" {
+  ending = each(Ending.all)
+  closing = each(Closing.all)
+  more_input = each("", "ACK 7\nACK 8\nACK 9\n", "ACK")
+  delay = each(0ms, 1s)
+  with_inbox(6, each(1, 40_000), () => {
+    socket = net.connect("127.0.0.1", 8090)
+    socket.add("AGENT {token_of("amal")}\nLISTEN\n{more_input}")
+    if closing is :at_once { Net.shutdown(socket) }
+    wait(delay)
+    if closing is :just_before { Net.shutdown(socket) }
+
+    (_, text) = tasks.all(
+      () => match ending {
+        :crash => kill()
+        :shutdown => send_sigterm()
+        :stall => {}
+      },
+      () => {
+        _ = tasks.sleep(if ending is :stall { 40s } else { 100ms })
+        some(read_to_end(socket)) catch _ { none }
+      },
+    )
+
+    if text is some(whole) and whole.starts_with("OK\nOK") {
+      expect numbers_in(whole) == [1, 2, 3, 4, 5, 6] and whole.count("\nEND") == 6
+    }
+  })
+}
+
 // ## Corrections
 
 // Sends a table whose rows have semicolons between them.
