@@ -17,6 +17,7 @@ None.
 11. `DONE` touches only my own notice of that one circular, and never a reissue.
 12. Once `DONE` has given me a notice's number, that notice is no longer waiting, even after a crash.
 13. A reissue names every subscription that I held when it was made and that the corrected tables connect to the circular.
+14. Part of my inbox never passes for the whole.
 
 ## Other rules
 - Editions form one line, in the order that they were added. Their names needn't be years, and don't decide the order.
@@ -43,7 +44,8 @@ None.
 - After an error that closes the connection, the broker reads on for up to 8 seconds, so that a client that's still sending gets it. If many are in that state, it closes the next at once.
 - One public address is refused more connections when it holds half of them and the broker is as full as agents and 8 staff can make it. So the desk shouldn't share a public address with most of the agents. A proxy on the same machine or a private network is exempt.
 - A connection that isn't listening is closed after five silent minutes, and a request, with its table, has to arrive within 30 seconds.
-- A listener that closes its sending side gets the notices that are waiting when the broker reads that far, and no later ones. But if a correction reissues one of the circulars from before then, it reads on as far as that reissue. If it's cut off after that, the connection is reset, so that a part of the inbox can't pass for the whole. An error that closes the connection, such as `ERR unknown` for a blank line, still does so at once.
+- A listener that closes its sending side gets the notices that are waiting when the broker reads that far, and no later ones. But if a correction reissues one of the circulars from before then, it reads on as far as that reissue. An error that closes the connection, such as `ERR unknown` for a blank line, does so at once, and with an ordinary close.
+- A crash resets every listening connection. A shutdown or a timeout resets one that has a notice still to come, and otherwise closes it.
 - A client that reads nothing of what it's sent for a minute is disconnected, or sooner if memory is short. Its notices still wait.
 - The broker won't start if a token is in both lists. A token with a space in it, or of over 1,018 bytes, can't sign in.
 - Wrong tokens are slowed down only if they're under 16 bytes and the client has a public address, so behind a proxy nobody is. Only a long random token is safe from guessing.

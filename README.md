@@ -98,7 +98,7 @@ END
 ```
 There's a `MATCH` for each subscription that the circular reaches, and the notice is `certainly` if any of them is. Its chain runs from the subscription to one of the circular's codes, with a step for each edition. Toward a newer edition, a change is `kept-as`, `moved-to`, `split-into`, `merged-into` or `regrouped-into`, which is a split and a merge at once. Toward an older one, each ends in `-from`.
 
-A script can send its sign-in and `LISTEN`, and close its sending side. It gets the reply to each request and every notice that's waiting, and then the broker closes the connection. Nothing is acknowledged for it. If a correction replaces one of those notices first, it gets the reissue.
+A script can send its sign-in and `LISTEN`, and close its sending side. It gets the reply to each request and every notice that's waiting, and then the broker closes the connection. Nothing is acknowledged for it. If a correction replaces one of those notices first, it gets the reissue. Once `LISTEN` is answered, an ordinary close comes only after the whole inbox, or after an error that closes the connection. If the broker crashes or is stopped sooner, the connection is reset, so a script has to treat a failed read as a failure.
 
 ### Acknowledging by reference
 `DONE FZ/14` works on any of the agent's connections, listening or not. The reference has to match exactly, case included, and one that's all digits is never taken for a notice's number. The reply is `OK 0` if there's no such circular, or the agent has no notice of it waiting.
@@ -175,4 +175,4 @@ Every write is also checked, as it's made, not to change or remove a circular, r
 - Checking tokens, parsing, which tables are accepted, the exact quotas, which error a refusal gives, the text of listings and errors, including `TABLE`'s rows, reading older data, and who and what `AGENTS` counts.
 - Putting replies on the connection, waking a listener, sending a script its whole inbox, timeouts, time and memory, the room that's kept for staff, and surviving crashes and races.
 
-The tests compare the whole server with a plain broker (src/model.tests) through power failures, and what one agent is sent with and without another's data. test/largest.py runs the built broker with the most editions, codes, agents and subscriptions that it allows. test/corrections.py makes the costliest corrections, test/overtaken.py makes one while notices are being worked out, and test/upgrade.py makes one in an older build's data. test/crowd.py sends costly circulars to 2,000 listeners at once, test/departed.py clears out agents who have filled its memory, test/done.py acknowledges by reference from an inbox that fills it, and test/greedy.py and test/room.py have one client, or many, try to keep the desk out. Nothing tests the slowing of wrong tokens, or clients at public addresses.
+The tests compare the whole server with a plain broker (src/model.tests) through power failures, and what one agent is sent with and without another's data. test/largest.py runs the built broker with the most editions, codes, agents and subscriptions that it allows. test/corrections.py makes the costliest corrections, test/overtaken.py makes one while notices are being worked out, and test/upgrade.py makes one in an older build's data. test/crash.py kills the broker just after a `LISTEN`, test/crowd.py sends costly circulars to 2,000 listeners at once, test/departed.py clears out agents who have filled its memory, test/done.py acknowledges by reference from an inbox that fills it, and test/greedy.py and test/room.py have one client, or many, try to keep the desk out. Nothing tests the slowing of wrong tokens, or clients at public addresses.

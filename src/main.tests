@@ -506,6 +506,19 @@ test "an agent's data follows their name to a new token, and the old token stops
   })
 }
 
+test "a listener who has everything gets an ordinary close, after an error or at a shutdown" {
+  with_inbox(2, 1, () => {
+    socket = net.connect("127.0.0.1", 8090)
+    socket.add("AGENT {token_of("amal")}\nLISTEN\n")
+    wait(1s)
+    (line, last) =
+      each(("", "END"), ("HELLO\n", "ERR unknown"), ("x".repeat(70_000), "ERR too-long"))
+    if line.is_empty() { send_sigterm() } else { socket.add(line) }
+    text = read_to_end(socket)
+    expect numbers_in(text) == [1, 2] and text.lines().last() == last
+  })
+}
+
 test "a shutdown doesn't wait for a listening agent" {
   with_subscriber(() => {
     expect send("amal", "LISTEN") == "OK"

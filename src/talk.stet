@@ -111,7 +111,10 @@ fn serve(edit connection: listener.Connection, tokens: Tokens, caller: Caller) {
 
     connection.mark_idle()
     line = if edit feed is some(listening) {
-      push_until_line(edit connection, edit listening)
+      push_until_line(edit connection, edit listening) catch reason {
+        if reason is :draining | :idle { reset_if_owed(connection.socket, listening) }
+        fail reason
+      }
     } else {
       connection.read_line(max_line_size)
     }
@@ -177,10 +180,13 @@ fn push_until_line(edit connection: listener.Connection, edit feed: Feed) -> Lis
 // Sends all that's waiting now, to a client that has closed its sending side and may still be
 // reading.
 fn send_rest(edit connection: listener.Connection, edit feed: Feed) {
-  // Only the close tells the client that it has everything, so any other ending has to be a reset.
-  Net.reset_on_close(connection.socket)
   newest = database.state().newest_waiting(feed.agent)
   while is_owed_more(database.state(), feed, newest) { send_next(edit connection, edit feed) }
+}
+
+// The listener would end the connection with an ordinary close, and no error to say why.
+fn reset_if_owed(socket: net.Conn, feed: Feed) {
+  if database.state().has_notice(feed.agent, feed.last_sent) { net.reset(socket) }
 }
 
 // A correction may replace a notice before its turn, and then the client needs the reissue.
@@ -359,6 +365,8 @@ fn respond_to_agent(
     :unsubscribe(edition, codes) => writes.save(:unsubscribe(agent, edition, codes))
     :subscriptions => listings.subscriptions(database.state(), agent)
     :listen => {
+      // Only the close tells a script that it has everything, so even a crash has to be a reset.
+      Net.reset_on_close(connection.socket)
       feed = Feed { agent }
       connection.idle_timeout = forever  // Circulars can be weeks apart.
       "OK\n"
