@@ -72,6 +72,14 @@ class Client:
             lines.append(line)
         return lines
 
+    def inbox(self):
+        """Reads every waiting notice, as a script does, which ends the connection."""
+        self.expect("LISTEN", "OK")
+        self.socket.shutdown(socket.SHUT_WR)
+        *notices, rest = self.lines.read().split("\nEND\n")
+        assert rest == "", "the last notice was cut short"
+        return [notice.split("\n") for notice in notices]
+
 
 @contextmanager
 def timed(what):
