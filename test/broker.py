@@ -72,6 +72,14 @@ class Client:
             lines.append(line)
         return lines
 
+    def fill(self, request):
+        """Sends request(0), request(1) and so on until memory is full. Returns how many got OK."""
+        count = 0
+        while (reply := self.ask(request(count))) != "ERR down":
+            assert reply.startswith("OK"), f"{request(count)[:60]} gave {reply}"
+            count += 1
+        return count
+
     def inbox(self):
         """Reads every waiting notice, as a script does, which ends the connection."""
         self.expect("LISTEN", "OK")

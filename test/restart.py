@@ -57,5 +57,55 @@ def nearly_full_of_editions():
         desk.expect("PUBLISH C 1 0 x", "OK 3")
 
 
+def table(kind, codes):
+    pairs = list(zip(codes[::2], codes[1::2]))
+    return "".join({
+        "empty": [],
+        "moves": [f"MOVE {a} TO {b}\nMOVE {b} TO {a}\n" for a, b in pairs],
+        "regroups": [
+            f"SPLIT {code} INTO {a},{b}\nMERGE {a},{b} INTO {code}\n"
+            for a, b in pairs for code in (a, b)
+        ],
+    }[kind])
+
+
+def room_left(is_restarted, kind, count, width, editions, circulars):
+    """Returns the MB of circulars that fit beside that data."""
+    data, agents = f"{is_restarted} {kind} {count} {width}", range(20)
+    codes = [str(code).zfill(width) for code in range(count)]
+
+    def fill():
+        return Client("STAFF", "desk").fill(lambda n: f"PUBLISH F{n} 1 spare {'x' * 10_000}") / 100
+
+    with running(agents, data, STET_MEMORY="96M"):
+        desk = Client("STAFF", "desk")
+        rows = "".join(f"ADD {code}\n" for code in codes)
+        desk.expect(f"EDITION 1\nADD spare\n{rows}END", "OK")
+        for new in range(2, editions + 1):
+            desk.expect(f"EDITION {new} AFTER {new - 1}\n{table(kind, codes)}END", "OK")
+        for agent in agents:
+            Client("AGENT", agent).expect(f"SUBSCRIBE 1 {listed(codes[:300])}", "OK")
+        for n in range(circulars):
+            desk.expect(f"PUBLISH C{n} 1 {listed(codes[:1_100])} Fees rise.", f"OK {n + 1}")
+        if not is_restarted:
+            return fill()
+    with running(agents, data, STET_MEMORY="96M"):
+        return fill()
+
+
+def same_room(**shape):
+    before, after = room_left(False, **shape), room_left(True, **shape)
+    print(f"{shape}: {before:.1f} MB of room, and {after:.1f} MB after a restart", flush=True)
+    assert after > before - 2
+
+
 nearly_full_of_editions()
 full_of_editions()
+
+# A list or a set has the most room to spare when its size is just over a power of two.
+same_room(kind="empty", count=8_200, width=1, editions=50, circulars=0)
+same_room(kind="moves", count=8_200, width=1, editions=16, circulars=0)
+same_room(kind="moves", count=1_030, width=32, editions=60, circulars=0)
+same_room(kind="regroups", count=2_100, width=8, editions=40, circulars=0)
+same_room(kind="empty", count=1_100, width=1, editions=1, circulars=130)
+same_room(kind="empty", count=1_100, width=32, editions=1, circulars=60)
