@@ -63,6 +63,9 @@ Agents may have two connections for each MB of memory, less 8 or 9, whether they
 
 Those who arrive after that get `ERR busy`, and there's still room for 8 staff connections. Fewer may fit if the limit on open files (`ulimit -Hn`) is under twice the number above.
 
+## Upgrading
+An older build's data opens as it is, but that build can't open it again afterward, so take a backup first.
+
 ## The protocol
 Requests and replies are lines of UTF-8. A code, an edition's name and a circular's reference are each 1 to 32 letters, digits or `.-/_`. A list of codes has commas and no spaces. A listing is `OK n` and then n lines. A write gets its `OK` once it's on disk.
 
@@ -123,8 +126,6 @@ END
 A correction is one change, and other writes wait for it. It looks at every circular. With 100 editions that each renumber 10,000 codes, it takes about a second and 100 MB, and about 0.1 s more for each circular that's for every code. It also needs about 20 bytes for each waiting notice of a circular that it reissues, and over 100 for each notice that it makes. If that doesn't fit, the connection is reset and nothing changes.
 
 A correction whose reissues would have over 100,000 matches gets `ERR too-many matches`, and changes nothing. Correct fewer rows at a time, sending the whole table each time with the other rows as they were. Where one row is too much, publish for the old code too, in its own edition and under another reference, and ask its holders to subscribe to the new one.
-
-Data from before there was a `CORRECT` opens as it is, but that older build can't open it again afterward, so take a backup first.
 
 ### Agents who have left
 Notices never expire, so an agent who has left goes on collecting them, at about 1 MB for each 20,000 matches. Once memory is full, `PUBLISH` gets `ERR down`. Restart without that agent's token, and `REMOVE` them. `AGENTS` and `REMOVE` work when memory is full, and what's freed can be used at once.

@@ -52,6 +52,12 @@ pub type Edition {
 
 pub Edition is store.Row
 
+pub fn Edition.shrink_to_fit(edit self) {
+  @codes.shrink_to_fit()
+  @changed.shrink_to_fit()
+  @links.shrink_to_fit()
+}
+
 // Whether some of the previous edition's `older` is in this edition's `newer`.
 pub spec fn Edition.continues(self, older: Code, newer: Code) -> Bool {
   (older == newer and not @changed.has(older))

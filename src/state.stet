@@ -17,6 +17,21 @@ const max_agents = 2_000
 const max_subscriptions = 500         // for each agent
 const max_reissued_matches = 100_000  // for each correction
 
+type StoredEdition { edition: Frozen<Edition> }
+
+// An edition is read back with room to spare, which would leave less memory after a restart.
+pub StoredEdition is StandIn {
+  is_lossless = true
+
+  fn stand_in(self) -> Frozen<Edition> { @edition }
+
+  fn from_stand_in(take read_back: Frozen<Edition>) -> StoredEdition? {
+    var edition: Edition = read_back
+    edition.shrink_to_fit()
+    StoredEdition { edition: Frozen.of(edition) }
+  }
+}
+
 // `made_after` is the last number that had been given to a circular when it was made.
 pub data Subscription { category: Category, made_after: Int }
 
@@ -56,7 +71,7 @@ pub Delivery is store.Row { named as "reached" }
 
 pub type State {
   // By position, from 0 for the oldest.
-  editions: store.Table<Int, Frozen<Edition>> = store.Table(max_rows: max_editions),
+  editions: store.Table<Int, StoredEdition> = store.Table(max_rows: max_editions),
 
   // By the agent's name. An agent with no subscriptions has no row.
   subscribers: store.Table<Text, Subscriber> = store.Table(max_rows: max_agents),
@@ -81,8 +96,8 @@ pub State is saved_state.Stored {
   fn rules(before: State, after: State, edit tx: saved_state.Tx) {
     latest = before.editions.size() - 1
     editions_stay = after.editions.all_changes(before.editions, (at, was, now) => {
-      earlier = was else return true
-      now is some(later)
+      earlier = was?.edition else return true
+      now?.edition is some(later)
         and later.name == earlier.name
         and (at == latest or later.codes == earlier.codes)
     })
@@ -168,18 +183,18 @@ spec fn State.has_same_inbox(self, other: State, agent: Str) -> Bool {
 pub fn State.history(self) -> List<Frozen<Edition>> {
   claim identical(result[..], @saved_editions())
 
-  @editions.all().values()
+  @editions.all().values().map(stored => stored.edition)
 }
 
 pub spec fn State.saved_editions(self) -> [Frozen<Edition>] {
-  @editions.entries().map(entry => entry.1)
+  @editions.entries().map(entry => entry.1.edition)
 }
 
 // Whether each edition still has its name, and its codes unless it was the latest.
 pub spec fn State.keeps_editions_of(self, was: State) -> Bool {
   every at: Int {
-    if was.editions.row(at) is some(earlier) {
-      @editions.row(at) is some(later)
+    if was.editions.row(at)?.edition is some(earlier) {
+      @editions.row(at)?.edition is some(later)
         and later.name == earlier.name
         and (at == was.editions.count_in(:all) - 1 or later.codes == earlier.codes)
     }
@@ -245,7 +260,7 @@ pub fn State.add_edition(edit self, name: EditionName, after: EditionName?, rows
 
   edition = editions.revise(name, history.last()?.codes else Set(), rows)
   spec was = self
-  @editions.insert(history.size, Frozen.of(edition))
+  @editions.insert(history.size, StoredEdition { edition: Frozen.of(edition) })
   prove if was.is_valid() { @are_inboxes_sound() } by { inboxes_stay_sound(was, self) }
 }
 
