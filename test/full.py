@@ -1,10 +1,10 @@
 #!/usr/bin/env python3
 """Fills the built broker's memory, and has an agent read what it accepted for her."""
+import random
+from concurrent.futures import ThreadPoolExecutor
+
 from broker import Client, running, timed
-
-
-def listed(codes):
-    return ",".join(str(code) for code in codes)
+from tables import listed, table
 
 
 def one_large_inbox():
@@ -42,4 +42,69 @@ def one_large_inbox():
         Client("STAFF", "desk").expect("PUBLISH Z 20 1000 x", f"OK {published + 1}")
 
 
+def any_data(seed):
+    """Draws what makes Amal's notices costly, and what then fills the memory."""
+    draw = random.Random(seed).choice
+    memory, width, editions = draw(["48M", "64M", "128M"]), draw([4, 12, 32]), draw([2, 20, 100])
+    codes = [str(code).zfill(width) for code in range(draw([500, min(60_000 // (width + 1), 9_000)]))]
+    held, kind = codes[:draw([1, 500])], draw(["empty", "moves", "regroups", "fans"])
+    filler = ["circulars", "others' notices", "racing desks"][seed % 3]
+    names, others = [str(n).zfill(width) for n in range(editions)], range(30)
+    what = f"{seed}: {len(held)} of {len(codes)} codes of {width} bytes, {kind}, {filler}, {memory}"
+    theirs = listed(f"s{n}" for n in range(500))
+    added, accepted = [], []
+
+    def add_editions(desk, count):
+        for name in names[len(added):count]:
+            rows = table(kind if kind != "fans" or len(added) == 1 else "empty", codes)
+            reply = desk.ask(f"EDITION {name} AFTER {added[-1]}\n{rows}END")
+            if reply == "ERR down":
+                return
+            assert reply == "OK", reply
+            added.append(name)
+
+    def publish(desk):
+        """Its notice is as costly as the tables allow."""
+        reply = desk.ask(f"PUBLISH A{len(accepted)} {added[-1]} {listed(codes)} Fees rise.")
+        if reply != "ERR down":
+            accepted.append(int(reply.removeprefix("OK ")))
+
+    def fill(desk_number):
+        addressed = "spare" if filler == "circulars" else theirs
+        return Client("STAFF", "desk").fill(
+            lambda n: f"PUBLISH F{desk_number}/{n} {names[0]} {addressed} {'x' * 20_000}"
+        )
+
+    def check_inbox(_):
+        inbox = Client("AGENT", "amal").inbox()
+        assert [int(notice[0].split()[1]) for notice in inbox] == accepted
+        assert all(len(notice) == 1 + len(held) for notice in inbox)
+
+    with running(["amal", *others], str(seed), STET_MEMORY=memory):
+        desk = Client("STAFF", "desk")
+        desk.expect(f"EDITION {names[0]}\nADD {listed(codes)}\nADD spare,{theirs}\nEND", "OK")
+        added.append(names[0])
+        Client("AGENT", "amal").expect(f"SUBSCRIBE {names[0]} {listed(held)}", "OK")
+        for other in others:
+            Client("AGENT", other).expect(f"SUBSCRIBE {names[0]} {theirs}", "OK")
+        publish(desk)
+
+        for count in [editions // 4, editions // 2, editions]:
+            add_editions(desk, count)
+            publish(desk)
+        with ThreadPoolExecutor(8) as pool:
+            list(pool.map(fill, range(8 if filler == "racing desks" else 1)))
+            publish(desk)
+            list(pool.map(check_inbox, range(8)))
+
+    with running(["amal"], str(seed), STET_MEMORY=memory):
+        check_inbox(None)
+        for number in accepted:
+            Client("AGENT", "amal").expect(f"ACK {number}", "OK")
+        Client("STAFF", "desk").expect("REMOVE 0", "OK")
+    print(f"{what}: {len(added)} editions, {len(accepted)} notices", flush=True)
+
+
 one_large_inbox()
+for seed in range(16):
+    any_data(seed)

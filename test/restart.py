@@ -3,10 +3,7 @@
 from contextlib import contextmanager
 
 from broker import Client, running
-
-
-def listed(codes):
-    return ",".join(str(code) for code in codes)
+from tables import listed, table
 
 
 @contextmanager
@@ -55,18 +52,6 @@ def nearly_full_of_editions():
         desk.expect("PUBLISH B 1 0 x", "OK 2")
     with until_sigterm("nearly", "256M") as desk:
         desk.expect("PUBLISH C 1 0 x", "OK 3")
-
-
-def table(kind, codes):
-    pairs = list(zip(codes[::2], codes[1::2]))
-    return "".join({
-        "empty": [],
-        "moves": [f"MOVE {a} TO {b}\nMOVE {b} TO {a}\n" for a, b in pairs],
-        "regroups": [
-            f"SPLIT {code} INTO {a},{b}\nMERGE {a},{b} INTO {code}\n"
-            for a, b in pairs for code in (a, b)
-        ],
-    }[kind])
 
 
 def room_left(is_restarted, kind, count, width, editions, circulars):
