@@ -17,7 +17,8 @@ None.
 11. `DONE` touches only my own notice of that one circular, and never a reissue.
 12. Once `DONE` has given me a notice's number, that notice is no longer waiting, even after a crash.
 13. A reissue names every subscription that I held when it was made and that the corrected tables connect to the circular.
-14. Part of my inbox never passes for the whole.
+14. Whatever the broker has accepted for me, I can read in the same memory, when it's full and after a restart.
+15. Part of my inbox never passes for the whole.
 
 ## Other rules
 - Editions form one line, in the order that they were added. Their names needn't be years, and don't decide the order.
@@ -38,6 +39,7 @@ None.
 - Notices never expire. An agent is known by name, so a new token keeps their subscriptions and notices, and taking a token away (which needs a restart) doesn't remove them.
 - `REMOVE` takes a name exactly as `AGENTS` shows it, apart from spaces around it. A mistyped one holds nothing, so it gets `OK`.
 - `REMOVE` drops the subscriptions first, and then the notices, oldest first and 100 at a time. So one that's cut short, with no `OK`, may leave just the newer notices. Sending it again finishes it.
+- When memory is nearly full, a circular with large notices can get `ERR down` while a smaller one is accepted. A write that changes nothing, such as a repeat, gets its usual reply.
 - Removing agents doesn't free the memory that editions and circulars take.
 - An agent may learn from `ERR too-many agents` that 2,000 others have subscriptions, though not who they are or what they hold.
 - One agent may have 32 connections. No listener is cut off to make room for another client.
@@ -46,6 +48,6 @@ None.
 - A connection that isn't listening is closed after five silent minutes, and a request, with its table, has to arrive within 30 seconds.
 - A listener that closes its sending side gets the notices that are waiting when the broker reads that far, and no later ones. But if a correction reissues one of the circulars from before then, it reads on as far as that reissue. An error that closes the connection, such as `ERR unknown` for a blank line, does so at once, and with an ordinary close.
 - A crash resets every listening connection. A shutdown or a timeout resets one that has a notice still to come, and otherwise closes it.
-- A client that reads nothing of what it's sent for a minute is disconnected, or sooner if memory is short. Its notices still wait.
+- A client that reads nothing of what it's sent for a minute is disconnected, or sooner if memory is short. Its notices still wait. If such clients take the room that's kept for notices, they have five seconds, and meanwhile another listener may be reset and have to connect again.
 - The broker won't start if a token is in both lists. A token with a space in it, or of over 1,018 bytes, can't sign in.
 - Wrong tokens are slowed down only if they're under 16 bytes and the client has a public address, so behind a proxy nobody is. Only a long random token is safe from guessing.

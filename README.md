@@ -127,8 +127,13 @@ A correction is one change, and other writes wait for it. It looks at every circ
 
 A correction whose reissues would have over 100,000 matches gets `ERR too-many matches`, and changes nothing. Correct fewer rows at a time, sending the whole table each time with the other rows as they were. Where one row is too much, publish for the old code too, in its own edition and under another reference, and ask its holders to subscribe to the new one.
 
+### When memory is full
+The broker keeps room to send the costliest notice that's waiting. Once that and its data would take five eighths of its memory, a write that adds to either gets `ERR down`, and the log says how much each needs. An edition is refused a little sooner, to leave room for circulars. Agents can still read and acknowledge everything that's waiting, which makes room.
+
+A notice takes about 400 bytes for each match and edition while it's worked out, and as much for each part of a split or a merge that it may pass through. So with 500 matches and 100 editions, about 20 MB is kept free.
+
 ### Agents who have left
-Notices never expire, so an agent who has left goes on collecting them, at about 1 MB for each 20,000 matches. Once memory is full, `PUBLISH` gets `ERR down`. Restart without that agent's token, and `REMOVE` them. `AGENTS` and `REMOVE` work when memory is full, and what's freed can be used at once.
+Notices never expire, so an agent who has left goes on collecting them, at about 1 MB for each 20,000 matches. Once memory is full, restart without that agent's token, and `REMOVE` them. `AGENTS` and `REMOVE` work when memory is full, and what's freed can be used at once.
 
 ### Errors
 | `ERR …` | Means |
@@ -176,4 +181,4 @@ Every write is also checked, as it's made, not to change or remove a circular, r
 - Checking tokens, parsing, which tables are accepted, the exact quotas, which error a refusal gives, the text of listings and errors, including `TABLE`'s rows, reading older data, and who and what `AGENTS` counts.
 - Putting replies on the connection, waking a listener, sending a script its whole inbox, timeouts, time and memory, the room that's kept for staff, and surviving crashes and races.
 
-The tests compare the whole server with a plain broker (src/model.tests) through power failures, and what one agent is sent with and without another's data. test/largest.py runs the built broker with the most editions, codes, agents and subscriptions that it allows. test/corrections.py makes the costliest corrections, test/overtaken.py makes one while notices are being worked out, and test/upgrade.py makes one in an older build's data. test/crash.py kills the broker just after a `LISTEN`, test/crowd.py sends costly circulars to 2,000 listeners at once, test/departed.py clears out agents who have filled its memory, test/done.py acknowledges by reference from an inbox that fills it, and test/greedy.py and test/room.py have one client, or many, try to keep the desk out. Nothing tests the slowing of wrong tokens, or clients at public addresses.
+The tests compare the whole server with a plain broker (src/model.tests) through power failures, and what one agent is sent with and without another's data. test/largest.py runs the built broker with the most editions, codes, agents and subscriptions that it allows. test/corrections.py makes the costliest corrections, test/overtaken.py makes one while notices are being worked out, and test/upgrade.py makes one in an older build's data. test/crash.py kills the broker just after a `LISTEN`, test/crowd.py sends costly circulars to 2,000 listeners at once, test/full.py reads inboxes of many shapes in a full broker, test/restart.py restarts one, test/departed.py clears out agents who have filled its memory, test/done.py acknowledges by reference from an inbox that fills it, and test/greedy.py and test/room.py have one client, or many, try to keep the desk out. Nothing tests the slowing of wrong tokens, or clients at public addresses.

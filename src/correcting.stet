@@ -75,7 +75,7 @@ pub fn State.correct(edit self, name: EditionName, rows: [Row]) -> List<Reissued
   reissues = @plan(Correction(history, at, edition))
   spec was = self
   spec planned = history.with_item_at(at, edition)
-  @editions.put(at, StoredEdition { edition })
+  @editions.put(at, StoredEdition(edition))
   @corrections += 1
   prove if was.is_valid() {
     identical(@saved_editions(), planned) and @are_editions_numbered()

@@ -1,7 +1,7 @@
 // The names and text that clients give. No name can contain a space, a comma or a colon, which
 // separate them in the protocol.
 
-const max_name_size = 32
+pub const max_name_size = 32
 
 // A code is only a label, and means something only together with an edition. "0111" and "111" are
 // different codes, and "47" isn't a parent of "4711".

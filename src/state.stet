@@ -1,11 +1,12 @@
 // The stored data, and the changes that can be made to it. Nothing here waits.
-part correcting, reissue_rules, reissuing, proofs/correcting, proofs/state
+part correcting, footprint, reissue_rules, reissuing, proofs/correcting, proofs/state
 
 import server/saved_state
 import server/store
 import ./corrections { Correction, Effect, is_changed, is_reissued, reissue_matches }
 import ./editions { Edition, Row }
-import ./names { Code, EditionName, Reference, Wording }
+import ./names { Code, EditionName, Reference, Wording, max_name_size }
+import ./protocol { max_line_size }
 import ./reach { Reach }
 import ./rejection { Rejection }
 import ./relevance { Category, Scope, overlapping, overlaps, reaches_all, verdict }
@@ -17,7 +18,22 @@ const max_agents = 2_000
 const max_subscriptions = 500         // for each agent
 const max_reissued_matches = 100_000  // for each correction
 
-type StoredEdition { edition: Frozen<Edition> }
+// An edition, with what footprint.stet needs to know of it for every notice.
+type StoredEdition {
+  edition: Frozen<Edition>,
+  longest_code: Int,
+  forks: Int,  // how many of its links are part of a split or a merge
+}
+
+fn StoredEdition.new(edition: Frozen<Edition>) -> StoredEdition {
+  claim identical(result.edition, edition)
+
+  StoredEdition {
+    edition,
+    longest_code: edition.codes.map(code => code.size).max() else 0,
+    forks: edition.links.count(link => link.change is :split | :merged | :regrouped),
+  }
+}
 
 // An edition is read back with room to spare, which would leave less memory after a restart.
 pub StoredEdition is StandIn {
@@ -28,7 +44,7 @@ pub StoredEdition is StandIn {
   fn from_stand_in(take read_back: Frozen<Edition>) -> StoredEdition? {
     var edition: Edition = read_back
     edition.shrink_to_fit()
-    StoredEdition { edition: Frozen.of(edition) }
+    StoredEdition(Frozen.of(edition))
   }
 }
 
@@ -54,11 +70,13 @@ pub SubscriberV1 is store.Row
 
 pub data Circular { reference: Reference, scope: Scope, wording: Wording }
 
-data CircularIndexes { reference: store.Index<Reference> }
+data CircularIndexes { reference: store.Index<Reference>, size: store.Index<Int> }
 
 CircularIndexes is store.Indexes<Int, Circular> {
   fn add_keys(edit self, _number: Int, circular: Circular) {
     @reference.add_unique(circular.reference)
+    bytes = circular.bytes()
+    if bytes > small_circular_bytes { @size.add(bytes) }
   }
 }
 
@@ -68,6 +86,14 @@ CircularIndexes is store.Indexes<Int, Circular> {
 data Delivery { named: List<Category>, reissue_of: Int? = none } where not named.is_empty()
 
 pub Delivery is store.Row { named as "reached" }
+
+data InboxIndexes { size: store.Index<Int> }
+
+InboxIndexes is store.Indexes<(Text, Int), Delivery> {
+  fn add_keys(edit self, _key: (Text, Int), delivery: Delivery) {
+    if delivery.named.size > small_notice_matches { @size.add(delivery.named.size) }
+  }
+}
 
 pub type State {
   // By position, from 0 for the oldest.
@@ -80,10 +106,13 @@ pub type State {
   circulars: store.Table<Int, Circular, store.InMemory, CircularIndexes> = store.Table(),
 
   // What each agent has yet to acknowledge, by their name and the notice's number.
-  inboxes: store.Table<(Text, Int), Delivery> = store.Table(),
+  inboxes: store.Table<(Text, Int), Delivery, store.InMemory, InboxIndexes> = store.Table(),
 
   reissues: Int = 0,                  // how many numbers they've taken
   pub readonly corrections: Int = 0,  // how many times a table has been replaced
+
+  // Its one row is `growth_so_far`. It's a table since no other field can go unsaved.
+  growth: store.Table<Int, Int, store.Unsaved> = store.Table(),
 }
 
 pub State is store.Tables
@@ -260,7 +289,7 @@ pub fn State.add_edition(edit self, name: EditionName, after: EditionName?, rows
 
   edition = editions.revise(name, history.last()?.codes else Set(), rows)
   spec was = self
-  @editions.insert(history.size, StoredEdition { edition: Frozen.of(edition) })
+  @editions.insert(history.size, StoredEdition(Frozen.of(edition)))
   prove if was.is_valid() { @are_inboxes_sound() } by { inboxes_stay_sound(was, self) }
 }
 

@@ -103,7 +103,7 @@ test "the store lets a table change, but not an earlier edition's codes or any e
     (0, editions.revise("2024", Set(), rows("> a")), false),
   )
   var after = copy before
-  after.editions.put(at, StoredEdition { edition: Frozen.of(edition) })
+  after.editions.put(at, StoredEdition(Frozen.of(edition)))
   expect is_allowed(before, after) == is_right
 }
 

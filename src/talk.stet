@@ -8,6 +8,7 @@ import server/saved_state { Database, Store }
 import server/slots
 import ./access { Caller, Tokens }
 import ./listings
+import ./memory
 import ./notice_format { is_notice }
 import ./notices
 import ./protocol { AgentRequest, Request, StaffRequest, max_line_size }
@@ -18,10 +19,6 @@ import ./writes { Write }
 
 const max_sign_in_size = 1_024
 const max_table_size = 2 << 20
-
-// A circular wakes every listener at once, and writing a notice can take many megabytes. So only
-// this many are read and written at a time, and the other listeners hold nothing while they wait.
-const max_writers = 4
 
 // An inbox can be too large for one change, so it's removed this many notices at a time.
 const max_removed = 100
@@ -204,8 +201,11 @@ fn send_next(edit connection: listener.Connection, edit feed: Feed) {
       and saved.corrections == next.corrections
   }
 
-  written = slots.run_when_free("notices", () => max_writers, forever, () => write_next(feed))
+  written = slots.run_when_free("notices", () => memory.writers(), forever, () => write_next(feed))
     else fail listener.EndReason.aborted
+
+  // A client that stops reading holds its text, which mustn't keep others from theirs for long.
+  connection.write_timeout = if memory.is_short() { 5s } else { none }
 
   // If a table was corrected meanwhile, the text may be false. The caller then asks again.
   if written is some(next) and next.corrections == database.state().corrections {

@@ -3,6 +3,7 @@
 import server/rules
 import ./editions { Row }
 import ./listings
+import ./memory
 import ./names { Code, EditionName, Reference, Wording }
 import ./state { State, database }
 
@@ -16,6 +17,10 @@ pub type Write =
   | done(agent: Text, reference: Reference)
   | remove(agent: Text, numbers: List<Int>)  // all of their subscriptions, and these notices
 
+fn Write.only_removes(self) -> Bool {
+  self is :unsubscribe(..) | :acknowledge(..) | :done(..) | :remove(..)
+}
+
 // Returns the reply, once the change is on disk.
 pub fn save(write: Write) -> Text {
   claim before apply(_, applied) { identical(applied, write) }
@@ -23,9 +28,14 @@ pub fn save(write: Write) -> Text {
     any apply returned reply { reply == result }
   }
 
+  gauge = if write.only_removes() { none } else { memory.measure() }
   database.change(rules.no_caller(), (state, tx) => {
     if write is :remove(..) { tx.allow_when_full() }
-    apply(edit state, write)
+    measured = gauge else return apply(edit state, write)
+    before = copy state
+    reply = apply(edit state, write)
+    measured.admit(before, edit state)
+    reply
   })
 }
 

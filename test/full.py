@@ -1,6 +1,7 @@
 #!/usr/bin/env python3
 """Fills the built broker's memory, and has an agent read what it accepted for her."""
 import random
+import time
 from concurrent.futures import ThreadPoolExecutor
 
 from broker import Client, running, timed
@@ -105,6 +106,28 @@ def any_data(seed):
     print(f"{what}: {len(added)} editions, {len(accepted)} notices", flush=True)
 
 
+def beside_stalled_listeners():
+    """Bilal reads nothing on any of his connections, and each holds a large notice."""
+    codes = listed(str(code).zfill(16) for code in range(500))
+    with running(["amal", "bilal"], "stalled", STET_MEMORY="64M"):
+        desk = Client("STAFF", "desk")
+        desk.expect(f"EDITION 1\nADD {codes}\nEND", "OK")
+        for new in range(2, 41):
+            desk.expect(f"EDITION {new} AFTER {new - 1}\nEND", "OK")
+        for name in ["amal", "bilal"]:
+            Client("AGENT", name).expect(f"SUBSCRIBE 1 {codes}", "OK")
+        for n in range(10):
+            desk.expect(f"PUBLISH C{n} 40 {codes} x", f"OK {n + 1}")
+        desk.fill(lambda n: f"PUBLISH F{n} 1 {codes[:16]} {'x' * 20_000}")
+
+        stalled = [Client("AGENT", "bilal") for _ in range(31)]
+        for client in stalled:
+            client.send("LISTEN")
+        time.sleep(15)
+        assert len(Client("AGENT", "amal").inbox()) > 10
+
+
 one_large_inbox()
+beside_stalled_listeners()
 for seed in range(16):
     any_data(seed)

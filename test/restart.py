@@ -91,6 +91,6 @@ full_of_editions()
 same_room(kind="empty", count=8_200, width=1, editions=50, circulars=0)
 same_room(kind="moves", count=8_200, width=1, editions=16, circulars=0)
 same_room(kind="moves", count=1_030, width=32, editions=60, circulars=0)
-same_room(kind="regroups", count=2_100, width=8, editions=40, circulars=0)
+same_room(kind="regroups", count=2_100, width=8, editions=28, circulars=0)
 same_room(kind="empty", count=1_100, width=1, editions=1, circulars=130)
 same_room(kind="empty", count=1_100, width=32, editions=1, circulars=60)

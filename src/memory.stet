@@ -1,0 +1,60 @@
+// Keeps enough memory free to serve whatever has been accepted.
+//
+// The runtime stops any large task once three quarters of the memory is in use. So the data and the
+// room to serve it get five eighths, and the rest is for connections.
+import error
+import runtime
+import serving
+import ./state { State, database }
+
+// A circular wakes every listener at once, and writing a notice can take many megabytes. So at most
+// this many are read and written at a time, and the other listeners hold nothing while they wait.
+const max_writers = 4
+
+// Memory can't be measured during a change, so this is taken just before. `growth` is the saved
+// state's count, which shows how much other changes have added since.
+pub data Gauge { limit: Int, used: Int, growth: Int }
+
+// Returns none where memory isn't measured, as in a scene.
+pub fn measure() -> Gauge? {
+  Gauge {
+    limit: try runtime.read(:memory_limit),
+    used: try runtime.read(:memory_long_lived),
+    growth: database.state().growth_so_far(),
+  }
+}
+
+// Fails if the change from `before` leaves too little room. One that needs no more is always
+// admitted.
+pub fn Gauge.admit(self, before: State, edit after: State) {
+  growth = max(after.growth_since(before), 0)
+  to_serve = after.bytes_to_serve()
+  if growth == 0 and to_serve <= before.bytes_to_serve() { return }
+
+  used = @used + (before.growth_so_far() - @growth) + growth
+
+  // An edition is never freed, so it has to leave some room for circulars too.
+  for_circulars = if after.history().size > before.history().size { @limit / 32 } else { 0 }
+  if used + to_serve + for_circulars > @limit / 8 * 5 {
+    fail error.new(
+      507,
+      "the data would take {used >> 20} MB, and serving it {to_serve >> 20} MB. Raise STET_MEMORY",
+    )
+  }
+
+  after.count_growth(growth)
+}
+
+// Returns how many notices there's room to write at once.
+pub fn writers() -> Int {
+  gauge = measure() else return max_writers
+  spare = serving.may_hold(gauge.used, gauge.limit)
+  (spare / 2 / database.state().bytes_to_write_notice()).clamp(1, max_writers)
+}
+
+// Whether connections have taken some of the room that's needed for serving.
+pub fn is_short() -> Bool {
+  limit = runtime.read(:memory_limit) else return false
+  used = runtime.read(:memory) else return false
+  serving.may_hold(used, limit) < database.state().bytes_to_serve()
+}
