@@ -16,15 +16,20 @@ def token(name):
     return f"made-up-token-of-{name}"
 
 
-def start(agents, data="data", **settings):
+def launch(agents, data, stderr=None, **settings):
     """Gives a token to the desk, and to each of the agents' names."""
     tokens = ",".join(f"{name}:{token(name)}" for name in agents) or "{}"
     settings.update(STAFF_TOKENS=f"desk:{token('desk')}", AGENT_TOKENS=tokens)
-    server = subprocess.Popen(
+    return subprocess.Popen(
         [os.environ["PROGRAM"], "--listen", f"127.0.0.1:{PORT}", "--data", data],
         env={**os.environ, **settings},
         stdout=subprocess.PIPE,
+        stderr=stderr,
     )
+
+
+def start(agents, data="data", **settings):
+    server = launch(agents, data, **settings)
     assert server.stdout.readline().startswith(b"listening")
     return server
 

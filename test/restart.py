@@ -1,8 +1,10 @@
 #!/usr/bin/env python3
-"""Restarts the built broker in the same memory, with data that takes much of it."""
+"""Restarts the built broker on data that takes much of its memory, or more than it has."""
+import pathlib
+import subprocess
 from contextlib import contextmanager
 
-from broker import Client, running
+from broker import Client, launch, running
 from tables import listed, table
 
 
@@ -54,6 +56,32 @@ def nearly_full_of_editions():
         desk.expect("PUBLISH C 1 0 x", "OK 3")
 
 
+def files_in(data):
+    return {path: path.read_bytes() for path in pathlib.Path(data).rglob("*") if path.is_file()}
+
+
+def is_refused(data, memory):
+    """If it doesn't listen, it has to say why, fail, and leave the data alone."""
+    before = files_in(data)
+    server = launch(["amal"], data, subprocess.PIPE, STET_MEMORY=memory)
+    if server.stdout.readline().startswith(b"listening"):
+        server.kill()
+        server.wait()
+        return False
+    assert b"needs more memory" in server.stderr.read() and server.wait() > 0
+    assert files_in(data) == before
+    return True
+
+
+def too_little_memory():
+    with until_sigterm("large", "512M") as desk:
+        assert add_moving_editions(desk, 10_000, 100) == 100
+    assert is_refused("large", "64M")
+    with until_sigterm("large", "512M") as desk:
+        desk.expect("PUBLISH B 1 0 x", "OK 2")
+        expect_inbox(["A", "B"])
+
+
 def room_left(is_restarted, kind, count, width, editions, circulars):
     """Returns the MB of circulars that fit beside that data."""
     data, agents = f"{is_restarted} {kind} {count} {width}", range(20)
@@ -86,6 +114,7 @@ def same_room(**shape):
 
 nearly_full_of_editions()
 full_of_editions()
+too_little_memory()
 
 # A list or a set has the most room to spare when its size is just over a power of two.
 same_room(kind="empty", count=8_200, width=1, editions=50, circulars=0)
