@@ -82,6 +82,34 @@ def too_little_memory():
         expect_inbox(["A", "B"])
 
 
+def least_memory(kind, count, editions, held, circulars):
+    """Finds the least memory that the broker starts in, to a MB. It has to work in that."""
+    data, codes = f"least {kind} {count} {editions}", [str(code) for code in range(count)]
+    with until_sigterm(data, "1G") as desk:
+        desk.expect(f"EDITION 1\nADD {listed(codes)}\nEND", "OK")
+        for new in range(2, editions + 1):
+            desk.expect(f"EDITION {new} AFTER {new - 1}\n{table(kind, codes)}END", "OK")
+        Client("AGENT", "amal").expect(f"SUBSCRIBE 1 {listed(codes[:held])}", "OK")
+        for n in range(circulars):
+            desk.expect(f"PUBLISH C{n} {editions} {listed(codes)} {'x' * 9_000}", f"OK {n + 1}")
+
+    too_little, enough = 15, 256
+    while enough - too_little > 1:
+        middle = (too_little + enough) // 2
+        if is_refused(data, f"{middle}M"):
+            too_little = middle
+        else:
+            enough = middle
+
+    print(f"{data}: {enough}M", flush=True)
+    with until_sigterm(data, f"{enough}M") as desk:
+        desk.expect_listing("AGENTS", [f"{held} {circulars} token amal"])
+        assert len(Client("AGENT", "amal").inbox()) == circulars
+        Client("AGENT", "amal").expect("ACK 1", "OK")
+    with running([], data, STET_MEMORY=f"{enough + 1}M"):
+        Client("STAFF", "desk").expect("REMOVE amal", "OK")
+
+
 def room_left(is_restarted, kind, count, width, editions, circulars):
     """Returns the MB of circulars that fit beside that data."""
     data, agents = f"{is_restarted} {kind} {count} {width}", range(20)
@@ -115,6 +143,12 @@ def same_room(**shape):
 nearly_full_of_editions()
 full_of_editions()
 too_little_memory()
+
+least_memory(kind="empty", count=1, editions=1, held=1, circulars=3_000)
+least_memory(kind="empty", count=520, editions=100, held=500, circulars=20)
+least_memory(kind="empty", count=8_200, editions=1, held=1, circulars=40)
+least_memory(kind="moves", count=8_200, editions=15, held=1, circulars=1)
+least_memory(kind="fans", count=8_200, editions=12, held=1, circulars=2)
 
 # A list or a set has the most room to spare when its size is just over a power of two.
 same_room(kind="empty", count=8_200, width=1, editions=50, circulars=0)
