@@ -130,6 +130,8 @@ A correction whose reissues would have over 100,000 matches gets `ERR too-many m
 ### When memory is full
 The broker keeps room to send the costliest notice that's waiting. Once that and its data would take five eighths of its memory, a write that adds to either gets `ERR down`, and the log says how much each needs. An edition is refused a little sooner, to leave room for circulars. Agents can still read and acknowledge everything that's waiting, which makes room.
 
+A restart in the same memory leaves about as much room as before. A broker that's started with too little memory to serve its data says how much it needs, and exits with 102. That can happen to data that filled an older build.
+
 A notice takes about 400 bytes for each match and edition while it's worked out, and as much for each part of a split or a merge that it may pass through. So with 500 matches and 100 editions, about 20 MB is kept free.
 
 ### Agents who have left

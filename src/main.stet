@@ -9,6 +9,7 @@ import tasks
 import server/listener
 import server/saved_state
 import ./access { Tokens }
+import ./memory
 import ./privacy
 import ./room
 import ./state { database }
@@ -48,6 +49,7 @@ fn main() {
   tokens = Tokens.from_env()
   folder: Path = options.data?.path() else "data"
   with saved_state.Store = database.open_in(folder, saved_state.Options {}) {
+    memory.check_at_start()
     database.upkeep().run(() => serve(options.listen, tokens))
   }
 }

@@ -5,6 +5,7 @@
 import error
 import runtime
 import serving
+import server/config
 import ./state { State, database }
 
 // A circular wakes every listener at once, and writing a notice can take many megabytes. So at most
@@ -43,6 +44,22 @@ pub fn Gauge.admit(self, before: State, edit after: State) {
   }
 
   after.count_growth(growth)
+}
+
+// Fails if the saved data can't be served. It asks for less room than `admit` leaves, so that an
+// older build's data opens if it can be served at all.
+pub fn check_at_start() {
+  gauge = measure() else return
+  to_serve = database.state().bytes_to_serve()
+  with_connections = gauge.used + gauge.limit / 64
+  can_sign_in = gauge.used <= gauge.limit / 5 * 4
+  if not can_sign_in or serving.may_hold(with_connections, gauge.limit) < to_serve {
+    enough = (gauge.used + to_serve) / 5 * 8
+    fail config.exit_error(
+      102,
+      "the broker needs more memory for its data. Set STET_MEMORY to {(enough >> 20) + 1}M or more",
+    )
+  }
 }
 
 // Returns how many notices there's room to write at once.

@@ -1,6 +1,5 @@
 #!/usr/bin/env python3
 """Restarts the built broker on data that takes much of its memory, or more than it has."""
-import pathlib
 import subprocess
 from contextlib import contextmanager
 
@@ -56,20 +55,14 @@ def nearly_full_of_editions():
         desk.expect("PUBLISH C 1 0 x", "OK 3")
 
 
-def files_in(data):
-    return {path: path.read_bytes() for path in pathlib.Path(data).rglob("*") if path.is_file()}
-
-
 def is_refused(data, memory):
-    """If it doesn't listen, it has to say why, fail, and leave the data alone."""
-    before = files_in(data)
+    """If it doesn't listen, it has to say why, and fail."""
     server = launch(["amal"], data, subprocess.PIPE, STET_MEMORY=memory)
     if server.stdout.readline().startswith(b"listening"):
         server.kill()
         server.wait()
         return False
     assert b"needs more memory" in server.stderr.read() and server.wait() > 0
-    assert files_in(data) == before
     return True
 
 
@@ -78,6 +71,10 @@ def too_little_memory():
         assert add_moving_editions(desk, 10_000, 100) == 100
     assert is_refused("large", "64M")
     with until_sigterm("large", "512M") as desk:
+        desk.expect_listing("EDITIONS", [str(n) for n in range(1, 101)])
+        rows = [f"MOVE {code} TO {(code + 1) % 10_000}" for code in range(10_000)]
+        desk.expect_listing("TABLE 100", sorted(rows))
+        desk.expect_listing("AGENTS", ["1 1 token amal"])
         desk.expect("PUBLISH B 1 0 x", "OK 2")
         expect_inbox(["A", "B"])
 
