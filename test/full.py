@@ -127,7 +127,23 @@ def beside_stalled_listeners():
         assert len(Client("AGENT", "amal").inbox()) > 10
 
 
+def widest_circular():
+    """Finding who it goes to takes about as much memory again as the editions do."""
+    codes = listed(range(10_000))
+    with running([], "widest", STET_MEMORY="128M"):
+        desk = Client("STAFF", "desk")
+        desk.expect(f"EDITION 1\nADD {codes}\nEND", "OK")
+        for new in range(2, 81):
+            desk.expect(f"EDITION {new} AFTER {new - 1}\nEND", "OK")
+            if new == 20:
+                desk.expect(f"PUBLISH A 1 {codes} x", "OK 1")
+        desk.expect(f"PUBLISH B 1 {codes} x", "ERR down")
+        desk.expect(f"PUBLISH A 1 {codes} x", "OK 1")
+        desk.expect("PUBLISH B 1 0 x", "OK 2")
+
+
 one_large_inbox()
+widest_circular()
 beside_stalled_listeners()
-for seed in range(16):
+for seed in [*range(16), 96, 101, 119]:
     any_data(seed)
