@@ -39,7 +39,7 @@ None.
 - Notices never expire. An agent is known by name, so a new token keeps their subscriptions and notices, and taking a token away (which needs a restart) doesn't remove them.
 - `REMOVE` takes a name exactly as `AGENTS` shows it, apart from spaces around it. A mistyped one holds nothing, so it gets `OK`.
 - `REMOVE` drops the subscriptions first, and then the notices, oldest first and 100 at a time. So one that's cut short, with no `OK`, may leave just the newer notices. Sending it again finishes it.
-- When memory is nearly full, a circular with large notices can get `ERR down` while a smaller one is accepted. A write that changes nothing, such as a repeat, gets its usual reply.
+- When memory is nearly full, a circular with many codes or large notices can get `ERR down` while a smaller one is accepted. A write that changes nothing, such as a repeat, gets its usual reply.
 - A broker that refuses to start for lack of memory changes no data, though the store may compact its files as it reads them, as at any start.
 - Removing agents doesn't free the memory that editions and circulars take.
 - An agent may learn from `ERR too-many agents` that 2,000 others have subscriptions, though not who they are or what they hold.

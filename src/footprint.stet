@@ -82,6 +82,15 @@ pub fn State.bytes_to_write_notice(self) -> Int {
   total
 }
 
+// The most that it takes to find who a circular with that many codes goes to. A repeat takes none.
+pub fn State.bytes_to_publish(self, reference: Reference, codes: Int) -> Int {
+  if @circulars.count_by(it => it.reference, reference) > 0 { return 0 }
+  stored = @editions.all().values()
+  widest = codes + stored.sum(each => each.forks)
+  sets = stored.sum(each => min(widest, each.edition.codes.size) * bytes_for(each.longest_code))
+  sets / 3 * 4  // They're built a code at a time, so they have more room to spare.
+}
+
 // The free memory that lets every agent read and acknowledge their notices. Any write may have to
 // help rewrite the store's files, which reads each edition back to check it.
 pub fn State.bytes_to_serve(self) -> Int {

@@ -25,6 +25,17 @@ pub fn measure() -> Gauge? {
   }
 }
 
+// Fails if a change needs too much while it's worked out. The runtime would stop it at seven
+// eighths of the memory, and the client would get no reply.
+pub fn Gauge.check_room_for(self, bytes: Int) {
+  if bytes > 0 and @used + bytes > @limit / 6 * 5 {
+    fail error.new(
+      507,
+      "the data takes {@used >> 20} MB, and this change {bytes >> 20} MB. Raise STET_MEMORY",
+    )
+  }
+}
+
 // Fails if the change from `before` leaves too little room. One that needs no more is always
 // admitted.
 pub fn Gauge.admit(self, before: State, edit after: State) {

@@ -32,6 +32,10 @@ pub fn save(write: Write) -> Text {
   database.change(rules.no_caller(), (state, tx) => {
     if write is :remove(..) { tx.allow_when_full() }
     measured = gauge else return apply(edit state, write)
+    if write is :publish(reference, _, codes, _) {
+      measured.check_room_for(state.bytes_to_publish(reference, codes.size))
+    }
+
     before = copy state
     reply = apply(edit state, write)
     measured.admit(before, edit state)
