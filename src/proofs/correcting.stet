@@ -260,7 +260,6 @@ proof fn leaves_out_nothing(was: State, after: State) {
     }
   } by {
     if after.circular_of(agent, number) is some(first) {
-      prove after.waiting(agent, number) == was.owed(now, agent, first)
       prove not was.owed(now, agent, first).is_empty()
       prove every held in was.subscriptions_of(agent) {
         was.held_before(agent, first).has(held.category)
