@@ -142,7 +142,33 @@ def widest_circular():
         desk.expect("PUBLISH B 1 0 x", "OK 2")
 
 
+def growing_reissue():
+    """Each reissue keeps the matches of the last, and gains Amal's 500 newer subscriptions."""
+    codes = range(9_000)
+    with running(["amal"], "growing", STET_MEMORY="48M"):
+        desk, amal = Client("STAFF", "desk"), Client("AGENT", "amal")
+        desk.expect(f"EDITION 1\nADD x,{listed(codes)}\nEND", "OK")
+        for new in range(2, 13):
+            desk.expect(f"EDITION {new} AFTER {new - 1}\nEND", "OK")
+        amal.expect("SUBSCRIBE 1 x", "OK")
+        desk.expect(f"PUBLISH A 12 x,{listed(codes)} x", "OK 1")
+        amal.expect("UNSUBSCRIBE 1 x", "OK")
+
+        for done in range(18):
+            [notice] = Client("AGENT", "amal").inbox()
+            assert sum(line.startswith("MATCH") for line in notice) == 1 + 500 * done
+            held = listed(codes[500 * done:][:500])
+            amal.expect(f"SUBSCRIBE 1 {held}", "OK")
+            rows = "" if done % 2 else "RETIRE x\nADD x\n"
+            if (reply := desk.ask(f"CORRECT 2\n{rows}END")) == "ERR down":
+                break
+            assert [reply, desk.read()] == ["OK 1", f"{done + 2} A 1"]
+            amal.expect(f"UNSUBSCRIBE 1 {held}", "OK")
+        assert 2 <= done < 17
+
+
 one_large_inbox()
+growing_reissue()
 widest_circular()
 beside_stalled_listeners()
 for seed in [*range(16), 96, 101, 119]:
