@@ -1,4 +1,3 @@
-import arrays
 import ./samples
 
 fn table(text: Str) -> List<Row> { parse_table(text.lines().map(line => copy line.bytes)) }
@@ -49,6 +48,8 @@ table text_of(blank: Blank) -> Str {
 
 data Comma { before: Blank, after: Blank }
 
+fn Comma.text(self) -> Text { "{text_of(@before)},{text_of(@after)}" }
+
 // Returns what the line is taken for, or none if it's refused.
 fn meaning(line: Str) -> (Request?, List<Row>)? {
   {
@@ -69,8 +70,7 @@ test "a list with blanks around its commas is read whole or refused" (first: Com
     "RETIRE LIST",
     "ADD LIST",
   )
-  [one, two] = arrays.map([first, last], comma => "{text_of(comma.before)},{text_of(comma.after)}")
-  if meaning(line.replace("LIST", "a{one}b{two}c")) is some(taken) {
+  if meaning(line.replace("LIST", "a{first.text()}b{last.text()}c")) is some(taken) {
     expect taken == meaning(line.replace("LIST", "a,b,c"))
   }
 }
