@@ -9,16 +9,14 @@ None.
 3. A reused code number never inherits its former meaning. I get no circular that the tables don't connect to my code, except a reissue that tells me that they no longer do.
 4. The chain in a notice is true. It leads from my subscription to one of the circular's codes, by changes that staff supplied. Every notice that's begun after a correction is true by the corrected tables.
 5. Once staff are told that a circular is published, it waits for me until I acknowledge it or am removed, through disconnections and crashes. A correction can only replace its notice with a reissue.
-6. Only staff add and correct editions, publish and remove agents. No agent learns who the other agents are or what they hold, or can change it. Agents may see whether a correction was accepted, but learn nothing else about each other from it.
-7. While I have a token, only I can drop my subscriptions or clear my notices. Removing an agent changes nothing for any other.
+6. Only staff add and correct editions, publish and remove agents. While I have a token, only I can change my subscriptions or clear my notices. Removing an agent changes nothing for any other.
+7. No agent learns who the other agents are or what they hold. Agents may see whether a correction was accepted, but learn nothing else about each other from it.
 8. Agents, however many, can't keep the desk from connecting, and no one agent can keep me from it.
 9. A correction is saved whole, with all of its reissues, before its `OK`, or not at all, even through a crash. Sending it again changes nothing.
-10. If a correction changes a circular's relevance to a subscription of mine that counts, I'm told. Acknowledging an earlier notice can't clear that. A subscription counts if my waiting notice of that circular names it, or if I hold it and made it before the circular was first published.
-11. `DONE` touches only my own notice of that one circular, and never a reissue.
-12. Once `DONE` has given me a notice's number, that notice is no longer waiting, even after a crash.
-13. A reissue names every subscription that I held when it was made and that the corrected tables connect to the circular.
-14. Whatever the broker has accepted for me, I can read in the same memory, when it's full and after a restart.
-15. Part of my inbox never passes for the whole.
+10. If a correction changes a circular's relevance to a subscription of mine that counts, as README.md defines that, I get a reissue. It names every subscription that I then hold and that the corrected tables connect to the circular. Acknowledging an earlier notice can't clear it.
+11. `DONE` clears only my own notice of that one circular, and never a reissue. Once it has given me the notice's number, that notice is no longer waiting, even after a crash.
+12. Whatever the broker has accepted for me, I can read in the same memory, when it's full and after a restart.
+13. Part of my inbox never passes for the whole.
 
 ## Other rules
 - Editions form one line, in the order that they were added. Their names needn't be years, and don't decide the order.
@@ -31,6 +29,8 @@ None.
 - If one part of a split is retired, a circular for all the remaining parts is only possibly relevant to holders of the old code.
 - A table can't say that a category gained a wholly new activity, or lost one. Add the activity under its own code and merge it in a further edition, or split it off and then retire it.
 - `TABLE` leaves out a row that changed nothing, such as `MOVE a TO a`. A number that's retired and given out again has both a `RETIRE` and an `ADD`.
+- What `TABLE` lists can be just over the 2 MiB that `CORRECT` takes.
+- A last request with no newline is ignored. After a malformed `EDITION` or `CORRECT` line, the table's lines are taken as requests.
 - `CORRECT` of an unknown edition gets `ERR no-edition` even if its table is malformed too.
 - Subscribing again to a held code doesn't make it newer, but dropping it and subscribing again does. Subscriptions that were saved before there was a `CORRECT` count as made before every circular.
 - A `no-longer` match, or a reissue's match for a newer subscription, is named by its notice like any other. So while that notice waits, the subscription counts, and its code is in use. A reissue keeps the matches of the notice that it replaces, so it can have more than 500.
@@ -39,7 +39,7 @@ None.
 - Notices never expire. An agent is known by name, so a new token keeps their subscriptions and notices, and taking a token away (which needs a restart) doesn't remove them.
 - `REMOVE` takes a name exactly as `AGENTS` shows it, apart from spaces around it. A mistyped one holds nothing, so it gets `OK`.
 - `REMOVE` drops the subscriptions first, and then the notices, oldest first and 100 at a time. So one that's cut short, with no `OK`, may leave just the newer notices. Sending it again finishes it.
-- When memory is nearly full, a circular with many codes or large notices can get `ERR down` while a smaller one is accepted. A write that changes nothing, such as a repeat, gets its usual reply.
+- When memory is nearly full, a circular with many codes or large notices can get `ERR down` while a smaller one is accepted. A large `PUBLISH`, `EDITION` or `CORRECT` can also be reset with no reply. A write that changes nothing, such as a repeat, gets its usual reply.
 - A broker that refuses to start for lack of memory changes no data, though the store may compact its files as it reads them, as at any start.
 - Removing agents doesn't free the memory that editions and circulars take.
 - An agent may learn from `ERR too-many agents` that 2,000 others have subscriptions, though not who they are or what they hold.
@@ -49,6 +49,6 @@ None.
 - A connection that isn't listening is closed after five silent minutes, and a request, with its table, has to arrive within 30 seconds.
 - A listener that closes its sending side gets the notices that are waiting when the broker reads that far, and no later ones. But if a correction reissues one of the circulars from before then, it reads on as far as that reissue. An error that closes the connection, such as `ERR unknown` for a blank line, does so at once, and with an ordinary close.
 - A crash resets every listening connection. A shutdown or a timeout resets one that has a notice still to come, and otherwise closes it.
-- A client that reads nothing of what it's sent for a minute is disconnected, or sooner if memory is short. Its notices still wait. If such clients take the room that's kept for notices, they have five seconds, and meanwhile another listener may be reset and have to connect again.
+- A client is disconnected once the broker has been unable to send it anything for a minute, or sooner if memory is short. That can happen to one that's reading slowly. Its notices still wait. If such clients take the room that's kept for notices, they have five seconds, and meanwhile another listener may be reset and have to connect again.
 - The broker won't start if a token is in both lists. A token with a space in it, or of over 1,018 bytes, can't sign in.
 - Wrong tokens are slowed down only if they're under 16 bytes and the client has a public address, so behind a proxy nobody is. Only a long random token is safe from guessing.
