@@ -2,9 +2,14 @@
 import net
 import tasks
 import server/scenarios {
-  checkpoint, close, kill, power_loss, send_sigterm, set_disk_fault, start, wait, write_bytes,
+  checkpoint, close, kill, power_loss, send_sigterm, set_disk_fault, start, wait,
 }
 import ./model { Agent, Broker, Choice, Exchange, Number, Year }
+import ./scenes/client {
+  correct, correction, inbox_of, numbers_in, pipe, read_to_end, receive, restart_with, send,
+  sign_in_agent, sign_in_staff, token_of, tokens_for, waiting_for,
+}
+import ./scenes/free_zone { add_sample_editions, with_inbox, with_subscriber }
 
 with scenarios
 
@@ -14,57 +19,11 @@ const settings: List<Text> = [
 ]
 
 // Starts the server, with a member of staff signed in on the connection "desk".
-fn with_server(scenario: fn()) {
+pub fn with_server(scenario: fn()) {
   scenarios.run(main, settings: settings, () => {
     sign_in_staff("desk")
     scenario()
   })
-}
-
-// Returns the setting that gives tokens to just these agents.
-fn tokens_for(names: [Text]) -> Text {
-  pairs = names.map(name => "{name}:{token_of(name)}")
-  "AGENT_TOKENS={if pairs.is_empty() { "\{}" } else { pairs.join(",") }}"
-}
-
-fn token_of(name: Str) -> Text { "token-made-up-for-{name.replace(" ", "-")}" }
-
-fn sign_in_staff(connection: Str) {
-  expect send(connection, "STAFF token-made-up-for-desk") == "OK"
-}
-
-fn sign_in_agent(connection: Str, name: Str) {
-  expect send(connection, "AGENT {token_of(name)}") == "OK"
-}
-
-// Sends lines on the named connection, which stays open, and returns the lines that come back.
-fn send(connection: Str, lines: Str) -> Text {
-  write_bytes(connection, "{lines}\n", 10s).bytes().utf8_lossy().trim_end()
-}
-
-// Restaurants (5610) are split, two kinds of shop are merged, and 7310 moves to make way for a new
-// activity.
-fn add_sample_editions() {
-  expect send("desk", "EDITION 2024\nADD 4711,4719,5610,7310\nEND") == "OK"
-  expect send(
-    "desk",
-    """
-      EDITION 2025 AFTER 2024
-      SPLIT 5610 INTO 5611,5612
-      MERGE 4711,4719 INTO 4710
-      END
-      """,
-  ) == "OK"
-  expect send(
-    "desk",
-    """
-      EDITION 2026 AFTER 2025
-      MOVE 5612 TO 5630
-      MOVE 7310 TO 7311
-      ADD 7310
-      END
-      """,
-  ) == "OK"
 }
 
 test "an edition is listed, and survives a power failure" {
@@ -81,85 +40,11 @@ test "an edition is listed, and survives a power failure" {
   })
 }
 
-test "a line that isn't a command closes the connection, but a mistyped argument doesn't" {
-  with_server(() => {
-    expect send("desk", "CODES") == "ERR syntax"
-    reply = write_bytes("desk", "HELLO\nEDITIONS\n", 1s)
-    expect reply.bytes() == "ERR unknown\n"
-    expect reply.is_closed()
-  })
-}
-
-test "a line that isn't text closes the connection too" {
-  with_server(() => {
-    reply = write_bytes("desk", concat([[0xff, 0xfe], "\nEDITION 2024\nEND\n"]), 1s)
-    expect reply.bytes() == "ERR unknown\n"
-    expect reply.is_closed()
-  })
-}
-
-test "nothing runs without the right token for the role" {
-  with_server(() => {
-    first_line = each(
-      "EDITIONS",
-      "STAFF",
-      "STAFF wrong",
-      "ADMIN token-made-up-for-desk",
-      "STAFF token-made-up-for-amal",
-      "AGENT token-made-up-for-desk",
-    )
-    reply = write_bytes("stranger", "{first_line}\nEDITION 2024\nADD 4711\nEND\n", 1s)
-    expect reply.bytes() == "ERR denied\n"
-    expect reply.is_closed()
-    expect send("desk", "EDITIONS") == "OK 0"
-  })
-}
-
-test "a connection is closed after five silent minutes, or 30 seconds into a table" {
-  with_server(() => {
-    sign_in_staff("slow")
-    expect send("slow", "EDITION 2024\nADD 1") == ""
-    expect not write_bytes("slow", "ADD 2\n", 15s).is_closed()
-    expect write_bytes("slow", "ADD 3\n", 10s).is_closed()
-
-    expect send("desk", "EDITIONS") == "OK 0"
-    expect not write_bytes("desk", "", 295s).is_closed()
-    expect write_bytes("desk", "", 10s).is_closed()
-  })
-}
-
-test "an agent has room for 32 connections, and one that closes makes room for another" {
-  with_server(() => {
-    for n in 0..30 { sign_in_agent("{n}", "amal") }
-
-    sign_in = "AGENT token-made-up-for-amal"
-    replies = simulate(only: [], () => tasks.map(["a", "b", "c"], name => send(name, sign_in)))
-    expect replies.sorted() == ["ERR busy", "OK", "OK"]
-
-    refused = write_bytes("extra", "{sign_in}\nEDITIONS\n", 1s)
-    expect refused.bytes() == "ERR busy\n" and refused.is_closed()
-    sign_in_agent("amala", "amala")
-
-    expect send("0", "LISTEN") == "OK"
-    close("0")
-    sign_in_agent("again", "amal")
-  })
-}
-
 test "an agent can't add an edition" {
   with_server(() => {
     sign_in_agent("amal", "amal")
     expect send("amal", "EDITION 2024\nADD 4711\nEND") == "ERR forbidden\nERR unknown"
     expect send("desk", "EDITIONS") == "OK 0"
-  })
-}
-
-test "the server won't start if an agent's token is also a staff token" {
-  with_server(() => {
-    send_sigterm()
-    since = checkpoint()
-    start(["AGENT_TOKENS=amal:token-made-up-for-desk"])
-    expect since.exit_codes() == [2]
   })
 }
 
@@ -284,33 +169,6 @@ test "only staff publish, with codes that the edition has, and a reference is us
 }
 
 // ## Notices
-
-fn receive(connection: Str) -> Text {
-  write_bytes(connection, "", 10s).bytes().utf8_lossy().trim_end()
-}
-
-// Returns the numbers of the notices in what a client was sent.
-fn numbers_in(text: Str) -> List<Int> {
-  text.lines().filter_map(line => try (try line.strip_prefix("NOTICE ")).cut(' ').0.to_int())
-}
-
-// Returns the numbers of the notices that an agent gets on a new connection.
-fn waiting_for(agent: Str) -> List<Int> {
-  sign_in_agent("check", agent)
-  numbers = numbers_in(send("check", "LISTEN"))
-  close("check")
-  numbers
-}
-
-// Amal holds restaurants and 7310, as 2024 numbers them.
-fn with_subscriber(scenario: fn()) {
-  with_server(() => {
-    add_sample_editions()
-    sign_in_agent("amal", "amal")
-    expect send("amal", "SUBSCRIBE 2024 5610,7310") == "OK"
-    scenario()
-  })
-}
 
 test "a listening agent is sent what concerns them, however long they've waited" {
   with_subscriber(() => {
@@ -494,18 +352,6 @@ test "each listening connection gets every notice, and a second LISTEN starts ag
   })
 }
 
-test "an agent's data follows their name to a new token, and the old token stops working" {
-  with_subscriber(() => {
-    expect send("desk", "PUBLISH C1 2024 5610 Fees rise.") == "OK 1"
-    send_sigterm()
-    start(["AGENT_TOKENS=amal:another-token-made-up"])
-    expect send("old", "AGENT token-made-up-for-amal") == "ERR denied"
-    expect send("new", "AGENT another-token-made-up\nSUBSCRIPTIONS")
-      == "OK\nOK 2\n2024 5610\n2024 7310"
-    expect numbers_in(send("new", "LISTEN")) == [1]
-  })
-}
-
 test "a listener who has everything gets an ordinary close, after an error or at a shutdown" {
   with_inbox(2, 1, () => {
     socket = net.connect("127.0.0.1", 8090)
@@ -530,14 +376,6 @@ test "a shutdown doesn't wait for a listening agent" {
 }
 
 // ## Agents who have left
-
-// Restarts with tokens for just these agents, and signs the desk in again.
-fn restart_with(names: [Text]) {
-  kill()
-  start([tokens_for(names)])
-  close("desk")
-  sign_in_staff("desk")
-}
 
 // Amal holds 5610 and has no notice waiting. Al Noor holds 5610 and 7310, and has two.
 fn with_two_agents(scenario: fn()) {
@@ -647,22 +485,6 @@ test "removals that race each other and a circular leave nothing, and cost nobod
 
 // ## Clients that close their sending side
 
-// Sends the agent's sign-in and these lines in one piece, and closes the sending side.
-fn pipe(agent: Str, lines: Str) -> net.Conn {
-  socket = net.connect("127.0.0.1", 8090)
-  socket.add("AGENT {token_of(agent)}\n{lines}\n")
-  Net.shutdown(socket)
-  socket
-}
-
-// Returns the lines that arrive before the broker closes the connection, and fails if it's reset.
-fn read_to_end(socket: net.Conn) -> Text {
-  var bytes = List<u8>()
-  while tasks.limit_waits(10s, () => socket.next()) is some(more) { bytes.append(more) }
-
-  bytes.utf8_lossy().trim_end()
-}
-
 // Returns what Amal is sent for the circulars from `first` to `last`.
 fn notices_for_amal(first: Int, last: Int) -> Text {
   List
@@ -687,17 +509,6 @@ test "a script that pipes in LISTEN gets every waiting notice, and acknowledges 
 
     expect read_to_end(pipe("amal", "ACK 3\nLISTEN")) == "OK\nOK\nOK\n{notices_for_amal(4, 24)}"
     expect read_to_end(pipe("Al Noor", "LISTEN")) == "OK\nOK"
-  })
-}
-
-// Amal has notices 1 to `count`, and each is about `size` bytes.
-fn with_inbox(count: Int, size: Size, scenario: fn()) {
-  with_subscriber(() => {
-    for n in 1..=count {
-      expect send("desk", "PUBLISH C{n} 2024 5610 {"x".repeat(size)}") == "OK {n}"
-    }
-
-    scenario()
   })
 }
 
@@ -819,21 +630,6 @@ test "however and whenever a listener is cut off, an ordinary close follows only
 }
 
 // ## Corrections
-
-// Sends a table whose rows have semicolons between them.
-fn correction(edition: Str, table: Str) -> Text {
-  "CORRECT {edition}\n{table.replace("; ", "\n")}\nEND"
-}
-
-fn correct(edition: Str, table: Str) -> Text { send("desk", correction(edition, table)) }
-
-// Returns the notices that an agent gets on a new connection.
-fn inbox_of(agent: Str) -> Text {
-  sign_in_agent("check", agent)
-  text = send("check", "LISTEN")
-  close("check")
-  text.trim_prefix("OK").trim()
-}
 
 // The desk typed the move from 7310 to 7311 as RETIRE and ADD, so Amal missed FZ/1. Chen subscribed
 // after it was published.
