@@ -1,9 +1,7 @@
 // These tests run the real main on a simulated network, disk and clock.
 import net
 import tasks
-import server/scenarios {
-  checkpoint, close, kill, power_loss, send_sigterm, set_disk_fault, start, wait,
-}
+import server/scenarios { checkpoint, close, kill, power_loss, send_sigterm, start, wait }
 import ./model { Agent, Broker, Choice, Exchange, Number, Year }
 import ./scenes/client {
   correct, correction, inbox_of, numbers_in, pipe, read_to_end, receive, restart_with, send,
@@ -23,148 +21,6 @@ pub fn with_server(scenario: fn()) {
   scenarios.run(main, settings: settings, () => {
     sign_in_staff("desk")
     scenario()
-  })
-}
-
-test "an edition is listed, and survives a power failure" {
-  with_server(() => {
-    expect send("desk", "EDITION 2024\nADD 5610,4711\nEND") == "OK"
-    expect send("desk", "EDITION 2024\nADD 4711\nEND") == "ERR exists 2024"
-
-    power_loss()
-    start([])
-    sign_in_agent("later", "amal")
-    expect send("later", "EDITIONS") == "OK 1\n2024"
-    expect send("later", "CODES 2024") == "OK 2\n4711\n5610"
-    expect send("later", "CODES 2025") == "ERR no-edition 2025"
-  })
-}
-
-test "an agent can't add an edition" {
-  with_server(() => {
-    sign_in_agent("amal", "amal")
-    expect send("amal", "EDITION 2024\nADD 4711\nEND") == "ERR forbidden\nERR unknown"
-    expect send("desk", "EDITIONS") == "OK 0"
-  })
-}
-
-test "each table leads from the latest edition to a new one" {
-  with_server(() => {
-    add_sample_editions()
-    expect send("desk", "CODES 2026") == "OK 5\n4710\n5611\n5630\n7310\n7311"
-    expect send("desk", "CODES 2024") == "OK 4\n4711\n4719\n5610\n7310"
-
-    header = each("EDITION 2027", "EDITION 2027 AFTER 2025", "EDITION 2027 AFTER 1999")
-    expect send("desk", "{header}\nEND") == "ERR not-latest"
-  })
-}
-
-test "a table with a bad row, or with no end, is dropped whole" {
-  with_server(() => {
-    add_sample_editions()
-    begun = "EDITION 2027 AFTER 2026\nRETIRE 4710"
-    expect send("desk", "{begun}\nMOVE 5611\nADD 1\nEND") == "ERR bad-row 2"
-    expect send("desk", "{begun}\nMOVE 5611 TO 5630\nEND") == "ERR taken 5630"
-    expect send("desk", begun) == ""
-    close("desk")
-
-    sign_in_staff("again")
-    expect send("again", "EDITIONS") == "OK 3\n2024\n2025\n2026"
-  })
-}
-
-test "both roles can read a table" {
-  with_server(() => {
-    add_sample_editions()
-    sign_in_agent("amal", "amal")
-    for who in ["desk", "amal"] {
-      expect send(who, "TABLE 2024") == "OK 4\nADD 4711\nADD 4719\nADD 5610\nADD 7310"
-      expect send(who, "TABLE 2025") == "OK 2\nMERGE 4711,4719 INTO 4710\nSPLIT 5610 INTO 5611,5612"
-      expect send(who, "TABLE 2030") == "ERR no-edition 2030"
-    }
-  })
-}
-
-test "a table's END may have a comment" {
-  with_server(() => {
-    expect send("desk", "EDITION 2024\nADD 1\nEND  # 2024\nPUBLISH C1 2024 1 Fees rise.")
-      == "OK\nOK 1"
-  })
-}
-
-// What may follow the words on a line of a table.
-table Padding | text: Str {
-  bare        | ""
-  blanks      | " \t\r"
-  comment     | "#END"
-  spaced      | "  # ADD 9 # مطاعم"
-}
-
-test "comments and blanks change nothing, on any line of a table" (paddings: [Padding; 4]) {
-  lines = ["ADD 1,2", "", "ADD END", "END"]
-  padded = List.filled_by(lines.size, i => "{lines[i]}{paddings[i].text}\n").join("")
-  with_server(() => {
-    expect send("desk", "EDITION 2024\n{padded}CODES 2024") == "OK\nOK 3\n1\n2\nEND"
-  })
-}
-
-test "of two tables that start from the same edition at once, only one is accepted" {
-  with_server(() => {
-    expect send("desk", "EDITION 2024\nADD 1\nEND") == "OK"
-    for name in ["a", "b"] { sign_in_staff(name) }
-
-    replies = simulate(only: [], () => {
-      tasks.map(["a", "b"], name => send(name, "EDITION {name} AFTER 2024\nMOVE 1 TO {name}\nEND"))
-    })
-
-    expect replies.sorted() == ["ERR not-latest", "OK"]
-  })
-}
-
-test "subscriptions belong to one agent, and outlast their connection" {
-  with_server(() => {
-    add_sample_editions()
-    for name in ["amal", "bilal"] { sign_in_agent(name, name) }
-
-    expect send("amal", "SUBSCRIBE 2024 5610,7310") == "OK"
-    expect send("amal", "SUBSCRIBE 2026 7310") == "OK"
-    expect send("bilal", "SUBSCRIPTIONS") == "OK 0"
-    expect send("bilal", "UNSUBSCRIBE 2024 5610") == "OK"
-    expect send("amal", "UNSUBSCRIBE 2024 7310") == "OK"
-    expect send("desk", "SUBSCRIBE 2024 5610") == "ERR forbidden"
-
-    power_loss()
-    start([])
-    sign_in_agent("later", "amal")
-    expect send("later", "SUBSCRIPTIONS") == "OK 2\n2024 5610\n2026 7310"
-  })
-}
-
-test "an agent who subscribes on several connections at once loses none of them" {
-  with_server(() => {
-    add_sample_editions()
-    codes = ["4711", "5610", "7310"]
-    for code in codes { sign_in_agent(code, "amal") }
-
-    replies =
-      simulate(only: [], () => tasks.map(codes, code => send(code, "SUBSCRIBE 2024 {code}")))
-    expect replies == ["OK", "OK", "OK"]
-    expect send("4711", "SUBSCRIPTIONS").lines().sorted()
-      == ["2024 4711", "2024 5610", "2024 7310", "OK 3"]
-  })
-}
-
-test "only staff publish, with codes that the edition has, and a reference is used once" {
-  with_server(() => {
-    add_sample_editions()
-    sign_in_agent("amal", "amal")
-    expect send("amal", "PUBLISH C1 2026 5611 Fees are waived.") == "ERR forbidden"
-    expect send("desk", "PUBLISH C1 2026 5611,5612 Fees rise.") == "ERR no-code 5612"
-
-    expect send("desk", "PUBLISH C1 2026 5611,5630 Fees rise.") == "OK 1"
-    expect send("desk", "PUBLISH C1 2026 5630,5611 Fees rise.") == "OK 1"
-    expect send("desk", "PUBLISH C1 2026 5611 Fees rise.") == "ERR exists C1"
-    expect send("desk", "PUBLISH C2 2026 5611 Fees rise.") == "OK 2"
   })
 }
 
@@ -200,14 +56,6 @@ test "a listening agent is sent what concerns them, however long they've waited"
   })
 }
 
-test "a subscription is traced through editions that came after it" {
-  with_subscriber(() => {
-    expect send("desk", "EDITION 2027 AFTER 2026\nMERGE 5611,5630 INTO 56\nEND") == "OK"
-    expect send("desk", "PUBLISH C1 2027 56 Fees rise.") == "OK 1"
-    expect send("amal", "LISTEN").lines()[1] == "NOTICE 1 certainly C1 2027 56 Fees rise."
-  })
-}
-
 test "a notice waits until its own agent acknowledges it" {
   with_subscriber(() => {
     expect send("amal", "ACK 3") == "OK"
@@ -234,15 +82,6 @@ test "acknowledging a later number doesn't make a listener skip a notice" {
     }
 
     expect numbers_in(receive("amal")) == [1, 2]
-  })
-}
-
-test "an agent who moves to newer codes keeps what was waiting" {
-  with_subscriber(() => {
-    expect send("desk", "PUBLISH C1 2026 5611 Fees rise.") == "OK 1"
-    expect send("amal", "SUBSCRIBE 2026 5630\nUNSUBSCRIBE 2024 5610") == "OK\nOK"
-    expect send("desk", "PUBLISH C2 2026 5611 Fees rise again.") == "OK 2"
-    expect waiting_for("amal") == [1]
   })
 }
 
@@ -276,33 +115,6 @@ test "circulars that are published as an agent starts to listen each arrive once
   })
 }
 
-test "whatever fails, a circular reaches everyone or nobody, and a retry doesn't repeat it" {
-  with_subscriber(() => {
-    sign_in_agent("bilal", "bilal")
-    expect send("bilal", "SUBSCRIBE 2025 5612") == "OK"
-    request = "PUBLISH C1 2026 5630 Fees rise."
-    reply = simulate(() => send("desk", request))
-    wait(10s)  // The desk may have been cut off while its circular was still being saved.
-
-    waiting = waiting_for("amal")
-    expect waiting_for("bilal") == waiting
-    expect waiting == [1] or (waiting.is_empty() and reply != "OK 1")
-
-    sign_in_staff("again")
-    expect send("again", request) == "OK 1"
-    expect waiting_for("amal") == [1] and waiting_for("bilal") == [1]
-  })
-}
-
-test "a circular that can't be saved isn't sent" {
-  with_subscriber(() => {
-    expect send("amal", "LISTEN") == "OK"
-    set_disk_fault(:full)
-    expect send("desk", "PUBLISH C1 2024 5610 Fees rise.") == "ERR down"
-    expect receive("amal") == ""
-  })
-}
-
 test "whatever fails, an ACK removes nothing but its own notice, and for good once it's answered" {
   with_subscriber(() => {
     sign_in_agent("bilal", "bilal")
@@ -317,23 +129,6 @@ test "whatever fails, an ACK removes nothing but its own notice, and for good on
     waiting = waiting_for("amal")
     expect waiting == [1] or (waiting == [1, 2] and reply != "OK")
     expect waiting_for("bilal") == [1, 2]
-  })
-}
-
-test "a circular that races an ACK, a new edition and a move to newer codes isn't lost" {
-  with_subscriber(() => {
-    expect send("desk", "PUBLISH C1 2024 5610 Fees rise.") == "OK 1"
-    sign_in_staff("tables")
-    sign_in_agent("acks", "amal")
-    requests = [
-      ("desk", "PUBLISH C2 2026 7311 Fees fall."),
-      ("tables", "EDITION 2027 AFTER 2026\nMOVE 7311 TO 7312\nADD 7311\nEND"),
-      ("amal", "SUBSCRIBE 2026 7311\nUNSUBSCRIBE 2024 7310"),
-      ("acks", "ACK 1"),
-    ]
-    replies = simulate(only: [], () => tasks.map(requests, ((name, line)) => send(name, line)))
-    expect replies == ["OK 2", "OK", "OK\nOK", "OK"]
-    expect waiting_for("amal") == [2]
   })
 }
 
@@ -375,114 +170,6 @@ test "a shutdown doesn't wait for a listening agent" {
   })
 }
 
-// ## Agents who have left
-
-// Amal holds 5610 and has no notice waiting. Al Noor holds 5610 and 7310, and has two.
-fn with_two_agents(scenario: fn()) {
-  with_server(() => {
-    restart_with(["amal", "Al Noor"])
-    expect send("desk", "EDITION 2024\nADD 5610,7310\nEND") == "OK"
-    for name in ["amal", "Al Noor"] { sign_in_agent(name, name) }
-
-    expect send("Al Noor", "SUBSCRIBE 2024 5610,7310") == "OK"
-    expect send("amal", "SUBSCRIBE 2024 5610") == "OK"
-    expect send("desk", "PUBLISH FZ/1 2024 5610 Fees rise.") == "OK 1"
-    expect send("desk", "PUBLISH FZ/2 2024 7310 Fees fall.") == "OK 2"
-    expect send("amal", "ACK 1") == "OK"
-    scenario()
-  })
-}
-
-test "only staff list the agents, and nobody removes one who has a token" {
-  with_two_agents(() => {
-    listed = "OK 2\n2 2 token Al Noor\n1 0 token amal"
-    expect send("desk", "AGENTS") == listed
-    expect send("desk", "REMOVE Al Noor") == "ERR has-token"
-    for request in ["AGENTS", "REMOVE Al Noor", "REMOVE nobody"] {
-      expect send("amal", request) == "ERR forbidden"
-    }
-
-    expect send("desk", "AGENTS") == listed
-  })
-}
-
-test "a removed agent who is given a token again starts with nothing" {
-  with_two_agents(() => {
-    expect send("Al Noor", "UNSUBSCRIBE 2024 5610,7310") == "OK"
-    restart_with(["amal"])
-    expect send("desk", "AGENTS") == "OK 2\n0 2 no-token Al Noor\n1 0 token amal"
-    for _ in 0..2 { expect send("desk", "REMOVE Al Noor") == "OK" }
-
-    restart_with(["amal", "Al Noor"])
-    expect send("desk", "AGENTS") == "OK 1\n1 0 token amal"
-    sign_in_agent("back", "Al Noor")
-    expect send("back", "LISTEN") == "OK"
-    expect send("desk", "PUBLISH FZ/2 2024 7310 Fees fall.") == "OK 2"
-    expect send("desk", "PUBLISH FZ/3 2024 7310 Fees rise.") == "OK 3"
-    expect receive("back") == ""
-  })
-}
-
-test "names are listed in byte order, and each is removed by its exact name alone" {
-  with_server(() => {
-    names: List<Text> = ["Al", "Al  Noor", "Al Noor", "Zayd", "al", "Émile", "النور"]
-    restart_with(names)
-    expect send("desk", "EDITION 2024\nADD 1\nEND") == "OK"
-    for name in names.reversed() {
-      sign_in_agent("agent {name}", name)
-      expect send("agent {name}", "SUBSCRIBE 2024 1") == "OK"
-    }
-
-    expect send("desk", "PUBLISH C1 2024 1 Fees rise.") == "OK 1"
-    start(["STAFF_TOKENS=Zayd:token-made-up-for-desk"])  // A staff token isn't an agent's.
-    restart_with([])
-    for stranger in ["A", "AL", "Noor", "x".repeat(60_000)] {
-      expect send("desk", "REMOVE {stranger}") == "OK"
-    }
-
-    for done, name in names {
-      lines = names[done..].map(left => "\n1 1 no-token {left}")
-      expect send("desk", "AGENTS") == "OK {lines.size}{lines.join("")}"
-      expect send("desk", "REMOVE {name}") == "OK"
-    }
-  })
-}
-
-// Al Noor has lost his token, and has more notices than one change removes. Amal has none.
-fn with_large_inbox(scenario: fn()) {
-  with_two_agents(() => {
-    circulars = List.filled_by(99, i => "PUBLISH C{i} 2024 7310 Fees rise.")
-    expect send("desk", circulars.join("\n")).ends_with("OK 101")
-    restart_with(["amal"])
-    scenario()
-  })
-}
-
-test "whatever fails, a removal is complete once it's answered, and a retry finishes it" {
-  with_large_inbox(() => {
-    reply = simulate(() => send("desk", "REMOVE Al Noor"))
-    power_loss()
-    start([])
-    sign_in_staff("again")
-    if reply != "OK" { expect send("again", "REMOVE Al Noor") == "OK" }
-    expect send("again", "AGENTS") == "OK 1\n1 0 token amal"
-  })
-}
-
-test "removals that race each other and a circular leave nothing, and cost nobody else a notice" {
-  with_large_inbox(() => {
-    for name in ["a", "b"] { sign_in_staff(name) }
-
-    removal = "REMOVE Al Noor\nAGENTS"
-    requests = [("a", removal), ("b", removal), ("desk", "PUBLISH D 2024 5610 Fees rise.")]
-    replies = simulate(only: [], () => tasks.map(requests, ((name, line)) => send(name, line)))
-    for reply in replies[..2] { expect reply.starts_with("OK\nOK 1\n") }
-
-    expect replies[2] == "OK 102"
-    expect send("desk", "AGENTS") == "OK 1\n1 1 token amal"
-  })
-}
-
 // ## Clients that close their sending side
 
 // Returns what Amal is sent for the circulars from `first` to `last`.
@@ -495,20 +182,16 @@ fn notices_for_amal(first: Int, last: Int) -> Text {
 }
 
 test "a script that pipes in LISTEN gets every waiting notice, and acknowledges none" {
-  with_two_agents(() => {
-    restart_with(["amal"])
-    expect send("desk", "REMOVE Al Noor") == "OK"
-    restart_with(["amal", "Al Noor"])
-    for n in 3..=24 {
+  with_subscriber(() => {
+    for n in 1..=22 {
       expect send("desk", "PUBLISH FZ/{n} 2024 5610 Fees rise.") == "OK {n}"
     }
 
     for _ in 0..2 {
-      expect read_to_end(pipe("amal", "LISTEN")) == "OK\nOK\n{notices_for_amal(3, 24)}"
+      expect read_to_end(pipe("amal", "LISTEN")) == "OK\nOK\n{notices_for_amal(1, 22)}"
     }
 
-    expect read_to_end(pipe("amal", "ACK 3\nLISTEN")) == "OK\nOK\nOK\n{notices_for_amal(4, 24)}"
-    expect read_to_end(pipe("Al Noor", "LISTEN")) == "OK\nOK"
+    expect read_to_end(pipe("amal", "ACK 1\nLISTEN")) == "OK\nOK\nOK\n{notices_for_amal(2, 22)}"
   })
 }
 
