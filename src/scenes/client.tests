@@ -36,10 +36,12 @@ pub fn restart_with(names: [Text]) {
   sign_in_staff("desk")
 }
 
-// Returns the request for a table whose rows have semicolons between them.
-pub fn correction(edition: Str, table: Str) -> Text {
-  "CORRECT {edition}\n{table.replace("; ", "\n")}\nEND"
+// Returns a request and its table, whose rows are given with semicolons between them.
+pub fn table_request(request: Str, table: Str) -> Text {
+  "{request}\n{table.replace("; ", "\n")}\nEND"
 }
+
+pub fn correction(edition: Str, table: Str) -> Text { table_request("CORRECT {edition}", table) }
 
 pub fn correct(edition: Str, table: Str) -> Text { send("desk", correction(edition, table)) }
 

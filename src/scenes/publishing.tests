@@ -2,8 +2,8 @@
 import tasks
 import server/scenarios { set_disk_fault, wait }
 import ../main { with_server }
-import ./client { receive, send, sign_in_agent, sign_in_staff, waiting_for }
-import ./free_zone { add_sample_editions, with_subscriber }
+import ./client { inbox_of, receive, send, sign_in_agent, sign_in_staff, waiting_for }
+import ./free_zone { add_sample_editions, with_free_zone, with_subscriber }
 
 with scenarios
 
@@ -18,6 +18,20 @@ test "only staff publish, with codes that the edition has, and a reference is us
     expect send("desk", "PUBLISH C1 2026 5630,5611 Fees rise.") == "OK 1"
     expect send("desk", "PUBLISH C1 2026 5611 Fees rise.") == "ERR exists C1"
     expect send("desk", "PUBLISH C2 2026 5611 Fees rise.") == "OK 2"
+  })
+}
+
+test "a stray space before a comma doesn't drop a circular's later codes" {
+  with_free_zone("MOVE 7310 TO 7311", () => {
+    expect send("bilal", "SUBSCRIBE 2025 7311") == "OK"
+    expect send("desk", "PUBLISH FZ/1 2025 5610 ,7311 Fees.") == "ERR syntax"
+    expect send("desk", "PUBLISH FZ/1 2025 5610 , 7311 Fees.") == "ERR syntax"
+    expect send("desk", "PUBLISH FZ/1 2025 5610,7311 2026 fees, in full.") == "OK 1"
+    expect inbox_of("bilal") == """
+      NOTICE 1 certainly FZ/1 2025 5610,7311 2026 fees, in full.
+      MATCH certainly 2025:7311
+      END
+      """
   })
 }
 
