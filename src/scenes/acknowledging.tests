@@ -66,7 +66,7 @@ fn with_three_circulars(scenario: fn()) {
     expect send("bilal", "SUBSCRIBE 2025 5612") == "OK"
     expect send("desk", "PUBLISH FZ/14 2025 5612 Cafés.") == "OK 1"
     expect send("desk", "PUBLISH FZ/15 2025 7311 Signs.") == "OK 2"
-    expect send("desk", "PUBLISH 1 2025 5611 Menus.") == "OK 3"
+    expect send("desk", "PUBLISH 1 2025 5611 Menus have to show their prices in dirhams.") == "OK 3"
     scenario()
   })
 }

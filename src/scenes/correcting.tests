@@ -217,6 +217,7 @@ test "an agent who has only a newer subscription left, and no notice, isn't told
 
 test "whatever fails, a correction is saved with all of its reissues or not at all" {
   with_signs_and_cafes(without_the_move, () => {
+    expect send("chen", "SUBSCRIBE 2024 7310") == "OK"  // It's too late to count.
     request = correction("2025", without_cafes)
     reply = simulate(() => send("desk", request))
     power_loss()
