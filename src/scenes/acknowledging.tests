@@ -5,7 +5,7 @@ import ./client {
   correct, correction, inbox_of, numbers_in, receive, restart_with, send, sign_in_agent,
   waiting_for,
 }
-import ./free_zone { with_free_zone, with_subscriber, with_the_move, without_the_move }
+import ./free_zone { with_free_zone, with_inbox, with_subscriber, with_the_move, without_the_move }
 
 with scenarios
 
@@ -37,6 +37,20 @@ test "acknowledging a later number doesn't make a listener skip a notice" {
     }
 
     expect numbers_in(receive("amal")) == [1, 2]
+  })
+}
+
+test "ACK takes any integer that fits in 64 bits, and nothing else" {
+  with_inbox(2, 1, () => {
+    for number in ["0", "-2", "9223372036854775807"] { expect send("amal", "ACK {number}") == "OK" }
+
+    for number in ["9223372036854775808", "2.0", "1,2"] {
+      expect send("amal", "ACK {number}") == "ERR syntax"
+    }
+
+    expect waiting_for("amal") == [1, 2]
+    expect send("amal", "ACK 002") == "OK"
+    expect waiting_for("amal") == [1]
   })
 }
 

@@ -60,13 +60,16 @@ pub fn inbox_of(agent: Str) -> Text {
 
 pub fn waiting_for(agent: Str) -> List<Int> { numbers_in(inbox_of(agent)) }
 
-// Sends the agent's sign-in and these lines in one piece, and closes the sending side.
-pub fn pipe(agent: Str, lines: Str) -> net.Conn {
+// Sends just this text on a new connection, in one piece, and closes the sending side.
+pub fn pipe_text(text: Str) -> net.Conn {
   socket = net.connect("127.0.0.1", 8090)
-  socket.add("AGENT {token_of(agent)}\n{lines}\n")
+  socket.add(text)
   Net.shutdown(socket)
   socket
 }
+
+// The same, for an agent's sign-in and these lines.
+pub fn pipe(agent: Str, lines: Str) -> net.Conn { pipe_text("AGENT {token_of(agent)}\n{lines}\n") }
 
 // Returns the lines that arrive before the broker closes the connection, and fails if it's reset.
 pub fn read_to_end(socket: net.Conn) -> Text {

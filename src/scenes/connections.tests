@@ -2,7 +2,9 @@
 import tasks
 import server/scenarios { checkpoint, close, send_sigterm, start, write_bytes }
 import ../main { with_server }
-import ./client { numbers_in, send, sign_in_agent, sign_in_staff }
+import ./client {
+  inbox_of, numbers_in, pipe_text, read_to_end, send, sign_in_agent, sign_in_staff, token_of,
+}
 import ./free_zone { with_subscriber }
 
 with scenarios
@@ -90,5 +92,26 @@ test "an agent has room for 32 connections, and one that closes makes room for a
     expect send("0", "LISTEN") == "OK"
     close("0")
     sign_in_agent("again", "amal")
+  })
+}
+
+test "a last request with no newline is ignored, and a line may end in CR LF" {
+  with_subscriber(() => {
+    staff = "STAFF {token_of("desk")}\nPUBLISH FZ/3 2025 7310 Hours."
+    expect read_to_end(pipe_text(staff)) == "OK"
+    expect inbox_of("amal") == ""
+    for ending in ["\r\n", "\n"] {
+      expect read_to_end(pipe_text("{staff}\n".replace("\n", ending))) == "OK\nOK 1"
+    }
+
+    agent = "AGENT {token_of("amal")}"
+    expect read_to_end(pipe_text("{agent}\nLISTEN")) == "OK"
+    expect read_to_end(pipe_text("{agent}\r\nLISTEN\r\n")) == """
+      OK
+      OK
+      NOTICE 1 certainly FZ/3 2025 7310 Hours.
+      MATCH certainly 2024:7310 kept-as 2025:7310
+      END
+      """
   })
 }

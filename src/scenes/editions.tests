@@ -2,8 +2,10 @@
 import tasks
 import server/scenarios { close, power_loss, start }
 import ../main { with_server }
-import ./client { send, sign_in_agent, sign_in_staff }
-import ./free_zone { add_sample_editions }
+import ./client {
+  pipe_text, read_to_end, send, sign_in_agent, sign_in_staff, table_request, token_of,
+}
+import ./free_zone { add_sample_editions, with_free_zone, with_the_move }
 
 with scenarios
 
@@ -51,6 +53,15 @@ test "a table with a bad row, or with no end, is dropped whole" {
 
     sign_in_staff("again")
     expect send("again", "EDITIONS") == "OK 3\n2024\n2025\n2026"
+  })
+}
+
+test "after a malformed EDITION or CORRECT line, the table's lines are taken as requests" {
+  with_free_zone(with_the_move, () => {
+    request = table_request(each("EDITION 2026 AFTR 2025", "CORRECT"), "MOVE 8510 TO 8511")
+    expect read_to_end(pipe_text("STAFF {token_of("desk")}\n{request}\nEDITIONS\n"))
+      == "OK\nERR syntax\nERR unknown"
+    expect send("desk", "EDITIONS") == "OK 2\n2024\n2025"
   })
 }
 
