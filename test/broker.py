@@ -77,6 +77,23 @@ class Client:
             lines.append(line)
         return lines
 
+    def offer_editions(self, names, after, table=lambda name: ""):
+        """Adds each edition after the last, until memory is full. Returns the names that got OK."""
+        added = []
+        for name in names:
+            reply = self.ask(f"EDITION {name} AFTER {after}\n{table(name)}END")
+            if reply == "ERR down":
+                break
+            assert reply == "OK", f"edition {name} gave {reply}"
+            added.append(name)
+            after = name
+        return added
+
+    def add_editions(self, names, after, table=lambda name: ""):
+        """The same, but they all have to fit."""
+        added = self.offer_editions(names, after, table)
+        assert added == list(names), f"only {len(added)} of {len(names)} editions fit"
+
     def fill(self, request):
         """Sends request(0), request(1) and so on until memory is full. Returns how many got OK."""
         count = 0

@@ -2,10 +2,7 @@
 """Has the built broker make the costliest corrections: with the most matches, the most circulars,
 and the largest tables."""
 from broker import Client, running, timed
-
-
-def listed(codes):
-    return ",".join(str(code) for code in codes)
+from tables import listed, regroups, shifts
 
 
 def subscribe_all(data, names, request):
@@ -45,11 +42,7 @@ def largest_change():
     """Replaces 100,000 notices, whose names are all as long as allowed, and a table of 2 MB."""
     names, old, new = [str(n).zfill(255) for n in range(2_000)], "a" * 32, "b" * 32
     others = [str(n).zfill(32) for n in range(9_998)]
-    pairs = [listed(others[at:at + 2]) for at in range(0, len(others), 2)]
-    rows = "".join(
-        f"SPLIT {code} INTO {pair}\nMERGE {pair} INTO {code}\n"
-        for pair in pairs[:4_000] for code in pair.split(",")
-    )
+    rows = regroups(others[:8_000])
     with running([], "largest"):
         desk = Client("STAFF", "desk")
         added = "".join(f"ADD {code}\n" for code in [old] + others)
@@ -77,15 +70,12 @@ def many_circulars():
     """100 editions each renumber all of 10,000 codes, and every row of one table is wrong. So every
     narrow circular is reissued, among the most subscriptions."""
     editions, codes, agents, narrow, broad = 100, 10_000, 2_000, 500, 10
-
-    def table(shift):
-        return "".join(f"MOVE {code} TO {(code + shift) % codes}\n" for code in range(codes))
+    wrong, right = shifts(range(codes), by=1), shifts(range(codes), by=2)
 
     with running(range(agents), "many", STET_MEMORY="1G"):
         desk = Client("STAFF", "desk")
         desk.expect(f"EDITION 0\nADD {listed(range(codes))}\nEND", "OK")
-        for new in range(1, editions):
-            desk.expect(f"EDITION {new} AFTER {new - 1}\n{table(1)}END", "OK")
+        desk.add_editions(range(1, editions), after=0, table=lambda _: wrong)
 
         publish_all(desk, [f"B{n} {editions - 1} {listed(range(codes))}" for n in range(broad)])
         publish_all(desk, [f"C{n} {editions - 1} {n}" for n in range(narrow)])
@@ -94,11 +84,11 @@ def many_circulars():
 
         with timed(f"{narrow} circulars reissued"):
             desk.expect_listing(
-                f"CORRECT 1\n{table(2)}END",
+                f"CORRECT 1\n{right}END",
                 [f"{broad + narrow + 1 + n} C{n} 0" for n in range(narrow)],
             )
         with timed("the table"):
-            desk.expect_listing("TABLE 1", sorted(table(2).splitlines()))
+            desk.expect_listing("TABLE 1", sorted(right.splitlines()))
 
 
 def many_reissues():
@@ -112,7 +102,7 @@ def many_reissues():
             Client("AGENT", n).expect(f"SUBSCRIBE 1 {n}", "OK")
         publish_all(desk, [f"C{n} 2 {n % agents}" for n in range(circulars)])
 
-        rows = "".join(f"MOVE {(n + 1) % agents} TO {n}\n" for n in range(agents))
+        rows = shifts(range(agents), by=-1)
         with timed(f"{circulars} circulars reissued"):
             desk.expect_listing(
                 f"CORRECT 2\n{rows}END", [f"{circulars + 1 + n} C{n} 2" for n in range(circulars)]

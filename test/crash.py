@@ -5,9 +5,10 @@ import socket
 import time
 
 from broker import Client, running
+from tables import listed, shifts
 
 EDITIONS, CODES, HELD = 100, 10_000, 500
-EVERY_CODE = ",".join(str(code) for code in range(CODES))
+EVERY_CODE = listed(range(CODES))
 
 
 def match_line(first):
@@ -26,11 +27,8 @@ def script():
 with running(["amal"], "data"):
     desk = Client("STAFF", "desk")
     desk.expect(f"EDITION 1\nADD {EVERY_CODE}\nEND", "OK")
-    rows = "".join(f"MOVE {code} TO {(code + 1) % CODES}\n" for code in range(CODES))
-    for new in range(2, EDITIONS + 1):
-        desk.expect(f"EDITION {new} AFTER {new - 1}\n{rows}END", "OK")
-    held = ",".join(str(code) for code in range(HELD))
-    Client("AGENT", "amal").expect(f"SUBSCRIBE 1 {held}", "OK")
+    desk.add_editions(range(2, EDITIONS + 1), after=1, table=lambda _: shifts(range(CODES)))
+    Client("AGENT", "amal").expect(f"SUBSCRIBE 1 {listed(range(HELD))}", "OK")
     desk.expect(f"PUBLISH A {EDITIONS} {EVERY_CODE} x", "OK 1")
 
 matches = "".join(match_line(code) for code in range(HELD))

@@ -2,14 +2,11 @@
 """Sends a circular to 2,000 listening agents at once, on a machine with 1 GB of memory. Each has to
 get it, whatever makes it costly: the circular, the tables or the agent's own subscriptions."""
 from broker import Client, start, timed
+from tables import listed
 
 EDITIONS, AGENTS = 20, 2_000
 MIDDLE, LATEST = EDITIONS // 2, EDITIONS - 1
 MANY = range(10_000)
-
-
-def listed(codes):
-    return ",".join(str(code) for code in codes)
 
 
 def match_line(held, change, code):
@@ -25,9 +22,9 @@ def broadcast(what, first, table, addressed, held, matches):
     try:
         desk = Client("STAFF", "desk")
         desk.expect(f"EDITION 0\nADD {listed(first)}\nEND", "OK")
-        for new in range(1, EDITIONS):
-            rows = table if new == MIDDLE else ""
-            desk.expect(f"EDITION {new} AFTER {new - 1}\n{rows}\nEND", "OK")
+        desk.add_editions(
+            range(1, EDITIONS), after=0, table=lambda new: f"{table}\n" if new == MIDDLE else ""
+        )
 
         agents = [Client("AGENT", n) for n in range(AGENTS)]
         for n, agent in enumerate(agents):

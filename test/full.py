@@ -5,7 +5,7 @@ import time
 from concurrent.futures import ThreadPoolExecutor
 
 from broker import Client, running, timed
-from tables import listed, table
+from tables import empty, fans, listed, regroups, swaps
 
 
 def one_large_inbox():
@@ -27,8 +27,7 @@ def one_large_inbox():
     with running(["amal"], "one", STET_MEMORY="64M"):
         desk = Client("STAFF", "desk")
         desk.expect(f"EDITION 1\nADD {listed(codes)}\nEND", "OK")
-        for new in range(2, 21):
-            desk.expect(f"EDITION {new} AFTER {new - 1}\nEND", "OK")
+        desk.add_editions(range(2, 21), after=1)
         Client("AGENT", "amal").expect(f"SUBSCRIBE 1 {listed(codes)}", "OK")
         published = desk.fill(lambda n: f"PUBLISH {circular(n + 1)}")
         assert published > 500
@@ -48,21 +47,15 @@ def any_data(seed):
     draw = random.Random(seed).choice
     memory, width, editions = draw(["48M", "64M", "128M"]), draw([4, 12, 32]), draw([2, 20, 100])
     codes = [str(code).zfill(width) for code in range(draw([500, min(60_000 // (width + 1), 9_000)]))]
-    held, kind = codes[:draw([1, 500])], draw(["empty", "moves", "regroups", "fans"])
+    held, kind = codes[:draw([1, 500])], draw([empty, swaps, regroups, fans])
     filler = ["circulars", "others' notices", "racing desks"][seed % 3]
     names, others = [str(n).zfill(width) for n in range(editions)], range(30)
-    what = f"{seed}: {len(held)} of {len(codes)} codes of {width} bytes, {kind}, {filler}, {memory}"
+    what = f"{seed}: {len(held)} of {len(codes)} codes of {width} bytes, {kind.__name__}"
     theirs = listed(f"s{n}" for n in range(500))
     added, accepted = [], []
 
-    def add_editions(desk, count):
-        for name in names[len(added):count]:
-            rows = table(kind if kind != "fans" or len(added) == 1 else "empty", codes)
-            reply = desk.ask(f"EDITION {name} AFTER {added[-1]}\n{rows}END")
-            if reply == "ERR down":
-                return
-            assert reply == "OK", reply
-            added.append(name)
+    def table(name):
+        return "" if kind is fans and name != names[1] else kind(codes)
 
     def publish(desk):
         """Its notice is as costly as the tables allow."""
@@ -91,7 +84,7 @@ def any_data(seed):
         publish(desk)
 
         for count in [editions // 4, editions // 2, editions]:
-            add_editions(desk, count)
+            added += desk.offer_editions(names[len(added):count], after=added[-1], table=table)
             publish(desk)
         with ThreadPoolExecutor(8) as pool:
             list(pool.map(fill, range(8 if filler == "racing desks" else 1)))
@@ -103,7 +96,8 @@ def any_data(seed):
         for number in accepted:
             Client("AGENT", "amal").expect(f"ACK {number}", "OK")
         Client("STAFF", "desk").expect("REMOVE 0", "OK")
-    print(f"{what}: {len(added)} editions, {len(accepted)} notices", flush=True)
+    outcome = f"{len(added)} editions, {len(accepted)} notices"
+    print(f"{what}, {filler}, {memory}: {outcome}", flush=True)
 
 
 def beside_stalled_listeners():
@@ -112,8 +106,7 @@ def beside_stalled_listeners():
     with running(["amal", "bilal"], "stalled", STET_MEMORY="64M"):
         desk = Client("STAFF", "desk")
         desk.expect(f"EDITION 1\nADD {codes}\nEND", "OK")
-        for new in range(2, 41):
-            desk.expect(f"EDITION {new} AFTER {new - 1}\nEND", "OK")
+        desk.add_editions(range(2, 41), after=1)
         for name in ["amal", "bilal"]:
             Client("AGENT", name).expect(f"SUBSCRIBE 1 {codes}", "OK")
         for n in range(10):
@@ -133,10 +126,9 @@ def widest_circular():
     with running([], "widest", STET_MEMORY="128M"):
         desk = Client("STAFF", "desk")
         desk.expect(f"EDITION 1\nADD {codes}\nEND", "OK")
-        for new in range(2, 81):
-            desk.expect(f"EDITION {new} AFTER {new - 1}\nEND", "OK")
-            if new == 20:
-                desk.expect(f"PUBLISH A 1 {codes} x", "OK 1")
+        desk.add_editions(range(2, 21), after=1)
+        desk.expect(f"PUBLISH A 1 {codes} x", "OK 1")
+        desk.add_editions(range(21, 81), after=20)
         desk.expect(f"PUBLISH B 1 {codes} x", "ERR down")
         desk.expect(f"PUBLISH A 1 {codes} x", "OK 1")
         desk.expect("PUBLISH B 1 0 x", "OK 2")
@@ -148,8 +140,7 @@ def growing_reissue():
     with running(["amal"], "growing", STET_MEMORY="48M"):
         desk, amal = Client("STAFF", "desk"), Client("AGENT", "amal")
         desk.expect(f"EDITION 1\nADD x,{listed(codes)}\nEND", "OK")
-        for new in range(2, 13):
-            desk.expect(f"EDITION {new} AFTER {new - 1}\nEND", "OK")
+        desk.add_editions(range(2, 13), after=1)
         amal.expect("SUBSCRIBE 1 x", "OK")
         desk.expect(f"PUBLISH A 12 x,{listed(codes)} x", "OK 1")
         amal.expect("UNSUBSCRIBE 1 x", "OK")

@@ -4,6 +4,7 @@
 import socket
 
 from broker import Client, start, timed
+from tables import listed, moves
 
 EDITIONS, CODES, AGENTS, SUBSCRIPTIONS = 100, 10_000, 2_000, 500
 LATEST = EDITIONS - 1
@@ -17,7 +18,11 @@ def code(activity, edition):
 
 
 def codes(activities, edition):
-    return ",".join(code(activity, edition) for activity in activities)
+    return listed(code(activity, edition) for activity in activities)
+
+
+def renumbering(new):
+    return moves((code(a, new - 1), code(a, new)) for a in range(CODES))
 
 
 def match_line(activity):
@@ -31,9 +36,7 @@ try:
     with timed("editions"):
         rows = "".join(f"ADD {code(a, 0)}\n" for a in range(CODES))
         desk.expect(f"EDITION 0\n{rows}END", "OK")
-        for new in range(1, EDITIONS):
-            rows = "".join(f"MOVE {code(a, new - 1)} TO {code(a, new)}\n" for a in range(CODES))
-            desk.expect(f"EDITION {new} AFTER {new - 1}\n{rows}END", "OK")
+        desk.add_editions(range(1, EDITIONS), after=0, table=renumbering)
 
     with timed("subscriptions"):
         agents = [Client("AGENT", n) for n in range(AGENTS)]

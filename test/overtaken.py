@@ -4,6 +4,7 @@ scene, so only the built broker shows it. A notice that begins after the OK has 
 import select
 
 from broker import Client, running
+from tables import listed, shifts
 
 EDITIONS, CODES, AGENTS = 30, 10_000, 500
 LATEST = EDITIONS - 1
@@ -11,14 +12,13 @@ LATEST = EDITIONS - 1
 
 def renumbering(new):
     """These rows only make each notice slow to work out."""
-    return "".join(f"MOVE {code} TO {(code + new) % (CODES - 1)}\n" for code in range(CODES - 1))
+    return shifts(range(CODES - 1), by=new)
 
 
 with running(range(AGENTS), "data"):
     desk = Client("STAFF", "desk")
-    desk.expect(f"EDITION 0\nADD a,{','.join(str(code) for code in range(CODES - 1))}\nEND", "OK")
-    for new in range(1, LATEST):
-        desk.expect(f"EDITION {new} AFTER {new - 1}\n{renumbering(new)}END", "OK")
+    desk.expect(f"EDITION 0\nADD a,{listed(range(CODES - 1))}\nEND", "OK")
+    desk.add_editions(range(1, LATEST), after=0, table=renumbering)
     desk.expect(f"EDITION {LATEST} AFTER {LATEST - 1}\nEND", "OK")
 
     agents = [Client("AGENT", n) for n in range(AGENTS)]

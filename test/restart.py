@@ -4,7 +4,7 @@ import subprocess
 from contextlib import contextmanager
 
 from broker import Client, launch, running
-from tables import listed, table
+from tables import empty, fans, listed, regroups, shifts, swaps
 
 
 @contextmanager
@@ -20,13 +20,8 @@ def add_moving_editions(desk, codes, most):
     desk.expect(f"EDITION 1\nADD {listed(range(codes))}\nEND", "OK")
     Client("AGENT", "amal").expect("SUBSCRIBE 1 0", "OK")
     desk.expect("PUBLISH A 1 0 x", "OK 1")
-    rows = "".join(f"MOVE {code} TO {(code + 1) % codes}\n" for code in range(codes))
-    for new in range(2, most + 1):
-        reply = desk.ask(f"EDITION {new} AFTER {new - 1}\n{rows}END")
-        if reply == "ERR down":
-            return new - 1
-        assert reply == "OK", reply
-    return most
+    rows = shifts(range(codes))
+    return 1 + len(desk.offer_editions(range(2, most + 1), after=1, table=lambda _: rows))
 
 
 def expect_inbox(references):
@@ -72,8 +67,7 @@ def too_little_memory():
     assert is_refused("large", "64M")
     with until_sigterm("large", "512M") as desk:
         desk.expect_listing("EDITIONS", [str(n) for n in range(1, 101)])
-        rows = [f"MOVE {code} TO {(code + 1) % 10_000}" for code in range(10_000)]
-        desk.expect_listing("TABLE 100", sorted(rows))
+        desk.expect_listing("TABLE 100", sorted(shifts(range(10_000)).splitlines()))
         desk.expect_listing("AGENTS", ["1 1 token amal"])
         desk.expect("PUBLISH B 1 0 x", "OK 2")
         expect_inbox(["A", "B"])
@@ -81,11 +75,10 @@ def too_little_memory():
 
 def least_memory(kind, count, editions, held, circulars):
     """Finds the least memory that the broker starts in, to a MB. It has to work in that."""
-    data, codes = f"least {kind} {count} {editions}", [str(code) for code in range(count)]
+    data, codes = f"least {kind.__name__} {count} {editions}", range(count)
     with until_sigterm(data, "1G") as desk:
         desk.expect(f"EDITION 1\nADD {listed(codes)}\nEND", "OK")
-        for new in range(2, editions + 1):
-            desk.expect(f"EDITION {new} AFTER {new - 1}\n{table(kind, codes)}END", "OK")
+        desk.add_editions(range(2, editions + 1), after=1, table=lambda _: kind(codes))
         Client("AGENT", "amal").expect(f"SUBSCRIBE 1 {listed(codes[:held])}", "OK")
         for n in range(circulars):
             desk.expect(f"PUBLISH C{n} {editions} {listed(codes)} {'x' * 9_000}", f"OK {n + 1}")
@@ -109,7 +102,7 @@ def least_memory(kind, count, editions, held, circulars):
 
 def room_left(is_restarted, kind, count, width, editions, circulars):
     """Returns the MB of circulars that fit beside that data."""
-    data, agents = f"{is_restarted} {kind} {count} {width}", range(20)
+    data, agents = f"{is_restarted} {kind.__name__} {count} {width}", range(20)
     codes = [str(code).zfill(width) for code in range(count)]
 
     def fill():
@@ -119,8 +112,7 @@ def room_left(is_restarted, kind, count, width, editions, circulars):
         desk = Client("STAFF", "desk")
         rows = "".join(f"ADD {code}\n" for code in codes)
         desk.expect(f"EDITION 1\nADD spare\n{rows}END", "OK")
-        for new in range(2, editions + 1):
-            desk.expect(f"EDITION {new} AFTER {new - 1}\n{table(kind, codes)}END", "OK")
+        desk.add_editions(range(2, editions + 1), after=1, table=lambda _: kind(codes))
         for agent in agents:
             Client("AGENT", agent).expect(f"SUBSCRIBE 1 {listed(codes[:300])}", "OK")
         for n in range(circulars):
@@ -141,16 +133,16 @@ nearly_full_of_editions()
 full_of_editions()
 too_little_memory()
 
-least_memory(kind="empty", count=1, editions=1, held=1, circulars=3_000)
-least_memory(kind="empty", count=520, editions=100, held=500, circulars=20)
-least_memory(kind="empty", count=8_200, editions=1, held=1, circulars=40)
-least_memory(kind="moves", count=8_200, editions=15, held=1, circulars=1)
-least_memory(kind="fans", count=8_200, editions=12, held=1, circulars=2)
+least_memory(kind=empty, count=1, editions=1, held=1, circulars=3_000)
+least_memory(kind=empty, count=520, editions=100, held=500, circulars=20)
+least_memory(kind=empty, count=8_200, editions=1, held=1, circulars=40)
+least_memory(kind=swaps, count=8_200, editions=15, held=1, circulars=1)
+least_memory(kind=fans, count=8_200, editions=12, held=1, circulars=2)
 
 # A list or a set has the most room to spare when its size is just over a power of two.
-same_room(kind="empty", count=8_200, width=1, editions=50, circulars=0)
-same_room(kind="moves", count=8_200, width=1, editions=16, circulars=0)
-same_room(kind="moves", count=1_030, width=32, editions=60, circulars=0)
-same_room(kind="regroups", count=2_100, width=8, editions=28, circulars=0)
-same_room(kind="empty", count=1_100, width=1, editions=1, circulars=130)
-same_room(kind="empty", count=1_100, width=32, editions=1, circulars=60)
+same_room(kind=empty, count=8_200, width=1, editions=50, circulars=0)
+same_room(kind=swaps, count=8_200, width=1, editions=16, circulars=0)
+same_room(kind=swaps, count=1_030, width=32, editions=60, circulars=0)
+same_room(kind=regroups, count=2_100, width=8, editions=28, circulars=0)
+same_room(kind=empty, count=1_100, width=1, editions=1, circulars=130)
+same_room(kind=empty, count=1_100, width=32, editions=1, circulars=60)
