@@ -28,16 +28,12 @@ def launch(agents, data, stderr=None, **settings):
     )
 
 
-def start(agents, data="data", **settings):
-    server = launch(agents, data, **settings)
-    assert server.stdout.readline().startswith(b"listening")
-    return server
-
-
 @contextmanager
 def running(agents, data, **settings):
-    server = start(agents, data, **settings)
+    """Runs a broker for the length of the block, and then kills it."""
+    server = launch(agents, data, **settings)
     try:
+        assert server.stdout.readline().startswith(b"listening")
         yield server
     finally:
         server.kill()
@@ -94,13 +90,21 @@ class Client:
         added = self.offer_editions(names, after, table)
         assert added == list(names), f"only {len(added)} of {len(names)} editions fit"
 
-    def fill(self, request):
-        """Sends request(0), request(1) and so on until memory is full. Returns how many got OK."""
+    def fill(self, request, reply=None):
+        """Sends request(1), request(2) and so on until memory is full. Returns how many got OK.
+        If there's a `reply`, request(n) has to get exactly reply(n)."""
         count = 0
-        while (reply := self.ask(request(count))) != "ERR down":
-            assert reply.startswith("OK"), f"{request(count)[:60]} gave {reply}"
+        while (got := self.ask(request(count + 1))) != "ERR down":
             count += 1
+            is_right = got == reply(count) if reply else got.startswith("OK")
+            assert is_right, f"{request(count)[:60]} gave {got}"
         return count
+
+    def pipe(self, request):
+        """Sends a last request and closes the sending side, as a script does. Returns the reply."""
+        self.send(request)
+        self.socket.shutdown(socket.SHUT_WR)
+        return self.read()
 
     def inbox(self):
         """Reads every waiting notice, as a script does, which ends the connection."""
@@ -109,6 +113,15 @@ class Client:
         *notices, rest = self.lines.read().split("\nEND\n")
         assert rest == "", "the last notice was cut short"
         return [notice.split("\n") for notice in notices]
+
+
+def subscribe_all(data, names, request):
+    """Has each agent send the request. It runs a broker for 200 of them at a time, since a variable
+    has room for the tokens of only so many long names."""
+    for at in range(0, len(names), 200):
+        with running(names[at:at + 200], data):
+            for name in names[at:at + 200]:
+                Client("AGENT", name).expect(request, "OK")
 
 
 @contextmanager

@@ -1,16 +1,8 @@
 #!/usr/bin/env python3
 """Has the built broker make the costliest corrections: with the most matches, the most circulars,
 and the largest tables."""
-from broker import Client, running, timed
+from broker import Client, running, subscribe_all, timed
 from tables import listed, regroups, shifts
-
-
-def subscribe_all(data, names, request):
-    # A variable has room for the tokens of only so many long names.
-    for at in range(0, len(names), 200):
-        with running(names[at:at + 200], data):
-            for name in names[at:at + 200]:
-                Client("AGENT", name).expect(request, "OK")
 
 
 def publish_all(desk, circulars):

@@ -1,7 +1,6 @@
 #!/usr/bin/env python3
 """Kills the built broker while it works out a script's first notice. That takes no time in a scene.
 The script mustn't take the crash for an empty inbox."""
-import socket
 import time
 
 from broker import Client, running
@@ -18,9 +17,7 @@ def match_line(first):
 
 def script():
     client = Client("AGENT", "amal")
-    client.send("LISTEN")
-    client.socket.shutdown(socket.SHUT_WR)
-    assert client.read() == "OK"
+    assert client.pipe("LISTEN") == "OK"
     return client
 
 

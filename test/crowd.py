@@ -1,7 +1,7 @@
 #!/usr/bin/env python3
 """Sends a circular to 2,000 listening agents at once, on a machine with 1 GB of memory. Each has to
 get it, whatever makes it costly: the circular, the tables or the agent's own subscriptions."""
-from broker import Client, start, timed
+from broker import Client, running, timed
 from tables import listed
 
 EDITIONS, AGENTS = 20, 2_000
@@ -18,8 +18,7 @@ def match_line(held, change, code):
 def broadcast(what, first, table, addressed, held, matches):
     """The first edition has the codes `first`, and `table` makes the middle one. The rest
     change nothing. Agent n holds `held(n)`, and expects `matches(n)`."""
-    server = start(range(AGENTS), data=what, STET_MEMORY="1G")
-    try:
+    with running(range(AGENTS), what, STET_MEMORY="1G"):
         desk = Client("STAFF", "desk")
         desk.expect(f"EDITION 0\nADD {listed(first)}\nEND", "OK")
         desk.add_editions(
@@ -37,9 +36,6 @@ def broadcast(what, first, table, addressed, held, matches):
             desk.expect(f"PUBLISH {circular}", "OK 1")
             for n, agent in enumerate(agents):
                 assert agent.notice() == [f"NOTICE 1 certainly {circular}"] + matches(n)
-    finally:
-        server.kill()
-        server.wait()
 
 
 broadcast(

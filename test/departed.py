@@ -1,33 +1,25 @@
 #!/usr/bin/env python3
 """Has agents who have lost their tokens fill the broker. The desk has to be able to see who they
 are, clear them out, and use the room that they took without a restart."""
-from broker import Client, running, timed
+from broker import Client, running, subscribe_all, timed
+from tables import listed
 
 
-def subscribe_all(data, names, codes):
+def add_edition_and_holders(data, names, codes):
     with running([], data):
         Client("STAFF", "desk").expect(f"EDITION 1\nADD {codes}\nEND", "OK")
-
-    # A variable has room for the tokens of only so many long names.
-    for at in range(0, len(names), 200):
-        with running(names[at:at + 200], data):
-            for name in names[at:at + 200]:
-                Client("AGENT", name).expect(f"SUBSCRIBE 1 {codes}", "OK")
+    subscribe_all(data, names, f"SUBSCRIBE 1 {codes}")
 
 
 def fill_memory(what, names, codes, memory="128M"):
-    listed = ",".join(str(code) for code in range(codes))
-    subscribe_all(what, names, listed)
+    every_code = listed(range(codes))
+    add_edition_and_holders(what, names, every_code)
 
     def circular(number):
-        return f"PUBLISH C{number} 1 {listed} Fees rise."
+        return f"PUBLISH C{number} 1 {every_code} Fees rise."
 
     with running([], what, STET_MEMORY=memory):
-        desk = Client("STAFF", "desk")
-        published = 0
-        while (reply := desk.ask(circular(published + 1))) != "ERR down":
-            published += 1
-            assert reply == f"OK {published}", reply
+        published = Client("STAFF", "desk").fill(circular, reply=lambda n: f"OK {n}")
 
         desk = Client("STAFF", "desk")
         with timed(f"{what}, with {published} notices each"):
@@ -42,7 +34,7 @@ def fill_memory(what, names, codes, memory="128M"):
 
 def fill_places():
     names = [str(n) for n in range(2_000)]
-    subscribe_all("places", names, "5610")
+    add_edition_and_holders("places", names, "5610")
     with running(["amal"], "places"):
         amal = Client("AGENT", "amal")
         amal.expect("SUBSCRIBE 1 5610", "ERR too-many agents")

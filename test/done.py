@@ -2,6 +2,7 @@
 """Fills the built broker's memory with one agent's notices, and has them clear up to 1,000 by
 reference. They start with the newest, which would be slowest if DONE read through the inbox."""
 from broker import Client, running, timed
+from tables import listed
 
 
 def reference(number):
@@ -10,16 +11,15 @@ def reference(number):
 
 
 def clear_full_inbox(what, codes, memory):
-    listed = ",".join(str(code) for code in range(codes))
+    every_code = listed(range(codes))
     name = "x" * 255
     with running([name], what, STET_MEMORY=memory):
         desk, agent = Client("STAFF", "desk"), Client("AGENT", name)
-        desk.expect(f"EDITION 1\nADD {listed}\nEND", "OK")
-        agent.expect(f"SUBSCRIBE 1 {listed}", "OK")
-        published = 0
-        while (reply := desk.ask(f"PUBLISH {reference(published + 1)} 1 {listed} x")) != "ERR down":
-            published += 1
-            assert reply == f"OK {published}", reply
+        desk.expect(f"EDITION 1\nADD {every_code}\nEND", "OK")
+        agent.expect(f"SUBSCRIBE 1 {every_code}", "OK")
+        published = desk.fill(
+            lambda n: f"PUBLISH {reference(n)} 1 {every_code} x", reply=lambda n: f"OK {n}"
+        )
 
         left = max(published - 1_000, 0)
         with timed(f"{published - left} of {published} {what}"):

@@ -29,7 +29,7 @@ def one_large_inbox():
         desk.expect(f"EDITION 1\nADD {listed(codes)}\nEND", "OK")
         desk.add_editions(range(2, 21), after=1)
         Client("AGENT", "amal").expect(f"SUBSCRIBE 1 {listed(codes)}", "OK")
-        published = desk.fill(lambda n: f"PUBLISH {circular(n + 1)}")
+        published = desk.fill(lambda n: f"PUBLISH {circular(n)}")
         assert published > 500
         with timed(f"{published} notices"):
             check_inbox()

@@ -3,7 +3,7 @@
 memory. Whatever it does with them, the desk and the other agents have to be served."""
 import socket
 
-from broker import PORT, Client, start, token
+from broker import PORT, Client, running, token
 
 SIGN_IN = f"AGENT {token(0)}\n"
 
@@ -19,8 +19,7 @@ OPENINGS = {
 
 for what, opening in OPENINGS.items():
     print(what, flush=True)
-    server = start(range(2), data=what, STET_MEMORY="128M")
-    try:
+    with running(range(2), what, STET_MEMORY="128M"):
         held = []
         for _ in range(400):
             held.append(socket.create_connection(("127.0.0.1", PORT), timeout=120))
@@ -35,6 +34,3 @@ for what, opening in OPENINGS.items():
         other.expect("LISTEN", "OK")
         desk.expect("PUBLISH C1 1 a Fees rise.", "OK 1")
         assert other.notice() == ["NOTICE 1 certainly C1 1 a Fees rise.", "MATCH certainly 1:a"]
-    finally:
-        server.kill()
-        server.wait()

@@ -3,7 +3,7 @@
 2,000 agents with 500 subscriptions each."""
 import socket
 
-from broker import Client, start, timed
+from broker import Client, running, timed
 from tables import listed, moves
 
 EDITIONS, CODES, AGENTS, SUBSCRIPTIONS = 100, 10_000, 2_000, 500
@@ -30,8 +30,7 @@ def match_line(activity):
     return "MATCH certainly " + " moved-to ".join(labels)
 
 
-server = start(range(AGENTS))
-try:
+with running(range(AGENTS), "data"):
     desk = Client("STAFF", "desk")
     with timed("editions"):
         rows = "".join(f"ADD {code(a, 0)}\n" for a in range(CODES))
@@ -66,10 +65,7 @@ try:
         for agent in agents[:20]:
             assert agent.notice()[1:] == every_match
 
-    server.kill()
-    server.wait()
-    with timed("a restart"):
-        server = start(range(AGENTS))
+with running(range(AGENTS), "data") as server:
     agent = Client("AGENT", AGENTS - 1)
     agent.expect("LISTEN", "OK")
     assert agent.notice()[1:] == every_match
@@ -77,9 +73,7 @@ try:
     desk = Client("STAFF", "desk")
     desk.expect(f"PUBLISH again {LATEST} {codes(range(CODES), LATEST)} Fees rise.", "OK 3")
     script = Client("AGENT", 0)
-    script.send("LISTEN")
-    script.socket.shutdown(socket.SHUT_WR)
-    assert script.read() == "OK"
+    assert script.pipe("LISTEN") == "OK"
     assert [script.notice()[1:], script.notice()[1:]] == [every_match, every_match]
     assert script.lines.read() == ""
 
@@ -93,5 +87,3 @@ try:
 
     server.terminate()
     assert server.wait(20) == 0
-finally:
-    server.kill()
