@@ -1,5 +1,6 @@
 #!/usr/bin/env python3
 """Restarts the built broker on data that takes much of its memory, or more than it has."""
+import re
 import subprocess
 from contextlib import contextmanager
 
@@ -50,27 +51,38 @@ def nearly_full_of_editions():
         desk.expect("PUBLISH C 1 0 x", "OK 3")
 
 
-def is_refused(data, memory):
-    """If it doesn't listen, it has to say why, and fail."""
+def memory_asked_for(data, memory):
+    """Returns None if it listens. Otherwise it has to say how much it needs, and exit with 102."""
     server = launch(["amal"], data, subprocess.PIPE, STET_MEMORY=memory)
     if server.stdout.readline().startswith(b"listening"):
         server.kill()
         server.wait()
-        return False
-    assert b"needs more memory" in server.stderr.read() and server.wait() > 0
-    return True
+        return None
+    asked = re.search(r"needs more memory.*STET_MEMORY to (\d+M)", server.stderr.read().decode())
+    assert asked and server.wait() == 102
+    return asked[1]
 
 
 def too_little_memory():
     with until_sigterm("large", "512M") as desk:
         assert add_moving_editions(desk, 10_000, 100) == 100
-    assert is_refused("large", "64M")
+    assert memory_asked_for("large", "64M")
     with until_sigterm("large", "512M") as desk:
         desk.expect_listing("EDITIONS", [str(n) for n in range(1, 101)])
         desk.expect_listing("TABLE 100", sorted(shifts(range(10_000)).splitlines()))
         desk.expect_listing("AGENTS", ["1 1 token amal"])
         desk.expect("PUBLISH B 1 0 x", "OK 2")
         expect_inbox(["A", "B"])
+
+
+def just_the_memory_asked_for():
+    with until_sigterm("asked", "512M") as desk:
+        assert add_moving_editions(desk, 10_000, 30) == 30
+    memory = memory_asked_for("asked", "64M")
+    assert memory
+    with until_sigterm("asked", memory):
+        expect_inbox(["A"])
+        Client("AGENT", "amal").expect("DONE A", "OK 1")
 
 
 def least_memory(kind, count, editions, held, circulars):
@@ -86,7 +98,7 @@ def least_memory(kind, count, editions, held, circulars):
     too_little, enough = 15, 256
     while enough - too_little > 1:
         middle = (too_little + enough) // 2
-        if is_refused(data, f"{middle}M"):
+        if memory_asked_for(data, f"{middle}M"):
             too_little = middle
         else:
             enough = middle
@@ -132,6 +144,7 @@ def same_room(**shape):
 nearly_full_of_editions()
 full_of_editions()
 too_little_memory()
+just_the_memory_asked_for()
 
 least_memory(kind=empty, count=1, editions=1, held=1, circulars=3_000)
 least_memory(kind=empty, count=520, editions=100, held=500, circulars=20)
