@@ -23,9 +23,9 @@ fn with_room(bytes: Int) -> Gauge {
 }
 
 fn publish(gauge: Gauge, edit state: State, reference: Reference, addressed: Str, size: Size = 1) {
-  before = copy state
+  before = Baseline { gauge, state: copy state }
   _ = state.publish(reference, "20", codes(addressed), Wording("x".repeat(size)))
-  gauge.admit(before, edit state)
+  before.admit_and_count(edit state)
 }
 
 test "a circular is admitted only if there's also room to read its notices" {
@@ -47,8 +47,11 @@ test "an edition leaves room for circulars" {
   before = sample()
   var after = copy before
   after.add_edition("21", "20", [])
-  expect with_room(after.bytes_to_serve() + megabyte).admit(before, edit after) fails
-  with_room(after.bytes_to_serve() + 3 * megabyte).admit(before, edit after)
+  tight = Baseline { gauge: with_room(after.bytes_to_serve() + megabyte), state: copy before }
+  expect tight.admit_and_count(edit after) fails
+
+  roomy = Baseline { gauge: with_room(after.bytes_to_serve() + 3 * megabyte), state: copy before }
+  roomy.admit_and_count(edit after)
 }
 
 test "a repeat is admitted however full the memory is" {

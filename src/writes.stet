@@ -3,7 +3,7 @@
 import server/rules
 import ./editions { Row }
 import ./listings
-import ./memory
+import ./memory { Budget }
 import ./names { Code, EditionName, Reference, Wording }
 import ./state { State, database }
 
@@ -17,8 +17,19 @@ pub type Write =
   | done(agent: Text, reference: Reference)
   | remove(agent: Text, numbers: List<Int>)  // all of their subscriptions, and these notices
 
-fn Write.only_removes(self) -> Bool {
-  self is :unsubscribe(..) | :acknowledge(..) | :done(..) | :remove(..)
+fn Write.budget(self) -> Budget {
+  match self {
+    :edition(..) | :correct(..) | :publish(..) | :subscribe(..) => Budget.of_room_left()
+    :unsubscribe(..) | :acknowledge(..) | :done(..) => :unmeasured  // These only free memory.
+    :remove(..) => :reserve  // It's how staff rescue a full broker.
+  }
+}
+
+// What a write holds while it's worked out, on top of what it saves. Only a circular has an
+// estimate, so the runtime may stop another write that's too large.
+fn Write.working_bytes(self, state: State) -> Int {
+  :publish(reference, _, codes, _) = self else return 0
+  state.bytes_to_publish(reference, codes.size)
 }
 
 // Returns the reply, once the change is on disk.
@@ -28,17 +39,11 @@ pub fn save(write: Write) -> Text {
     any apply returned reply { reply == result }
   }
 
-  gauge = if write.only_removes() { none } else { memory.measure() }
+  budget = write.budget()
   database.change(rules.no_caller(), (state, tx) => {
-    if write is :remove(..) { tx.allow_when_full() }
-    measured = gauge else return apply(edit state, write)
-    if write is :publish(reference, _, codes, _) {
-      measured.check_room_for(state.bytes_to_publish(reference, codes.size))
-    }
-
-    before = copy state
+    baseline = budget.begin(state, write.working_bytes(state), edit tx)
     reply = apply(edit state, write)
-    measured.admit(before, edit state)
+    if baseline is some(before) { before.admit_and_count(edit state) }
     reply
   })
 }
