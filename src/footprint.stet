@@ -1,10 +1,12 @@
 // Estimates the memory that the stored data takes, and that serving it takes. Each estimate is
-// meant to be a little high. test/full.py tries them on the built broker.
+// meant to be a little high. The numbers are round allowances and not exact sizes, so try any
+// change to one on the built broker, with test/full.py and test/restart.py.
 part of state
 
-// What a code takes in a set, which may be half empty.
+// A code in a set takes about 40 bytes and its text. That's doubled, as the set may be half empty.
 fn bytes_for(code_size: Int) -> Int { 80 + 2 * code_size }
 
+// A category in a list takes about the same, with no room to spare.
 fn category_bytes(category: Category) -> Int { 40 + category.code.size }
 
 // A row, and a key as long as an agent's name can be.
@@ -19,7 +21,7 @@ fn StoredEdition.bytes(self) -> Int {
 
 fn Circular.bytes(self) -> Int {
   count = @scope.codes.size
-  mean_code = min(max_name_size, max_line_size / max(count, 1))  // at most
+  mean_code = min(max_name_size, max_line_size / max(count, 1))  // They all came on one line.
   row_bytes + @wording.size + count * bytes_for(mean_code)
 }
 
@@ -65,35 +67,52 @@ fn State.most_matches(self) -> Int {
   @inboxes.read(key, delivery => delivery.named.size) else panic("it's in the index")
 }
 
+// Estimates a set for each edition, of the codes that this many can lead to there. Each fork can
+// add a code to every set, but none can have more codes than its edition.
+fn bytes_to_follow(stored: [StoredEdition], codes: Int) -> Int {
+  widest = codes + stored.sum(each => each.forks)
+  stored.sum(each => min(widest, each.edition.codes.size) * bytes_for(each.longest_code))
+}
+
+// The most that one edition adds to a MATCH line.
+fn StoredEdition.longest_step(self) -> Int {
+  " regrouped-into :".size + @edition.name.size + @longest_code
+}
+
+// A notice's circular is copied out of the store, into its heading and into its whole text.
+const circular_copies = 3
+
+// For each edition, a trace has a set of codes and a map from each to another code, which takes
+// about as much as two more. The fourth allows for the sets that those are built from.
+const sets_in_trace = 4
+
+// The MATCH lines grow to as much as twice their size, and so does the text they're copied into.
+const match_line_copies = 4
+
 // The most that working out any one waiting notice takes.
 pub fn State.bytes_to_write_notice(self) -> Int {
   stored = @editions.all().values()
   matches = @most_matches()
-
-  // A trace looks at one code of each edition for each match, and one more for each fork.
-  widest = matches + stored.sum(each => each.forks)
-  var total = 3 * @largest_circular()
-  for each in stored {
-    trace = min(widest, each.edition.codes.size) * 4 * bytes_for(each.longest_code)
-    step = " regrouped-into :".size + each.edition.name.size + each.longest_code
-    total += trace + 4 * matches * step  // The text is copied as it's put together.
-  }
-
-  total
+  circular_copies * @largest_circular()
+    + sets_in_trace * bytes_to_follow(stored, matches)
+    + match_line_copies * matches * stored.sum(each => each.longest_step())
 }
 
 // The most that it takes to find who a circular with that many codes goes to. A repeat takes none.
 pub fn State.bytes_to_publish(self, reference: Reference, codes: Int) -> Int {
   if @circulars.count_by(it => it.reference, reference) > 0 { return 0 }
-  stored = @editions.all().values()
-  widest = codes + stored.sum(each => each.forks)
-  sets = stored.sum(each => min(widest, each.edition.codes.size) * bytes_for(each.longest_code))
-  sets / 3 * 4  // They're built a code at a time, so they have more room to spare.
+  with_room_to_grow(bytes_to_follow(@editions.all().values(), codes))
 }
 
-// The free memory that lets every agent read and acknowledge their notices. Any write may have to
-// help rewrite the store's files, which reads each edition back to check it.
+// Adds a third, since a set that's built a code at a time has more room to spare.
+fn with_room_to_grow(bytes: Int) -> Int { bytes / 3 * 4 }
+
+// Any write may have to help rewrite the store's files, which encodes each edition and reads it
+// back to check it. Both its bytes and the copy may have as much again to spare.
+const edition_copies = 4
+
+// The free memory that lets every agent read and acknowledge their notices.
 pub fn State.bytes_to_serve(self) -> Int {
   largest_edition = @editions.all().values().map(each => each.bytes()).max() else 0
-  @bytes_to_write_notice() + 4 * largest_edition
+  @bytes_to_write_notice() + edition_copies * largest_edition
 }
