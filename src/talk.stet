@@ -1,12 +1,11 @@
 // Handles one connection. A write gets its reply only once it's on disk, and a read sees only
 // what's on disk.
-import cores
 import error
 import net
 import server/listener
 import server/saved_state { Database, Store }
-import server/slots
 import ./access { Caller, Tokens }
+import ./feeds { Feed, is_feed_of, is_sent }
 import ./listings
 import ./memory
 import ./notice_format { is_notice }
@@ -15,10 +14,10 @@ import ./protocol { AgentRequest, Request, StaffRequest, max_line_size }
 import ./rejection { Rejection }
 import ./room
 import ./state { State, database }
+import ./wire { send }
 import ./writes { Write }
 
 const max_sign_in_size = 1_024
-const max_table_size = 2 << 20
 
 // An inbox can be too large for one change, so it's removed this many notices at a time.
 const max_removed = 100
@@ -89,14 +88,6 @@ pub fn send_goodbye(socket: net.Conn, reason: listener.EndReason) {
   }
 }
 
-// How far a listening connection has got through an agent's inbox. Circulars and reissues are
-// numbered in the order that they're saved, so none can turn up behind it.
-data Feed { agent: Text, last_sent: Int = 0 }
-
-spec fn is_feed_of(feed: Feed?, caller: Caller) -> Bool {
-  if feed is some(listening) { caller is :agent(name) and name == listening.agent } else { true }
-}
-
 fn serve(edit connection: listener.Connection, tokens: Tokens, caller: Caller) {
   var feed: Feed? = none
   send(edit connection, "OK\n")
@@ -108,7 +99,7 @@ fn serve(edit connection: listener.Connection, tokens: Tokens, caller: Caller) {
 
     connection.mark_idle()
     line = if edit feed is some(listening) {
-      push_until_line(edit connection, edit listening) catch reason {
+      feeds.push_until_line(edit connection, edit listening) catch reason {
         if reason is :draining | :idle { reset_if_owed(connection.socket, listening) }
         fail reason
       }
@@ -135,117 +126,9 @@ fn serve(edit connection: listener.Connection, tokens: Tokens, caller: Caller) {
   }
 }
 
-// Sends the agent's notices as they fall due, and returns the next line from the client. They wait
-// in the store, so a client that reads slowly holds nobody up and misses nothing.
-fn push_until_line(edit connection: listener.Connection, edit feed: Feed) -> List<u8> {
-  claim feed.agent == old feed.agent
-  claim before State.has_notice(_, agent, _) { agent == old feed.agent }
-  claim before State.next_notice(_, agent, _) { agent == old feed.agent }
-  claim before State.newest_waiting(_, agent) { agent == old feed.agent }
-  claim before State.has_reissue(_, agent, _, _) { agent == old feed.agent }
-
-  // It only moves past a notice that it has sent.
-  claim before State.next_notice(_, _, after) { after == old feed.last_sent or is_sent(after) }
-  claim feed.last_sent == old feed.last_sent or is_sent(feed.last_sent)
-
-  // It sends nothing but the notices that were written for it.
-  claim before send(_, text) {
-    any write_next returned some(next) { next.text == text }
-  }
-
-  loop {
-    invariant feed.last_sent == old feed.last_sent or is_sent(feed.last_sent)
-
-    if database.state().has_notice(feed.agent, feed.last_sent) {
-      send_next(edit connection, edit feed)
-    }
-
-    news = database.watch(state => state.has_notice(feed.agent, feed.last_sent)) catch _ {
-      fail listener.EndReason.aborted
-    }
-
-    connection.mark_idle()
-    line = connection.read_line_or(max_line_size, news.key, () => news.is_due()) catch :closed {
-      send_rest(edit connection, edit feed)
-      fail listener.EndReason.closed
-    }
-
-    return line else continue
-  }
-}
-
-// Sends all that's waiting now, to a client that has closed its sending side and may still be
-// reading.
-fn send_rest(edit connection: listener.Connection, edit feed: Feed) {
-  newest = database.state().newest_waiting(feed.agent)
-  while is_owed_more(database.state(), feed, newest) { send_next(edit connection, edit feed) }
-}
-
 // The listener would end the connection with an ordinary close, and no error to say why.
 fn reset_if_owed(socket: net.Conn, feed: Feed) {
   if database.state().has_notice(feed.agent, feed.last_sent) { net.reset(socket) }
-}
-
-// A correction may replace a notice before its turn, and then the client needs the reissue.
-fn is_owed_more(saved: State, feed: Feed, newest: Int) -> Bool {
-  if feed.last_sent < newest { return saved.has_notice(feed.agent, feed.last_sent) }
-  saved.has_reissue(feed.agent, feed.last_sent, newest)
-}
-
-fn send_next(edit connection: listener.Connection, edit feed: Feed) {
-  // When a notice begins, no table has been corrected since it was written.
-  claim before send(_, text) {
-    last write_next returned some(next)
-      and next.text == text
-      and last Database<State>.state returned saved
-      and saved.corrections == next.corrections
-  }
-
-  written = slots.run_when_free("notices", () => memory.writers(), forever, () => write_next(feed))
-    else fail listener.EndReason.aborted
-
-  // A client that stops reading holds its text, which mustn't keep others from theirs for long.
-  connection.write_timeout = if memory.is_short() { 5s } else { none }
-
-  // If a table was corrected meanwhile, the text may be false. The caller then asks again.
-  if written is some(next) and next.corrections == database.state().corrections {
-    send(edit connection, next.text)
-    feed.last_sent = next.number
-  }
-}
-
-data Written { number: Int, text: Text, corrections: Int }
-
-// Returns none if no notice is waiting, as when another connection has just acknowledged it.
-fn write_next(feed: Feed) -> Written? {
-  // It's a notice from the agent's inbox, written by the saved editions.
-  claim if succeeds and result is some(written) {
-    any State.next_notice returned some(notice) {
-      notice.number == written.number
-        and any Database<State>.state returned saved {
-          saved.corrections == written.corrections
-            and is_notice(written.text, saved.saved_editions(), notice)
-        }
-    }
-  }
-
-  (notice, history, corrections) = {
-    saved = database.state()
-    (try saved.next_notice(feed.agent, feed.last_sent), saved.history(), saved.corrections)
-  }
-
-  text = cores.compute(() => notices.write(history, notice)) else fail listener.EndReason.aborted
-  prove is_notice(text, history, notice)
-  Written { number: notice.number, text, corrections }
-}
-
-spec fn is_sent(number: Int) -> Bool {
-  any write_next returned some(next) { next.number == number and send(_, next.text) returned _ }
-}
-
-// Reads while it writes, since a client may be stuck sending ACKs until they're taken.
-fn send(edit connection: listener.Connection, text: Str) {
-  connection.send_while_reading(text, max_line_size)
 }
 
 fn respond(
@@ -309,9 +192,9 @@ fn respond_to_staff(
 
   match request {
     :edition(name, after) =>
-      writes.save(:edition(name, after, protocol.parse_table(read_table(edit connection))))
+      writes.save(:edition(name, after, protocol.parse_table(wire.read_table(edit connection))))
     :correct(name) => {
-      lines = read_table(edit connection)
+      lines = wire.read_table(edit connection)
       _ = database.state().edition(name)  // An unknown edition is refused before a malformed row.
       writes.save(:correct(name, protocol.parse_table(lines)))
     }
@@ -383,17 +266,5 @@ spec fn is_asked(agent: Str, request: AgentRequest, write: Write) -> Bool {
     :acknowledge(name, number) => name == agent and request == :acknowledge(number)
     :done(name, reference) => name == agent and request == :done(reference)
     :edition(..) | :correct(..) | :publish(..) | :remove(..) => false
-  }
-}
-
-// Reads the lines up to END.
-fn read_table(edit connection: listener.Connection) -> List<List<u8>> {
-  var lines = List<List<u8>>(), size = 0
-  loop {
-    line = connection.read_line(max_line_size)
-    if protocol.is_table_end(line) { return lines }
-    size += line.size + 1
-    if size > max_table_size { fail listener.EndReason.too_long }
-    lines.push(line)
   }
 }
