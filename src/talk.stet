@@ -5,6 +5,7 @@ import net
 import server/listener
 import server/saved_state { Database, Store }
 import ./access { Caller, Tokens }
+import ./agent_commands { respond_to_agent }
 import ./feeds { Feed, is_feed_of, is_sent }
 import ./listings
 import ./memory
@@ -13,14 +14,12 @@ import ./notices
 import ./protocol { AgentRequest, Request, StaffRequest, max_line_size }
 import ./rejection { Rejection }
 import ./room
+import ./staff_commands { respond_to_staff }
 import ./state { State, database }
-import ./wire { send }
+import ./wire { Reply, send }
 import ./writes { Write }
 
 const max_sign_in_size = 1_024
-
-// An inbox can be too large for one change, so it's removed this many notices at a time.
-const max_removed = 100
 
 pub fn handle_connection(edit connection: listener.Connection, tokens: Tokens) {
   claim never uses Store except [Database.state, Database.watch, writes.save]
@@ -107,22 +106,22 @@ fn serve(edit connection: listener.Connection, tokens: Tokens, caller: Caller) {
       connection.read_line(max_line_size)
     }
 
-    reply = {
+    reply: Reply = {
       // The client may be speaking another protocol, so its later lines mustn't run as commands.
       request = protocol.parse_request(line) else return send(edit connection, "ERR unknown\n")
       respond(edit connection, tokens, caller, edit feed, request)
     } catch e {
       match e {
-        Rejection(reason) => "ERR {reason.words()}\n"
+        Rejection(reason) => :text("ERR {reason.words()}\n")
         error.Error(failure) => {
           Log.line("can't save a change: {failure}")
-          "ERR down\n"
+          :text("ERR down\n")
         }
         listener.EndReason(reason) => fail reason
       }
     }
 
-    send(edit connection, reply)
+    if reply is :text(text) { send(edit connection, text) }
   }
 }
 
@@ -137,10 +136,11 @@ fn respond(
   caller: Caller,
   edit feed: Feed?,
   request: Request,
-) -> Text {
+) -> Reply {
   // An agent's request never gets to the staff's commands, and acts only in that agent's name.
   claim if caller is not :staff { respond_to_staff never called }
   claim before respond_to_agent(agent: name) { caller is :agent(signed_in) and signed_in == name }
+
   claim if is_feed_of(old feed, caller) { is_feed_of(feed, caller) }
 
   // LISTEN starts from the oldest notice, and no other request moves the feed.
@@ -155,116 +155,10 @@ fn respond(
   claim before respond_to_agent(request: command) { request == :agent(command) }
 
   match (caller, request) {
-    (_, :query(query)) => listings.answer(database.state(), query)
+    (_, :query(query)) => :text(listings.answer(database.state(), query))
     (:staff, :staff(command)) => respond_to_staff(edit connection, tokens, command)
-    (:agent(name), :agent(command)) => respond_to_agent(edit connection, name, edit feed, command)
+    (:agent(name), :agent(command)) =>
+      :text(respond_to_agent(edit connection, name, edit feed, command))
     (:staff, :agent(_)) | (:agent(_), :staff(_)) => fail Rejection.forbidden
-  }
-}
-
-fn respond_to_staff(
-  edit connection: listener.Connection,
-  tokens: Tokens,
-  request: StaffRequest,
-) -> Text {
-  // It saves just what was asked for, and a write's reply is the one that saving gave.
-  claim before writes.save(write) {
-    match request {
-      :edition(name, after) => {
-        any protocol.parse_table returned rows { write == :edition(name, after, rows) }
-      }
-      :correct(name) => {
-        any protocol.parse_table returned rows { write == :correct(name, rows) }
-      }
-      :publish(reference, edition, codes, wording) => {
-        write == :publish(reference, edition, codes, wording)
-      }
-      :agents => false
-      :remove(agent) => write is :remove(removed, _) and removed == agent
-    }
-  }
-
-  claim if succeeds and request is :edition(..) | :correct(_) | :publish(..) {
-    writes.save returned result
-  }
-
-  claim if succeeds and request is :remove(agent) { remove(_, agent) returned result }
-
-  match request {
-    :edition(name, after) =>
-      writes.save(:edition(name, after, protocol.parse_table(wire.read_table(edit connection))))
-    :correct(name) => {
-      lines = wire.read_table(edit connection)
-      _ = database.state().edition(name)  // An unknown edition is refused before a malformed row.
-      writes.save(:correct(name, protocol.parse_table(lines)))
-    }
-    :publish(reference, edition, codes, wording) =>
-      writes.save(:publish(reference, edition, codes, wording))
-    :agents => {
-      send_agents(edit connection, tokens)
-      ""
-    }
-    :remove(agent) => remove(tokens, agent)
-  }
-}
-
-// Sends a line at a time, since staff need this most when there's no memory for the whole listing.
-fn send_agents(edit connection: listener.Connection, tokens: Tokens) {
-  saved = database.state()
-  send(edit connection, "OK {saved.count_agents()}\n")
-  var previous: Text? = none
-  while saved.agent_after(previous) is some(agent) {
-    send(edit connection, listings.agent_line(saved, tokens, agent))
-    previous = agent
-  }
-}
-
-// The first change drops the subscriptions, so the inbox can't grow while the rest are removed.
-fn remove(tokens: Tokens, agent: Str) -> Text {
-  // It says OK only once the saved state has nothing of theirs.
-  claim if succeeds { last State.has_agent(_, agent) returned false }
-
-  if tokens.has_agent(agent) { fail Rejection.has_token }
-  while database.state().has_agent(agent) {
-    numbers = database.state().oldest_waiting(agent, max_removed)
-    _ = writes.save(:remove(agent, numbers))
-  }
-
-  "OK\n"
-}
-
-fn respond_to_agent(
-  edit connection: listener.Connection,
-  agent: Str,
-  edit feed: Feed?,
-  request: AgentRequest,
-) -> Text {
-  // It saves just what was asked for, in the agent's own name, and says OK only once that's done.
-  claim before writes.save(write) { is_asked(agent, request, write) }
-  claim if succeeds and request is not :subscriptions | :listen { writes.save returned result }
-
-  match request {
-    :subscribe(edition, codes) => writes.save(:subscribe(agent, edition, codes))
-    :unsubscribe(edition, codes) => writes.save(:unsubscribe(agent, edition, codes))
-    :subscriptions => listings.subscriptions(database.state(), agent)
-    :listen => {
-      // Only the close tells a script that it has everything, so even a crash has to be a reset.
-      Net.reset_on_close(connection.socket)
-      feed = Feed { agent }
-      connection.idle_timeout = forever  // Circulars can be weeks apart.
-      "OK\n"
-    }
-    :acknowledge(number) => writes.save(:acknowledge(agent, number))
-    :done(reference) => writes.save(:done(agent, reference))
-  }
-}
-
-spec fn is_asked(agent: Str, request: AgentRequest, write: Write) -> Bool {
-  match write {
-    :subscribe(name, edition, codes) => name == agent and request == :subscribe(edition, codes)
-    :unsubscribe(name, edition, codes) => name == agent and request == :unsubscribe(edition, codes)
-    :acknowledge(name, number) => name == agent and request == :acknowledge(number)
-    :done(name, reference) => name == agent and request == :done(reference)
-    :edition(..) | :correct(..) | :publish(..) | :remove(..) => false
   }
 }

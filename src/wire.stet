@@ -4,6 +4,9 @@ import ./protocol { max_line_size }
 
 const max_table_size = 2 << 20
 
+// A command returns its reply's text, unless it has had to send it in pieces.
+pub type Reply = text(Text) | already_sent
+
 // Reads while it writes, since a client may be stuck sending ACKs until they're taken.
 pub fn send(edit connection: listener.Connection, text: Str) {
   connection.send_while_reading(text, max_line_size)
