@@ -1,5 +1,6 @@
 // Carries out an agent's requests.
 import server/listener
+import ./closing
 import ./feeds { Feed }
 import ./listings
 import ./protocol { AgentRequest }
@@ -21,8 +22,7 @@ pub fn respond_to_agent(
     :unsubscribe(edition, codes) => writes.save(:unsubscribe(agent, edition, codes))
     :subscriptions => listings.subscriptions(database.state(), agent)
     :listen => {
-      // Only the close tells a script that it has everything, so even a crash has to be a reset.
-      Net.reset_on_close(connection.socket)
+      closing.reset_by_default(connection.socket)
       feed = Feed { agent }
       connection.idle_timeout = forever  // Circulars can be weeks apart.
       "OK\n"

@@ -10,6 +10,7 @@ import server/listener
 import server/saved_state
 import ./access { Tokens }
 import ./agent_commands
+import ./closing
 import ./memory
 import ./privacy
 import ./room
@@ -45,7 +46,7 @@ fn serve(address: net.Address, tokens: Tokens) {
     room.options,
     port => Console.line("listening on {address.line_with_port(port)}"),
     connection => talk.handle_connection(edit connection, tokens),
-    talk.send_goodbye,
+    closing.send_goodbye,
   )
   if not has_listened { tasks.quit(1) }
 }

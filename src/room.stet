@@ -31,15 +31,12 @@ pub fn seat_agent<E>(name: Str, session: fn() fails E) -> ()? fails E {
 
 // A client that's still sending may lose its last reply, unless we read on for a while before we
 // close. The listener would do that for any number of clients, and they could fill it.
-pub fn hang_up(socket: net.Conn) {
+pub fn linger(socket: net.Conn) {
   leaving = slots.Limit { name: "leaving", max_per_key: options.effective_max_connections() / 8 }
-  Net.shutdown(socket)
   _ = slots.try_run(leaving, "", () => tasks.limit_waits(4 * options.close_wait, () => {
     var input = List<u8>()
     while net.read_or_idle(socket, edit input, 4 << 10, options.close_wait) is :ok(_) {
       input.clear()
     }
   }))
-
-  Net.close(socket)
 }

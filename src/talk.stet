@@ -1,11 +1,11 @@
-// Handles one connection. A write gets its reply only once it's on disk, and a read sees only
-// what's on disk.
+// Signs a client in, and passes each request to its role's commands. A write gets its reply only
+// once it's on disk, and a read sees only what's on disk.
 import error
-import net
 import server/listener
 import server/saved_state { Database, Store }
 import ./access { Caller, Tokens }
 import ./agent_commands { respond_to_agent }
+import ./closing
 import ./feeds { Feed, is_feed_of, is_sent }
 import ./listings
 import ./memory
@@ -47,19 +47,10 @@ pub fn handle_connection(edit connection: listener.Connection, tokens: Tokens) {
   claim before State.next_notice(_, _, after) { after == 0 or is_sent(after) }
 
   sign_in_and_serve(edit connection, tokens) catch reason {
-    match reason {
-      :too_long => {
-        connection.write_timeout = 1s  // It no longer counts among the agents, so it mustn't stay.
-        connection.send("ERR too-long\n")
-      }
-      :closed => {}
-      :full | :idle | :draining | :stopped(_) | :aborted => fail reason
-    }
+    closing.answer_or_pass_on(edit connection, reason)
   }
 
-  connection.flush()
-  connection.mark_idle()
-  room.hang_up(connection.socket)
+  closing.hang_up(edit connection)
 }
 
 fn sign_in_and_serve(edit connection: listener.Connection, tokens: Tokens) {
@@ -80,13 +71,6 @@ spec fn is_signed_in(agent: Str) -> Bool {
   any Tokens.sign_in returned :valid(:agent(name)) { name == agent }
 }
 
-pub fn send_goodbye(socket: net.Conn, reason: listener.EndReason) {
-  match reason {
-    :full => _ = Net.write(socket, "ERR busy\n")
-    :draining | :idle | :stopped(_) | :too_long | :closed | :aborted => {}
-  }
-}
-
 fn serve(edit connection: listener.Connection, tokens: Tokens, caller: Caller) {
   var feed: Feed? = none
   send(edit connection, "OK\n")
@@ -99,7 +83,7 @@ fn serve(edit connection: listener.Connection, tokens: Tokens, caller: Caller) {
     connection.mark_idle()
     line = if edit feed is some(listening) {
       feeds.push_until_line(edit connection, edit listening) catch reason {
-        if reason is :draining | :idle { reset_if_owed(connection.socket, listening) }
+        closing.reset_if_owed(connection.socket, listening, reason)
         fail reason
       }
     } else {
@@ -123,11 +107,6 @@ fn serve(edit connection: listener.Connection, tokens: Tokens, caller: Caller) {
 
     if reply is :text(text) { send(edit connection, text) }
   }
-}
-
-// The listener would end the connection with an ordinary close, and no error to say why.
-fn reset_if_owed(socket: net.Conn, feed: Feed) {
-  if database.state().has_notice(feed.agent, feed.last_sent) { net.reset(socket) }
 }
 
 fn respond(
