@@ -9,30 +9,25 @@ import tasks
 import server/listener
 import server/saved_state
 import ./access { Tokens }
-import ./agent_commands
+import ./agent_commands { respond_to_agent }
 import ./closing
 import ./memory
 import ./privacy
 import ./room
-import ./staff_commands
+import ./staff_commands { respond_to_staff }
 import ./state { database }
 import ./talk
 import ./writes
 
 // There's one way from a connection to the saved state, and each step of it has claims.
 claim never uses saved_state.Database.change except [writes.save]
-
-claim never uses writes.save except [
-  staff_commands.respond_to_staff,
-  agent_commands.respond_to_agent,
-]
-
-claim never uses staff_commands.respond_to_staff except [talk.respond]
-claim never uses agent_commands.respond_to_agent except [talk.respond]
+claim never uses writes.save except [respond_to_staff, respond_to_agent]
+claim never uses respond_to_staff except [talk.respond]
+claim never uses respond_to_agent except [talk.respond]
 claim never uses talk.respond except [talk.handle_connection]
 
 // Only staff can find out who the agents are.
-claim never uses state.State.agent_after except [staff_commands.respond_to_staff]
+claim never uses state.State.agent_after except [respond_to_staff]
 
 data Options is cli.Cli {
   listen: net.Address,  // where clients connect

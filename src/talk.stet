@@ -8,16 +8,13 @@ import ./agent_commands { respond_to_agent }
 import ./closing
 import ./feeds { Feed, is_feed_of, is_sent }
 import ./listings
-import ./memory
-import ./notice_format { is_notice }
-import ./notices
-import ./protocol { AgentRequest, Request, StaffRequest, max_line_size }
+import ./protocol { Request, max_line_size }
 import ./rejection { Rejection }
 import ./room
 import ./staff_commands { respond_to_staff }
 import ./state { State, database }
 import ./wire { Reply, send }
-import ./writes { Write }
+import ./writes
 
 const max_sign_in_size = 1_024
 
@@ -119,7 +116,6 @@ fn respond(
   // An agent's request never gets to the staff's commands, and acts only in that agent's name.
   claim if caller is not :staff { respond_to_staff never called }
   claim before respond_to_agent(agent: name) { caller is :agent(signed_in) and signed_in == name }
-
   claim if is_feed_of(old feed, caller) { is_feed_of(feed, caller) }
 
   // LISTEN starts from the oldest notice, and no other request moves the feed.
