@@ -33,9 +33,9 @@ pub fn push_until_line(edit connection: listener.Connection, edit feed: Feed) ->
 
   claim feed.last_sent == old feed.last_sent or is_sent(feed.last_sent)
 
-  // It sends nothing but the notices that were written for it.
+  // It sends nothing but the notices that were composed for it.
   claim before send(_, text) {
-    any write_next returned some(next) { next.text == text }
+    any compose_next returned some(next) { next.text == text }
   }
 
   loop {
@@ -73,38 +73,42 @@ fn is_owed_more(saved: State, feed: Feed, newest: Int) -> Bool {
 }
 
 fn send_next(edit connection: listener.Connection, edit feed: Feed) {
-  // When a notice begins, no table has been corrected since it was written.
+  // When a notice begins, no table has been corrected since it was composed.
   claim before send(_, text) {
-    last write_next returned some(next)
+    last compose_next returned some(next)
       and next.text == text
       and last Database<State>.state returned saved
       and saved.corrections == next.corrections
   }
 
-  written = slots.run_when_free("notices", () => memory.writers(), forever, () => write_next(feed))
-    else fail listener.EndReason.aborted
+  composed = slots.run_when_free(
+    "notices",
+    () => memory.notices_at_once(),
+    forever,
+    () => compose_next(feed),
+  ) else fail listener.EndReason.aborted
 
   // A client that stops reading holds its text, which mustn't keep others from theirs for long.
   connection.write_timeout = if memory.is_short() { 5s } else { none }
 
   // If a table was corrected meanwhile, the text may be false. The caller then asks again.
-  if written is some(next) and next.corrections == database.state().corrections {
+  if composed is some(next) and next.corrections == database.state().corrections {
     send(edit connection, next.text)
     feed.last_sent = next.number
   }
 }
 
-data Written { number: Int, text: Text, corrections: Int }
+data ComposedNotice { number: Int, text: Text, corrections: Int }
 
 // Returns none if no notice is waiting, as when another connection has just acknowledged it.
-fn write_next(feed: Feed) -> Written? {
-  // It's a notice from the agent's inbox, written by the saved editions.
-  claim if succeeds and result is some(written) {
+fn compose_next(feed: Feed) -> ComposedNotice? {
+  // It's a notice from the agent's inbox, composed by the saved editions.
+  claim if succeeds and result is some(composed) {
     any State.next_notice returned some(notice) {
-      notice.number == written.number
+      notice.number == composed.number
         and any Database<State>.state returned saved {
-          saved.corrections == written.corrections
-            and is_notice(written.text, saved.saved_editions(), notice)
+          saved.corrections == composed.corrections
+            and is_notice(composed.text, saved.saved_editions(), notice)
         }
     }
   }
@@ -114,11 +118,11 @@ fn write_next(feed: Feed) -> Written? {
     (try saved.next_notice(feed.agent, feed.last_sent), saved.history(), saved.corrections)
   }
 
-  text = cores.compute(() => notices.write(history, notice)) else fail listener.EndReason.aborted
+  text = cores.compute(() => notices.compose(history, notice)) else fail listener.EndReason.aborted
   prove is_notice(text, history, notice)
-  Written { number: notice.number, text, corrections }
+  ComposedNotice { number: notice.number, text, corrections }
 }
 
 pub spec fn is_sent(number: Int) -> Bool {
-  any write_next returned some(next) { next.number == number and send(_, next.text) returned _ }
+  any compose_next returned some(next) { next.number == number and send(_, next.text) returned _ }
 }

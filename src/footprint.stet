@@ -89,8 +89,8 @@ const sets_in_trace = 4
 // The MATCH lines grow to as much as twice their size, and so does the text they're copied into.
 const match_line_copies = 4
 
-// The most that working out any one waiting notice takes.
-pub fn State.bytes_to_write_notice(self) -> Int {
+// The most that composing any one waiting notice takes.
+pub fn State.bytes_to_compose_notice(self) -> Int {
   stored = @editions.all().values()
   matches = @most_matches()
   circular_copies * @largest_circular()
@@ -114,5 +114,5 @@ const edition_copies = 4
 // The free memory that lets every agent read and acknowledge their notices.
 pub fn State.bytes_to_serve(self) -> Int {
   largest_edition = @editions.all().values().map(each => each.bytes()).max() else 0
-  @bytes_to_write_notice() + edition_copies * largest_edition
+  @bytes_to_compose_notice() + edition_copies * largest_edition
 }

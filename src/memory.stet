@@ -130,18 +130,19 @@ pub fn check_at_start() {
 
 // ## Sending notices
 
-// A circular wakes every listener at once, and writing a notice can take many megabytes. So at most
-// this many are read and written at a time, and the other listeners hold nothing while they wait.
-const max_writers = 4
+// A circular wakes every listener at once, and composing a notice can take many megabytes. So at
+// most this many are read and composed at a time, and the other listeners hold nothing while they
+// wait.
+const max_notices_at_once = 4
 
 // Those get this much of the spare memory, which leaves the rest for texts that are being sent.
-const spare_for_writing = Share { parts: 1, whole: 2 }
+const spare_for_composing = Share { parts: 1, whole: 2 }
 
-// Returns how many notices there's room to write at once.
-pub fn writers() -> Int {
-  gauge = measure() else return max_writers
-  room = spare_for_writing.of(serving.may_hold(gauge.used, gauge.limit))
-  (room / database.state().bytes_to_write_notice()).clamp(1, max_writers)
+// Returns how many notices there's room to compose at once.
+pub fn notices_at_once() -> Int {
+  gauge = measure() else return max_notices_at_once
+  room = spare_for_composing.of(serving.may_hold(gauge.used, gauge.limit))
+  (room / database.state().bytes_to_compose_notice()).clamp(1, max_notices_at_once)
 }
 
 // Whether connections have taken some of the room that's needed for serving.

@@ -1,11 +1,11 @@
-// Writes the lines that tell an agent about a circular.
+// Composes the lines that tell an agent about a circular.
 import ./editions { Change, Edition }
 import ./notice_format { Reason, are_reasons, is_notice, is_notice_with, match_lines }
 import ./relevance { Category, Relevance, Scope, is_covered, overlaps }
 import ./state { Notice }
 import ./tracing { Match, Trace }
 
-pub fn write(history: [Frozen<Edition>], notice: Notice) -> Text {
+pub fn compose(history: [Frozen<Edition>], notice: Notice) -> Text {
   claim is_notice(result, history, notice)
 
   Notice { number, reissue_of, circular, named } = notice

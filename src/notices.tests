@@ -19,7 +19,7 @@ fn notice_for(held: (Str, Str), addressed: (Str, Str)) -> Text {
   var saved = sample()
   saved.subscribe("amal", names.EditionName(held.0), codes(held.1))
   _ = saved.publish("C1", names.EditionName(addressed.0), codes(addressed.1), "Fees rise.")
-  write(saved.history(), saved.next_notice("amal", 0) else return "nothing")
+  compose(saved.history(), saved.next_notice("amal", 0) else return "nothing")
 }
 
 test "a chain reads from the subscription to the circular, forward or back in time" {
@@ -49,7 +49,7 @@ fn reissue_for(held: Str) -> Text {
   scope = Scope { edition: 1, codes: codes("d") }
   circular = state.Circular { reference: "C1", scope, wording: "Fees rise." }
   named = codes(held).map(code => Category { edition: 0, code })
-  write(sample().history(), Notice { number: 7, reissue_of: 3, circular, named })
+  compose(sample().history(), Notice { number: 7, reissue_of: 3, circular, named })
 }
 
 test "a reissue gives its first number, and is no longer relevant only if none of its matches is" {
@@ -108,6 +108,6 @@ test "the memory for a notice doesn't grow with what the circular means to other
 
   history = saved.history()
   notice = saved.next_notice("amal", 0) else panic("the circular is for every code")
-  text = tasks.isolated(limits: tasks.Limits { memory: 512 << 10 }, () => write(history, notice))
+  text = tasks.isolated(limits: tasks.Limits { memory: 512 << 10 }, () => compose(history, notice))
   expect text.starts_with("NOTICE 1 certainly C1")
 }

@@ -102,7 +102,8 @@ pub fn notices_tell_nothing(a: State, b: State, agent: Str, after: Int, newest: 
   if a.has_reissue(agent, after, newest) != b.has_reissue(agent, after, newest) { return false }
   if a.corrections != b.corrections { return false }
   match (a.next_notice(agent, after), b.next_notice(agent, after)) {
-    (some(in_a), some(in_b)) => notices.write(a.history(), in_a) == notices.write(b.history(), in_b)
+    (some(in_a), some(in_b)) =>
+      notices.compose(a.history(), in_a) == notices.compose(b.history(), in_b)
     (none, none) => true
     else => false
   }
