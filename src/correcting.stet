@@ -16,8 +16,8 @@ pub fn State.correct(edit self, name: EditionName, rows: [Row]) -> List<Reissued
   // It replaces just that edition, with the table applied to the one before. Only the latest's
   // codes can change, and it loses none that's in use.
   claim if succeeds and (old self).is_valid() {
-    was = (old self).saved_editions()
-    now = @saved_editions()
+    was = (old self).spec_history()
+    now = @spec_history()
     (old self).position(name) is some(at)
       and now.size == was.size
       and identical(now, was.with_item_at(at, now[at]))
@@ -31,7 +31,7 @@ pub fn State.correct(edit self, name: EditionName, rows: [Row]) -> List<Reissued
 
   // It's counted, unless the table is the saved one, and then nothing changes.
   claim if succeeds and (old self).is_valid() {
-    if @saved_editions() == (old self).saved_editions() {
+    if @spec_history() == (old self).spec_history() {
       identical(self, old self)
     } else {
       @corrections == old @corrections + 1
@@ -43,9 +43,9 @@ pub fn State.correct(edit self, name: EditionName, rows: [Row]) -> List<Reissued
 
   // The reply has each reissue's number and reference.
   claim if succeeds and (old self).is_valid() {
-    firsts = (old self).to_reissue(@saved_editions())
+    firsts = (old self).to_reissue(@spec_history())
     result.size == firsts.size and every i, reissued in result {
-      reissued.number == (old self).numbers_used() + 1 + i
+      reissued.number == (old self).spec_last_number() + 1 + i
         and @circulars.row(firsts[i])?.reference == reissued.reference
     }
   }
@@ -78,7 +78,7 @@ pub fn State.correct(edit self, name: EditionName, rows: [Row]) -> List<Reissued
   @editions.put(at, StoredEdition(edition))
   @corrections += 1
   prove if was.is_valid() {
-    identical(@saved_editions(), planned) and @are_editions_numbered()
+    identical(@spec_history(), planned) and @are_editions_numbered()
   }
 
   spec corrected = self
@@ -136,7 +136,7 @@ fn State.codes_in_circulars(self, edition: Size) -> Set<Code> {
 
 fn State.codes_held(self, edition: Size) -> Set<Code> {
   claim every agent: Text {
-    every held in @subscriptions_of(agent) {
+    every held in @spec_subscriptions_of(agent) {
       if held.category.edition == edition { result.has(held.category.code) }
     }
   }
@@ -144,7 +144,7 @@ fn State.codes_held(self, edition: Size) -> Set<Code> {
   var used = Set<Code>()
   for row in @subscribers.all() {
     invariant every agent: Text {
-      _rest.rows_left().has(agent) or every held in @subscriptions_of(agent) {
+      _rest.rows_left().has(agent) or every held in @spec_subscriptions_of(agent) {
         if held.category.edition == edition { used.has(held.category.code) }
       }
     }
@@ -196,7 +196,7 @@ spec fn State.is_in_use(self, category: Category) -> Bool {
       and circular.scope.edition == category.edition
       and circular.scope.codes.has(category.code)
   })
-    or (any agent: Text { has_category(@subscriptions_of(agent), category) })
+    or (any agent: Text { has_category(@spec_subscriptions_of(agent), category) })
     or any key: (Text, Int) {
       @inboxes.row(key) is some(delivery) and delivery.named.has(category)
     }

@@ -27,7 +27,7 @@ pub spec fn is_reissued(was: [Frozen<Edition>], now: [Frozen<Edition>], scope: S
 // The subscriptions that an agent's reissue names, which are none if they don't get it. Those that
 // count are the ones `named` by their waiting notice, and those held that are `older` than the
 // circular. A `newer` one is never the reason for a reissue, but is named if it's reached.
-pub spec fn reissue_matches(
+pub spec fn spec_reissue_matches(
   was: [Frozen<Edition>],
   now: [Frozen<Edition>],
   scope: Scope,
@@ -166,13 +166,13 @@ fn differing_codes(before: Verdicts, after: Verdicts) -> List<Code> {
     + after.keys().filter(code => not before.has(code))
 }
 
-pub fn Effect.matches(
+pub fn Effect.reissue_matches(
   self,
   named: [Category],
   older: [Category],
   newer: [Category],
 ) -> List<Category> {
-  claim result == reissue_matches(@was, @now, @scope, named, older, newer)
+  claim result == spec_reissue_matches(@was, @now, @scope, named, older, newer)
 
   if not named.any(held => @changes(held)) and not older.any(held => @changes(held)) { return [] }
   is_named = Set.of(named)

@@ -47,15 +47,18 @@ fn first_edition(words: Str) -> List<Category> {
 test "a reissue is for an agent whose own match changes, and then names all of their matches" {
   // The circular goes from reaching a and c, to reaching c alone. It never reaches b.
   effect = correction(["a > x"], "a >; > x").effect_on(Scope { edition: 1, codes: codes("x c") })
-  expect effect.matches(first_edition("c"), first_edition("b c"), []) == []
-  expect effect.matches([], first_edition("a b c"), []) == first_edition("a c")
-  expect effect.matches(first_edition("a"), [], []) == first_edition("a")
-  expect effect.matches(first_edition("b c"), first_edition("a c"), []) == first_edition("b c a")
+  expect effect.reissue_matches(first_edition("c"), first_edition("b c"), []) == []
+  expect effect.reissue_matches([], first_edition("a b c"), []) == first_edition("a c")
+  expect effect.reissue_matches(first_edition("a"), [], []) == first_edition("a")
+  expect effect.reissue_matches(first_edition("b c"), first_edition("a c"), [])
+    == first_edition("b c a")
 }
 
 test "a newer subscription is named once if it's reached now, and is never why an agent is told" {
   effect = correction(["a > x"], "a >; > x").effect_on(Scope { edition: 1, codes: codes("x c") })
-  expect effect.matches([], first_edition("a"), first_edition("b c")) == first_edition("a c")
-  expect effect.matches(first_edition("a c"), [], first_edition("c")) == first_edition("a c")
-  expect effect.matches([], first_edition("c"), first_edition("a")) == []
+  expect effect.reissue_matches([], first_edition("a"), first_edition("b c"))
+    == first_edition("a c")
+  expect effect.reissue_matches(first_edition("a c"), [], first_edition("c"))
+    == first_edition("a c")
+  expect effect.reissue_matches([], first_edition("c"), first_edition("a")) == []
 }

@@ -108,7 +108,7 @@ fn compose_next(feed: Feed) -> ComposedNotice? {
       notice.number == composed.number
         and any Database<State>.state returned saved {
           saved.corrections == composed.corrections
-            and is_notice(composed.text, saved.saved_editions(), notice)
+            and is_notice(composed.text, saved.spec_history(), notice)
         }
     }
   }

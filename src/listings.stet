@@ -43,13 +43,13 @@ fn table_rows(history: [Frozen<Edition>], name: EditionName) -> List<Text> {
 }
 
 pub fn subscriptions(saved: State, agent: Str) -> Text {
-  categories(saved.history(), saved.subscriptions(agent))
+  categories(saved.history(), saved.held_by(agent))
 }
 
 // Returns a line of AGENTS, which is for staff alone.
 pub fn agent_line(saved: State, tokens: Tokens, agent: Str) -> Text {
   standing = if tokens.has_agent(agent) { "token" } else { "no-token" }
-  "{saved.subscriptions(agent).size} {saved.count_waiting(agent)} {standing} {agent}\n"
+  "{saved.held_by(agent).size} {saved.count_waiting(agent)} {standing} {agent}\n"
 }
 
 // Returns the reply to CORRECT, which is for staff alone.

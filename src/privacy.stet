@@ -78,7 +78,7 @@ pub fn corrections_tell_nothing(
   spec are_alike = a.is_valid() and b.is_valid() and a.looks_like(b, agent)
   _ = a.correct(name, rows) catch _ { return proof_only(true) }
   _ = b.correct(name, rows) catch _ { return proof_only(true) }
-  prove if are_alike { identical(a.saved_editions(), b.saved_editions()) }
+  prove if are_alike { identical(a.spec_history(), b.spec_history()) }
   prove if are_alike { a.looks_like(b, agent) } by {
     state.corrections_look_alike(was_a, was_b, a, b, agent)
   }

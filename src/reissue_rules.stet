@@ -6,12 +6,12 @@ part of state
 
 // The first numbers of the circulars that it reissues, in order.
 spec fn State.to_reissue(self, now: [Frozen<Edition>]) -> [Int] {
-  @circulars.entries().map(entry => entry.0).filter(first => @has_to_reissue(now, first))
+  @circulars.entries().map(entry => entry.0).filter(first => @spec_has_to_reissue(now, first))
 }
 
-spec fn State.has_to_reissue(self, now: [Frozen<Edition>], first: Int) -> Bool {
+spec fn State.spec_has_to_reissue(self, now: [Frozen<Edition>], first: Int) -> Bool {
   opaque
-  @circulars.row(first) is some(circular) and is_reissued(@saved_editions(), now, circular.scope)
+  @circulars.row(first) is some(circular) and is_reissued(@spec_history(), now, circular.scope)
 }
 
 // The number of the agent's waiting notice of a circular.
@@ -32,33 +32,33 @@ spec fn State.named_for(self, agent: Str, first: Int) -> [Category] {
   if @notice_of(agent, first) is some(number) { @waiting(agent, number) } else { [] }
 }
 
-spec fn State.held_before(self, agent: Str, first: Int) -> [Category] {
-  @subscriptions_of(agent).filter(held => held.made_after < first).map(held => held.category)
+spec fn State.spec_held_before(self, agent: Str, first: Int) -> [Category] {
+  @spec_subscriptions_of(agent).filter(held => held.made_after < first).map(held => held.category)
 }
 
-spec fn State.held_since(self, agent: Str, first: Int) -> [Category] {
-  @subscriptions_of(agent).filter(held => held.made_after >= first).map(held => held.category)
+spec fn State.spec_held_since(self, agent: Str, first: Int) -> [Category] {
+  @spec_subscriptions_of(agent).filter(held => held.made_after >= first).map(held => held.category)
 }
 
 // The subscriptions that the agent's reissue of a circular names, which are none if they get none.
 spec fn State.owed(self, now: [Frozen<Edition>], agent: Str, first: Int) -> [Category] {
   circular = @circulars.row(first) else return []
-  reissue_matches(
-    @saved_editions(),
+  spec_reissue_matches(
+    @spec_history(),
     now,
     circular.scope,
     @named_for(agent, first),
-    @held_before(agent, first),
-    @held_since(agent, first),
+    @spec_held_before(agent, first),
+    @spec_held_since(agent, first),
   )
 }
 
 // Whether the reissues have the next numbers, each agent has those that they're owed in place of
 // their earlier notices, and every other notice is as it was.
 pub spec fn State.has_reissues_since(self, was: State) -> Bool {
-  now = @saved_editions()
+  now = @spec_history()
   firsts = was.to_reissue(now)
-  used = was.numbers_used()
+  used = was.spec_last_number()
   @reissues == was.reissues + firsts.size and every agent: Text {
     every number: Int {
       if used < number <= used + firsts.size {
@@ -82,7 +82,7 @@ spec fn State.counts(self, agent: Str, first: Int, category: Category) -> Bool {
   (any number: Int {
     @circular_of(agent, number) == first and @waiting(agent, number).has(category)
   })
-    or any held in @subscriptions_of(agent) {
+    or any held in @spec_subscriptions_of(agent) {
       held.category == category and held.made_after < first
     }
 }
@@ -94,9 +94,9 @@ spec fn State.has_told_everyone_since(self, was: State) -> Bool {
       every held: Category {
         if was.circulars.row(first) is some(circular)
             and was.counts(agent, first, held)
-            and is_changed(was.saved_editions(), @saved_editions(), circular.scope, held) {
+            and is_changed(was.spec_history(), @spec_history(), circular.scope, held) {
           any number: Int {
-            number > was.numbers_used()
+            number > was.spec_last_number()
               and @circular_of(agent, number) == first
               and @waiting(agent, number).has(held)
           }
@@ -110,11 +110,11 @@ spec fn State.has_told_everyone_since(self, was: State) -> Bool {
 spec fn State.has_left_out_nothing_since(self, was: State) -> Bool {
   every agent: Text {
     every number: Int {
-      if number > was.numbers_used()
+      if number > was.spec_last_number()
           and @circular_of(agent, number) is some(first)
           and @circulars.row(first) is some(circular) {
-        every held in @subscriptions_of(agent) {
-          verdict(@saved_editions(), circular.scope, held.category) is none
+        every held in @spec_subscriptions_of(agent) {
+          verdict(@spec_history(), circular.scope, held.category) is none
             or @waiting(agent, number).has(held.category)
         }
       }
@@ -136,7 +136,7 @@ spec fn State.has_lost_nothing_since(self, was: State) -> Bool {
 // Whether a notice that was waiting has a later one of its circular, which names all that it did.
 pub spec fn State.has_replaced(self, was: State, agent: Str, number: Int) -> Bool {
   any later: Int {
-    later > was.numbers_used()
+    later > was.spec_last_number()
       and @circular_of(agent, later) == was.circular_of(agent, number)
       and every held in was.waiting(agent, number) { @waiting(agent, later).has(held) }
   }

@@ -10,12 +10,12 @@ data Reissue { first: Int, letters: Map<Text, Letter> }
 data Letter { named: List<Category>, replaces: Int? }
 
 fn State.plan(self, correction: Correction) -> List<Reissue> {
-  proved require identical(correction.was.history[..], @saved_editions())
+  proved require identical(correction.was.history[..], @spec_history())
   claim if succeeds and @has_one_notice_each() { @is_plan(correction.now.history, result) }
 
   numbers = @circulars.all().keys()
   prove numbers == @circulars.entries().map(entry => entry.0)
-  firsts = numbers.filter(first => @is_reissued_by(correction, first))
+  firsts = numbers.filter(first => @has_to_reissue(correction, first))
   prove firsts == @to_reissue(correction.now.history)
   if firsts.is_empty() { return [] }
 
@@ -40,9 +40,9 @@ fn State.plan(self, correction: Correction) -> List<Reissue> {
   reissues
 }
 
-fn State.is_reissued_by(self, correction: Correction, first: Int) -> Bool {
-  claim if identical(correction.was.history[..], @saved_editions()) {
-    result == @has_to_reissue(correction.now.history, first)
+fn State.has_to_reissue(self, correction: Correction, first: Int) -> Bool {
+  claim if identical(correction.was.history[..], @spec_history()) {
+    result == @spec_has_to_reissue(correction.now.history, first)
   }
 
   correction.reissues(@circular(first).scope)
@@ -60,7 +60,7 @@ fn State.holders(self) -> Holders {
   for row in @subscribers.all() {
     invariant every agent: Text {
       _rest.rows_left().has(agent)
-        or every held in @subscriptions_of(agent) { is_listed(holders, agent, held) }
+        or every held in @spec_subscriptions_of(agent) { is_listed(holders, agent, held) }
     }
 
     add_holder(edit holders, Frozen.of(row.key()), row.value().subscriptions)
@@ -176,10 +176,10 @@ fn State.letters(
     }
 
     replaces = waiting.get(agent)
-    named = effect.matches(
+    named = effect.reissue_matches(
       @named_in(agent, replaces),
-      @older_than(agent, first),
-      @newer_than(agent, first),
+      @held_before(agent, first),
+      @held_since(agent, first),
     )
     prove if @has_one_notice_each() { named == @owed(effect.now, agent, first) }
     if not named.is_empty() { letters[agent] = Letter { named, replaces } }
@@ -198,7 +198,7 @@ fn State.affected(
 ) -> Set<Text> {
   proved require @are_all_in(holders)
   claim every agent: Text {
-    every held in @subscriptions_of(agent) {
+    every held in @spec_subscriptions_of(agent) {
       if held.made_after < first
           and is_changed(effect.was, effect.now, effect.scope, held.category) {
         result.has(agent)
@@ -247,16 +247,16 @@ fn State.named_in(self, agent: Str, number: Int?) -> List<Category> {
 }
 
 // Returns the agent's subscriptions that were made before the circular was first published.
-fn State.older_than(self, agent: Str, first: Int) -> List<Category> {
-  claim result == @held_before(agent, first)
+fn State.held_before(self, agent: Str, first: Int) -> List<Category> {
+  claim result == @spec_held_before(agent, first)
 
-  @dated_subscriptions(agent).filter(held => held.made_after < first).map(held => held.category)
+  @subscriptions_of(agent).filter(held => held.made_after < first).map(held => held.category)
 }
 
-fn State.newer_than(self, agent: Str, first: Int) -> List<Category> {
-  claim result == @held_since(agent, first)
+fn State.held_since(self, agent: Str, first: Int) -> List<Category> {
+  claim result == @spec_held_since(agent, first)
 
-  @dated_subscriptions(agent).filter(held => held.made_after >= first).map(held => held.category)
+  @subscriptions_of(agent).filter(held => held.made_after >= first).map(held => held.category)
 }
 
 // ## Saving
@@ -264,10 +264,10 @@ fn State.newer_than(self, agent: Str, first: Int) -> List<Category> {
 fn State.reissue_all(edit self, reissues: [Reissue]) -> List<Reissued> {
   claim identical(self, State { ..old self, inboxes: @inboxes, reissues: @reissues })
   claim @reissues == old @reissues + reissues.size
-  claim reissues.is_empty() or @numbers_used() <= Int.max_value()
+  claim reissues.is_empty() or @spec_last_number() <= Int.max_value()
   claim if (old self).is_ready_for(reissues) { @has_sent(old self, reissues) }
   claim result.size == reissues.size and every i, reissued in result {
-    reissued.number == (old self).numbers_used() + 1 + i
+    reissued.number == (old self).spec_last_number() + 1 + i
       and @circulars.row(reissues[i].first)?.reference == reissued.reference
   }
 
@@ -276,7 +276,7 @@ fn State.reissue_all(edit self, reissues: [Reissue]) -> List<Reissued> {
     invariant @reissues == old @reissues + count
     invariant if (old self).is_ready_for(reissues) { @has_sent(old self, reissues[..count]) }
     invariant done.size == count and every i, reissued in done {
-      reissued.number == (old self).numbers_used() + 1 + i
+      reissued.number == (old self).spec_last_number() + 1 + i
         and @circulars.row(reissues[i].first)?.reference == reissued.reference
     }
 

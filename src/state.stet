@@ -3,7 +3,7 @@ part correcting, footprint, reissue_rules, reissuing, proofs/correcting, proofs/
 
 import server/saved_state
 import server/store
-import ./corrections { Correction, Effect, is_changed, is_reissued, reissue_matches }
+import ./corrections { Correction, Effect, is_changed, is_reissued, spec_reissue_matches }
 import ./editions { Edition, Row }
 import ./names { Code, EditionName, Reference, Wording, max_name_size }
 import ./protocol { max_line_size }
@@ -159,15 +159,15 @@ spec fn State.are_editions_numbered(self) -> Bool {
 }
 
 spec fn State.are_circulars_numbered(self) -> Bool {
-  @reissues >= 0 and @numbers_used() <= Int.max_value() and every number: Int {
-    if @circulars.row(number) is not none { 1 <= number <= @numbers_used() }
+  @reissues >= 0 and @spec_last_number() <= Int.max_value() and every number: Int {
+    if @circulars.row(number) is not none { 1 <= number <= @spec_last_number() }
   }
 }
 
 spec fn State.are_inboxes_sound(self) -> Bool {
   every key: (Text, Int) {
     if @inboxes.row(key) is some(delivery) {
-      1 <= key.1 <= @numbers_used() and @is_sound(key.1, delivery)
+      1 <= key.1 <= @spec_last_number() and @is_sound(key.1, delivery)
     }
   }
 }
@@ -176,7 +176,7 @@ spec fn State.is_sound(self, number: Int, delivery: Delivery) -> Bool {
   @circulars.row(delivery.reissue_of else number) is some(circular)
     and (delivery.reissue_of is none or @circulars.row(number) is none)
     and (delivery.reissue_of is not none
-      or reaches_all(@saved_editions(), circular.scope, delivery.named))
+      or reaches_all(@spec_history(), circular.scope, delivery.named))
 }
 
 // No agent has two notices of one circular waiting.
@@ -196,7 +196,7 @@ pub spec fn State.looks_like(self, other: State, agent: Str) -> Bool {
     and identical(@circulars, other.circulars)
     and @reissues == other.reissues
     and @corrections == other.corrections
-    and identical(@subscriptions_of(agent), other.subscriptions_of(agent))
+    and identical(@spec_subscriptions_of(agent), other.spec_subscriptions_of(agent))
     and @has_same_inbox(other, agent)
 }
 
@@ -210,12 +210,12 @@ spec fn State.has_same_inbox(self, other: State, agent: Str) -> Bool {
 
 // Returns every edition, oldest first.
 pub fn State.history(self) -> List<Frozen<Edition>> {
-  claim identical(result[..], @saved_editions())
+  claim identical(result[..], @spec_history())
 
   @editions.all().values().map(stored => stored.edition)
 }
 
-pub spec fn State.saved_editions(self) -> [Frozen<Edition>] {
+pub spec fn State.spec_history(self) -> [Frozen<Edition>] {
   @editions.entries().map(entry => entry.1.edition)
 }
 
@@ -235,12 +235,12 @@ pub fn State.edition(self, name: EditionName) -> Frozen<Edition> {
 }
 
 pub spec fn State.position(self, name: EditionName) -> Int? {
-  @saved_editions().find_where(edition => edition.name == name)
+  @spec_history().find_where(edition => edition.name == name)
 }
 
 // Whether there's an edition of that name, with each of the codes.
 pub spec fn State.has_codes(self, name: EditionName, codes: Set<Code>) -> Bool {
-  @position(name) is some(at) and every code in codes { @saved_editions()[at].codes.has(code) }
+  @position(name) is some(at) and every code in codes { @spec_history()[at].codes.has(code) }
 }
 
 // Checks that the edition has each of the codes.
@@ -270,16 +270,16 @@ pub fn State.add_edition(edit self, name: EditionName, after: EditionName?, rows
 
   // It saves one edition after the others, which is the table applied to the latest of them.
   claim if succeeds and (old self).is_valid() {
-    @saved_editions().last() is some(added)
-      and identical(@saved_editions(), (old self).saved_editions() + [added])
+    @spec_history().last() is some(added)
+      and identical(@spec_history(), (old self).spec_history() + [added])
       and added.name == name
-      and added.is_revision((old self).saved_editions().last()?.codes else Set(), rows)
+      and added.is_revision((old self).spec_history().last()?.codes else Set(), rows)
   }
 
   // Staff named the edition that it was applied to, and no two editions share a name.
   claim if succeeds {
-    (old self).saved_editions().last()?.name == after
-      and every earlier in (old self).saved_editions() { earlier.name != name }
+    (old self).spec_history().last()?.name == after
+      and every earlier in (old self).spec_history() { earlier.name != name }
   }
 
   history = @history()
@@ -296,23 +296,23 @@ pub fn State.add_edition(edit self, name: EditionName, after: EditionName?, rows
 // ## Subscriptions
 
 // In the order that they were made.
-pub fn State.subscriptions(self, agent: Str) -> List<Category> {
-  claim identical(result[..], @held_by(agent))
+pub fn State.held_by(self, agent: Str) -> List<Category> {
+  claim identical(result[..], @spec_held_by(agent))
 
   @subscribers.read(agent, subscriber => subscriber.subscriptions.map(held => held.category))
     else []
 }
 
-pub spec fn State.held_by(self, agent: Str) -> [Category] {
-  @subscriptions_of(agent).map(held => held.category)
+pub spec fn State.spec_held_by(self, agent: Str) -> [Category] {
+  @spec_subscriptions_of(agent).map(held => held.category)
 }
 
-pub spec fn State.subscriptions_of(self, agent: Str) -> [Subscription] {
+pub spec fn State.spec_subscriptions_of(self, agent: Str) -> [Subscription] {
   if @subscribers.row(agent) is some(subscriber) { subscriber.subscriptions } else { [] }
 }
 
-fn State.dated_subscriptions(self, agent: Str) -> List<Subscription> {
-  claim identical(result[..], @subscriptions_of(agent))
+fn State.subscriptions_of(self, agent: Str) -> List<Subscription> {
+  claim identical(result[..], @spec_subscriptions_of(agent))
 
   @subscribers.get(agent)?.subscriptions else []
 }
@@ -334,19 +334,19 @@ pub fn State.subscribe(edit self, agent: Str, edition: EditionName, codes: Set<C
 
   // The agent holds what they did and the named codes, each once, and nothing else.
   claim if succeeds {
-    @held_by(agent).all_distinct(held => held) and every held: Category {
-      @held_by(agent).has(held)
-        == ((old self).held_by(agent).has(held) or @is_named(held, edition, codes))
+    @spec_held_by(agent).all_distinct(held => held) and every held: Category {
+      @spec_held_by(agent).has(held)
+        == ((old self).spec_held_by(agent).has(held) or @is_named(held, edition, codes))
     }
   }
 
   // A new subscription is dated now, and one that's already held keeps its date.
   claim if succeeds {
-    every held in @subscriptions_of(agent) {
-      if (old self).held_by(agent).has(held.category) {
-        (old self).subscriptions_of(agent).has(held)
+    every held in @spec_subscriptions_of(agent) {
+      if (old self).spec_held_by(agent).has(held.category) {
+        (old self).spec_subscriptions_of(agent).has(held)
       } else {
-        held.made_after == @numbers_used()
+        held.made_after == @spec_last_number()
       }
     }
   }
@@ -354,13 +354,13 @@ pub fn State.subscribe(edit self, agent: Str, edition: EditionName, codes: Set<C
   // It's refused only for an unknown edition or code, or over a quota.
   claim if succeeds { @has_codes(edition, codes) }
   claim if @has_codes(edition, codes)
-      and (old self).held_by(agent).size + codes.size <= max_subscriptions
+      and (old self).spec_held_by(agent).size + codes.size <= max_subscriptions
       and (old self).has_room_for(agent) {
     succeeds
   }
 
   scope = @scope(edition, codes)
-  subscriptions = with_scope(@dated_subscriptions(agent), scope, @last_number())
+  subscriptions = with_scope(@subscriptions_of(agent), scope, @last_number())
   if subscriptions.size > max_subscriptions { fail Rejection.too_many(:subscriptions) }
   if not @subscribers.has(agent) and @subscribers.size() >= max_agents {
     fail Rejection.too_many(:agents)
@@ -406,16 +406,18 @@ pub fn State.unsubscribe(edit self, agent: Str, edition: EditionName, codes: Set
   // The agent holds what they did, apart from the named codes.
   claim if succeeds {
     every held: Category {
-      @held_by(agent).has(held)
-        == ((old self).held_by(agent).has(held) and not @is_named(held, edition, codes))
+      @spec_held_by(agent).has(held)
+        == ((old self).spec_held_by(agent).has(held) and not @is_named(held, edition, codes))
     }
   }
 
   // The rest keep their dates.
-  claim every held in @subscriptions_of(agent) { (old self).subscriptions_of(agent).has(held) }
+  claim every held in @spec_subscriptions_of(agent) {
+    (old self).spec_subscriptions_of(agent).has(held)
+  }
 
   scope = @scope(edition, codes)
-  subscriptions = @dated_subscriptions(agent).filter(held => {
+  subscriptions = @subscriptions_of(agent).filter(held => {
     held.category.edition != scope.edition or not scope.codes.has(held.category.code)
   })
 
@@ -430,12 +432,12 @@ pub fn State.unsubscribe(edit self, agent: Str, edition: EditionName, codes: Set
 
 // Returns the last number that was given to a circular or a reissue.
 fn State.last_number(self) -> Int {
-  claim result == @numbers_used()
+  claim result == @spec_last_number()
 
   @circulars.size() + @reissues
 }
 
-pub spec fn State.numbers_used(self) -> Int { @circulars.count_in(:all) + @reissues }
+pub spec fn State.spec_last_number(self) -> Int { @circulars.count_in(:all) + @reissues }
 
 fn State.circular(self, first: Int) -> Circular {
   claim identical(@circulars.row(first), some(result))
@@ -471,7 +473,7 @@ pub fn State.publish(
     if (old self).has_reference(reference) {
       identical(self, old self)
     } else {
-      result == (old self).numbers_used() + 1
+      result == (old self).spec_last_number() + 1
         and (old @circulars).row(result) is none
         and @circulars.differs_only_at(old @circulars, result)
     }
@@ -481,7 +483,7 @@ pub fn State.publish(
   // its codes.
   claim if succeeds and (old self).is_valid() and not (old self).has_reference(reference) {
     @circulars.row(result) is some(saved) and every agent: Text {
-      @waiting(agent, result) == overlapping(@saved_editions(), saved.scope, @held_by(agent))
+      @waiting(agent, result) == overlapping(@spec_history(), saved.scope, @spec_held_by(agent))
     }
   }
 
@@ -536,13 +538,13 @@ fn State.deliver(edit self, number: Int, reach: Reach) {
 
   claim every agent: Text {
     if (old @inboxes).row((agent, number)) is none {
-      @waiting(agent, number) == overlapping(reach.history, reach.scope, @held_by(agent))
+      @waiting(agent, number) == overlapping(reach.history, reach.scope, @spec_held_by(agent))
     }
   }
 
   // Nobody misses the circular.
   claim every agent: Text {
-    every held in @subscriptions(agent) {
+    every held in @held_by(agent) {
       if overlaps(reach.history, reach.scope, held.edition, held.code) {
         @is_waiting(agent, number, held)
       }
@@ -553,8 +555,7 @@ fn State.deliver(edit self, number: Int, reach: Reach) {
   claim every agent: Text {
     every held: Category {
       if @is_waiting(agent, number, held) and not (old self).is_waiting(agent, number, held) {
-        @subscriptions(agent).has(held)
-          and overlaps(reach.history, reach.scope, held.edition, held.code)
+        @held_by(agent).has(held) and overlaps(reach.history, reach.scope, held.edition, held.code)
       }
     }
   }
@@ -574,7 +575,7 @@ fn State.deliver(edit self, number: Int, reach: Reach) {
   agents = @subscribers.all().keys()
   for done, agent in agents {
     invariant every i in 0..done {
-      every held in @subscriptions(agents[i]) {
+      every held in @held_by(agents[i]) {
         if overlaps(reach.history, reach.scope, held.edition, held.code) {
           @is_waiting(agents[i], number, held)
         }
@@ -584,13 +585,13 @@ fn State.deliver(edit self, number: Int, reach: Reach) {
     invariant every name: Text {
       if agents[..done].has(name) {
         (old @inboxes).row((name, number)) is not none
-          or @waiting(name, number) == overlapping(reach.history, reach.scope, @held_by(name))
+          or @waiting(name, number) == overlapping(reach.history, reach.scope, @spec_held_by(name))
       } else {
         identical(@inboxes.row((name, number)), (old @inboxes).row((name, number)))
       }
     }
 
-    reached = reach.select(@subscriptions(agent))
+    reached = reach.select(@held_by(agent))
     if not reached.is_empty() {
       @inboxes.insert((agent, number), Delivery { named: reached })
     }
@@ -637,7 +638,7 @@ pub fn State.next_notice(self, agent: Str, after: Int) -> Notice? {
   // Only a reissue can name a subscription that the circular doesn't reach, whatever editions have
   // been added or corrected since it was published.
   claim if @is_valid() and result is some(notice) and notice.reissue_of is none {
-    reaches_all(@saved_editions(), notice.circular.scope, notice.named)
+    reaches_all(@spec_history(), notice.circular.scope, notice.named)
   }
 
   var waiting = @inboxes.all().under(agent).after((agent, after))

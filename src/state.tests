@@ -40,7 +40,7 @@ test "a subscription names a code of its own edition, and is made only once" {
   expect state.subscribe("amal", "2024", codes("x")) fails :no_code("x")
 
   for _ in 0..2 { state.subscribe("amal", "2024", codes("a")) }
-  expect state.subscriptions("amal") == [Category { edition: 0, code: "a" }]
+  expect state.held_by("amal") == [Category { edition: 0, code: "a" }]
 }
 
 test "a subscription keeps its date for as long as it's held" {
@@ -49,7 +49,7 @@ test "a subscription keeps its date for as long as it's held" {
   _ = state.publish("C1", "2025", codes("x"), "Fees rise.")
   state.unsubscribe("amal", "2024", codes("b"))
   state.subscribe("amal", "2024", codes("b a"))
-  expect state.dated_subscriptions("amal").map(held => "{held.category.code} {held.made_after}")
+  expect state.subscriptions_of("amal").map(held => "{held.category.code} {held.made_after}")
     == ["a 0", "b 1"]
 }
 

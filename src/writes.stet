@@ -79,22 +79,22 @@ pub fn apply(edit state: State, write: Write) -> Text {
 
   claim write is :publish(..) or state.has_circulars_of(old state)
   claim write is :edition(..) | :correct(..)
-    or identical(state.saved_editions(), (old state).saved_editions())
+    or identical(state.spec_history(), (old state).spec_history())
 
   claim if (old state).is_valid() { state.keeps_editions_of(old state) }
 
   // For as long as the count of corrections stays the same, so do the editions that there were.
   claim if (old state).is_valid() {
-    was = (old state).saved_editions()
+    was = (old state).spec_history()
     state.corrections > (old state).corrections
       or (state.corrections == (old state).corrections
-        and was.size <= state.saved_editions().size
-        and identical(state.saved_editions()[..was.size], was))
+        and was.size <= state.spec_history().size
+        and identical(state.spec_history()[..was.size], was))
   }
 
   // An agent's subscriptions change only when that agent subscribes, unsubscribes or is removed.
   claim every agent: Text {
-    state.subscriptions_of(agent) == (old state).subscriptions_of(agent)
+    state.spec_subscriptions_of(agent) == (old state).spec_subscriptions_of(agent)
       or (write is :subscribe(asker, _, _) | :unsubscribe(asker, _, _) and asker == agent)
       or (write is :remove(removed, _) and removed == agent)
   }

@@ -3,7 +3,7 @@ part of state
 
 spec fn State.are_all_in(self, holders: Holders) -> Bool {
   every agent: Text {
-    every held in @subscriptions_of(agent) { is_listed(holders, agent, held) }
+    every held in @spec_subscriptions_of(agent) { is_listed(holders, agent, held) }
   }
 }
 
@@ -45,7 +45,7 @@ spec fn State.is_all_waiting(self, first: Int, waiting: Waiting) -> Bool {
 }
 
 spec fn State.is_about(self, effect: Effect, first: Int) -> Bool {
-  identical(effect.was[..], @saved_editions())
+  identical(effect.was[..], @spec_history())
     and @circulars.row(first) is some(circular)
     and identical(circular.scope, effect.scope)
 }
@@ -97,7 +97,7 @@ spec fn State.has_letter(self, was: State, agent: Text, number: Int, reissue: Re
 spec fn State.is_ready_for(self, reissues: [Reissue]) -> Bool {
   every agent: Text {
     every number: Int {
-      if number > @numbers_used() {
+      if number > @spec_last_number() {
         @inboxes.row((agent, number)) is none
           and every reissue in reissues { not reissue.replaces(agent, number) }
       }
@@ -106,7 +106,7 @@ spec fn State.is_ready_for(self, reissues: [Reissue]) -> Bool {
 }
 
 spec fn State.has_sent(self, was: State, reissues: [Reissue]) -> Bool {
-  used = was.numbers_used()
+  used = was.spec_last_number()
   every agent: Text {
     every number: Int {
       row = @inboxes.row((agent, number))
@@ -135,14 +135,14 @@ proof fn owed_is_reissued(was: State, now: [Frozen<Edition>], agent: Text, first
 }
 
 proof fn follows_the_plan(was: State, corrected: State, after: State, reissues: [Reissue]) {
-  require was.is_valid() and was.is_plan(after.saved_editions(), reissues)
+  require was.is_valid() and was.is_plan(after.spec_history(), reissues)
   require identical(corrected.inboxes, was.inboxes)
-    and corrected.numbers_used() == was.numbers_used()
+    and corrected.spec_last_number() == was.spec_last_number()
   require if corrected.is_ready_for(reissues) { after.has_sent(corrected, reissues) }
   require after.reissues == was.reissues + reissues.size
   claim after.has_reissues_since(was)
 
-  now = after.saved_editions()
+  now = after.spec_history()
   prove corrected.is_ready_for(reissues)
   prove every agent: Text {
     every number: Int {
@@ -164,8 +164,8 @@ spec fn is_corrected(was: State, after: State) -> Bool {
   was.is_valid()
     and identical(after.circulars, was.circulars)
     and after.are_editions_numbered()
-    and after.numbers_used() <= Int.max_value()
-    and after.saved_editions().size == was.saved_editions().size
+    and after.spec_last_number() <= Int.max_value()
+    and after.spec_history().size == was.spec_history().size
     and after.has_reissues_since(was)
 }
 
@@ -173,12 +173,12 @@ proof fn stays_valid(was: State, after: State) {
   require is_corrected(was, after)
   claim after.is_valid()
 
-  now = after.saved_editions()
+  now = after.spec_history()
   firsts = was.to_reissue(now)
   prove every first in firsts { was.circulars.row(first) is not none }
   prove every key: (Text, Int) {
     if after.inboxes.row(key) is some(delivery) {
-      1 <= key.1 <= after.numbers_used() and after.is_sound(key.1, delivery)
+      1 <= key.1 <= after.spec_last_number() and after.is_sound(key.1, delivery)
     }
   } by {
     if after.inboxes.row(key) is some(delivery) and delivery.reissue_of is none {
@@ -186,7 +186,7 @@ proof fn stays_valid(was: State, after: State) {
       prove was.owed(now, key.0, key.1).is_empty()
       if was.circulars.row(key.1) is some(circular) {
         prove every held in delivery.named {
-          not is_changed(was.saved_editions(), now, circular.scope, held)
+          not is_changed(was.spec_history(), now, circular.scope, held)
         }
       }
     }
@@ -200,17 +200,17 @@ proof fn stays_valid(was: State, after: State) {
 }
 
 proof fn gets_what_is_owed(was: State, after: State, agent: Text, first: Int) {
-  require is_corrected(was, after) and not was.owed(after.saved_editions(), agent, first).is_empty()
+  require is_corrected(was, after) and not was.owed(after.spec_history(), agent, first).is_empty()
   claim any number: Int {
-    number > was.numbers_used()
+    number > was.spec_last_number()
       and after.circular_of(agent, number) == first
-      and after.waiting(agent, number) == was.owed(after.saved_editions(), agent, first)
+      and after.waiting(agent, number) == was.owed(after.spec_history(), agent, first)
   }
 
-  now = after.saved_editions()
+  now = after.spec_history()
   owed_is_reissued(was, now, agent, first)
   if was.to_reissue(now).find(first) is some(i) {
-    number = was.numbers_used() + 1 + i
+    number = was.spec_last_number() + 1 + i
     prove after.waiting(agent, number) == was.owed(now, agent, first)
       and after.circular_of(agent, number) == first
   }
@@ -220,15 +220,15 @@ proof fn tells_everyone(was: State, after: State) {
   require is_corrected(was, after)
   claim after.has_told_everyone_since(was)
 
-  now = after.saved_editions()
+  now = after.spec_history()
   prove every agent: Text {
     every first: Int {
       every held: Category {
         if was.circulars.row(first) is some(circular)
             and was.counts(agent, first, held)
-            and is_changed(was.saved_editions(), now, circular.scope, held) {
+            and is_changed(was.spec_history(), now, circular.scope, held) {
           any number: Int {
-            number > was.numbers_used()
+            number > was.spec_last_number()
               and after.circular_of(agent, number) == first
               and after.waiting(agent, number).has(held)
           }
@@ -236,7 +236,7 @@ proof fn tells_everyone(was: State, after: State) {
       }
     }
   } by {
-    prove was.named_for(agent, first).has(held) or was.held_before(agent, first).has(held)
+    prove was.named_for(agent, first).has(held) or was.spec_held_before(agent, first).has(held)
     prove was.owed(now, agent, first).has(held)
     gets_what_is_owed(was, after, agent, first)
   }
@@ -246,13 +246,13 @@ proof fn leaves_out_nothing(was: State, after: State) {
   require is_corrected(was, after) and identical(after.subscribers, was.subscribers)
   claim after.has_left_out_nothing_since(was)
 
-  now = after.saved_editions()
+  now = after.spec_history()
   prove every agent: Text {
     every number: Int {
-      if number > was.numbers_used()
+      if number > was.spec_last_number()
           and after.circular_of(agent, number) is some(first)
           and after.circulars.row(first) is some(circular) {
-        every held in after.subscriptions_of(agent) {
+        every held in after.spec_subscriptions_of(agent) {
           verdict(now, circular.scope, held.category) is none
             or after.waiting(agent, number).has(held.category)
         }
@@ -261,9 +261,9 @@ proof fn leaves_out_nothing(was: State, after: State) {
   } by {
     if after.circular_of(agent, number) is some(first) {
       prove not was.owed(now, agent, first).is_empty()
-      prove every held in was.subscriptions_of(agent) {
-        was.held_before(agent, first).has(held.category)
-          or was.held_since(agent, first).has(held.category)
+      prove every held in was.spec_subscriptions_of(agent) {
+        was.spec_held_before(agent, first).has(held.category)
+          or was.spec_held_since(agent, first).has(held.category)
       }
     }
   }
@@ -281,7 +281,7 @@ proof fn loses_nothing(was: State, after: State) {
       }
     }
   } by {
-    now = after.saved_editions()
+    now = after.spec_history()
     if was.circular_of(agent, number) is some(first)
         and not was.owed(now, agent, first).is_empty() {
       gets_what_is_owed(was, after, agent, first)
@@ -293,17 +293,20 @@ proof fn loses_nothing(was: State, after: State) {
 pub proof fn corrections_look_alike(a: State, b: State, next_a: State, next_b: State, agent: Str) {
   require a.is_valid() and b.is_valid() and a.looks_like(b, agent)
   require next_a.has_reissues_since(a) and next_b.has_reissues_since(b)
-  require identical(next_a.saved_editions(), next_b.saved_editions())
+  require identical(next_a.spec_history(), next_b.spec_history())
   claim next_a.reissues == next_b.reissues and next_a.has_same_inbox(next_b, agent)
 
-  now = next_a.saved_editions()
-  prove every first: Int { a.has_to_reissue(now, first) == b.has_to_reissue(now, first) }
+  now = next_a.spec_history()
+  prove every first: Int {
+    a.spec_has_to_reissue(now, first) == b.spec_has_to_reissue(now, first)
+  }
+
   prove a.to_reissue(now) == b.to_reissue(now)
   prove every number: Int { a.circular_of(agent, number) == b.circular_of(agent, number) }
   prove every first: Int { a.notice_of(agent, first) == b.notice_of(agent, first) }
   prove every first: Int { a.owed(now, agent, first) == b.owed(now, agent, first) } by {
     prove a.named_for(agent, first) == b.named_for(agent, first)
-    prove a.held_before(agent, first) == b.held_before(agent, first)
-    prove a.held_since(agent, first) == b.held_since(agent, first)
+    prove a.spec_held_before(agent, first) == b.spec_held_before(agent, first)
+    prove a.spec_held_since(agent, first) == b.spec_held_since(agent, first)
   }
 }

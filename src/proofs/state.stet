@@ -3,8 +3,8 @@ part of state
 // Adding an edition leaves each waiting notice one that can be explained.
 proof fn inboxes_stay_sound(was: State, now: State) {
   require was.are_inboxes_sound() and identical(now, State { ..was, editions: now.editions })
-  require was.saved_editions().size <= now.saved_editions().size
-  require identical(now.saved_editions()[..was.saved_editions().size], was.saved_editions())
+  require was.spec_history().size <= now.spec_history().size
+  require identical(now.spec_history()[..was.spec_history().size], was.spec_history())
   claim now.are_inboxes_sound()
 
   prove every key: (Text, Int) {
@@ -14,11 +14,11 @@ proof fn inboxes_stay_sound(was: State, now: State) {
         and delivery.reissue_of is none
         and now.circulars.row(key.1) is some(circular) {
       prove every held in delivery.named {
-        overlaps(now.saved_editions(), circular.scope, held.edition, held.code)
+        overlaps(now.spec_history(), circular.scope, held.edition, held.code)
       } by {
         relevance.later_editions_change_nothing(
-          was.saved_editions(),
-          now.saved_editions(),
+          was.spec_history(),
+          now.spec_history(),
           circular.scope,
           held.edition,
         )
