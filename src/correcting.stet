@@ -157,8 +157,8 @@ fn State.codes_held(self, edition: Size) -> Set<Code> {
 
 fn State.codes_in_notices(self, edition: Size) -> Set<Code> {
   claim every key: (Text, Int) {
-    if @inboxes.row(key) is some(delivery) {
-      every held in delivery.named {
+    if @inboxes.row(key) is some(notice) {
+      every held in notice.named {
         if held.edition == edition { result.has(held.code) }
       }
     }
@@ -167,8 +167,8 @@ fn State.codes_in_notices(self, edition: Size) -> Set<Code> {
   var used = Set<Code>()
   for row in @inboxes.all() {
     invariant every key: (Text, Int) {
-      if @inboxes.row(key) is some(delivery) and not _rest.rows_left().has(key) {
-        every held in delivery.named {
+      if @inboxes.row(key) is some(notice) and not _rest.rows_left().has(key) {
+        every held in notice.named {
           if held.edition == edition { used.has(held.code) }
         }
       }
@@ -198,6 +198,6 @@ spec fn State.is_in_use(self, category: Category) -> Bool {
   })
     or (any agent: Text { has_category(@spec_subscriptions_of(agent), category) })
     or any key: (Text, Int) {
-      @inboxes.row(key) is some(delivery) and delivery.named.has(category)
+      @inboxes.row(key) is some(notice) and notice.named.has(category)
     }
 }

@@ -25,7 +25,7 @@ fn Circular.bytes(self) -> Int {
   row_bytes + @wording.size + count * bytes_for(mean_code)
 }
 
-fn Delivery.bytes(self) -> Int { row_bytes + @named.sum(held => category_bytes(held)) }
+fn WaitingNotice.bytes(self) -> Int { row_bytes + @named.sum(held => category_bytes(held)) }
 
 fn Subscriber.bytes(self) -> Int {
   row_bytes + @subscriptions.sum(held => category_bytes(held.category))
@@ -37,7 +37,7 @@ pub fn State.growth_since(self, before: State) -> Int {
     @editions.total_change(before.editions, stored => stored.bytes())
       + @subscribers.total_change(before.subscribers, subscriber => subscriber.bytes())
       + @circulars.total_change(before.circulars, circular => circular.bytes())
-      + @inboxes.total_change(before.inboxes, delivery => delivery.bytes())
+      + @inboxes.total_change(before.inboxes, notice => notice.bytes())
   )
 }
 
@@ -64,7 +64,7 @@ fn State.largest_circular(self) -> Int {
 
 fn State.most_matches(self) -> Int {
   [key] = @inboxes.all_by(it => it.size).reversed().limit(1).keys() else return small_notice_matches
-  @inboxes.read(key, delivery => delivery.named.size) else panic("it's in the index")
+  @inboxes.read(key, notice => notice.named.size) else panic("it's in the index")
 }
 
 // Estimates a set for each edition, of the codes that this many can lead to there. Each fork can

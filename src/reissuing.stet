@@ -20,7 +20,7 @@ fn State.plan(self, correction: Correction) -> List<Reissue> {
   if firsts.is_empty() { return [] }
 
   holders = @holders()
-  unread = @unread_notices(firsts)
+  keys = @waiting_keys(firsts)
   var reissues = List<Reissue>(), matches = 0
   for done, first in firsts {
     invariant reissues.size == done and every i in 0..done {
@@ -30,7 +30,7 @@ fn State.plan(self, correction: Correction) -> List<Reissue> {
     }
 
     effect = correction.effect_on(@circular(first).scope)
-    letters = @letters(first, effect, holders, by_agent(unread[first]))
+    letters = @letters(first, effect, holders, by_agent(keys[first]))
     for _, letter in letters { matches += letter.named.size }
     if matches > max_reissued_matches { fail Rejection.too_many(:matches) }
 
@@ -89,34 +89,34 @@ fn add_holder(edit holders: Holders, agent: Frozen<Text>, subscriptions: [Subscr
   }
 }
 
-// There may be millions of these, so an agent's all share one copy of the name.
-data Unread { agent: Frozen<Text>, number: Int }
+// Where a `WaitingNotice` is. There may be millions, so an agent's all share one copy of the name.
+data WaitingKey { agent: Frozen<Text>, number: Int }
 
-// Returns the waiting notices of each of these circulars.
-fn State.unread_notices(self, firsts: [Int]) -> Map<Int, List<Unread>> {
+// Returns the keys of the waiting notices of each of these circulars.
+fn State.waiting_keys(self, firsts: [Int]) -> Map<Int, List<WaitingKey>> {
   claim every first in firsts {
-    result.get(first) is some(unread) and @is_all_unread(first, unread)
+    result.get(first) is some(keys) and @are_waiting_keys(first, keys)
   }
 
-  var found = Map.of(firsts, first => (first, List<Unread>())), name = Frozen.of(Text(""))
+  var found = Map.of(firsts, first => (first, List<WaitingKey>())), name = Frozen.of(Text(""))
   for row in @inboxes.all() {
     invariant every first in firsts { found.has(first) }
-    invariant every first, unread in found {
-      every notice in unread { @circular_of(notice.agent, notice.number) == first }
+    invariant every first, keys in found {
+      every key in keys { @circular_of(key.agent, key.number) == first }
     }
 
     invariant every agent: Text {
       every number: Int {
-        if @circular_of(agent, number) is some(first) and found.get(first) is some(unread) {
-          is_among(unread, agent) or _rest.rows_left().has((agent, number))
+        if @circular_of(agent, number) is some(first) and found.get(first) is some(keys) {
+          is_among(keys, agent) or _rest.rows_left().has((agent, number))
         }
       }
     }
 
     (agent, number) = row.key()
     if name.bytes != agent.bytes { name = Frozen.of(agent) }
-    if edit found.get(row.value().reissue_of else number) is some(unread) {
-      unread.push(Unread { agent: name, number })
+    if edit found.get(row.value().reissue_of else number) is some(keys) {
+      keys.push(WaitingKey { agent: name, number })
     }
   }
 
@@ -124,16 +124,16 @@ fn State.unread_notices(self, firsts: [Int]) -> Map<Int, List<Unread>> {
 }
 
 // The number of each agent's waiting notice of one circular.
-type Waiting = Map<Text, Int>
+type WaitingNumbers = Map<Text, Int>
 
-fn by_agent(unread: [Unread]) -> Waiting {
-  claim every notice in unread { result.has(notice.agent) }
+fn by_agent(keys: [WaitingKey]) -> WaitingNumbers {
+  claim every key in keys { result.has(key.agent) }
   claim every agent, number in result {
-    any notice in unread { notice.agent == agent and notice.number == number }
+    any key in keys { key.agent == agent and key.number == number }
   }
 
-  var waiting = Waiting()
-  for notice in unread { waiting[notice.agent] = notice.number }
+  var waiting = WaitingNumbers()
+  for key in keys { waiting[key.agent] = key.number }
 
   waiting
 }
@@ -143,11 +143,11 @@ fn State.letters(
   first: Int,
   effect: Effect,
   holders: Holders,
-  waiting: Waiting,
+  waiting: WaitingNumbers,
 ) -> Map<Text, Letter> {
   proved require @is_about(effect, first)
     and @are_all_in(holders)
-    and @is_all_waiting(first, waiting)
+    and @are_waiting_numbers(first, waiting)
   claim if @has_one_notice_each() { @are_letters(effect.now, first, result) }
 
   var letters = Map<Text, Letter>()
@@ -194,7 +194,7 @@ fn State.affected(
   first: Int,
   effect: Effect,
   holders: Holders,
-  waiting: Waiting,
+  waiting: WaitingNumbers,
 ) -> Set<Text> {
   proved require @are_all_in(holders)
   claim every agent: Text {
@@ -304,6 +304,9 @@ fn State.send_letters(edit self, number: Int, reissue: Reissue) {
     }
 
     if letter.replaces is some(earlier) { @inboxes.remove((agent, earlier)) }
-    @inboxes.insert((agent, number), Delivery { named: letter.named, reissue_of: reissue.first })
+    @inboxes.insert((agent, number), WaitingNotice {
+      named: letter.named,
+      reissue_of: reissue.first,
+    })
   }
 }

@@ -83,15 +83,15 @@ CircularIndexes is store.Indexes<Int, Circular> {
 // The subscriptions that a notice names, which at first are those that its circular reached. They
 // stay here if the agent drops them, so moving to a newer edition's codes loses nothing that's
 // waiting. A reissue has its circular's first number.
-data Delivery { named: List<Category>, reissue_of: Int? = none } where not named.is_empty()
+data WaitingNotice { named: List<Category>, reissue_of: Int? = none } where not named.is_empty()
 
-pub Delivery is store.Row { named as "reached" }
+pub WaitingNotice is store.Row { named as "reached" }
 
 data InboxIndexes { size: store.Index<Int> }
 
-InboxIndexes is store.Indexes<(Text, Int), Delivery> {
-  fn add_keys(edit self, _key: (Text, Int), delivery: Delivery) {
-    if delivery.named.size > small_notice_matches { @size.add(delivery.named.size) }
+InboxIndexes is store.Indexes<(Text, Int), WaitingNotice> {
+  fn add_keys(edit self, _key: (Text, Int), notice: WaitingNotice) {
+    if notice.named.size > small_notice_matches { @size.add(notice.named.size) }
   }
 }
 
@@ -106,7 +106,7 @@ pub type State {
   circulars: store.Table<Int, Circular, store.InMemory, CircularIndexes> = store.Table(),
 
   // What each agent has yet to acknowledge, by their name and the notice's number.
-  inboxes: store.Table<(Text, Int), Delivery, store.InMemory, InboxIndexes> = store.Table(),
+  inboxes: store.Table<(Text, Int), WaitingNotice, store.InMemory, InboxIndexes> = store.Table(),
 
   reissues: Int = 0,                  // how many numbers they've taken
   pub readonly corrections: Int = 0,  // how many times a table has been replaced
@@ -166,17 +166,17 @@ spec fn State.are_circulars_numbered(self) -> Bool {
 
 spec fn State.are_inboxes_sound(self) -> Bool {
   every key: (Text, Int) {
-    if @inboxes.row(key) is some(delivery) {
-      1 <= key.1 <= @spec_last_number() and @is_sound(key.1, delivery)
+    if @inboxes.row(key) is some(notice) {
+      1 <= key.1 <= @spec_last_number() and @is_sound(key.1, notice)
     }
   }
 }
 
-spec fn State.is_sound(self, number: Int, delivery: Delivery) -> Bool {
-  @circulars.row(delivery.reissue_of else number) is some(circular)
-    and (delivery.reissue_of is none or @circulars.row(number) is none)
-    and (delivery.reissue_of is not none
-      or reaches_all(@spec_history(), circular.scope, delivery.named))
+spec fn State.is_sound(self, number: Int, notice: WaitingNotice) -> Bool {
+  @circulars.row(notice.reissue_of else number) is some(circular)
+    and (notice.reissue_of is none or @circulars.row(number) is none)
+    and (notice.reissue_of is not none
+      or reaches_all(@spec_history(), circular.scope, notice.named))
 }
 
 // No agent has two notices of one circular waiting.
@@ -562,14 +562,14 @@ fn State.deliver(edit self, number: Int, reach: Reach) {
 
   // None of the new notices is a reissue.
   claim every key: (Text, Int) {
-    if (old @inboxes).row(key) is none and @inboxes.row(key) is some(delivery) {
-      delivery.reissue_of is none
+    if (old @inboxes).row(key) is none and @inboxes.row(key) is some(notice) {
+      notice.reissue_of is none
     }
   }
 
   // Nothing that was waiting is lost.
   claim every key: (Text, Int) {
-    if (old @inboxes).row(key) is some(delivery) { @inboxes.row(key) == delivery }
+    if (old @inboxes).row(key) is some(notice) { @inboxes.row(key) == notice }
   }
 
   agents = @subscribers.all().keys()
@@ -593,7 +593,7 @@ fn State.deliver(edit self, number: Int, reach: Reach) {
 
     reached = reach.select(@held_by(agent))
     if not reached.is_empty() {
-      @inboxes.insert((agent, number), Delivery { named: reached })
+      @inboxes.insert((agent, number), WaitingNotice { named: reached })
     }
   }
 }
@@ -601,7 +601,7 @@ fn State.deliver(edit self, number: Int, reach: Reach) {
 // The subscriptions for which a circular is waiting in an agent's inbox, which are none if it
 // isn't.
 pub spec fn State.waiting(self, agent: Str, number: Int) -> [Category] {
-  if @inboxes.row((agent, number)) is some(delivery) { delivery.named } else { [] }
+  if @inboxes.row((agent, number)) is some(notice) { notice.named } else { [] }
 }
 
 // The first number of the circular that a waiting notice is about.
@@ -610,11 +610,12 @@ pub spec fn State.circular_of(self, agent: Str, number: Int) -> Int? {
 }
 
 spec fn State.is_waiting(self, agent: Text, number: Int, held: Category) -> Bool {
-  @inboxes.row((agent, number)) is some(delivery) and delivery.named.has(held)
+  @inboxes.row((agent, number)) is some(notice) and notice.named.has(held)
 }
 
 // ## Inboxes
 
+// A `WaitingNotice` with its number and its circular, which is all that its text is made from.
 pub data Notice { number: Int, reissue_of: Int?, circular: Circular, named: List<Category> }
 
 // Returns the agent's oldest unacknowledged notice with a number above `after`.
@@ -644,7 +645,7 @@ pub fn State.next_notice(self, agent: Str, after: Int) -> Notice? {
   var waiting = @inboxes.all().under(agent).after((agent, after))
   row = try waiting.next()
   (_, number) = row.key()
-  Delivery { named, reissue_of } = row.value()
+  WaitingNotice { named, reissue_of } = row.value()
   Notice { number, reissue_of, circular: @circular(reissue_of else number), named }
 }
 
@@ -717,8 +718,8 @@ pub fn State.acknowledge_circular(edit self, agent: Str, reference: Reference) -
   // Nobody loses the news of a correction.
   claim if (old self).is_valid() {
     every key: (Text, Int) {
-      if (old @inboxes).row(key) is some(delivery) and delivery.reissue_of is not none {
-        @inboxes.row(key) == delivery
+      if (old @inboxes).row(key) is some(notice) and notice.reissue_of is not none {
+        @inboxes.row(key) == notice
       }
     }
   }
@@ -731,8 +732,8 @@ pub fn State.acknowledge_circular(edit self, agent: Str, reference: Reference) -
 
 // Whether the agent has this notice waiting, and it's of that circular and isn't a reissue.
 pub spec fn State.is_original_notice(self, agent: Str, number: Int, reference: Reference) -> Bool {
-  @inboxes.row((agent, number)) is some(delivery)
-    and delivery.reissue_of is none
+  @inboxes.row((agent, number)) is some(notice)
+    and notice.reissue_of is none
     and @circulars.row(number)?.reference == reference
 }
 

@@ -82,7 +82,7 @@ test "a circular goes once to each agent whose subscriptions it reaches" {
   }
 
   named: List<Category> = [Category { edition: 0, code: "a" }, Category { edition: 1, code: "x" }]
-  expect state.inboxes.all().to_list() == [(("amal", 1), Delivery { named })]
+  expect state.inboxes.all().to_list() == [(("amal", 1), WaitingNotice { named })]
 }
 
 test "the store refuses to lose a circular" {

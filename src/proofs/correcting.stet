@@ -23,20 +23,19 @@ spec fn has_earlier(agents: Set<Text>, holders: Holders, category: Category, fir
   }
 }
 
-spec fn is_among(unread: [Unread], agent: Text) -> Bool {
-  any notice in unread { notice.agent == agent }
+spec fn is_among(keys: [WaitingKey], agent: Text) -> Bool {
+  any key in keys { key.agent == agent }
 }
 
-spec fn State.is_all_unread(self, first: Int, unread: [Unread]) -> Bool {
-  (every notice in unread { @circular_of(notice.agent, notice.number) == first })
-    and every agent: Text {
-      every number: Int {
-        if @circular_of(agent, number) == first { is_among(unread, agent) }
-      }
+spec fn State.are_waiting_keys(self, first: Int, keys: [WaitingKey]) -> Bool {
+  (every key in keys { @circular_of(key.agent, key.number) == first }) and every agent: Text {
+    every number: Int {
+      if @circular_of(agent, number) == first { is_among(keys, agent) }
     }
+  }
 }
 
-spec fn State.is_all_waiting(self, first: Int, waiting: Waiting) -> Bool {
+spec fn State.are_waiting_numbers(self, first: Int, waiting: WaitingNumbers) -> Bool {
   (every agent, number in waiting { @circular_of(agent, number) == first }) and every agent: Text {
     every number: Int {
       if @circular_of(agent, number) == first { waiting.has(agent) }
@@ -82,9 +81,7 @@ spec fn State.has_letter(self, was: State, agent: Text, number: Int, reissue: Re
   every other: Int {
     row = @inboxes.row((agent, other))
     if reissue.letters.get(agent) is some(letter) and other == number {
-      row is some(delivery)
-        and delivery.named == letter.named
-        and delivery.reissue_of == reissue.first
+      row is some(notice) and notice.named == letter.named and notice.reissue_of == reissue.first
     } else if reissue.replaces(agent, other) {
       row is none
     } else {
@@ -113,9 +110,9 @@ spec fn State.has_sent(self, was: State, reissues: [Reissue]) -> Bool {
       if used < number <= used + reissues.size {
         reissue = reissues[number - used - 1]
         if reissue.letters.get(agent) is some(letter) {
-          row is some(delivery)
-            and delivery.named == letter.named
-            and delivery.reissue_of == reissue.first
+          row is some(notice)
+            and notice.named == letter.named
+            and notice.reissue_of == reissue.first
         } else {
           row is none
         }
@@ -177,15 +174,15 @@ proof fn stays_valid(was: State, after: State) {
   firsts = was.to_reissue(now)
   prove every first in firsts { was.circulars.row(first) is not none }
   prove every key: (Text, Int) {
-    if after.inboxes.row(key) is some(delivery) {
-      1 <= key.1 <= after.spec_last_number() and after.is_sound(key.1, delivery)
+    if after.inboxes.row(key) is some(notice) {
+      1 <= key.1 <= after.spec_last_number() and after.is_sound(key.1, notice)
     }
   } by {
-    if after.inboxes.row(key) is some(delivery) and delivery.reissue_of is none {
+    if after.inboxes.row(key) is some(notice) and notice.reissue_of is none {
       prove was.notice_of(key.0, key.1) == key.1
       prove was.owed(now, key.0, key.1).is_empty()
       if was.circulars.row(key.1) is some(circular) {
-        prove every held in delivery.named {
+        prove every held in notice.named {
           not is_changed(was.spec_history(), now, circular.scope, held)
         }
       }

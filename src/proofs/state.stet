@@ -8,12 +8,12 @@ proof fn inboxes_stay_sound(was: State, now: State) {
   claim now.are_inboxes_sound()
 
   prove every key: (Text, Int) {
-    if now.inboxes.row(key) is some(delivery) { now.is_sound(key.1, delivery) }
+    if now.inboxes.row(key) is some(notice) { now.is_sound(key.1, notice) }
   } by {
-    if now.inboxes.row(key) is some(delivery)
-        and delivery.reissue_of is none
+    if now.inboxes.row(key) is some(notice)
+        and notice.reissue_of is none
         and now.circulars.row(key.1) is some(circular) {
-      prove every held in delivery.named {
+      prove every held in notice.named {
         overlaps(now.spec_history(), circular.scope, held.edition, held.code)
       } by {
         relevance.later_editions_change_nothing(
