@@ -34,7 +34,7 @@ pub fn State.correct(edit self, name: EditionName, rows: [Row]) -> List<Reissued
     if @spec_history() == (old self).spec_history() {
       identical(self, old self)
     } else {
-      @corrections == old @corrections + 1
+      @correction_count == old @correction_count + 1
     }
   }
 
@@ -72,19 +72,19 @@ pub fn State.correct(edit self, name: EditionName, rows: [Row]) -> List<Reissued
     fail Rejection.fixed_code(code)
   }
 
-  reissues = @plan(Correction(history, at, edition))
+  plan = @plan_reissues(Correction(history, at, edition))
   spec was = self
   spec planned = history.with_item_at(at, edition)
   @editions.put(at, StoredEdition(edition))
-  @corrections += 1
+  @correction_count += 1
   prove if was.is_valid() {
     identical(@spec_history(), planned) and @are_editions_numbered()
   }
 
   spec corrected = self
-  reissued = @reissue_all(reissues)
+  reissued = @reissue_all(plan)
   prove if was.is_valid() { @has_reissues_since(was) } by {
-    follows_the_plan(was, corrected, self, reissues)
+    follows_the_plan(was, corrected, self, plan)
   }
 
   prove if was.is_valid() { @is_valid() } by { stays_valid(was, self) }

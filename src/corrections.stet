@@ -20,7 +20,11 @@ pub spec fn is_changed(
 
 // It doesn't matter whether anyone holds the category, so the numbers tell agents nothing about
 // each other.
-pub spec fn is_reissued(was: [Frozen<Edition>], now: [Frozen<Edition>], scope: Scope) -> Bool {
+pub spec fn spec_calls_for_reissue(
+  was: [Frozen<Edition>],
+  now: [Frozen<Edition>],
+  scope: Scope,
+) -> Bool {
   any category: Category { is_changed(was, now, scope, category) }
 }
 
@@ -69,9 +73,9 @@ pub fn Correction.new(
   Correction { was, now, at }
 }
 
-pub fn Correction.reissues(self, scope: Scope) -> Bool {
+pub fn Correction.calls_for_reissue(self, scope: Scope) -> Bool {
   require scope.edition < @was.history.size
-  claim result == is_reissued(@was.history, @now.history, scope)
+  claim result == spec_calls_for_reissue(@was.history, @now.history, scope)
 
   // Nothing changes on the circular's side of the table, and the editions on the far side all
   // follow from the first of them.

@@ -18,7 +18,7 @@ fn changed(tables: [Str], replacement: Str, circular: (Size, Str)) -> Text {
   scope = Scope { edition: circular.0, codes: codes(circular.1) }
   corrected = correction(tables, replacement)
   found = corrected.effect_on(scope).changed_categories()
-  expect corrected.reissues(scope) == not found.is_empty()
+  expect corrected.calls_for_reissue(scope) == not found.is_empty()
   found.map(category => "{category.edition}:{category.code}").sorted().join(" ")
 }
 

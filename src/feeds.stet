@@ -78,7 +78,7 @@ fn send_next(edit connection: listener.Connection, edit feed: Feed) {
     last compose_next returned some(next)
       and next.text == text
       and last Database<State>.state returned saved
-      and saved.corrections == next.corrections
+      and saved.correction_count == next.corrections
   }
 
   composed = slots.run_when_free(
@@ -92,7 +92,7 @@ fn send_next(edit connection: listener.Connection, edit feed: Feed) {
   connection.write_timeout = if memory.is_short() { 5s } else { none }
 
   // If a table was corrected meanwhile, the text may be false. The caller then asks again.
-  if composed is some(next) and next.corrections == database.state().corrections {
+  if composed is some(next) and next.corrections == database.state().correction_count {
     send(edit connection, next.text)
     feed.last_sent = next.number
   }
@@ -107,7 +107,7 @@ fn compose_next(feed: Feed) -> ComposedNotice? {
     any State.next_notice returned some(notice) {
       notice.number == composed.number
         and any Database<State>.state returned saved {
-          saved.corrections == composed.corrections
+          saved.correction_count == composed.corrections
             and is_notice(composed.text, saved.spec_history(), notice)
         }
     }
@@ -115,7 +115,7 @@ fn compose_next(feed: Feed) -> ComposedNotice? {
 
   (notice, history, corrections) = {
     saved = database.state()
-    (try saved.next_notice(feed.agent, feed.last_sent), saved.history(), saved.corrections)
+    (try saved.next_notice(feed.agent, feed.last_sent), saved.history(), saved.correction_count)
   }
 
   text = cores.compute(() => notices.compose(history, notice)) else fail listener.EndReason.aborted

@@ -53,7 +53,7 @@ pub fn agent_line(saved: State, tokens: Tokens, agent: Str) -> Text {
 }
 
 // Returns the reply to CORRECT, which is for staff alone.
-pub fn reissues(reissued: [Reissued]) -> Text {
+pub fn correction_reply(reissued: [Reissued]) -> Text {
   listing(reissued.map(each => "{each.number} {each.reference} {each.agents}"))
 }
 

@@ -100,7 +100,7 @@ pub fn notices_tell_nothing(a: State, b: State, agent: Str, after: Int, newest: 
   if a.newest_waiting(agent) != b.newest_waiting(agent) { return false }
   if a.has_notice(agent, after) != b.has_notice(agent, after) { return false }
   if a.has_reissue(agent, after, newest) != b.has_reissue(agent, after, newest) { return false }
-  if a.corrections != b.corrections { return false }
+  if a.correction_count != b.correction_count { return false }
   match (a.next_notice(agent, after), b.next_notice(agent, after)) {
     (some(in_a), some(in_b)) =>
       notices.compose(a.history(), in_a) == notices.compose(b.history(), in_b)

@@ -11,7 +11,8 @@ spec fn State.to_reissue(self, now: [Frozen<Edition>]) -> [Int] {
 
 spec fn State.spec_has_to_reissue(self, now: [Frozen<Edition>], first: Int) -> Bool {
   opaque
-  @circulars.row(first) is some(circular) and is_reissued(@spec_history(), now, circular.scope)
+  @circulars.row(first) is some(circular)
+    and spec_calls_for_reissue(@spec_history(), now, circular.scope)
 }
 
 // The number of the agent's waiting notice of a circular.
@@ -59,7 +60,7 @@ pub spec fn State.has_reissues_since(self, was: State) -> Bool {
   now = @spec_history()
   firsts = was.to_reissue(now)
   used = was.spec_last_number()
-  @reissues == was.reissues + firsts.size and every agent: Text {
+  @reissue_count == was.reissue_count + firsts.size and every agent: Text {
     every number: Int {
       if used < number <= used + firsts.size {
         first = firsts[number - used - 1]

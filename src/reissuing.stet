@@ -4,12 +4,12 @@ part of state
 // ## Planning
 
 // A circular, by its first number, and what each agent who gets its reissue is sent.
-data Reissue { first: Int, letters: Map<Text, Letter> }
+data PlannedReissue { first: Int, letters: Map<Text, Letter> }
 
 // `replaces` is the number of the agent's waiting notice of that circular.
 data Letter { named: List<Category>, replaces: Int? }
 
-fn State.plan(self, correction: Correction) -> List<Reissue> {
+fn State.plan_reissues(self, correction: Correction) -> List<PlannedReissue> {
   proved require identical(correction.was.history[..], @spec_history())
   claim if succeeds and @has_one_notice_each() { @is_plan(correction.now.history, result) }
 
@@ -21,12 +21,12 @@ fn State.plan(self, correction: Correction) -> List<Reissue> {
 
   holders = @holders()
   keys = @waiting_keys(firsts)
-  var reissues = List<Reissue>(), matches = 0
+  var plan = List<PlannedReissue>(), matches = 0
   for done, first in firsts {
-    invariant reissues.size == done and every i in 0..done {
-      reissues[i].first == firsts[i]
+    invariant plan.size == done and every i in 0..done {
+      plan[i].first == firsts[i]
         and (not @has_one_notice_each()
-          or @are_letters(correction.now.history, firsts[i], reissues[i].letters))
+          or @are_letters(correction.now.history, firsts[i], plan[i].letters))
     }
 
     effect = correction.effect_on(@circular(first).scope)
@@ -34,10 +34,10 @@ fn State.plan(self, correction: Correction) -> List<Reissue> {
     for _, letter in letters { matches += letter.named.size }
     if matches > max_reissued_matches { fail Rejection.too_many(:matches) }
 
-    reissues.push(Reissue { first, letters })
+    plan.push(PlannedReissue { first, letters })
   }
 
-  reissues
+  plan
 }
 
 fn State.has_to_reissue(self, correction: Correction, first: Int) -> Bool {
@@ -45,7 +45,7 @@ fn State.has_to_reissue(self, correction: Correction, first: Int) -> Bool {
     result == @spec_has_to_reissue(correction.now.history, first)
   }
 
-  correction.reissues(@circular(first).scope)
+  correction.calls_for_reissue(@circular(first).scope)
 }
 
 // Who holds each category, so that a reissue needn't look at every subscription.
@@ -261,26 +261,26 @@ fn State.held_since(self, agent: Str, first: Int) -> List<Category> {
 
 // ## Saving
 
-fn State.reissue_all(edit self, reissues: [Reissue]) -> List<Reissued> {
-  claim identical(self, State { ..old self, inboxes: @inboxes, reissues: @reissues })
-  claim @reissues == old @reissues + reissues.size
-  claim reissues.is_empty() or @spec_last_number() <= Int.max_value()
-  claim if (old self).is_ready_for(reissues) { @has_sent(old self, reissues) }
-  claim result.size == reissues.size and every i, reissued in result {
+fn State.reissue_all(edit self, plan: [PlannedReissue]) -> List<Reissued> {
+  claim identical(self, State { ..old self, inboxes: @inboxes, reissue_count: @reissue_count })
+  claim @reissue_count == old @reissue_count + plan.size
+  claim plan.is_empty() or @spec_last_number() <= Int.max_value()
+  claim if (old self).is_ready_for(plan) { @has_sent(old self, plan) }
+  claim result.size == plan.size and every i, reissued in result {
     reissued.number == (old self).spec_last_number() + 1 + i
-      and @circulars.row(reissues[i].first)?.reference == reissued.reference
+      and @circulars.row(plan[i].first)?.reference == reissued.reference
   }
 
   var done = List<Reissued>()
-  for count, reissue in reissues {
-    invariant @reissues == old @reissues + count
-    invariant if (old self).is_ready_for(reissues) { @has_sent(old self, reissues[..count]) }
+  for count, reissue in plan {
+    invariant @reissue_count == old @reissue_count + count
+    invariant if (old self).is_ready_for(plan) { @has_sent(old self, plan[..count]) }
     invariant done.size == count and every i, reissued in done {
       reissued.number == (old self).spec_last_number() + 1 + i
-        and @circulars.row(reissues[i].first)?.reference == reissued.reference
+        and @circulars.row(plan[i].first)?.reference == reissued.reference
     }
 
-    @reissues += 1
+    @reissue_count += 1
     number = @last_number()
     @send_letters(number, reissue)
     reference = @circular(reissue.first).reference
@@ -290,7 +290,7 @@ fn State.reissue_all(edit self, reissues: [Reissue]) -> List<Reissued> {
   done
 }
 
-fn State.send_letters(edit self, number: Int, reissue: Reissue) {
+fn State.send_letters(edit self, number: Int, reissue: PlannedReissue) {
   claim identical(self, State { ..old self, inboxes: @inboxes })
   claim every agent: Text { @has_letter(old self, agent, number, reissue) }
 

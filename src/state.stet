@@ -3,7 +3,9 @@ part correcting, footprint, reissue_rules, reissuing, proofs/correcting, proofs/
 
 import server/saved_state
 import server/store
-import ./corrections { Correction, Effect, is_changed, is_reissued, spec_reissue_matches }
+import ./corrections {
+  Correction, Effect, is_changed, spec_calls_for_reissue, spec_reissue_matches,
+}
 import ./editions { Edition, Row }
 import ./names { Code, EditionName, Reference, Wording, max_name_size }
 import ./protocol { max_line_size }
@@ -108,14 +110,17 @@ pub type State {
   // What each agent has yet to acknowledge, by their name and the notice's number.
   inboxes: store.Table<(Text, Int), WaitingNotice, store.InMemory, InboxIndexes> = store.Table(),
 
-  reissues: Int = 0,                  // how many numbers they've taken
-  pub readonly corrections: Int = 0,  // how many times a table has been replaced
+  reissue_count: Int = 0,                  // how many numbers reissues have taken
+  pub readonly correction_count: Int = 0,  // how many times a table has been replaced
 
   // Its one row is `growth_so_far`. It's a table since no other field can go unsaved.
   growth: store.Table<Int, Int, store.Unsaved> = store.Table(),
 }
 
-pub State is store.Tables
+pub State is store.Tables {
+  reissue_count as "reissues"
+  correction_count as "corrections"
+}
 
 pub const database = saved_state.Database<State>.new()
 
@@ -159,7 +164,7 @@ spec fn State.are_editions_numbered(self) -> Bool {
 }
 
 spec fn State.are_circulars_numbered(self) -> Bool {
-  @reissues >= 0 and @spec_last_number() <= Int.max_value() and every number: Int {
+  @reissue_count >= 0 and @spec_last_number() <= Int.max_value() and every number: Int {
     if @circulars.row(number) is not none { 1 <= number <= @spec_last_number() }
   }
 }
@@ -194,8 +199,8 @@ spec fn State.has_one_notice_each(self) -> Bool {
 pub spec fn State.looks_like(self, other: State, agent: Str) -> Bool {
   identical(@editions, other.editions)
     and identical(@circulars, other.circulars)
-    and @reissues == other.reissues
-    and @corrections == other.corrections
+    and @reissue_count == other.reissue_count
+    and @correction_count == other.correction_count
     and identical(@spec_subscriptions_of(agent), other.spec_subscriptions_of(agent))
     and @has_same_inbox(other, agent)
 }
@@ -434,10 +439,10 @@ pub fn State.unsubscribe(edit self, agent: Str, edition: EditionName, codes: Set
 fn State.last_number(self) -> Int {
   claim result == @spec_last_number()
 
-  @circulars.size() + @reissues
+  @circulars.size() + @reissue_count
 }
 
-pub spec fn State.spec_last_number(self) -> Int { @circulars.count_in(:all) + @reissues }
+pub spec fn State.spec_last_number(self) -> Int { @circulars.count_in(:all) + @reissue_count }
 
 fn State.circular(self, first: Int) -> Circular {
   claim identical(@circulars.row(first), some(result))

@@ -86,8 +86,8 @@ pub fn apply(edit state: State, write: Write) -> Text {
   // For as long as the count of corrections stays the same, so do the editions that there were.
   claim if (old state).is_valid() {
     was = (old state).spec_history()
-    state.corrections > (old state).corrections
-      or (state.corrections == (old state).corrections
+    state.correction_count > (old state).correction_count
+      or (state.correction_count == (old state).correction_count
         and was.size <= state.spec_history().size
         and identical(state.spec_history()[..was.size], was))
   }
@@ -105,7 +105,9 @@ pub fn apply(edit state: State, write: Write) -> Text {
       :edition(name, after, rows) => State.add_edition(_, name, after, rows) returned _
       :correct(name, rows) => {
         any State.correct(_, given_name, given_rows) returned reissued {
-          given_name == name and given_rows == rows and result == listings.reissues(reissued)
+          given_name == name
+            and given_rows == rows
+            and result == listings.correction_reply(reissued)
         }
       }
       :publish(reference, edition, codes, wording) => {
@@ -134,7 +136,7 @@ pub fn apply(edit state: State, write: Write) -> Text {
 
   match write {
     :edition(name, after, rows) => state.add_edition(name, after, rows)
-    :correct(name, rows) => return listings.reissues(state.correct(name, rows))
+    :correct(name, rows) => return listings.correction_reply(state.correct(name, rows))
     :publish(reference, edition, codes, wording) => {
       return "OK {state.publish(reference, edition, codes, wording)}\n"
     }

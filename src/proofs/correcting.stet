@@ -66,18 +66,24 @@ spec fn State.are_letters(
   }
 }
 
-spec fn State.is_plan(self, now: [Frozen<Edition>], reissues: [Reissue]) -> Bool {
+spec fn State.is_plan(self, now: [Frozen<Edition>], plan: [PlannedReissue]) -> Bool {
   firsts = @to_reissue(now)
-  reissues.size == firsts.size and every i in 0..firsts.size {
-    reissues[i].first == firsts[i] and @are_letters(now, firsts[i], reissues[i].letters)
+  plan.size == firsts.size and every i in 0..firsts.size {
+    plan[i].first == firsts[i] and @are_letters(now, firsts[i], plan[i].letters)
   }
 }
 
-spec fn Reissue.replaces(self, agent: Text, number: Int) -> Bool {
+spec fn PlannedReissue.replaces(self, agent: Text, number: Int) -> Bool {
   @letters.get(agent) is some(letter) and letter.replaces == number
 }
 
-spec fn State.has_letter(self, was: State, agent: Text, number: Int, reissue: Reissue) -> Bool {
+spec fn State.has_letter(
+  self,
+  was: State,
+  agent: Text,
+  number: Int,
+  reissue: PlannedReissue,
+) -> Bool {
   every other: Int {
     row = @inboxes.row((agent, other))
     if reissue.letters.get(agent) is some(letter) and other == number {
@@ -91,24 +97,24 @@ spec fn State.has_letter(self, was: State, agent: Text, number: Int, reissue: Re
 }
 
 // Whether the next numbers are free, and the reissues replace none of them.
-spec fn State.is_ready_for(self, reissues: [Reissue]) -> Bool {
+spec fn State.is_ready_for(self, plan: [PlannedReissue]) -> Bool {
   every agent: Text {
     every number: Int {
       if number > @spec_last_number() {
         @inboxes.row((agent, number)) is none
-          and every reissue in reissues { not reissue.replaces(agent, number) }
+          and every reissue in plan { not reissue.replaces(agent, number) }
       }
     }
   }
 }
 
-spec fn State.has_sent(self, was: State, reissues: [Reissue]) -> Bool {
+spec fn State.has_sent(self, was: State, plan: [PlannedReissue]) -> Bool {
   used = was.spec_last_number()
   every agent: Text {
     every number: Int {
       row = @inboxes.row((agent, number))
-      if used < number <= used + reissues.size {
-        reissue = reissues[number - used - 1]
+      if used < number <= used + plan.size {
+        reissue = plan[number - used - 1]
         if reissue.letters.get(agent) is some(letter) {
           row is some(notice)
             and notice.named == letter.named
@@ -116,7 +122,7 @@ spec fn State.has_sent(self, was: State, reissues: [Reissue]) -> Bool {
         } else {
           row is none
         }
-      } else if any reissue in reissues { reissue.replaces(agent, number) } {
+      } else if any reissue in plan { reissue.replaces(agent, number) } {
         row is none
       } else {
         identical(row, was.inboxes.row((agent, number)))
@@ -131,19 +137,19 @@ proof fn owed_is_reissued(was: State, now: [Frozen<Edition>], agent: Text, first
   claim was.to_reissue(now).has(first)
 }
 
-proof fn follows_the_plan(was: State, corrected: State, after: State, reissues: [Reissue]) {
-  require was.is_valid() and was.is_plan(after.spec_history(), reissues)
+proof fn follows_the_plan(was: State, corrected: State, after: State, plan: [PlannedReissue]) {
+  require was.is_valid() and was.is_plan(after.spec_history(), plan)
   require identical(corrected.inboxes, was.inboxes)
     and corrected.spec_last_number() == was.spec_last_number()
-  require if corrected.is_ready_for(reissues) { after.has_sent(corrected, reissues) }
-  require after.reissues == was.reissues + reissues.size
+  require if corrected.is_ready_for(plan) { after.has_sent(corrected, plan) }
+  require after.reissue_count == was.reissue_count + plan.size
   claim after.has_reissues_since(was)
 
   now = after.spec_history()
-  prove corrected.is_ready_for(reissues)
+  prove corrected.is_ready_for(plan)
   prove every agent: Text {
     every number: Int {
-      (any reissue in reissues { reissue.replaces(agent, number) })
+      (any reissue in plan { reissue.replaces(agent, number) })
         == (was.circular_of(agent, number) is some(first)
           and not was.owed(now, agent, first).is_empty())
     }
@@ -291,7 +297,7 @@ pub proof fn corrections_look_alike(a: State, b: State, next_a: State, next_b: S
   require a.is_valid() and b.is_valid() and a.looks_like(b, agent)
   require next_a.has_reissues_since(a) and next_b.has_reissues_since(b)
   require identical(next_a.spec_history(), next_b.spec_history())
-  claim next_a.reissues == next_b.reissues and next_a.has_same_inbox(next_b, agent)
+  claim next_a.reissue_count == next_b.reissue_count and next_a.has_same_inbox(next_b, agent)
 
   now = next_a.spec_history()
   prove every first: Int {
