@@ -1,17 +1,20 @@
 // The stored data, and the changes that can be made to it. Nothing here waits.
-part correcting, footprint, reissue_rules, reissuing, proofs/correcting, proofs/state
+part state/replace_table
+part state/footprint
+part state/reissue_spec
+part state/make_reissues
+part proofs/replace_table
+part proofs/state
 
 import server/saved_state
 import server/store
-import ./corrections {
-  Correction, Effect, is_changed, spec_calls_for_reissue, spec_reissue_matches,
-}
 import ./editions { Edition, Row }
 import ./names { Code, EditionName, Reference, Wording, max_name_size }
 import ./protocol { max_line_size }
 import ./reach { Reach }
 import ./rejection { Rejection }
 import ./relevance { Category, Scope, overlapping, overlaps, reaches_all, verdict }
+import ./relevance_changes { Correction, Effect }
 
 const max_editions = 100
 

@@ -1,55 +1,12 @@
 // Works out what replacing one table changes about a circular, and what an agent has to be told.
-part proofs/corrections
+// It's proved against state/reissue_spec.stet.
+part proofs/relevance_changes
 
 import ./editions { Edition }
 import ./names { Code }
 import ./relevance { Category, Relevance, Scope, is_covered, overlaps, toward, verdict }
+import ./state { is_changed, spec_calls_for_reissue, spec_reissue_matches }
 import ./verdicts { IndexedHistory, Verdicts, are_right }
-
-// ## The rules
-// `was` is the editions before the correction, and `now` is the editions after it.
-
-pub spec fn is_changed(
-  was: [Frozen<Edition>],
-  now: [Frozen<Edition>],
-  scope: Scope,
-  category: Category,
-) -> Bool {
-  verdict(was, scope, category) != verdict(now, scope, category)
-}
-
-// It doesn't matter whether anyone holds the category, so the numbers tell agents nothing about
-// each other.
-pub spec fn spec_calls_for_reissue(
-  was: [Frozen<Edition>],
-  now: [Frozen<Edition>],
-  scope: Scope,
-) -> Bool {
-  any category: Category { is_changed(was, now, scope, category) }
-}
-
-// The subscriptions that an agent's reissue names, which are none if they don't get it. Those that
-// count are the ones `named` by their waiting notice, and those held that are `older` than the
-// circular. A `newer` one is never the reason for a reissue, but is named if it's reached.
-pub spec fn spec_reissue_matches(
-  was: [Frozen<Edition>],
-  now: [Frozen<Edition>],
-  scope: Scope,
-  named: [Category],
-  older: [Category],
-  newer: [Category],
-) -> [Category] {
-  is_told = any held in named + older { is_changed(was, now, scope, held) }
-  if not is_told { return [] }
-  counting = named + older.filter(held => {
-    (verdict(was, scope, held) is not none or verdict(now, scope, held) is not none)
-      and not named.has(held)
-  })
-
-  counting + newer.filter(held => verdict(now, scope, held) is not none and not named.has(held))
-}
-
-// ## Applying them
 
 pub type Correction { pub readonly was: IndexedHistory, pub readonly now: IndexedHistory, at: Size }
   claim @at < @was.history.size and differ_only_at(@was.history, @now.history, @at)

@@ -1,5 +1,5 @@
 // Why one edition's verdicts settle whether a circular is reissued.
-part of corrections
+part of relevance_changes
 
 // Whether the table that made edition `at` lies between the circular and this edition.
 spec fn is_beyond(scope: Scope, at: Size, edition: Int) -> Bool {

@@ -1,8 +1,51 @@
-// The definitions that `State.correct` is proved against.
+// All of the rules for a reissue. `State.correct` and relevance_changes.stet are proved against
+// them.
 part of state
 
+// ## What changes for one circular
+// `was` is the editions before the correction, and `now` is the editions after it.
+
+pub spec fn is_changed(
+  was: [Frozen<Edition>],
+  now: [Frozen<Edition>],
+  scope: Scope,
+  category: Category,
+) -> Bool {
+  verdict(was, scope, category) != verdict(now, scope, category)
+}
+
+// It doesn't matter whether anyone holds the category, so the numbers tell agents nothing about
+// each other.
+pub spec fn spec_calls_for_reissue(
+  was: [Frozen<Edition>],
+  now: [Frozen<Edition>],
+  scope: Scope,
+) -> Bool {
+  any category: Category { is_changed(was, now, scope, category) }
+}
+
+// The subscriptions that an agent's reissue names, which are none if they don't get it. Those that
+// count are the ones `named` by their waiting notice, and those held that are `older` than the
+// circular. A `newer` one is never the reason for a reissue, but is named if it's reached.
+pub spec fn spec_reissue_matches(
+  was: [Frozen<Edition>],
+  now: [Frozen<Edition>],
+  scope: Scope,
+  named: [Category],
+  older: [Category],
+  newer: [Category],
+) -> [Category] {
+  is_told = any held in named + older { is_changed(was, now, scope, held) }
+  if not is_told { return [] }
+  counting = named + older.filter(held => {
+    (verdict(was, scope, held) is not none or verdict(now, scope, held) is not none)
+      and not named.has(held)
+  })
+
+  counting + newer.filter(held => verdict(now, scope, held) is not none and not named.has(held))
+}
+
 // ## What a correction has to do
-// `now` is the editions as corrected.
 
 // The first numbers of the circulars that it reissues, in order.
 spec fn State.to_reissue(self, now: [Frozen<Edition>]) -> [Int] {
