@@ -52,6 +52,11 @@ pub type Edition {
 
 pub Edition is store.Row
 
+// Returns the position of the edition with that name, or refuses the request.
+pub fn position_in(history: [Frozen<Edition>], name: EditionName) -> Size {
+  history.find_where(edition => edition.name == name) else fail Rejection.no_edition(name)
+}
+
 pub fn Edition.shrink_to_fit(edit self) {
   @codes.shrink_to_fit()
   @changed.shrink_to_fit()

@@ -3,7 +3,6 @@ import ./access { Tokens }
 import ./editions { Edition }
 import ./names { Code, EditionName }
 import ./protocol { Query }
-import ./rejection { Rejection }
 import ./relevance { Category }
 import ./state { Reissued, State }
 
@@ -17,7 +16,7 @@ pub fn answer(saved: State, query: Query) -> Text {
 
 // Returns the rows of the table that made the edition, in byte order.
 fn table_rows(history: [Frozen<Edition>], name: EditionName) -> List<Text> {
-  at = history.find_where(each => each.name == name) else fail Rejection.no_edition(name)
+  at = editions.position_in(history, name)
   edition = history[at]
 
   var rows = List<Text>(), splits = Map<Code, List<Str>>(), merges = Map<Code, List<Str>>()

@@ -239,7 +239,8 @@ pub spec fn State.keeps_editions_of(self, was: State) -> Bool {
 }
 
 pub fn State.edition(self, name: EditionName) -> Frozen<Edition> {
-  @history().first_where(edition => edition.name == name) else fail Rejection.no_edition(name)
+  history = @history()
+  history[editions.position_in(history, name)]
 }
 
 pub spec fn State.position(self, name: EditionName) -> Int? {
@@ -253,7 +254,7 @@ pub spec fn State.has_codes(self, name: EditionName, codes: Set<Code>) -> Bool {
 
 // Checks that the edition has each of the codes.
 fn scope_in(history: [Frozen<Edition>], name: EditionName, codes: Set<Code>) -> Scope {
-  edition = history.find_where(each => each.name == name) else fail Rejection.no_edition(name)
+  edition = editions.position_in(history, name)
   for code in codes {
     if not history[edition].codes.has(code) { fail Rejection.no_code(code) }
   }

@@ -60,7 +60,7 @@ pub fn State.correct(edit self, name: EditionName, rows: [Row]) -> List<Reissued
   claim if succeeds and (old self).is_valid() { @has_lost_nothing_since(old self) }
 
   history = @history()
-  at = history.find_where(each => each.name == name) else fail Rejection.no_edition(name)
+  at = editions.position_in(history, name)
   edition =
     Frozen.of(editions.revise(name, if at == 0 { Set() } else { history[at - 1].codes }, rows))
   if edition == history[at] { return [] }
