@@ -50,13 +50,6 @@ pub fn Reach.new(history: [Frozen<Edition>], scope: Scope) -> Reach {
 // Returns the categories that the circular is at least possibly relevant to.
 pub fn Reach.select(self, categories: [Category]) -> List<Category> {
   claim result == overlapping(@history, @scope, categories)
-  claim every held in categories {
-    if overlaps(@history, @scope, held.edition, held.code) { result.has(held) }
-  }
-
-  claim every held in result {
-    categories.has(held) and overlaps(@history, @scope, held.edition, held.code)
-  }
 
   categories.filter(category => @has(category))
 }

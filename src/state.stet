@@ -545,27 +545,11 @@ fn State.deliver(edit self, number: Int, reach: Reach) {
     key.1 == number or identical(@inboxes.row(key), (old @inboxes).row(key))
   }
 
+  // Each agent gets it for just those of their subscriptions that it reaches.
   claim every agent: Text {
-    if (old @inboxes).row((agent, number)) is none {
-      @waiting(agent, number) == overlapping(reach.history, reach.scope, @spec_held_by(agent))
-    }
-  }
-
-  // Nobody misses the circular.
-  claim every agent: Text {
-    every held in @held_by(agent) {
-      if overlaps(reach.history, reach.scope, held.edition, held.code) {
-        @is_waiting(agent, number, held)
-      }
-    }
-  }
-
-  // Nobody gets it for a category that they don't hold, or that it has nothing to do with.
-  claim every agent: Text {
-    every held: Category {
-      if @is_waiting(agent, number, held) and not (old self).is_waiting(agent, number, held) {
-        @held_by(agent).has(held) and overlaps(reach.history, reach.scope, held.edition, held.code)
-      }
+    reached = overlapping(reach.history, reach.scope, @spec_held_by(agent))
+    if (old @inboxes).row((agent, number)) is none or not reached.is_empty() {
+      @waiting(agent, number) == reached
     }
   }
 
@@ -583,18 +567,11 @@ fn State.deliver(edit self, number: Int, reach: Reach) {
 
   agents = @subscribers.all().keys()
   for done, agent in agents {
-    invariant every i in 0..done {
-      every held in @held_by(agents[i]) {
-        if overlaps(reach.history, reach.scope, held.edition, held.code) {
-          @is_waiting(agents[i], number, held)
-        }
-      }
-    }
-
     invariant every name: Text {
       if agents[..done].has(name) {
-        (old @inboxes).row((name, number)) is not none
-          or @waiting(name, number) == overlapping(reach.history, reach.scope, @spec_held_by(name))
+        owed = overlapping(reach.history, reach.scope, @spec_held_by(name))
+        @waiting(name, number) == owed
+          or (owed.is_empty() and (old @inboxes).row((name, number)) is not none)
       } else {
         identical(@inboxes.row((name, number)), (old @inboxes).row((name, number)))
       }
@@ -616,10 +593,6 @@ pub spec fn State.waiting(self, agent: Str, number: Int) -> [Category] {
 // The first number of the circular that a waiting notice is about.
 pub spec fn State.circular_of(self, agent: Str, number: Int) -> Int? {
   (try @inboxes.row((agent, number))).reissue_of else number
-}
-
-spec fn State.is_waiting(self, agent: Text, number: Int, held: Category) -> Bool {
-  @inboxes.row((agent, number)) is some(notice) and notice.named.has(held)
 }
 
 // ## Inboxes
