@@ -1,10 +1,7 @@
 // The stored data, and the changes that can be made to it. Nothing here waits.
-part state/replace_table
-part state/footprint
-part state/reissue_spec
-part state/make_reissues
-part proofs/replace_table
-part proofs/state
+part state/rows, state/store_rules, state/footprint
+part state/replace_table, state/make_reissues, state/reissue_spec
+part proofs/replace_table, proofs/state
 
 import server/saved_state
 import server/store
@@ -22,83 +19,6 @@ const max_editions = 100
 const max_agents = 2_000
 const max_subscriptions = 500         // for each agent
 const max_reissued_matches = 100_000  // for each correction
-
-// An edition, with what footprint.stet needs to know of it for every notice.
-type StoredEdition {
-  edition: Frozen<Edition>,
-  longest_code: Int,
-  forks: Int,  // how many of its links are part of a split or a merge
-}
-
-fn StoredEdition.new(edition: Frozen<Edition>) -> StoredEdition {
-  claim identical(result.edition, edition)
-
-  StoredEdition {
-    edition,
-    longest_code: edition.codes.map(code => code.size).max() else 0,
-    forks: edition.links.count(link => link.change is :split | :merged | :regrouped),
-  }
-}
-
-// An edition is read back with room to spare, which would leave less memory after a restart.
-pub StoredEdition is StandIn {
-  is_lossless = true
-
-  fn stand_in(self) -> Frozen<Edition> { @edition }
-
-  fn from_stand_in(take read_back: Frozen<Edition>) -> StoredEdition? {
-    var edition: Edition = read_back
-    edition.shrink_to_fit()
-    StoredEdition(Frozen.of(edition))
-  }
-}
-
-// `made_after` is the last number that had been given to a circular when it was made.
-pub data Subscription { category: Category, made_after: Int }
-
-data Subscriber { subscriptions: List<Subscription> }
-
-pub Subscriber is store.Row {
-  version = 2
-
-  fn upgrade(take old: SubscriberV1) -> Subscriber {
-    Subscriber {
-      subscriptions: old.categories.map(category => Subscription { category, made_after: 0 }),
-    }
-  }
-}
-
-// These were saved without saying when they were made, so they count as older than every circular.
-data SubscriberV1 { categories: List<Category> = [] }
-
-pub SubscriberV1 is store.Row
-
-pub data Circular { reference: Reference, scope: Scope, wording: Wording }
-
-data CircularIndexes { reference: store.Index<Reference>, size: store.Index<Int> }
-
-CircularIndexes is store.Indexes<Int, Circular> {
-  fn add_keys(edit self, _number: Int, circular: Circular) {
-    @reference.add_unique(circular.reference)
-    bytes = circular.bytes()
-    if bytes > small_circular_bytes { @size.add(bytes) }
-  }
-}
-
-// The subscriptions that a notice names, which at first are those that its circular reached. They
-// stay here if the agent drops them, so moving to a newer edition's codes loses nothing that's
-// waiting. A reissue has its circular's first number.
-data WaitingNotice { named: List<Category>, reissue_of: Int? = none } where not named.is_empty()
-
-pub WaitingNotice is store.Row { named as "reached" }
-
-data InboxIndexes { size: store.Index<Int> }
-
-InboxIndexes is store.Indexes<(Text, Int), WaitingNotice> {
-  fn add_keys(edit self, _key: (Text, Int), notice: WaitingNotice) {
-    if notice.named.size > small_notice_matches { @size.add(notice.named.size) }
-  }
-}
 
 pub type State {
   // By position, from 0 for the oldest.
@@ -128,75 +48,6 @@ pub State is store.Tables {
 pub const database = saved_state.Database<State>.new()
 
 pub fn State.new() -> State { State {} }
-
-pub State is saved_state.Stored {
-  fn rules(before: State, after: State, edit tx: saved_state.Tx) {
-    latest = before.editions.size() - 1
-    editions_stay = after.editions.all_changes(before.editions, (at, was, now) => {
-      earlier = was?.edition else return true
-      now?.edition is some(later)
-        and later.name == earlier.name
-        and (at == latest or later.codes == earlier.codes)
-    })
-
-    tx.guard_rule("an edition keeps its name, and its codes unless it's the latest", editions_stay)
-
-    circulars_are_fixed = after.circulars.all_old_rows(before.circulars, _ => false)
-    kept_circulars = tx.keeps_rule("a circular is never changed or removed", circulars_are_fixed)
-    proved require kept_circulars
-
-    if not tx.skips_proof {
-      proved require if before.is_valid() { after.is_valid() }
-      proved require if before.is_valid() { editions_stay }
-    }
-  }
-}
-
-// What's true of every state that the broker can get into.
-pub spec fn State.is_valid(self) -> Bool {
-  @are_editions_numbered()
-    and @are_circulars_numbered()
-    and @are_inboxes_sound()
-    and @has_one_notice_each()
-}
-
-pub proof fn new_state_is_valid() { claim State.new().is_valid() }
-
-spec fn State.are_editions_numbered(self) -> Bool {
-  every i, entry in @editions.entries() { entry.0 == i }
-}
-
-spec fn State.are_circulars_numbered(self) -> Bool {
-  @reissue_count >= 0 and @spec_last_number() <= Int.max_value() and every number: Int {
-    if @circulars.row(number) is not none { 1 <= number <= @spec_last_number() }
-  }
-}
-
-spec fn State.are_inboxes_sound(self) -> Bool {
-  every key: (Text, Int) {
-    if @inboxes.row(key) is some(notice) {
-      1 <= key.1 <= @spec_last_number() and @is_sound(key.1, notice)
-    }
-  }
-}
-
-spec fn State.is_sound(self, number: Int, notice: WaitingNotice) -> Bool {
-  @circulars.row(notice.reissue_of else number) is some(circular)
-    and (notice.reissue_of is none or @circulars.row(number) is none)
-    and (notice.reissue_of is not none
-      or reaches_all(@spec_history(), circular.scope, notice.named))
-}
-
-// No agent has two notices of one circular waiting.
-spec fn State.has_one_notice_each(self) -> Bool {
-  every agent: Text {
-    every a: Int {
-      every b: Int {
-        if @circular_of(agent, a) is some(first) and @circular_of(agent, b) == first { a == b }
-      }
-    }
-  }
-}
 
 // Whether two states differ only in the subscriptions and notices of agents other than this one.
 pub spec fn State.looks_like(self, other: State, agent: Str) -> Bool {
