@@ -1,14 +1,16 @@
 # Notices Across Renumbered Categories
 
-A TCP broker for a licensing desk's circulars. Agents subscribe with whichever edition of the activity codes they know, and staff supply a table of splits, merges and moves for each new edition. The broker traces each circular through those tables, forward and back. It tells an agent whether the circular is **certainly** relevant (it covers all of their category) or **possibly** relevant (it may cover a part), and gives the chain of changes that connects the two.
+A licensing desk sends circulars to companies by their business activity, and it renumbers its list of activities every year. This broker, a TCP server, sees that renumbering never makes a company's agent miss a circular.
+
+Agents subscribe with whichever *edition* of the activity codes they know, and staff supply a *table* of splits, merges and moves for each new edition. The broker traces each circular through those tables, forward and back, and keeps a *notice* for each agent that it reaches until they acknowledge it. The notice says whether the circular is **certainly** relevant (it covers all of their category) or **possibly** relevant (it may cover a part), and gives the chain of changes that connects the two.
 
 ## Try it
-Build it with `stet build`. Then, in bash:
+Build it with `stet build`, and run this in bash. The desk adds two editions, Amal subscribes with the older one, and the desk publishes three circulars with the newer one.
 
 ```bash
 desk=$(od -An -N16 -tx1 /dev/urandom | tr -d ' ')
 amal=$(od -An -N16 -tx1 /dev/urandom | tr -d ' ')
-STAFF_TOKENS=desk:$desk AGENT_TOKENS=amal:$amal tmp/main --listen 127.0.0.1:7400 --data data > /dev/null &
+STAFF_TOKENS=desk:$desk AGENT_TOKENS=amal:$amal tmp/main --listen 127.0.0.1:7400 --data "$(mktemp -d)" > /dev/null &
 sleep 1
 
 # Sends its input on a new connection, and prints what arrives within a second.
@@ -41,7 +43,7 @@ LISTEN
 .
 kill $!
 ```
-Amal gets two of the three, since her 7310 isn't the new 7310:
+After a few lines of the broker's log, it prints what Amal is sent. She gets two of the three, since her 7310 isn't the new 7310:
 ```text
 OK
 OK
@@ -52,22 +54,10 @@ NOTICE 3 certainly FZ/16 2025 7311 Billboards must be bilingual.
 MATCH certainly 2024:7310 moved-to 2025:7311
 END
 ```
-Each of the two variables is a list of `name:token` pairs, with commas between them. The broker has no TLS, so put a TLS proxy in front of it on a public network.
-
-## How many listeners fit
-Agents may have two connections for each MB of memory, less 8 or 9, whether they listen or not. The memory is `STET_MEMORY`, or else the container's or the machine's.
-
-| Memory | 64M | 128M | 256M | 512M | 1G | 2G |
-|-|-:|-:|-:|-:|-:|-:|
-| Listeners | 119 | 247 | 503 | 1,015 | 2,039 | 4,087 |
-
-Those who arrive after that get `ERR busy`, and there's still room for 8 staff connections. Fewer may fit if the limit on open files (`ulimit -Hn`) is under twice the number above.
-
-## Upgrading
-An older build's data opens as it is, but that build can't open it again afterward, so take a backup first.
+`STAFF_TOKENS` and `AGENT_TOKENS` are each a list of `name:token` pairs, with commas between them. Everything is saved in the folder that `--data` names, which is `data` by default. The broker has no TLS, so put a TLS proxy in front of it on a public network.
 
 ## The protocol
-Requests and replies are lines of UTF-8. A code, an edition's name and a circular's reference are each 1 to 32 letters, digits or `.-/_`. A list of codes has commas and no spaces. A listing is `OK n` and then n lines. A write gets its `OK` once it's on disk.
+Requests and replies are lines of UTF-8. A request ends in LF or CR LF, and a last request with no newline is ignored. A code, an edition's name and a circular's reference are each 1 to 32 letters, digits or `.-/_`. A list of codes has commas and no spaces. A listing is `OK n` and then n lines. A *write*, which is a request that changes something, gets its `OK` once it's on disk.
 
 | Who | Request | What it does |
 |-|-|-|
@@ -81,7 +71,7 @@ Requests and replies are lines of UTF-8. A code, an edition's name and a circula
 | Staff | `AGENTS` | Lists each agent who has a subscription or a waiting notice, in byte order of their names. A line is `subscriptions notices standing name`, where the standing is `token` or `no-token` |
 | Staff | `REMOVE name` | Drops the subscriptions and waiting notices of an agent who has no token, and frees their place. The name is the rest of the line. It's safe to repeat |
 | Agent | `SUBSCRIBE edition codes`, `UNSUBSCRIBE edition codes` | Changes the agent's saved subscriptions |
-| Agent | `SUBSCRIPTIONS` | Lists them |
+| Agent | `SUBSCRIPTIONS` | Lists them, oldest first, each as `edition code` |
 | Agent | `LISTEN` | Sends every unacknowledged notice, and then new ones as they come. Requests still work, and their replies come between notices |
 | Agent | `ACK number` | Acknowledges one notice, so that it isn't sent again |
 | Agent | `DONE reference` | Acknowledges the agent's notice of that circular, unless it's a reissue, and replies `OK number` with the notice's number, or `OK 0` if it acknowledged nothing. It's safe to repeat |
@@ -93,6 +83,8 @@ A table's rows are `MOVE code TO code`, `SPLIT code INTO codes`, `MERGE codes IN
 - To give out a number that's in use, also say what became of its category, as with 7310 above. To merge a into b, write `MERGE a,b INTO b`.
 - If a part of a split joins a merge, say so in both rows: `SPLIT a INTO x,y` and `MERGE a,b INTO y`.
 
+After a malformed `EDITION` or `CORRECT` line, the table's lines are taken as requests. So the reply is `ERR syntax`, and then the first row gets `ERR unknown`, which closes the connection.
+
 ### Notices
 ```text
 NOTICE number relevance reference edition codes wording…
@@ -103,13 +95,17 @@ There's a `MATCH` for each subscription that the circular reaches, and the notic
 
 A script can send its sign-in and `LISTEN`, and close its sending side. It gets the reply to each request and every notice that's waiting, and then the broker closes the connection. Nothing is acknowledged for it. If a correction replaces one of those notices first, it gets the reissue. Once `LISTEN` is answered, an ordinary close comes only after the whole inbox, or after an error that closes the connection. If the broker crashes or is stopped sooner, the connection is reset, so a script has to treat a failed read as a failure.
 
+A client is cut off once the broker has been unable to send it anything for a minute. That can happen to one that's reading slowly, such as a listener who takes one of 8,000 notices of 1 KB every two seconds. Her notices still wait, and she can connect again.
+
 ### Acknowledging by reference
 `DONE FZ/14` works on any of the agent's connections, listening or not. The reference has to match exactly, case included, and one that's all digits is never taken for a notice's number. The reply is `OK 0` if there's no such circular, or the agent has no notice of it waiting.
 
 It's also `OK 0` if their waiting notice is a reissue, which stays until they `ACK` its number. Otherwise a client's confirmation of the earlier notice, or a script's retry, could clear a correction that nobody had read.
 
 ### Correcting a table
-Read the table with `TABLE`, and send the whole of the right one with `CORRECT`. It's checked as `EDITION`'s is, against the edition before. Only the latest edition can gain or lose codes, and it can't lose one that a circular, a subscription or a waiting notice names.
+Read the table with `TABLE`, and send the whole of the right one with `CORRECT`. It's checked as `EDITION`'s is, against the edition before. Only the latest edition can gain or lose codes, and it can't lose one that a circular, a subscription or a waiting notice names. What `TABLE` lists can be just over the 2 MiB that `CORRECT` takes, since it gives each retired or added code a row of its own. If so, join those rows into lists.
+
+**One clerk's correction can undo another's, with no warning.** `CORRECT` replaces the whole table, even if someone else has corrected it since you read it. So have one person correct at a time, starting from a fresh `TABLE`.
 
 A circular is reissued, under the next number, if its relevance changes for any code of any edition, whether or not anyone holds that code. An agent gets the reissue if the relevance changes for a subscription that *counts*: one that their waiting notice of the circular names, or one that they hold and made before the circular was first published. They get it even if they had acknowledged the circular, and it replaces their waiting notice.
 ```text
@@ -123,19 +119,9 @@ END
 
 **Keep your old subscriptions when you move to a newer edition's codes.** An agent who has dropped the code that a circular came through, and has no notice of it waiting, isn't told of a correction, even if they now hold the circular's own code.
 
-A correction is one change, and other writes wait for it. It looks at every circular. With 100 editions that each renumber 10,000 codes, it takes about a second and 100 MB, and about 0.1 s more for each circular that's for every code. It also needs about 20 bytes for each waiting notice of a circular that it reissues, and over 100 for each notice that it makes. If that doesn't fit, the connection is reset and nothing changes.
+A correction is one change, and other writes wait for it. It looks at every circular. With 100 editions that each renumber 10,000 codes, each circular that's for every code adds about 0.1 s, or about 0.45 s if it's reissued. Reissuing 120 of them took 54 seconds.
 
 A correction whose reissues would have over 100,000 matches gets `ERR too-many matches`, and changes nothing. Correct fewer rows at a time, sending the whole table each time with the other rows as they were. Where one row is too much, publish for the old code too, in its own edition and under another reference, and ask its holders to subscribe to the new one.
-
-### When memory is full
-The broker keeps room to send the costliest notice that's waiting. Once that and its data would take five eighths of its memory, a write that adds to either gets `ERR down`, and the log says how much each needs. An edition is refused a little sooner, to leave room for circulars. Agents can still read and acknowledge everything that's waiting, which makes room.
-
-A restart in the same memory leaves about as much room as before. A broker that's started with too little memory to serve its data says how much it needs, and exits with 102. That can happen to data that filled an older build.
-
-A notice takes about 400 bytes for each match and edition while it's worked out, and as much for each part of a split or a merge that it may pass through. So with 500 matches and 100 editions, about 20 MB is kept free.
-
-### Agents who have left
-Notices never expire, so an agent who has left goes on collecting them, at about 1 MB for each 20,000 matches. Once memory is full, restart without that agent's token, and `REMOVE` them. `AGENTS` and `REMOVE` work when memory is full, and what's freed can be used at once.
 
 ### Errors
 | `ERR …` | Means |
@@ -154,8 +140,36 @@ Notices never expire, so an agent who has left goes on collecting them, at about
 | `down` | The write couldn't be confirmed, and may or may not be saved. Send it again. A table that was saved then gets `exists`, and a correction gets `OK 0` |
 | `denied`, `unknown`, `too-long`, `busy` | A bad sign-in, a line that isn't a command, a line over 64 KiB or a table over 2 MiB, or too many clients, wrong tokens or connections for one agent, who may have 32. These close the connection |
 
-## What's proved
-Each rule about a command is proved of the code that carries it out. The steps around that are only tested: that it's the command which the client sent, that just its change is saved, and that `OK` is sent only once it's on disk.
+## Memory
+The broker keeps all of its data in memory, as well as on disk. Its limit is `STET_MEMORY`, or else the container's or the machine's.
+
+### How much it needs
+Agents may have two connections for each MB of memory, less 8 or 9, whether they listen or not.
+
+| Memory | 64M | 128M | 256M | 512M | 1G | 2G |
+|-|-:|-:|-:|-:|-:|-:|
+| Listeners | 119 | 247 | 503 | 1,015 | 2,039 | 4,087 |
+
+Those who arrive after that get `ERR busy`, and there's still room for 8 staff connections. Fewer may fit if the limit on open files (`ulimit -Hn`) is under twice the number above.
+
+- Waiting notices take about 1 MB for each 20,000 matches.
+- The broker keeps room to work out the costliest of them. That takes about 400 bytes for each match and edition, and as much for each part of a split or a merge that it may pass through. So with 500 matches and 100 editions, about 20 MB is kept free.
+- A correction takes about 100 MB if there are 100 editions that each renumber 10,000 codes. It also needs about 20 bytes for each waiting notice of a circular that it reissues, and over 100 for each notice that it makes.
+
+A restart in the same memory leaves about as much room as before. A broker that's started with too little memory to serve its data says how much it needs, and exits with 102. It changes no data, though it may compact its files.
+
+### When it's full
+Once the data and the room that's kept free would take five eighths of the memory, a write that adds to either gets `ERR down`, and the log says how much each needs. A smaller write may still fit, and a repeat gets its usual reply. An edition is refused a little sooner, to leave room for circulars. Agents can still read and acknowledge everything that's waiting, which makes room.
+
+When memory is short, a large `PUBLISH`, `EDITION` or `CORRECT` can instead have its connection reset with no reply, and isn't saved. For example, in 256M, with 2,000 agents who each hold the same 500 codes, the third circular for all 500 is reset.
+
+**One agent who never acknowledges can stop publishing for everyone.** Notices never expire, so that agent, or one who has left, goes on collecting them until memory is full. Find them with `AGENTS`, restart without their token, and `REMOVE` them, which drops all that they have. Both requests work when memory is full, and what's freed can be used at once. The memory that editions and circulars take is never freed.
+
+## Upgrading
+An older build's data opens as it is, but that build can't open it again afterward, so take a backup first.
+
+## What's proved, and what's only tested
+`stet prove` checks the rules below for every input. Each rule about a command is proved of the code that carries it out. The steps around that are only tested: that it's the command which the client sent, that just its change is saved, and that `OK` is sent only once it's on disk.
 
 - **Tables.** An accepted table is applied to the latest edition, and saved after it. The new edition has exactly the codes that the table gives out and the earlier ones that it doesn't name. A code leads exactly where the rows say, or to itself if they don't name it. No category is lost unless it's retired. A retired code leads nowhere and nothing leads to an added one, even if they share a number.
 - **Subscriptions.** `SUBSCRIBE` adds just the named codes and `UNSUBSCRIBE` drops just those, for that agent alone. One that's already held keeps its age. Nothing else changes a subscription, apart from that agent's removal.
@@ -180,7 +194,23 @@ Each rule about a command is proved of the code that carries it out. The steps a
 Every write is also checked, as it's made, not to change or remove a circular, remove or rename an edition, or change the codes of any but the latest.
 
 ### Only tested
-- Checking tokens, parsing, which tables are accepted, the exact quotas, which error a refusal gives, the text of listings and errors, including `TABLE`'s rows, reading older data, and who and what `AGENTS` counts.
-- Putting replies on the connection, waking a listener, sending a script its whole inbox, timeouts, time and memory, the room that's kept for staff, and surviving crashes and races.
+- Tests cover checking tokens, parsing, which tables are accepted, the exact quotas and which error a refusal gives.
+- They cover the text of listings and errors, including `TABLE`'s rows and who and what `AGENTS` counts, and the reading of older data.
+- They cover putting replies on the connection, waking a listener, sending a script its whole inbox, timeouts, time and memory, the room that's kept for staff, and surviving crashes and races.
+- Nothing tests the slowing of wrong tokens, or clients at public addresses.
 
-The tests compare the whole server with a plain broker (src/model.tests) through power failures, and what one agent is sent with and without another's data. test/largest.py runs the built broker with the most editions, codes, agents and subscriptions that it allows. test/corrections.py makes the costliest corrections, test/overtaken.py makes one while notices are being worked out, and test/upgrade.py makes one in an older build's data. test/crash.py kills the broker just after a `LISTEN`, test/crowd.py sends costly circulars to 2,000 listeners at once, test/full.py reads inboxes of many shapes in a full broker, test/restart.py restarts one, test/departed.py clears out agents who have filled its memory, test/done.py acknowledges by reference from an inbox that fills it, and test/greedy.py and test/room.py have one client, or many, try to keep the desk out. Nothing tests the slowing of wrong tokens, or clients at public addresses.
+`stet test --thorough --scripts` runs them all. Those in src/scenes run the whole server on a simulated network and disk. They compare it with a plain broker (src/model.tests) through power failures, and compare what one agent is sent with and without another's data. The scripts in test/ run the built broker:
+
+| Script | What it does |
+|-|-|
+| largest.py | Uses the most editions, codes, agents and subscriptions that are allowed |
+| crowd.py | Sends costly circulars to 2,000 listeners at once |
+| crash.py | Kills the broker just after a `LISTEN` |
+| corrections.py | Makes the costliest corrections |
+| overtaken.py | Makes a correction while notices are being worked out |
+| upgrade.py | Makes a correction in an older build's data |
+| full.py | Reads inboxes of many shapes in a full broker |
+| restart.py | Restarts a full broker, and starts one with too little memory |
+| departed.py | Clears out agents who have filled the memory |
+| done.py | Acknowledges by reference from an inbox that fills the memory |
+| greedy.py, room.py | Have one client, or many, try to keep the desk out |
