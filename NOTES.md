@@ -29,26 +29,20 @@ None.
 - If one part of a split is retired, a circular for all the remaining parts is only possibly relevant to holders of the old code.
 - A table can't say that a category gained a wholly new activity, or lost one. Add the activity under its own code and merge it in a further edition, or split it off and then retire it.
 - `TABLE` leaves out a row that changed nothing, such as `MOVE a TO a`. A number that's retired and given out again has both a `RETIRE` and an `ADD`.
-- What `TABLE` lists can be just over the 2 MiB that `CORRECT` takes.
-- A last request with no newline is ignored. After a malformed `EDITION` or `CORRECT` line, the table's lines are taken as requests.
 - `CORRECT` of an unknown edition gets `ERR no-edition` even if its table is malformed too.
-- Subscribing again to a held code doesn't make it newer, but dropping it and subscribing again does. Subscriptions that were saved before there was a `CORRECT` count as made before every circular.
+- Dropping a code and subscribing to it again makes the subscription newer. Subscriptions that were saved before there was a `CORRECT` count as made before every circular.
 - A `no-longer` match, or a reissue's match for a newer subscription, is named by its notice like any other. So while that notice waits, the subscription counts, and its code is in use. A reissue keeps the matches of the notice that it replaces, so it can have more than 500.
 - A circular's wording is one line, with no control characters. A list can't repeat a code.
 - Each of an agent's listening connections gets every notice. A second `LISTEN` starts again from the oldest unacknowledged one.
-- Notices never expire. An agent is known by name, so a new token keeps their subscriptions and notices, and taking a token away (which needs a restart) doesn't remove them.
+- An agent is known by name, so a new token keeps their subscriptions and notices, and taking a token away (which needs a restart) doesn't remove them.
 - `REMOVE` takes a name exactly as `AGENTS` shows it, apart from spaces around it. A mistyped one holds nothing, so it gets `OK`.
 - `REMOVE` drops the subscriptions first, and then the notices, oldest first and 100 at a time. So one that's cut short, with no `OK`, may leave just the newer notices. Sending it again finishes it.
-- When memory is nearly full, a circular with many codes or large notices can get `ERR down` while a smaller one is accepted. A large `PUBLISH`, `EDITION` or `CORRECT` can also be reset with no reply. A write that changes nothing, such as a repeat, gets its usual reply.
-- A broker that refuses to start for lack of memory changes no data, though the store may compact its files as it reads them, as at any start.
-- Removing agents doesn't free the memory that editions and circulars take.
-- An agent may learn from `ERR too-many agents` that 2,000 others have subscriptions, though not who they are or what they hold.
-- One agent may have 32 connections. No listener is cut off to make room for another client.
+- No listener is cut off to make room for another client.
 - After an error that closes the connection, the broker reads on for up to 8 seconds, so that a client that's still sending gets it. If many are in that state, it closes the next at once.
 - One public address is refused more connections when it holds half of them and the broker is as full as agents and 8 staff can make it. So the desk shouldn't share a public address with most of the agents. A proxy on the same machine or a private network is exempt.
 - A connection that isn't listening is closed after five silent minutes, and a request, with its table, has to arrive within 30 seconds.
 - A listener that closes its sending side gets the notices that are waiting when the broker reads that far, and no later ones. But if a correction reissues one of the circulars from before then, it reads on as far as that reissue. An error that closes the connection, such as `ERR unknown` for a blank line, does so at once, and with an ordinary close.
-- A crash resets every listening connection. A shutdown or a timeout resets one that has a notice still to come, and otherwise closes it.
-- A client is disconnected once the broker has been unable to send it anything for a minute, or sooner if memory is short. That can happen to one that's reading slowly. Its notices still wait. If such clients take the room that's kept for notices, they have five seconds, and meanwhile another listener may be reset and have to connect again.
+- A listener that has had its whole inbox is still reset by a crash, but gets an ordinary close at a shutdown or a timeout.
+- If clients that aren't reading take the room that's kept for notices, they're cut off after five seconds in place of a minute. Meanwhile another listener may be reset, and have to connect again.
 - The broker won't start if a token is in both lists. A token with a space in it, or of over 1,018 bytes, can't sign in.
 - Wrong tokens are slowed down only if they're under 16 bytes and the client has a public address, so behind a proxy nobody is. Only a long random token is safe from guessing.
