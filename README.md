@@ -161,7 +161,7 @@ A restart in the same memory leaves about as much room as before. A broker that'
 ### When it's full
 Once the data and the room that's kept free would take five eighths of the memory, a write that adds to either gets `ERR down`, and the log says how much each needs. A smaller write may still fit, and a repeat gets its usual reply. An edition is refused a little sooner, to leave room for circulars. Agents can still read and acknowledge everything that's waiting, which makes room.
 
-When memory is short, a large `PUBLISH`, `EDITION` or `CORRECT` can instead have its connection reset with no reply, and isn't saved. For example, in 256M, with 2,000 agents who each hold the same 500 codes, the third circular for all 500 is reset.
+When memory is short, a large `PUBLISH`, `EDITION` or `CORRECT` can instead have its connection reset with no reply. For example, in 256M, with 2,000 agents who each hold the same 500 codes, the third circular for all 500 is reset, and isn't saved. A correction that doesn't fit changes nothing either.
 
 **One agent who never acknowledges can stop publishing for everyone.** Notices never expire, so that agent, or one who has left, goes on collecting them until memory is full. Find them with `AGENTS`, restart without their token, and `REMOVE` them, which drops all that they have. Both requests work when memory is full, and what's freed can be used at once. The memory that editions and circulars take is never freed.
 
